@@ -1,0 +1,26 @@
+// A position on the field, and how uncertain it is.
+import json { Json }
+
+// These are far beyond any real field or camera. They keep the arithmetic accurate.
+const max_coordinate = 10_000.0
+const min_variance = 1e-8      // a standard deviation of 0.1 mm
+const max_variance = 10_000.0  // a standard deviation of 100 m
+
+// A symmetric 2 by 2 matrix, in square meters.
+pub data Covariance is Json { xx: F64, xy: F64, yy: F64 }
+
+// A normal distribution, whose mean is in meters.
+pub data Belief { x: F64, y: F64, covariance: Covariance }
+
+// Whether the variance is at least `variance` in every direction.
+fn Covariance.is_at_least(self, variance: F64) -> Bool {
+  @xx >= variance and @yy >= variance and (@xx - variance) * (@yy - variance) >= @xy * @xy
+}
+
+pub fn Belief.is_in_range(self) -> Bool {
+  @x.abs() <= max_coordinate
+    and @y.abs() <= max_coordinate
+    and @covariance.xx <= max_variance
+    and @covariance.yy <= max_variance
+    and @covariance.is_at_least(min_variance)
+}

@@ -1,0 +1,52 @@
+// Handles one connection: it reads each report, applies it, and replies with the map.
+import net
+import shared_state { SharedState }
+import tasks
+import server/listener
+import ./belief { Belief }
+import ./protocol
+import ./tracker { Tracker }
+
+const max_line_size = 2 << 20
+
+pub const options: listener.Options = listener.Options {
+  files_per_connection: 0,
+  shutdown_timeout: 4s,
+  limits: tasks.Limits { cpu: :per_slice(10s), memory: 32 * max_line_size },
+}
+
+pub shared port Shared = SharedState<Tracker>
+
+pub fn handle_connection(edit connection: listener.Connection) {
+  loop {
+    connection.mark_idle()
+    line = connection.read_line(max_line_size)
+
+    // A bad line closes the connection, since the client may be speaking some other protocol.
+    report = protocol.parse_report(line) catch e {
+      return connection.send(protocol.error_reply("bad_request", e.message))
+    }
+
+    connection.send(reply_to(report))
+  }
+}
+
+// The change runs on a draft, so a refused report leaves nothing behind.
+fn reply_to(report: [Belief]) -> Text {
+  shared_state.change(Shared, (state, _) => {
+    outcomes = state.absorb(report)
+    protocol.map_reply(outcomes, state.tracks)
+  }) catch refusal {
+    protocol.refusal_reply(refusal)
+  }
+}
+
+pub fn send_goodbye(socket: net.Conn, reason: listener.EndReason) {
+  reply = match reason {
+    :full => protocol.error_reply("busy", "the node has no room for this connection")
+    :too_long => protocol.error_reply("bad_request", "the line is over {max_line_size} bytes")
+    :draining | :idle | :stopped(_) | :closed | :aborted => return
+  }
+
+  _ = Net.write(socket, reply)
+}
