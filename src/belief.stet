@@ -24,3 +24,9 @@ pub fn Belief.is_in_range(self) -> Bool {
     and @covariance.yy <= max_variance
     and @covariance.is_at_least(min_variance)
 }
+
+// Adds `variance` in every direction.
+pub fn Belief.widened(self, variance: F64) -> Belief {
+  Covariance { xx, xy, yy } = @covariance
+  Belief { ..self, covariance: Covariance { xx: xx + variance, xy, yy: yy + variance } }
+}

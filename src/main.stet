@@ -5,24 +5,29 @@ import net
 import shared_state
 import tasks
 import server/listener
+import ./node_clock { NodeClock }
 import ./talk { Shared }
 import ./tracker { Tracker }
+import ./tuning { Drift, Lifetime, Tuning, defaults }
 
 // Combines robots' estimates into a shared map.
 data Options is cli.Cli {
-  listen: net.Address,  // where robots connect
+  listen: net.Address,                             // where robots connect
+  drift: Drift = defaults.drift,                   // how far a ball may roll in 1 s, in meters
+  forget_after: Lifetime = defaults.forget_after,  // how long an unseen ball stays on the map
 }
 
 // The exit code is 2 for a bad option, and 1 for any other failure.
 fn main() {
-  Options { listen: address } = cli.read<Options>("fusion")
-  with Shared = shared_state.new(Tracker()) {
+  Options { listen: address, drift, forget_after } = cli.read<Options>("fusion")
+  clock = NodeClock.start()
+  with Shared = shared_state.new(Tracker(Tuning { drift, forget_after })) {
     has_listened = listener.serve(
       address.host,
       address.port,
       talk.options,
       port => Console.line("listening on {address.line_with_port(port)}"),
-      connection => talk.handle_connection(edit connection),
+      connection => talk.handle_connection(edit connection, clock),
       talk.send_goodbye,
     )
     if not has_listened { tasks.quit(1) }

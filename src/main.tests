@@ -1,6 +1,7 @@
 // These tests run the real main on a simulated network and clock.
 import json
-import server/scenarios { checkpoint, send_sigterm, write_bytes }
+import server/scenarios { checkpoint, move_clock, send_sigterm, wait, write_bytes }
+import ./belief { Covariance }
 
 fn with_server(scenario: fn()) {
   scenarios.run(main, settings: ["--listen", "127.0.0.1:8090"], scenario)
@@ -11,22 +12,69 @@ fn send(robot: Str, estimates: [Text]) -> Text {
   write_bytes(robot, `{"estimates":[` + estimates.join(",") + "]}\n", 1s).bytes().utf8_lossy()
 }
 
-fn ball_at(x: F64) -> Text {
-  `{"x":` + "{x}" + `,"y":0,"covariance":{"xx":0.25,"xy":0,"yy":0.25}}`
+fn node_time() -> Int { json.parse(send("clock", [])).at("time_ms").int() }
+
+fn ball_at(time: Int, x: F64) -> Text {
+  json.object()
+    .put("time_ms", time)
+    .put("x", x)
+    .put("y", 0)
+    .put("covariance", Covariance { xx: 0.25, xy: 0.0, yy: 0.25 })
+    .finish()
+}
+
+// Returns the first track's variance along x.
+fn variance(reply: Str) -> F64 {
+  json.parse(reply).at("tracks").item(0).at("estimate").at("covariance").at("xx").float()
 }
 
 fn track_count(reply: Str) -> Int { json.parse(reply).at("tracks").items().count() }
 
 test "robots share one map" with scenarios {
   with_server(() => {
-    expect send("ada", [ball_at(1.0)]).contains(`"outcomes":[{"action":"started","track":1}]`)
+    now = node_time()
+    expect send("ada", [ball_at(now, 1.0)]).contains(`"outcomes":[{"action":"started","track":1}]`)
     expect track_count(send("bo", [])) == 1
+  })
+}
+
+test "the map ages steadily, even if the machine's date jumps" with scenarios {
+  with_server(() => {
+    seen = node_time()
+    _ = send("ada", [ball_at(seen, 1.0)])
+    move_clock(each(-1h, 0s, 1h))
+    wait(10s)
+    reply = send("ada", [])
+    age_ms = json.parse(reply).at("time_ms").int() - seen
+    expect 10_000 <= age_ms < 11_000
+    expect (variance(reply) - (0.25 + F64(age_ms) * 1e-5)).abs() < 1e-12
+  })
+}
+
+test "the options set how fast the map ages" with scenarios {
+  settings = ["--listen", "127.0.0.1:8090", "--drift", "0", "--forget-after", "5s"]
+  scenarios.run(main, settings: settings, () => {
+    _ = send("ada", [ball_at(node_time(), 1.0)])
+    wait(4s)
+    expect variance(send("ada", [])) == 0.25
+    wait(1s)
+    expect track_count(send("ada", [])) == 0
+  })
+}
+
+test "a report from the future is refused, and the connection stays open" with scenarios {
+  with_server(() => {
+    now = node_time()
+    reply = send("ada", [ball_at(now, 1.0), ball_at(now + 5000, 9.0)])
+    expect reply.contains(`"error":"from_the_future"`)
+    expect track_count(send("ada", [])) == 0
   })
 }
 
 test "a bad line is explained, changes nothing, and closes the connection" with scenarios {
   with_server(() => {
-    line = each("hello", `{}`, `{"estimates":[` + "{ball_at(1.0)},{ball_at(10_001.0)}]}")
+    now = node_time()
+    line = each("hello", `{}`, `{"estimates":[` + "{ball_at(now, 1.0)},{ball_at(now, 10_001.0)}]}")
     reply = write_bytes("ada", "{line}\n", 1s)
     expect json.parse(reply.bytes()).at("error").text() == "bad_request"
     expect reply.is_closed()
@@ -36,10 +84,12 @@ test "a bad line is explained, changes nothing, and closes the connection" with 
 
 test "a report that doesn't fit in the map is refused whole" with scenarios {
   with_server(() => {
-    expect track_count(send("ada", List.filled_by(499, i => ball_at(F64(i) * 10.0)))) == 499
-    expect send("bo", [ball_at(-10.0), ball_at(-20.0)]).contains(`"error":"too_many_tracks"`)
+    now = node_time()
+    expect track_count(send("ada", List.filled_by(499, i => ball_at(now, F64(i) * 10.0)))) == 499
+    expect send("bo", [ball_at(now, -10.0), ball_at(now, -20.0)])
+      .contains(`"error":"too_many_tracks"`)
     expect track_count(send("bo", [])) == 499
-    expect track_count(send("bo", [ball_at(-10.0)])) == 500
+    expect track_count(send("bo", [ball_at(now, -10.0)])) == 500
   })
 }
 

@@ -1,22 +1,24 @@
 // The messages, each of which is one line of JSON. README.md describes them.
 import json { Json }
 import ./belief { Belief, Covariance }
+import ./estimate { Estimate }
+import ./node_clock { Time }
 import ./tracker { Outcome, Refusal, Track }
 
-data EstimateMessage { x: F64, y: F64, covariance: Covariance }
+data EstimateMessage { time_ms: Time, x: F64, y: F64, covariance: Covariance }
 data TrackMessage { id: Int, estimate: EstimateMessage }
 
 type Estimates = List<EstimateMessage> where it.size <= tracker.max_tracks
 
 data Request is Json { estimates: Estimates }
-data MapReply is Json { outcomes: List<Outcome>, tracks: List<TrackMessage> }
+data MapReply is Json { time_ms: Time, outcomes: List<Outcome>, tracks: List<TrackMessage> }
 data ErrorReply is Json { error: Text, message: Text }
 
 pub data BadRequest { message: Text }
 
-pub fn parse_report(line: [u8]) -> List<Belief> {
+pub fn parse_report(line: [u8]) -> List<Estimate> {
   request = json.decode_strict<Request>(line) catch e { fail BadRequest { message: "{e}" } }
-  var report = List<Belief>()
+  var report = List<Estimate>()
   for position, message in request.estimates {
     estimate = parse_estimate(message) catch e {
       fail BadRequest { message: "\"estimates[{position}]\": {e.message}" }
@@ -28,27 +30,28 @@ pub fn parse_report(line: [u8]) -> List<Belief> {
   report
 }
 
-fn parse_estimate(message: EstimateMessage) -> Belief {
+fn parse_estimate(message: EstimateMessage) -> Estimate {
   belief = Belief { x: message.x, y: message.y, covariance: message.covariance }
   if not belief.is_in_range() {
     fail BadRequest { message: "its position or covariance is out of range" }
   }
 
-  belief
+  Estimate { time: message.time_ms, belief }
 }
 
-pub fn map_reply(outcomes: [Outcome], tracks: [Track]) -> Text {
-  json.encode(MapReply { outcomes, tracks: tracks.map(track_message) }) + "\n"
+pub fn map_reply(now: Time, outcomes: [Outcome], tracks: [Track]) -> Text {
+  json.encode(MapReply { time_ms: now, outcomes, tracks: tracks.map(track_message) }) + "\n"
 }
 
 fn track_message(track: Track) -> TrackMessage {
-  Belief { x, y, covariance } = track.belief
-  TrackMessage { id: track.id, estimate: EstimateMessage { x, y, covariance } }
+  Estimate { time, belief: Belief { x, y, covariance } } = track.estimate
+  TrackMessage { id: track.id, estimate: EstimateMessage { time_ms: time, x, y, covariance } }
 }
 
 pub fn refusal_reply(refusal: Refusal) -> Text { error_reply(refusal.name, explain(refusal)) }
 
 table explain(refusal: Refusal) -> Str {
+  :from_the_future => "an estimate's time_ms is ahead of the node's, which an empty report returns"
   :too_many_tracks => "the map has no room for another track"
 }
 

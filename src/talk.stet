@@ -3,7 +3,8 @@ import net
 import shared_state { SharedState }
 import tasks
 import server/listener
-import ./belief { Belief }
+import ./estimate { Estimate }
+import ./node_clock { NodeClock }
 import ./protocol
 import ./tracker { Tracker }
 
@@ -17,7 +18,7 @@ pub const options: listener.Options = listener.Options {
 
 pub shared port Shared = SharedState<Tracker>
 
-pub fn handle_connection(edit connection: listener.Connection) {
+pub fn handle_connection(edit connection: listener.Connection, clock: NodeClock) {
   loop {
     connection.mark_idle()
     line = connection.read_line(max_line_size)
@@ -27,15 +28,16 @@ pub fn handle_connection(edit connection: listener.Connection) {
       return connection.send(protocol.error_reply("bad_request", e.message))
     }
 
-    connection.send(reply_to(report))
+    connection.send(reply_to(report, clock))
   }
 }
 
 // The change runs on a draft, so a refused report leaves nothing behind.
-fn reply_to(report: [Belief]) -> Text {
+fn reply_to(report: [Estimate], clock: NodeClock) -> Text {
   shared_state.change(Shared, (state, _) => {
-    outcomes = state.absorb(report)
-    protocol.map_reply(outcomes, state.tracks)
+    now = clock.now()
+    outcomes = state.absorb(report, now)
+    protocol.map_reply(now, outcomes, state.map_at(now))
   }) catch refusal {
     protocol.refusal_reply(refusal)
   }

@@ -1,0 +1,18 @@
+// What the club can adjust to suit its field and its cameras.
+
+pub type Drift = F64 where 0.0 <= it <= 100.0
+pub type Lifetime = Duration where it > 0s
+
+pub data Tuning {
+  drift: Drift = 0.1,            // the standard deviation of a ball's motion in a second, in meters
+  forget_after: Lifetime = 60s,  // how long a track outlives its newest sighting
+}
+
+pub const defaults = Tuning {}
+
+// A ball is taken to wander at random, so its variance grows in proportion to the time.
+pub fn Tuning.drift_variance(self, elapsed_ms: Int) -> F64 {
+  require elapsed_ms >= 0
+
+  @drift * @drift * (F64(elapsed_ms) / 1000.0)
+}
