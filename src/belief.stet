@@ -12,6 +12,8 @@ pub data Covariance is Json { xx: F64, xy: F64, yy: F64 }
 // A normal distribution, whose mean is in meters.
 pub data Belief { x: F64, y: F64, covariance: Covariance }
 
+pub fn Covariance.determinant(self) -> F64 { @xx * @yy - @xy * @xy }
+
 // Whether the variance is at least `variance` in every direction.
 fn Covariance.is_at_least(self, variance: F64) -> Bool {
   @xx >= variance and @yy >= variance and (@xx - variance) * (@yy - variance) >= @xy * @xy
@@ -29,4 +31,9 @@ pub fn Belief.is_in_range(self) -> Bool {
 pub fn Belief.widened(self, variance: F64) -> Belief {
   Covariance { xx, xy, yy } = @covariance
   Belief { ..self, covariance: Covariance { xx: xx + variance, xy, yy: yy + variance } }
+}
+
+// No number of sightings makes the node surer than a robot may claim to be.
+pub fn Belief.with_some_doubt(self) -> Belief {
+  if @covariance.is_at_least(min_variance) { self } else { @widened(min_variance) }
 }

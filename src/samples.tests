@@ -9,3 +9,20 @@ pub fn is_close(a: Belief, b: Belief) -> Bool {
   (p, q) = (a.covariance, b.covariance)
   [a.x - b.x, a.y - b.y, p.xx - q.xx, p.xy - q.xy, p.yy - q.yy].all(gap => gap.abs() < 1e-12)
 }
+
+pub fn ellipse(x: F64, y: F64, along: F64, across: F64, angle: F64) -> Belief {
+  (cos, sin) = (angle.cos(), angle.sin())
+  covariance = Covariance {
+    xx: along * cos * cos + across * sin * sin,
+    xy: (along - across) * cos * sin,
+    yy: along * sin * sin + across * cos * cos,
+  }
+
+  Belief { x, y, covariance }
+}
+
+pub fn variance_toward(belief: Belief, angle: F64) -> F64 {
+  (cos, sin) = (angle.cos(), angle.sin())
+  Covariance { xx, xy, yy } = belief.covariance
+  xx * cos * cos + 2.0 * xy * cos * sin + yy * sin * sin
+}
