@@ -1,5 +1,11 @@
 // Values and comparisons that several tests share.
 import ./belief { Belief, Covariance }
+import ./history { RobotName, Sighting }
+import ./node_clock { Time }
+
+pub fn sighting(robot: RobotName, time: Time, index: u32 = 0) -> Sighting {
+  Sighting { time, robot, index }
+}
 
 pub fn circle(x: F64, y: F64, variance: F64) -> Belief {
   Belief { x, y, covariance: Covariance { xx: variance, xy: 0.0, yy: variance } }

@@ -1,0 +1,17 @@
+import ./samples { sighting }
+
+test "a forgotten sighting takes no room, and still counts as heard" {
+  var heard = Heard()
+  heard.add([sighting("ada", 4999), sighting("ada", 5000)], 7)
+  heard.forget_before(5000)
+  expect heard.size() == 1
+  expect heard.has(sighting("ada", 4999)) and heard.has(sighting("ada", 5000))
+  expect not heard.has(sighting("bo", 5000))
+}
+
+test "a sighting stays with the track that it first went to" {
+  var heard = Heard()
+  heard.add([sighting("ada", 1)], 7)
+  heard.add([sighting("ada", 1)], 8)
+  expect heard.track_of(sighting("ada", 1)) == 7
+}

@@ -1,0 +1,54 @@
+// The record of which original sightings went into an estimate.
+import json { Json }
+import ./node_clock { Time }
+
+// How many of its sightings a track names, so that the map stays small however long practice runs.
+const max_listed = 16
+
+pub type RobotName = Text
+  where 1 <= it.size <= 64 and it.bytes.all(byte => byte >= ' '),
+    "must be 1 to 64 bytes, with no control characters"
+
+// One ball in one camera frame. `index` tells the balls of a frame apart.
+pub data Sighting { time: Time, robot: RobotName, index: u32 }
+pub Sighting is Json { time as "time_ms" }
+
+pub data History {
+  listed: List<Sighting>,
+  unlisted_until: Time? = none,  // Any sighting made up to this time may be in it too.
+}
+
+pub fn History.newest(self) -> Time {
+  @listed.map(sighting => sighting.time).max() else panic("a history lists its newest sighting")
+}
+
+// No sighting in it was made before this time.
+pub fn History.oldest(self) -> Time {
+  if @unlisted_until is not none { return 0 }
+  @listed.map(sighting => sighting.time).min() else panic("a history lists its newest sighting")
+}
+
+pub fn History.merged(self, other: History) -> History {
+  History {
+    listed: @listed + other.listed,
+    unlisted_until: later(@unlisted_until, other.unlisted_until),
+  }.shortened()
+}
+
+// Keeps the names of the newest sightings, and covers the rest with `unlisted_until`.
+pub fn History.shortened(self) -> History {
+  var short = History { listed: [], unlisted_until: @unlisted_until }
+  newest_first = @listed.sorted_by(sighting => -sighting.time)
+  for sighting in newest_first {
+    if short.listed.has(sighting) { continue }
+    if short.listed.size < max_listed {
+      short.listed.push(sighting)
+    } else {
+      short.unlisted_until = later(short.unlisted_until, sighting.time)
+    }
+  }
+
+  short
+}
+
+pub fn later(a: Time?, b: Time?) -> Time? { max(a else return b, b else return a) }
