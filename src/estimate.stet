@@ -1,20 +1,49 @@
 // What a robot, or the node, knows about one ball.
+import fnv
 import ./belief { Belief }
+import ./history { History, Sighting }
 import ./node_clock { Time }
 import ./tuning { Tuning }
 
 // The belief says where the ball was at `time`.
-pub data Estimate { time: Time, belief: Belief }
+pub data Estimate { time: Time, belief: Belief, history: History }
+
+// Takes a history as a robot gave it, where an empty one means that it's unknown. If it doesn't
+// name its newest sighting, the node makes up a name, so that it will know it when it comes back.
+pub fn Estimate.new(time: Time, belief: Belief, take history: History) -> Estimate {
+  if history.listed.is_empty() and history.unlisted_until is none { history.unlisted_until = time }
+  if history.unlisted_until is some(until) and history.listed.all(each => each.time < until) {
+    history.listed.push(made_up_sighting(until, belief))
+  }
+
+  Estimate { time, belief, history }
+}
+
+// The name that this estimate would get if it came back without its history.
+pub fn Estimate.fingerprint(self) -> Sighting { made_up_sighting(@time, @belief) }
+
+// If two hashes from the same millisecond collide, one estimate is taken for a repeat, which is
+// safe.
+fn made_up_sighting(time: Time, belief: Belief) -> Sighting {
+  Belief { x, y, covariance } = belief
+  var bytes = List<u8>()
+  for number in [x, y, covariance.xx, covariance.xy, covariance.yy] {
+    bytes.put_le64((number + 0.0).bits())  // Adding 0 turns -0 into 0, as a friend's JSON may.
+  }
+
+  Sighting { time, robot: "?", index: fnv.hash_32(bytes) }
+}
 
 pub fn Estimate.belief_at(self, later: Time, tuning: Tuning) -> Belief {
   @belief.widened(tuning.drift_variance(later - @time))
 }
 
 pub fn Estimate.aged(self, later: Time, tuning: Tuning) -> Estimate {
-  Estimate { time: later, belief: @belief_at(later, tuning) }
+  Estimate { time: later, belief: @belief_at(later, tuning), history: @history }
 }
 
-// Whether it's too old, or has grown too vague, to be on the map.
+// Whether it's too old, or has grown too vague, to be on the map. Its age is that of its newest
+// sighting, so friends can't keep a ball alive by passing it around.
 pub fn Estimate.is_expired(self, now: Time, tuning: Tuning) -> Bool {
-  now - @time > tuning.forget_after.ms() or not @belief_at(now, tuning).is_in_range()
+  now - @history.newest() > tuning.forget_after.ms() or not @belief_at(now, tuning).is_in_range()
 }

@@ -28,6 +28,10 @@ pub fn History.oldest(self) -> Time {
   @listed.map(sighting => sighting.time).min() else panic("a history lists its newest sighting")
 }
 
+pub fn History.goes_past(self, time: Time) -> Bool {
+  @listed.any(sighting => sighting.time > time) or (@unlisted_until is some(until) and until > time)
+}
+
 pub fn History.merged(self, other: History) -> History {
   History {
     listed: @listed + other.listed,

@@ -2,6 +2,8 @@
 import json
 import server/scenarios { checkpoint, move_clock, send_sigterm, wait, write_bytes }
 import ./belief { Covariance }
+import ./history { Sighting }
+import ./samples { sighting }
 
 fn with_server(scenario: fn()) {
   scenarios.run(main, settings: ["--listen", "127.0.0.1:8090"], scenario)
@@ -14,18 +16,27 @@ fn send(robot: Str, estimates: [Text]) -> Text {
 
 fn node_time() -> Int { json.parse(send("clock", [])).at("time_ms").int() }
 
-fn ball_at(time: Int, x: F64) -> Text {
+fn ball_at(time: Int, x: F64, sightings: [Sighting] = []) -> Text {
   json.object()
     .put("time_ms", time)
     .put("x", x)
     .put("y", 0)
     .put("covariance", Covariance { xx: 0.25, xy: 0.0, yy: 0.25 })
+    .put("sightings", copy sightings)
     .finish()
 }
 
 // Returns the first track's variance along x.
 fn variance(reply: Str) -> F64 {
   json.parse(reply).at("tracks").item(0).at("estimate").at("covariance").at("xx").float()
+}
+
+fn estimates_in(reply: Str) -> List<Text> {
+  json.parse(reply).at("tracks").items().map(track => "{track.at("estimate").json().text()}")
+}
+
+fn actions(reply: Str) -> List<Text> {
+  json.parse(reply).at("outcomes").items().map(outcome => outcome.at("action").text())
 }
 
 fn track_count(reply: Str) -> Int { json.parse(reply).at("tracks").items().count() }
@@ -35,6 +46,17 @@ test "robots share one map" with scenarios {
     now = node_time()
     expect send("ada", [ball_at(now, 1.0)]).contains(`"outcomes":[{"action":"started","track":1}]`)
     expect track_count(send("bo", [])) == 1
+  })
+}
+
+test "the map that comes back through a friend is a repeat" with scenarios {
+  with_server(() => {
+    now = node_time()
+    long_history = List.filled_by(40, i => sighting("ada", now - i))
+    first = send("ada", [ball_at(now, 1.0, long_history), ball_at(now, 9.0)])
+    second = send("bo", estimates_in(first))
+    expect actions(second) == ["repeat", "repeat"]
+    expect track_count(second) == 2 and variance(second) > variance(first)
   })
 }
 

@@ -2,10 +2,19 @@
 import json { Json }
 import ./belief { Belief, Covariance }
 import ./estimate { Estimate }
+import ./history { History, Sighting }
 import ./node_clock { Time }
 import ./tracker { Outcome, Refusal, Track }
 
-data EstimateMessage { time_ms: Time, x: F64, y: F64, covariance: Covariance }
+data EstimateMessage {
+  time_ms: Time,
+  x: F64,
+  y: F64,
+  covariance: Covariance,
+  sightings: List<Sighting>? = none,
+  unlisted_until_ms: Time? = none,
+}
+
 data TrackMessage { id: Int, estimate: EstimateMessage }
 
 type Estimates = List<EstimateMessage> where it.size <= tracker.max_tracks
@@ -36,7 +45,12 @@ fn parse_estimate(message: EstimateMessage) -> Estimate {
     fail BadRequest { message: "its position or covariance is out of range" }
   }
 
-  Estimate { time: message.time_ms, belief }
+  history = History { listed: message.sightings else [], unlisted_until: message.unlisted_until_ms }
+  if history.goes_past(message.time_ms) {
+    fail BadRequest { message: "its history is newer than its time_ms" }
+  }
+
+  Estimate(message.time_ms, belief, history)
 }
 
 pub fn map_reply(now: Time, outcomes: [Outcome], tracks: [Track]) -> Text {
@@ -44,15 +58,26 @@ pub fn map_reply(now: Time, outcomes: [Outcome], tracks: [Track]) -> Text {
 }
 
 fn track_message(track: Track) -> TrackMessage {
-  Estimate { time, belief: Belief { x, y, covariance } } = track.estimate
-  TrackMessage { id: track.id, estimate: EstimateMessage { time_ms: time, x, y, covariance } }
+  Estimate { time, belief: Belief { x, y, covariance }, history } = track.estimate
+  TrackMessage {
+    id: track.id,
+    estimate: EstimateMessage {
+      time_ms: time,
+      x,
+      y,
+      covariance,
+      sightings: history.listed,
+      unlisted_until_ms: history.unlisted_until,
+    },
+  }
 }
 
 pub fn refusal_reply(refusal: Refusal) -> Text { error_reply(refusal.name, explain(refusal)) }
 
 table explain(refusal: Refusal) -> Str {
-  :from_the_future => "an estimate's time_ms is ahead of the node's, which an empty report returns"
-  :too_many_tracks => "the map has no room for another track"
+  :from_the_future    => "an estimate's time_ms is ahead of the node's, which an empty report returns"
+  :too_many_tracks    => "the map has no room for another track"
+  :too_many_sightings => "the node has no room for more sightings until older ones expire"
 }
 
 pub fn error_reply(error: Str, message: Str) -> Text {

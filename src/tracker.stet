@@ -1,22 +1,32 @@
 // The shared map, and what a report does to it.
 import json { Json }
+import shared_state { Visitor }
 import ./estimate { Estimate }
+import ./heard { Heard }
 import ./node_clock { Time }
 import ./tuning { Tuning }
 
 pub const max_tracks = 500
+const max_sightings = 1_000_000
 
 pub data Track { id: Int, estimate: Estimate }
 
 // What became of one estimate in a report.
 pub data Outcome is Json { action: Action, track: Int? }
-pub type Action = started | expired
+pub type Action = started | repeat | expired
 
-pub type Refusal = from_the_future | too_many_tracks
+pub type Refusal = from_the_future | too_many_tracks | too_many_sightings
 
-pub type Tracker { tuning: Tuning, tracks: List<Track> = [], next_id: Int = 1 }
+pub type Tracker {
+  tuning: Tuning,
+  tracks: List<Track> = [],
+  heard: Heard = Heard(),
+  next_id: Int = 1,
+}
 
 pub fn Tracker.new(tuning: Tuning) -> Tracker { Tracker { tuning } }
+
+pub fn Tracker.visit_tables(edit self, edit visitor: Visitor) { @heard.visit_tables(edit visitor) }
 
 // Returns the tracks that haven't expired, with their uncertainty grown to `now`.
 pub fn Tracker.map_at(self, now: Time) -> List<Track> {
@@ -31,25 +41,42 @@ pub fn Tracker.absorb(edit self, report: [Estimate], now: Time) -> List<Outcome>
   if report.any(estimate => estimate.time > now) { fail Refusal.from_the_future }
   tuning = @tuning
   @tracks.retain(track => not track.estimate.is_expired(now, tuning))
+  @heard.forget_before(now - tuning.forget_after.ms())
 
   var outcomes = List<Outcome>()
-  for estimate in report {
-    outcomes.push(
-      if estimate.is_expired(now, tuning) {
-        Outcome { action: :expired, track: none }
-      } else {
-        Outcome { action: :started, track: @start_track(estimate) }
-      }
-    )
+  for estimate in report { outcomes.push(@apply(estimate, now)) }
+
+  // This comes last, so that one estimate doesn't make another in its report look like a repeat.
+  @remember(report, outcomes)
+  outcomes
+}
+
+fn Tracker.apply(edit self, estimate: Estimate, now: Time) -> Outcome {
+  if estimate.is_expired(now, @tuning) { return Outcome { action: :expired, track: none } }
+  if estimate.history.listed.all(sighting => @heard.has(sighting)) {
+    return Outcome { action: :repeat, track: none }
   }
 
-  outcomes
+  Outcome { action: :started, track: @start_track(estimate) }
+}
+
+fn Tracker.remember(edit self, report: [Estimate], outcomes: [Outcome]) {
+  for at, estimate in report {
+    @heard.add(estimate.history.listed, outcomes[at].track)
+    @heard.add([estimate.fingerprint()], outcomes[at].track)
+  }
+
+  if @heard.size() > max_sightings { fail Refusal.too_many_sightings }
 }
 
 fn Tracker.start_track(edit self, estimate: Estimate) -> Int {
   if @tracks.size >= max_tracks { fail Refusal.too_many_tracks }
   id = @next_id
   @next_id += 1
-  @tracks.push(Track { id, estimate })
+  @tracks.push(Track {
+    id,
+    estimate: Estimate { ..estimate, history: estimate.history.shortened() },
+  })
+
   id
 }

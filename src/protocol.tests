@@ -1,0 +1,51 @@
+import ./samples { sighting }
+import ./tuning
+
+// Parses an estimate at time 100, with these fields after the required ones.
+fn parse_with(fields: Str) -> Estimate {
+  required = `"time_ms":100,"x":1,"y":2,"covariance":{"xx":3,"xy":0.5,"yy":4}`
+  parse_report(`{"estimates":[{` + required + fields + "}]}")[0]
+}
+
+test "an estimate is read field for field" {
+  fields = `,"sightings":[{"robot":"ada","time_ms":90,"index":3}],"unlisted_until_ms":80`
+  expect parse_with(fields) == Estimate {
+    time: 100,
+    belief: Belief { x: 1.0, y: 2.0, covariance: Covariance { xx: 3.0, xy: 0.5, yy: 4.0 } },
+    history: History { listed: [sighting("ada", 90, 3)], unlisted_until: 80 },
+  }
+}
+
+test "a missing or empty history is unknown" {
+  history = parse_with(each("", `,"sightings":null`, `,"sightings":[]`)).history
+  expect history.unlisted_until == 100 and history.newest() == 100
+}
+
+test "a history that's impossible or misspelled is refused" {
+  expect parse_with(
+    each(
+      `,"sightings":[{"robot":"ada","time_ms":101,"index":0}]`,
+      `,"sightings":[{"robot":"ada","time_ms":-1,"index":0}]`,
+      `,"sightings":[{"robot":"ada","time_ms":100}]`,
+      `,"sightings":[{"robot":"","time_ms":100,"index":0}]`,
+      `,"unlisted_until_ms":101`,
+      `,"unlisted_until":50`,
+    )
+  ) fails BadRequest { .. }
+}
+
+test "a track can be sent back as it is" {
+  estimate = parse_with(each("", `,"sightings":[{"robot":"ada","time_ms":90,"index":3}]`))
+  request = Request { estimates: [track_message(Track { id: 1, estimate }).estimate] }
+  expect parse_report(json.encode(request)) == [estimate]
+}
+
+test "any request is refused or answered" (requests: List<Request>, now: Time) {
+  var node = tracker.Tracker(tuning.defaults)
+  for request in requests {
+    report = parse_report(json.encode(request)) catch _ { continue }
+    outcomes = node.absorb(report, now) catch _ { return }
+    reply = json.decode<MapReply>(map_reply(now, outcomes, node.map_at(now)))
+    expect reply.outcomes.size == report.size
+  }
+}
