@@ -37,3 +37,22 @@ pub fn Belief.widened(self, variance: F64) -> Belief {
 pub fn Belief.with_some_doubt(self) -> Belief {
   if @covariance.is_at_least(min_variance) { self } else { @widened(min_variance) }
 }
+
+// The gap between two positions, which is as uncertain as both together.
+pub fn Belief.minus(self, other: Belief) -> Belief {
+  (p, q) = (@covariance, other.covariance)
+  covariance = Covariance { xx: p.xx + q.xx, xy: p.xy + q.xy, yy: p.yy + q.yy }
+  Belief { x: @x - other.x, y: @y - other.y, covariance }
+}
+
+// The square of the Mahalanobis distance: how many standard deviations the mean is from (0, 0).
+pub fn Belief.squared_deviations(self) -> F64 {
+  Covariance { xx, xy, .. } = @covariance
+  across = @y - @x * xy / xx
+  @x * @x / xx + across * across * xx / @covariance.determinant()
+}
+
+// Whether the two are within `gate` standard deviations, and so could be the same ball.
+pub fn Belief.is_near(self, other: Belief, gate: F64) -> Bool {
+  @minus(other).squared_deviations() <= gate * gate
+}

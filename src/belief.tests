@@ -1,3 +1,5 @@
+import ./samples { circle }
+
 fn at_origin(xx: F64, xy: F64, yy: F64) -> Belief {
   Belief { x: 0.0, y: 0.0, covariance: Covariance { xx, xy, yy } }
 }
@@ -8,4 +10,16 @@ test "a covariance has to leave some doubt in every direction" {
   expect not at_origin(1.0, each(1.0, -1.0, 2.0, 1e300), 1.0).is_in_range()
   expect not at_origin(each(0.0, 9e-9, 10_001.0, F64.infinity()), 0.0, 1.0).is_in_range()
   expect not at_origin(-1.0, 0.0, -1.0).is_in_range()
+}
+
+test "nearness counts both uncertainties, and follows the ellipse" {
+  expect circle(0.0, 0.0, 0.25).is_near(circle(3.0, 4.0, 0.75), 5.0)
+  expect not circle(0.0, 0.0, 0.25).is_near(circle(3.0, 4.001, 0.75), 5.0)
+
+  // The gap's variance is 3.98 along the diagonal, and 0.02 across it.
+  slanted = at_origin(1.0, 0.99, 1.0)
+  expect slanted.is_near(Belief { ..slanted, x: 7.0, y: 7.0 }, 5.0)
+  expect not slanted.is_near(Belief { ..slanted, x: 7.1, y: 7.1 }, 5.0)
+  expect slanted.is_near(Belief { ..slanted, x: 0.49, y: -0.49 }, 5.0)
+  expect not slanted.is_near(Belief { ..slanted, x: 0.51, y: -0.51 }, 5.0)
 }

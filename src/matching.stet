@@ -1,0 +1,71 @@
+// Decides which track each estimate in a report is about.
+import graph
+import ./belief { Belief }
+
+// What it costs to leave an estimate unpaired. Each pair within the gate costs less.
+const unpaired_cost = 1_000_000
+
+// This outweighs all the other costs of a report together.
+const unrelated_cost = 1000 * unpaired_cost
+
+// An estimate and a track within the gate. The sum of the two numbers is twice the pair's negative
+// log likelihood. Without `vagueness`, a stale track would seem nearest to everything.
+data Candidate { row: Size, column: Size, squared_distance: F64, vagueness: F64 }
+
+// Returns the position of each estimate's track, if it has one. It solves the whole report at once,
+// for the likeliest pairs in which no track is used twice. A pair that `is_related` by its history
+// comes before one that's only near. An estimate that's none is left out.
+pub fn pair_up(
+  estimates: [Belief?],
+  tracks: [Belief],
+  gate: F64,
+  is_related: fn(Size, Size) -> Bool,
+) -> List<Size?> {
+  candidates = find_candidates(estimates, tracks, gate)
+  unpaired: List<Size?> = List.filled(estimates.size, none)
+  best = candidates.map(pair => pair.vagueness).min() else return unpaired
+  worst = candidates.map(pair => pair.vagueness + gate * gate).max() else return unpaired
+
+  var costs = List.filled(estimates.size * tracks.size, u32(unpaired_cost + unrelated_cost))
+  for Candidate { row, column, squared_distance, vagueness } in candidates {
+    share = (squared_distance + vagueness - best) / (worst - best)
+    cost =
+      (share * F64(unpaired_cost - 1)).to_int() else panic("beliefs in range have finite costs")
+    costs[row * tracks.size + column] =
+      u32(if is_related(row, column) { cost } else { cost + unrelated_cost })
+  }
+
+  // The solver pairs all that it can, so drop its pairs that are outside the gate.
+  var pairs = List<Size?>()
+  for row, proposed in graph.min_cost_assignment(estimates.size, tracks.size, costs) {
+    if proposed is some(column)
+        and estimates[row] is some(belief)
+        and belief.is_near(tracks[column], gate) {
+      if pairs.has(Int(column)) { panic("the solver uses each column once") }
+      pairs.push(Int(column))
+    } else {
+      pairs.push(none)
+    }
+  }
+
+  pairs
+}
+
+fn find_candidates(estimates: [Belief?], tracks: [Belief], gate: F64) -> List<Candidate> {
+  var candidates = List<Candidate>()
+  for row, estimate in estimates {
+    belief = estimate else continue
+    for column, track in tracks {
+      if not belief.is_near(track, gate) { continue }
+      gap = belief.minus(track)
+      candidates.push(Candidate {
+        row,
+        column,
+        squared_distance: gap.squared_deviations(),
+        vagueness: gap.covariance.determinant().ln(),
+      })
+    }
+  }
+
+  candidates
+}

@@ -1,0 +1,62 @@
+import ./samples { circle }
+
+// Balls along a line, with a meter between two of them as one standard deviation.
+fn pair_along(estimates: [F64], tracks: [F64], related: [(Int, Int)] = []) -> List<Size?> {
+  pair_up(
+    estimates.map(x => some(circle(x, 0.0, 0.5))),
+    tracks.map(x => circle(x, 0.0, 0.5)),
+    5.0,
+    (row, column) => related.has((row, column)),
+  )
+}
+
+test "an estimate is paired up to the edge of the gate" {
+  expect pair_along([5.0], [0.0]) == [some(0)]
+  expect pair_along([5.001], [0.0]) == [none]
+  expect pair_along([0.0], []) == [none]
+  expect pair_along([], [0.0]).is_empty()
+}
+
+test "only one of two estimates gets a track that both are near" {
+  expect pair_along([1.0, 0.5], [0.0]) == [none, some(0)]
+  expect pair_along([0.0, 0.0], [0.0]).count(pair => pair is none) == 1
+}
+
+test "a report that's shifted sideways keeps its order" {
+  expect pair_along([1.2, 3.2], [0.0, 2.0]) == [some(0), some(1)]
+}
+
+test "a stale track doesn't take an estimate from a sharp one" {
+  tracks = [circle(0.5, 0.0, 0.6), circle(0.0, 0.0, 0.001)]
+  expect pair_up([some(circle(0.08, 0.0, 0.0025))], tracks, 5.0, (_, _) => false) == [some(1)]
+}
+
+test "a shared history counts for more than nearness, but only within the gate" {
+  expect pair_along([4.0, 0.0], [0.0, 6.0], related: [(0, 0)]) == [some(0), none]
+  expect pair_along([9.0], [0.0], related: [(0, 0)]) == [none]
+}
+
+// Tries every way to pair them up. An unpaired estimate costs as much as one at the gate's edge.
+fn least_cost(estimates: [F64], tracks: [F64]) -> F64 {
+  x = estimates.first() else return 0.0
+  var least = 25.0 + least_cost(estimates[1..], tracks)
+  for at, track in tracks {
+    others = tracks[..at] + tracks[at + 1..]
+    least = min(least, (x - track).powi(2) + least_cost(estimates[1..], others))
+  }
+
+  least
+}
+
+type Place = u8 where it < 16
+type Places = List<Place> where it.size <= 5
+
+test "no other pairing is likelier" (reported: Places, known: Places) {
+  (estimates, tracks) = (reported.map(x => F64(x)), known.map(x => F64(x)))
+  var total = 0.0
+  for row, pair in pair_along(estimates, tracks) {
+    total += if pair is some(column) { (estimates[row] - tracks[column]).powi(2) } else { 25.0 }
+  }
+
+  expect total == least_cost(estimates, tracks)
+}
