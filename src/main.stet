@@ -8,20 +8,21 @@ import server/listener
 import ./node_clock { NodeClock }
 import ./talk { Shared }
 import ./tracker { Tracker }
-import ./tuning { Drift, Lifetime, Tuning, defaults }
+import ./tuning { Drift, Gate, Lifetime, Tuning, defaults }
 
 // Combines robots' estimates into a shared map.
 data Options is cli.Cli {
-  listen: net.Address,                             // where robots connect
-  drift: Drift = defaults.drift,                   // how far a ball may roll in 1 s, in meters
+  listen: net.Address,  // where robots connect
+  drift: Drift = defaults.drift,  // how far a ball may roll in 1 s, in meters
+  gate: Gate = defaults.gate,  // how many standard deviations is too far to match
   forget_after: Lifetime = defaults.forget_after,  // how long an unseen ball stays on the map
 }
 
 // The exit code is 2 for a bad option, and 1 for any other failure.
 fn main() {
-  Options { listen: address, drift, forget_after } = cli.read<Options>("fusion")
+  Options { listen: address, drift, gate, forget_after } = cli.read<Options>("fusion")
   clock = NodeClock.start()
-  with Shared = shared_state.new(Tracker(Tuning { drift, forget_after })) {
+  with Shared = shared_state.new(Tracker(Tuning { drift, gate, forget_after })) {
     has_listened = listener.serve(
       address.host,
       address.port,

@@ -1,5 +1,6 @@
 // These tests run the real main on a simulated network and clock.
 import json
+import tasks
 import server/scenarios { checkpoint, move_clock, send_sigterm, wait, write_bytes }
 import ./belief { Covariance }
 import ./history { Sighting }
@@ -57,6 +58,19 @@ test "the map that comes back through a friend is a repeat" with scenarios {
     second = send("bo", estimates_in(first))
     expect actions(second) == ["repeat", "repeat"]
     expect track_count(second) == 2 and variance(second) > variance(first)
+  })
+}
+
+test "robots that report at once are each counted once, however many relay them" with scenarios {
+  scenarios.run(main, settings: ["--listen", "127.0.0.1:8090", "--drift", "0"], () => {
+    now = node_time()
+    replies = simulate(only: [], () => tasks.map_index(4, i => {
+      send("relay-{i}", [ball_at(now, 1.0, [sighting("robot-{i % 2}", now)])])
+    }))
+
+    expect replies.flat_map(actions).sorted() == ["fused", "repeat", "repeat", "started"]
+    map = send("ada", [])
+    expect track_count(map) == 1 and variance(map) == 0.125
   })
 }
 

@@ -4,7 +4,8 @@ import ./belief { Belief, Covariance }
 import ./estimate { Estimate }
 import ./history { History, Sighting }
 import ./node_clock { Time }
-import ./tracker { Outcome, Refusal, Track }
+import ./track { Track }
+import ./tracker { Outcome, Refusal }
 
 data EstimateMessage {
   time_ms: Time,

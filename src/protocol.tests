@@ -36,7 +36,7 @@ test "a history that's impossible or misspelled is refused" {
 
 test "a track can be sent back as it is" {
   estimate = parse_with(each("", `,"sightings":[{"robot":"ada","time_ms":90,"index":3}]`))
-  request = Request { estimates: [track_message(Track { id: 1, estimate }).estimate] }
+  request = Request { estimates: [track_message(Track.start(1, estimate)).estimate] }
   expect parse_report(json.encode(request)) == [estimate]
 }
 

@@ -1,3 +1,4 @@
+import ./belief { Belief }
 import ./history { History, Sighting }
 import ./samples { circle, is_close, sighting }
 
@@ -62,4 +63,77 @@ test "echoes of the map don't keep a ball alive, or bring it back" {
   expect tracker.actions([echo], 59_000) == [:repeat]
   expect tracker.actions([echo], 70_000) == [:expired]
   expect tracker.map_at(70_000).is_empty() and tracker.heard.size() == 1
+}
+
+fn Tracker.shows(self, now: Time, beliefs: [Belief]) -> Bool {
+  map = @map_at(now)
+  map.size == beliefs.size
+    and every at in 0..map.size { is_close(map[at].estimate.belief, beliefs[at]) }
+}
+
+test "independent sightings are combined fully" {
+  var tracker = Tracker(Tuning {})
+  _ = tracker.absorb([seen([sighting("ada", 0)], 2.0, 0.03)], 0)
+  expect tracker.actions([seen([sighting("bo", 1000)], 2.2)], 1000) == [:fused]
+  expect tracker.shows(1000, [circle(2.1, 0.0, 0.02)])
+}
+
+test "two sightings give the same map in either order, however late they arrive" {
+  var tracker = Tracker(Tuning {})
+  both = [seen([sighting("ada", 0)], 2.0, 0.03), seen([sighting("bo", 1000)], 2.2)]
+  (first, is_aged_by_robot) = (each(0, 1), each(false, true))
+  for estimate in [both[first], both[1 - first]] {
+    _ = tracker.absorb(
+      [if is_aged_by_robot { estimate.aged(11_000, Tuning {}) } else { estimate }],
+      11_000,
+    )
+  }
+
+  expect tracker.shows(11_000, [circle(2.1, 0.0, 0.12)])
+}
+
+test "histories that overlap or are unknown are intersected, in either order" {
+  var tracker = Tracker(Tuning {})
+  (a, b) = (sighting("ada", 10), sighting("bo", 10))
+  partly_known = Estimate(10, circle(2.2, 0.0, 0.04), History { listed: [b], unlisted_until: 10 })
+  ours = seen([a, sighting("di", 10)], 2.0)
+  both = [ours, each(seen([a, b], 2.2), unknown(10, 2.2), partly_known)]
+  first = each(0, 1)
+  _ = tracker.absorb([both[first]], 10)
+  expect tracker.actions([both[1 - first]], 10) == [:intersected]
+  expect tracker.shows(10, [circle(2.1, 0.0, 0.04)])
+
+  // No unknown history can hold a sighting that was made after it.
+  expect tracker.actions([seen([sighting("cy", 11)], 2.1)], 11) == [:fused]
+}
+
+test "a track with a long history still tells late news from a repeat" {
+  var tracker = Tracker(Tuning {})
+  for time in 0..40 {
+    _ = tracker.absorb([seen([sighting("ada", time)], 2.0)], time)
+  }
+
+  expect tracker.actions([seen([sighting("ada", 3)], 2.0)], 40) == [:repeat]
+  expect tracker.actions([seen([sighting("bo", 3)], 2.0)], 40) == [:fused]
+}
+
+test "two balls in one report stay two, even in the same spot with the same history" {
+  var tracker = Tracker(Tuning {})
+  if each(false, true) { _ = tracker.absorb([seen([sighting("bo", 0)], 2.1)], 0) }
+  twin = each(seen([sighting("ada", 0)], 2.0), unknown(0, 2.0))
+  expect tracker.absorb([twin, twin], 0).filter_map(outcome => outcome.track).sorted() == [1, 2]
+}
+
+test "a new ball beside an echo isn't merged into the echo's track" {
+  var tracker = Tracker(Tuning {})
+  _ = tracker.absorb([seen([sighting("ada", 0)], 2.0)], 0)
+  report = [seen([sighting("bo", 0)], 2.0), seen([sighting("ada", 0)], 2.3)]
+  expect tracker.actions(report, 0) == [:started, :repeat]
+}
+
+test "a far estimate starts a track and moves no other" {
+  var tracker = Tracker(Tuning { gate: 3.0 })
+  _ = tracker.absorb([seen([sighting("ada", 0)], 2.0, 0.5)], 0)
+  expect tracker.actions([seen([sighting("bo", 0)], 5.01, 0.5)], 0) == [:started]
+  expect tracker.shows(0, [circle(2.0, 0.0, 0.5), circle(5.01, 0.0, 0.5)])
 }

@@ -1,10 +1,12 @@
 // What the club can adjust to suit its field and its cameras.
 
 pub type Drift = F64 where 0.0 <= it <= 100.0
+pub type Gate = F64 where 1.0 <= it <= 100.0
 pub type Lifetime = Duration where it > 0s
 
 pub data Tuning {
   drift: Drift = 0.1,            // the standard deviation of a ball's motion in a second, in meters
+  gate: Gate = 5.0,              // how many standard deviations from a track is too far
   forget_after: Lifetime = 60s,  // how long a track outlives its newest sighting
 }
 
