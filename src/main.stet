@@ -22,7 +22,8 @@ data Options is cli.Cli {
 fn main() {
   Options { listen: address, drift, gate, forget_after } = cli.read<Options>("fusion")
   clock = NodeClock.start()
-  with Shared = shared_state.new(Tracker(Tuning { drift, gate, forget_after })) {
+  tracker = Tracker(Tuning { drift, gate, forget_after })
+  with Shared = shared_state.new(tracker, Tracker.visit_tables) {
     has_listened = listener.serve(
       address.host,
       address.port,

@@ -1,23 +1,104 @@
-// Tries the built node over real sockets.
+// Tries the built node over real sockets, with many robots and the largest reports that it takes.
 import exec
 import json
 import net
 import settings
+import server/listener
+
+const max_line_size = 2 << 20
+
+// This is the longest that a name can be in JSON.
+const longest_name: Text = `\"`.repeat(64)
 
 fn main() {
+  with_node(many_robots)
+  with_node(largest_map)
+  with_node(most_sightings)
+}
+
+fn with_node<E>(scenario: fn(net.Port) fails E) {
   program = Env.get("PROGRAM") else panic("PROGRAM isn't set")
   port = settings.port("PORT") else panic("PORT isn't set")
-  command = exec.any_program(program, ["--listen", "127.0.0.1:{port}"])
-  :started(server) = exec.start(command, exec.Start { output: :pipe, error: :inherit })
-    else panic("the server didn't start")
-  if Exec.stream(server, :output)?.next() is none { panic("the server didn't start") }
+  options = ["--listen", "127.0.0.1:{port}", "--drift", "0", "--forget-after", "1h"]
+  :started(node) = exec.start(exec.any_program(program, options), exec.Start {
+    output: :pipe,
+    error: :inherit,
+  }) else panic("the node didn't start")
 
-  var robots = List<net.Conn>()
-  for _ in 0..100 { robots.push(net.connect("127.0.0.1", port)) }
-  for robot in robots { robot.add("\{\"estimates\":[]}\n".bytes) }
-  for robot in robots {
-    if json.parse(robot.next() else []).at("tracks").items().count() != 0 { panic("wrong map") }
+  if Exec.stream(node, :output)?.next() is none { panic("the node didn't start") }
+
+  scenario(port)
+  if exec.stop(node, :term, 10s) is not :exited(0) { panic("the node didn't stop cleanly") }
+}
+
+// A hundred robots relay fifty sightings of one ball.
+fn many_robots(port: net.Port) {
+  now = ask(port, report([])).at("time_ms").int()
+  robots = List.filled_by(100, _ => net.connect("127.0.0.1", port))
+  for i, robot in robots {
+    robot.add("{report([estimate(now, "ada", i / 2, 1)])}\n".bytes)
   }
 
-  if exec.stop(server, :term, 10s) is not :exited(0) { panic("the server didn't stop cleanly") }
+  for robot in robots {
+    if robot.next() is none { panic("a robot got no reply") }
+  }
+
+  track = ask(port, report([])).at("tracks").item(0).tree()
+  variance = track.at("estimate").at("covariance").at("xx").float()
+  if (variance - 1.0 / 50.0).abs() > 1e-12 { panic("each sighting should count once") }
+}
+
+// Every estimate is near every track, which is the most work for the matching.
+fn largest_map(port: net.Port) {
+  now = ask(port, report([])).at("time_ms").int()
+  for round, action in ["started", "fused"] {
+    line = report(List.filled_by(500, i => estimate(now, longest_name, (round * 500 + i) * 22, 22)))
+    expect_all(ask(port, line.pad_end(max_line_size)), action)
+  }
+
+  map = ask(port, report([]))
+  echo = report(map.at("tracks").items().map(track => "{track.at("estimate").json().text()}"))
+  expect_all(ask(port, echo), "repeat")
+  expect_error(ask(port, echo.pad_end(max_line_size + 1)), "bad_request")
+  expect_error(ask(port, report(List.filled(501, estimate(now, "ada", 0, 1)))), "bad_request")
+}
+
+// Each report takes 40,000 places, counting the estimate's fingerprint.
+fn most_sightings(port: net.Port) {
+  now = ask(port, report([])).at("time_ms").int()
+  for i in 0..25 {
+    _ = ask(port, report([estimate(now - i, "a", 0, 39_999)])).at("time_ms").int()
+  }
+
+  expect_error(ask(port, report([estimate(now, "b", 0, 1)])), "too_many_sightings")
+  if ask(port, report([])).at("tracks").items().count() != 1 {
+    panic("the map should still be there")
+  }
+}
+
+fn estimate(time: Int, robot: Str, first_index: Int, count: Size) -> Text {
+  sightings = List.filled_by(count, i => {
+    "\{\"robot\":\"{robot}\",\"time_ms\":{time},\"index\":{first_index + i}}"
+  })
+
+  belief = `"x":0,"y":0,"covariance":{"xx":1,"xy":0,"yy":1}`
+  "\{\"time_ms\":{time},{belief},\"sightings\":[{sightings.join(",")}]}"
+}
+
+fn report(estimates: [Text]) -> Text { `{"estimates":[` + estimates.join(",") + "]}" }
+
+fn ask(port: net.Port, line: Str) -> json.Tree {
+  socket = net.connect("127.0.0.1", port)
+  var connection = listener.wrap_outgoing(socket.id(), 30s)
+  connection.send("{line}\n")
+  json.decode<json.Tree>(connection.read_line(max_line_size))
+}
+
+fn expect_all(reply: json.Tree, action: Str) {
+  count = reply.at("outcomes").items().filter(outcome => outcome.at("action").text() == action).size
+  if count != 500 { panic("only {count} estimates were {action}") }
+}
+
+fn expect_error(reply: json.Tree, error: Str) {
+  if reply.at("error").text() != error { panic("the error should be {error}") }
 }
