@@ -1,20 +1,25 @@
 // Every sighting that the node has heard of, by any route.
-import shared_state { Table, Visitor }
+import shared_state { Queue, Table, Visitor }
 import ./history { Sighting }
 
-// A sweep visits every row, so it isn't done for each report.
-const sweep_interval_ms = 1000
+// After a pause every row is old at once, and dropping them all would take more memory than one
+// request may use. This is still more than a report can add.
+const max_dropped_at_once = 50_000
 
 // Old rows are dropped to save memory. Every sighting that old then counts as heard, so forgetting
 // one can't turn it back into news.
 pub type Heard {
   tracks: Table<Sighting, Int?> = Table(),  // the track that each sighting first went to, if any
+  arrivals: Queue<Sighting> = Queue(),
   forgotten_before: Int = 0,
 }
 
 pub fn Heard.new() -> Heard { Heard {} }
 
-pub fn Heard.visit_tables(edit self, edit visitor: Visitor) { @tracks.visit(edit visitor) }
+pub fn Heard.visit_tables(edit self, edit visitor: Visitor) {
+  @tracks.visit(edit visitor)
+  @arrivals.visit(edit visitor)
+}
 
 pub fn Heard.size(self) -> Size { @tracks.size() }
 
@@ -26,12 +31,18 @@ pub fn Heard.track_of(self, sighting: Sighting) -> Int? { try @tracks.get(sighti
 
 pub fn Heard.add(edit self, sightings: [Sighting], track: Int?) {
   for sighting in sightings {
-    if not @has(sighting) { @tracks.put(sighting, track) }
+    if @has(sighting) { continue }
+    @tracks.put(sighting, track)
+    @arrivals.push_back(sighting)
   }
 }
 
 pub fn Heard.forget_before(edit self, time: Int) {
-  if time < @forgotten_before + sweep_interval_ms { return }
-  @forgotten_before = time
-  @tracks.retain((sighting, _) => sighting.time >= time)
+  @forgotten_before = max(@forgotten_before, time)
+  for _ in 0..max_dropped_at_once {
+    oldest = @arrivals.first() else return
+    if oldest.time >= @forgotten_before { return }
+    @tracks.remove(oldest)
+    @arrivals.pop_front()
+  }
 }

@@ -3,6 +3,7 @@ import exec
 import json
 import net
 import settings
+import tasks
 import server/listener
 
 const max_line_size = 2 << 20
@@ -14,6 +15,7 @@ fn main() {
   with_node(many_robots)
   with_node(largest_map)
   with_node(most_sightings)
+  with_node(all_expire_together)
 }
 
 fn with_node<E>(scenario: fn(net.Port) fails E) {
@@ -74,6 +76,17 @@ fn most_sightings(port: net.Port) {
   if ask(port, report([])).at("tracks").items().count() != 1 {
     panic("the map should still be there")
   }
+}
+
+fn all_expire_together(port: net.Port) {
+  almost_expired = ask(port, report([])).at("time_ms").int() - (1h - 3s).ms()
+  for i in 0..25 {
+    _ = ask(port, report([estimate(almost_expired - i, "a", 0, 39_999)]))
+  }
+
+  _ = tasks.sleep(3.1s)
+  reply = ask(port, report([estimate(almost_expired + 60_000, "b", 0, 39_999)]))
+  if reply.at("tracks").item(0).at("id").int() != 2 { panic("the node should start afresh") }
 }
 
 fn estimate(time: Int, robot: Str, first_index: Int, count: Size) -> Text {
