@@ -17,6 +17,8 @@ pub type Heard {
 pub fn Heard.new() -> Heard { Heard {} }
 
 pub fn Heard.visit_tables(edit self, edit visitor: Visitor) {
+  claim every sighting: Sighting { @has(sighting) == (old self).has(sighting) }
+
   @tracks.visit(edit visitor)
   @arrivals.visit(edit visitor)
 }
@@ -30,7 +32,15 @@ pub fn Heard.has(self, sighting: Sighting) -> Bool {
 pub fn Heard.track_of(self, sighting: Sighting) -> Int? { try @tracks.get(sighting) }
 
 pub fn Heard.add(edit self, sightings: [Sighting], track: Int?) {
-  for sighting in sightings {
+  claim every other: Sighting {
+    @has(other) == ((old self).has(other) or sightings.has(other))
+  }
+
+  for at, sighting in sightings {
+    invariant every other: Sighting {
+      @has(other) == ((old self).has(other) or sightings[..at].has(other))
+    }
+
     if @has(sighting) { continue }
     @tracks.put(sighting, track)
     @arrivals.push_back(sighting)
@@ -38,6 +48,10 @@ pub fn Heard.add(edit self, sightings: [Sighting], track: Int?) {
 }
 
 pub fn Heard.forget_before(edit self, time: Int) {
+  claim every sighting: Sighting {
+    @has(sighting) == ((old self).has(sighting) or sighting.time < time)
+  }
+
   @forgotten_before = max(@forgotten_before, time)
   for _ in 0..max_dropped_at_once {
     oldest = @arrivals.first() else return

@@ -18,6 +18,10 @@ pub data History {
   unlisted_until: Time? = none,  // Any sighting made up to this time may be in it too.
 }
 
+pub spec fn History.may_hold(self, sighting: Sighting) -> Bool {
+  @listed.has(sighting) or (@unlisted_until is some(until) and sighting.time <= until)
+}
+
 pub fn History.newest(self) -> Time {
   @listed.map(sighting => sighting.time).max() else panic("a history lists its newest sighting")
 }
@@ -33,6 +37,10 @@ pub fn History.goes_past(self, time: Time) -> Bool {
 }
 
 pub fn History.merged(self, other: History) -> History {
+  claim every sighting: Sighting {
+    if @may_hold(sighting) or other.may_hold(sighting) { result.may_hold(sighting) }
+  }
+
   History {
     listed: @listed + other.listed,
     unlisted_until: later(@unlisted_until, other.unlisted_until),
@@ -41,9 +49,19 @@ pub fn History.merged(self, other: History) -> History {
 
 // Keeps the names of the newest sightings, and covers the rest with `unlisted_until`.
 pub fn History.shortened(self) -> History {
+  claim result.listed.size <= max_listed
+  claim every sighting: Sighting {
+    if @may_hold(sighting) { result.may_hold(sighting) }
+  }
+
   var short = History { listed: [], unlisted_until: @unlisted_until }
   newest_first = @listed.sorted_by(sighting => -sighting.time)
-  for sighting in newest_first {
+  for at, sighting in newest_first {
+    invariant every done in newest_first[..at] { short.may_hold(done) }
+    invariant if @unlisted_until is some(until) {
+      short.unlisted_until is some(now) and now >= until
+    }
+
     if short.listed.has(sighting) { continue }
     if short.listed.size < max_listed {
       short.listed.push(sighting)

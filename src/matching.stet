@@ -12,6 +12,12 @@ const unrelated_cost = 1000 * unpaired_cost
 // log likelihood. Without `vagueness`, a stale track would seem nearest to everything.
 data Candidate { row: Size, column: Size, squared_distance: F64, vagueness: F64 }
 
+pub spec fn is_one_to_one(pairs: [Size?]) -> Bool {
+  every i in 0..pairs.size {
+    every j in 0..i { pairs[i] is none or pairs[i] != pairs[j] }
+  }
+}
+
 // Returns the position of each estimate's track, if it has one. It solves the whole report at once,
 // for the likeliest pairs in which no track is used twice. A pair that `is_related` by its history
 // comes before one that's only near. An estimate that's none is left out.
@@ -21,6 +27,16 @@ pub fn pair_up(
   gate: F64,
   is_related: fn(Size, Size) -> Bool,
 ) -> List<Size?> {
+  claim result.size == estimates.size
+  claim is_one_to_one(result)
+  claim every row, pair in result {
+    if pair is some(column) {
+      column < tracks.size
+        and estimates[row] is some(belief)
+        and belief.is_near(tracks[column], gate)
+    }
+  }
+
   candidates = find_candidates(estimates, tracks, gate)
   unpaired: List<Size?> = List.filled(estimates.size, none)
   best = candidates.map(pair => pair.vagueness).min() else return unpaired

@@ -2,7 +2,7 @@
 import ./estimate { Estimate }
 import ./fusion
 import ./heard { Heard }
-import ./history
+import ./history { Sighting }
 import ./node_clock { Time }
 import ./tuning { Tuning }
 
@@ -17,13 +17,35 @@ pub data Track {
 
 pub type Method = full | cautious
 
+pub spec fn Track.may_hold(self, sighting: Sighting, heard: Heard) -> Bool {
+  heard.has(sighting) or (@unknown_until is some(until) and sighting.time <= until)
+}
+
 pub fn Track.start(id: Int, first: Estimate) -> Track {
+  claim result.id == id and identical(result.estimate.belief, first.belief)
+  claim every sighting: Sighting {
+    if first.history.may_hold(sighting) { result.estimate.history.may_hold(sighting) }
+  }
+
   estimate = Estimate { time: first.time, belief: first.belief, history: first.history.shortened() }
   Track { id, estimate, unknown_until: first.history.unlisted_until }
 }
 
 // An estimate is combined fully only if none of its sightings can be in this track already.
 pub fn Track.method_for(self, news: Estimate, heard: Heard) -> Method {
+  // No sighting is counted twice.
+  claim if result is :full {
+    every sighting: Sighting {
+      if news.history.may_hold(sighting) { not @may_hold(sighting, heard) }
+    }
+  }
+
+  // Nor is the node cautious without a reason.
+  claim if result is :cautious {
+    news.history.unlisted_until is not none
+      or any sighting in news.history.listed { @may_hold(sighting, heard) }
+  }
+
   if news.history.unlisted_until is not none { return :cautious }
   may_overlap = news.history.listed.any(sighting => {
     heard.has(sighting) or (@unknown_until is some(until) and sighting.time <= until)
@@ -33,6 +55,15 @@ pub fn Track.method_for(self, news: Estimate, heard: Heard) -> Method {
 }
 
 pub fn Track.updated(self, news: Estimate, method: Method, tuning: Tuning) -> Track {
+  claim result.id == @id
+
+  // A friend can't mistake the track for independent of anything that went into it.
+  claim every sighting: Sighting {
+    if @estimate.history.may_hold(sighting) or news.history.may_hold(sighting) {
+      result.estimate.history.may_hold(sighting)
+    }
+  }
+
   // Reports can arrive out of order, so either one may be the older.
   time = max(@estimate.time, news.time)
   (ours, theirs) = (@estimate.belief_at(time, tuning), news.belief_at(time, tuning))
