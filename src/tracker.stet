@@ -1,8 +1,11 @@
 // The shared map, and what a report does to it.
+part tracker_rules
+
 import json { Json }
 import shared_state { Visitor }
 import ./estimate { Estimate }
 import ./heard { Heard }
+import ./history { Sighting }
 import ./matching
 import ./node_clock { Time }
 import ./track { Track }
@@ -23,6 +26,11 @@ pub type Tracker {
   heard: Heard = Heard(),
   next_id: Int = 1,
 }
+  // No id is given out twice.
+  claim every track in @tracks { track.id < @next_id }
+  claim every i in 0..@tracks.size {
+    every j in 0..i { @tracks[i].id != @tracks[j].id }
+  }
 
 pub fn Tracker.new(tuning: Tuning) -> Tracker { Tracker { tuning } }
 
@@ -38,23 +46,131 @@ pub fn Tracker.map_at(self, now: Time) -> List<Track> {
 // Returns an outcome for each estimate, in order. `now` must never go back. After a refusal,
 // discard the tracker, since it may hold part of the report.
 pub fn Tracker.absorb(edit self, report: [Estimate], now: Time) -> List<Outcome> {
+  spec known = (old @tracks).filter(track => not track.estimate.is_expired(now, old @tuning))
+
+  // What was heard stays heard, and that now includes all of this report.
+  claim every sighting: Sighting {
+    if (old @heard).has(sighting) { @heard.has(sighting) }
+  }
+
+  claim if succeeds {
+    every estimate in report {
+      is_repeat(estimate, @heard) and @heard.has(estimate.fingerprint())
+    }
+  }
+
+  // **Repeats.** A report of repeats leaves the tracks as silence would have.
+  claim if succeeds and every estimate in report { is_repeat(estimate, old @heard) } {
+    identical(@tracks, known)
+  }
+
+  // **Two balls.** Two estimates never get the same track.
+  claim if succeeds { result.size == report.size and tracks_differ(result) }
+
+  // **Far away.** News that's far from every track starts one of its own.
+  claim if succeeds {
+    every i, estimate in report {
+      if is_recent_news(estimate, old self, now)
+          and every track in known { not is_near(estimate, track, now, old @tuning) } {
+        has_started(estimate, result[i], @tracks, old self)
+      }
+    }
+  }
+
+  // Neither a repeat nor a far estimate touches a track.
+  claim if succeeds {
+    @tracks.size >= known.size and every k, track in known {
+      identical(@tracks[k], track) or any estimate in report {
+        not is_repeat(estimate, old @heard) and is_near(estimate, track, now, old @tuning)
+      }
+    }
+  }
+
   if report.any(estimate => estimate.time > now) { fail Refusal.from_the_future }
   tuning = @tuning
   @tracks.retain(track => not track.estimate.is_expired(now, tuning))
   @heard.forget_before(now - tuning.forget_after.ms())
-
-  pairs = @pair_up(report, now)
-  var outcomes = List<Outcome>()
-  for at, estimate in report { outcomes.push(@apply(estimate, pairs[at], now)) }
+  outcomes = @update_tracks(report, now)
 
   // This comes last, so that one estimate doesn't make another in its report look like a repeat.
   @remember(report, outcomes)
   outcomes
 }
 
+fn Tracker.update_tracks(edit self, report: [Estimate], now: Time) -> List<Outcome> {
+  spec known = old @tracks
+
+  claim identical(@heard, old @heard)
+  claim if succeeds {
+    result.size == report.size and @tracks.size >= known.size and tracks_differ(result)
+  }
+
+  claim if succeeds and every estimate in report { is_repeat(estimate, @heard) } {
+    identical(@tracks, known)
+  }
+
+  // A track either stays exactly as it was, or takes in just one estimate.
+  claim if succeeds {
+    every k, track in known {
+      identical(@tracks[k], track)
+        or any estimate in report { is_update(track, @tracks[k], estimate, old self, now) }
+    }
+  }
+
+  claim if succeeds {
+    every i, estimate in report {
+      if is_recent_news(estimate, old self, now)
+          and every track in known { not is_near(estimate, track, now, old @tuning) } {
+        has_started(estimate, result[i], @tracks, old self)
+      }
+    }
+  }
+
+  pairs = @pair_up(report, now)
+  var outcomes = List<Outcome>()
+  for at, estimate in report {
+    invariant identical(@heard, old @heard) and identical(@tuning, old @tuning)
+    invariant outcomes.size == at and @tracks.size >= known.size and @next_id >= old @next_id
+    invariant if every done in report[..at] { is_repeat(done, @heard) } {
+      identical(@tracks, known)
+    }
+
+    invariant every k, track in known {
+      identical(@tracks[k], track) or any i in 0..at {
+        pairs[i] == k and is_update(track, @tracks[k], report[i], old self, now)
+      }
+    }
+
+    invariant every i, outcome in outcomes {
+      if outcome.track is some(id) {
+        if pairs[i] is some(k) { id == known[k].id } else { old @next_id <= id < @next_id }
+      }
+    }
+
+    invariant tracks_differ(outcomes)
+    invariant every i, outcome in outcomes {
+      if pairs[i] is none and is_recent_news(report[i], old self, now) {
+        has_started(report[i], outcome, @tracks, old self)
+      }
+    }
+
+    prove if pairs[at] is some(k) { identical(@tracks[k], known[k]) }
+    outcomes.push(@apply(estimate, pairs[at], now))
+  }
+
+  outcomes
+}
+
 // Repeats take part too. If a report has an echo of a track and a new ball beside it, the echo
 // keeps the new ball out of that track.
 fn Tracker.pair_up(self, report: [Estimate], now: Time) -> List<Size?> {
+  claim result.size == report.size and matching.is_one_to_one(result)
+  claim every i, pair in result {
+    if pair is some(k) {
+      k < @tracks.size and is_near(report[i], @tracks[k], now, @tuning)
+    }
+  }
+
   beliefs = report.map(estimate => {
     if estimate.is_expired(now, @tuning) { none } else { some(estimate.belief_at(now, @tuning)) }
   })
@@ -87,7 +203,24 @@ fn Tracker.apply(edit self, estimate: Estimate, pair: Size?, now: Time) -> Outco
 }
 
 fn Tracker.remember(edit self, report: [Estimate], outcomes: [Outcome]) {
+  claim identical(@tracks, old @tracks)
+  claim every sighting: Sighting {
+    if (old @heard).has(sighting) { @heard.has(sighting) }
+  }
+
+  claim every estimate in report {
+    is_repeat(estimate, @heard) and @heard.has(estimate.fingerprint())
+  }
+
   for at, estimate in report {
+    invariant every sighting: Sighting {
+      if (old @heard).has(sighting) { @heard.has(sighting) }
+    }
+
+    invariant every done in report[..at] {
+      is_repeat(done, @heard) and @heard.has(done.fingerprint())
+    }
+
     @heard.add(estimate.history.listed, outcomes[at].track)
     @heard.add([estimate.fingerprint()], outcomes[at].track)
   }
