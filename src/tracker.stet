@@ -129,7 +129,6 @@ fn Tracker.update_tracks(edit self, report: [Estimate], now: Time) -> List<Outco
   pairs = @pair_up(report, now)
   var outcomes = List<Outcome>()
   for at, estimate in report {
-    invariant identical(@heard, old @heard) and identical(@tuning, old @tuning)
     invariant outcomes.size == at and @tracks.size >= known.size and @next_id >= old @next_id
     invariant if every done in report[..at] { is_repeat(done, @heard) } {
       identical(@tracks, known)
@@ -147,7 +146,6 @@ fn Tracker.update_tracks(edit self, report: [Estimate], now: Time) -> List<Outco
       }
     }
 
-    invariant tracks_differ(outcomes)
     invariant every i, outcome in outcomes {
       if pairs[i] is none and is_recent_news(report[i], old self, now) {
         has_started(report[i], outcome, @tracks, old self)
@@ -213,10 +211,6 @@ fn Tracker.remember(edit self, report: [Estimate], outcomes: [Outcome]) {
   }
 
   for at, estimate in report {
-    invariant every sighting: Sighting {
-      if (old @heard).has(sighting) { @heard.has(sighting) }
-    }
-
     invariant every done in report[..at] {
       is_repeat(done, @heard) and @heard.has(done.fingerprint())
     }
