@@ -2,7 +2,7 @@
 
 ## Open questions
 1. **What if an estimate is far from every track, and holds only sightings that were heard before?** The spec's first rule says that it adds no certainty, and its third says that it starts a track. Here the first wins, and the estimate is ignored. Otherwise a late echo of a rolling ball would leave a phantom ball behind it. In the same way, repeats alone never split a track in two.
-2. **How far does "by any route" reach when a friend drops the record of sightings?** The node still knows an exact copy of an estimate that it was sent. Anything else can't be told from news, so it gets covariance intersection, as the spec asks. That can tighten a track, but it averages the two sources' information and never adds it, so nothing is counted twice.
+2. **How far does "by any route" reach when a friend drops the record of sightings?** The node still knows an exact copy of an estimate that it was sent. Anything else can't be told from news, and nor can a sighting that first came in unnamed and later arrives by name. Those get covariance intersection, as the spec asks. That can tighten a track, but it averages the two sources' information and never adds it, so nothing is counted twice.
 3. **Should a ball ever leave the map?** The spec doesn't say, but balls get picked up. Here it leaves a minute after its newest sighting, and an estimate that old is ignored.
 
 ## Rules that must always hold
@@ -11,3 +11,15 @@
 3. An estimate too far from every known object starts a new track and moves none of the others.
 4. Independent estimates are combined fully. If their histories overlap or are unknown, they're combined cautiously.
 5. A ball that nobody sees only gets less certain.
+
+## Other rules
+- Matching takes a whole report at once. Within the gate, an estimate prefers a track that its sightings went to before, and then the likeliest one.
+- Two tracks are never joined. If one ball gets two, the spare leaves only when nothing has matched it for `--forget-after`.
+- A track has no velocity. A ball that's kicked beyond the gate starts a new track, and the old one fades.
+- Drift since both sides saw a ball is an error that they share, so a full combination doesn't average it away. The allowance is approximate, and a very late sighting may add nothing.
+- Covariance intersection picks the weight that leaves the smallest ellipse. If one side is surer in every direction it wins outright, and equal sides meet halfway.
+- An estimate that doesn't name its newest sighting is given one from the robot `?`, which shows in the map.
+- An id is never used again until the node restarts.
+- A coordinate is within 10,000 m of the origin. A variance is at least 1e-8 m² in every direction, and fusion never goes below that. `xx` and `yy` are at most 10,000 m². A track or an estimate that moves or ages out of these ranges expires.
+- A line is at most 2 MiB. A report has at most 500 estimates, and the map at most 500 tracks. A robot's name is 1 to 64 bytes with no control characters, and an index fits in 32 bits, unsigned. An unknown field is refused.
+- The node remembers up to a million sightings at once, and each estimate counts as one more. Those older than `--forget-after` are dropped, and any sighting that old counts as heard.

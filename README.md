@@ -1,3 +1,88 @@
 # Robot Sighting Fusion
 
-A teammate node that combines robots' estimates of where the balls are. A robot sends a report over TCP, as one line of JSON, and gets the shared map back.
+A teammate node that combines robots' estimates of where the balls are, without growing falsely confident when its own information comes back through a friend. A robot sends a report over TCP, as one line of JSON, and gets the shared map back.
+
+## Running it
+
+    stet build
+    tmp/main --listen 127.0.0.1:5800
+
+| Option | Default | Meaning |
+|-|-|-|
+| `--drift` | 0.1 | How far a ball may roll in a second: a standard deviation, in meters. Each second adds its square to a track's variance. |
+| `--gate` | 5 | An estimate more than this many standard deviations from a track is too far from it. Both uncertainties count. |
+| `--forget-after` | 60s | How long a ball stays on the map after its newest sighting. |
+
+There's no sign-in, so listen only on the club's own network. The map is in memory, and a restart empties it.
+
+This Python sends Ada's sighting, then Bo's, and then the node's own map:
+
+```python
+import json, socket
+
+node = socket.create_connection(("127.0.0.1", 5800)).makefile("rw")
+
+def call(estimates):
+    print(json.dumps({"estimates": estimates}), file=node, flush=True)
+    return json.loads(node.readline())
+
+def show(reply):
+    ball = reply["tracks"][0]["estimate"]
+    print(reply["outcomes"], round(ball["x"], 2), round(ball["covariance"]["xx"], 2))
+    return ball
+
+now = call([])["time_ms"]
+for robot, x in [("ada", 2.0), ("bo", 2.2)]:
+    ball = show(call([{
+        "time_ms": now, "x": x, "y": 1.0,
+        "covariance": {"xx": 0.04, "xy": 0, "yy": 0.04},
+        "sightings": [{"robot": robot, "time_ms": now, "index": 0}],
+    }]))
+show(call([ball]))
+```
+
+    [{'action': 'started', 'track': 1}] 2 0.04
+    [{'action': 'fused', 'track': 1}] 2.1 0.02
+    [{'action': 'repeat', 'track': 1}] 2.1 0.02
+
+## The protocol
+
+A report is `{"estimates": [...]}`, with one estimate for each ball. An empty one just fetches the map.
+
+| An estimate's field | Meaning |
+|-|-|
+| `time_ms` | When the position and covariance applied. |
+| `x`, `y` | Meters, in field coordinates that all the robots share. |
+| `covariance` | `xx`, `xy` and `yy`, in square meters. |
+| `sightings` | The original sightings that went into it. Each has the `robot` that saw the ball, the `time_ms` of that camera frame, and the ball's `index` in the frame. Never change these when you pass one on. Leave the list out if the history is unknown. |
+| `unlisted_until_ms` | Only for a list that's incomplete: any sighting made up to this time may be in the estimate too. |
+
+**Times are on the node's clock,** which starts at the Unix time. Take `time_ms` from your last reply, and add the time since it arrived.
+
+The reply has `time_ms`, `tracks` and `outcomes`. Each track has an `id` and an `estimate` in the form above, aged to the present, which names its 16 newest sightings. If you build on a track, pass on its `sightings` and `unlisted_until_ms` along with your own sightings. Each outcome, in the report's order, has the `track` that the estimate matched, if any, and an `action`:
+
+| Action | Meaning |
+|-|-|
+| `started` | No free track was near, so it has a new one. |
+| `fused` | It was independent of its track, and was combined fully. |
+| `intersected` | The histories overlap or are unknown, so it got covariance intersection. |
+| `repeat` | The node had heard all its sightings. It changed nothing. |
+| `expired` | It's too old to be on the map. It changed nothing. |
+
+A refused report changes nothing, and gets `{"error": ..., "message": ...}`. The errors are `from_the_future`, `too_many_tracks`, `too_many_sightings`, `bad_request` and `busy`. The last two close the connection, as does a minute of silence. NOTES.md has the limits.
+
+## What's proved
+
+These hold for every report that the tracker (src/tracker.stet) accepts.
+- Once a sighting has been heard by name, it always counts as heard. A report of such sightings leaves the tracks exactly as an empty report would.
+- Two estimates in one report never get the same track, and a track takes in at most one of them. This rests on the matching library using each track once, which is checked on every call.
+- Apart from expiring, a track is changed only by an estimate that's near it and isn't a repeat. A recent, new estimate that's far from every track starts a new one, with exactly its position and uncertainty.
+- An estimate is combined fully exactly when its history is complete and none of its sightings was heard before, or could have reached that track unnamed. Keeping track of the unnamed ones is only tested.
+- A track's history covers every sighting that went into it, even after it's shortened.
+
+## What's only tested
+
+- The arithmetic: what counts as near or expired, aging, and both kinds of fusion, which are compared with the textbook formulas.
+- That matching finds the likeliest pairs, and that an exact copy with no history is known as a repeat.
+- That the map is about as sure as its true errors allow, in simulated practices with late reports and with nodes that pass their maps around.
+- The server: its JSON, refusals, robots that call at once, and the largest reports.
