@@ -3,7 +3,6 @@
 // Any two ellipses have a pair of axes along which both are uncorrelated. Working along those turns
 // each method into a formula on single numbers. No matrix is inverted or subtracted, so long, thin
 // ellipses stay accurate.
-import arrays
 import ./belief { Belief, Covariance }
 
 // Variances whose ratio is this close to 1 differ only by rounding.
@@ -79,16 +78,15 @@ fn common_axes(first: Belief, second: Belief) -> (Axis, Axis) {
   // A circle can be turned freely, so turn it to the second ellipse's axes.
   angle = (2.0 * xy).atan2(xx - yy) / 2.0
   major = (xx + yy + (xx - yy).hypot(2.0 * xy)) / 2.0
-  [u, v] = arrays.map(
-    [(angle.cos(), angle.sin(), major), (-angle.sin(), angle.cos(), determinant / major)],
-    ((cos, sin, variance)) => Axis {
-      unit: Vector { x: width * cos, y: shear * width * cos + height * sin },
-      offset: cos * dx + sin * dy,
-      variance,
-      per_meter: (cos / width - shear * sin / height).powi(2) + (sin / height).powi(2),
-    },
-  )
-  (u, v)
+  turned = [(angle.cos(), angle.sin(), major), (-angle.sin(), angle.cos(), determinant / major)]
+  axes = turned.map(((cos, sin, variance)) => Axis {
+    unit: Vector { x: width * cos, y: shear * width * cos + height * sin },
+    offset: cos * dx + sin * dy,
+    variance,
+    per_meter: (cos / width - shear * sin / height).powi(2) + (sin / height).powi(2),
+  })
+
+  (axes[0], axes[1])
 }
 
 // Blends along each axis, and returns to the field's coordinates.

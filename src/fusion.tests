@@ -1,4 +1,3 @@
-import arrays
 import math { pi }
 import random { Rng }
 import ./samples { circle, ellipse, is_close, variance_toward }
@@ -86,11 +85,11 @@ test "the most extreme ellipses stay valid, and don't get too sure in any direct
       expect variance_toward(full, direction) <= 1.001 * surer + 1e-8
       expect variance_toward(cautious, direction) + 1e-8 >= 0.999 * variance_toward(full, direction)
 
-      [p, q, r] = arrays.map([a, b, cautious], belief => {
+      information = [a, b, cautious].map(belief => {
         variance_toward(Belief { ..belief, covariance: inverse(belief.covariance, 1.0) }, direction)
       })
 
-      expect r <= 1.001 * max(p, q)
+      expect information[2] <= 1.001 * max(information[0], information[1])
     }
   }
 }
