@@ -137,3 +137,54 @@ test "a far estimate starts a track and moves no other" {
   expect tracker.actions([seen([sighting("bo", 0)], 5.01, 0.5)], 0) == [:started]
   expect tracker.shows(0, [circle(2.0, 0.0, 0.5), circle(5.01, 0.0, 0.5)])
 }
+
+const no_drift = Tuning { drift: 0.0 }
+
+// A ball in Ada's frame at time 0.
+fn ada(index: u32) -> Sighting { sighting("ada", 0, index) }
+
+// Returns the outcomes in the form "fused 1, repeat".
+fn Tracker.answer(edit self, report: [Estimate], now: Time) -> Text {
+  @absorb(report, now)
+    .map(outcome => outcome.action.name + (outcome.track.map(id => " {id}") else ""))
+    .join(", ")
+}
+
+test "two balls of one frame stay two when they arrive apart" {
+  var tracker = Tracker(no_drift)
+  both = [seen([ada(0)], 2.0), seen([ada(1)], 3.0)]
+  expect tracker.answer([both[0]], 0) == "started 1"
+  expect tracker.answer([both[1]], 0) == "started 2"
+  expect tracker.answer(both, 0) == "repeat 1, repeat 2"
+  expect tracker.shows(0, [circle(2.0, 0.0, 0.04), circle(3.0, 0.0, 0.04)])
+}
+
+test "a frame's second ball is matched among the other tracks" {
+  var tracker = Tracker(no_drift)
+  _ = tracker.absorb([seen([sighting("bo", 0, 0)], 2.0), seen([sighting("bo", 0, 1)], 3.0)], 0)
+  expect tracker.answer([seen([ada(0)], 2.0)], 0) == "fused 1"
+  expect tracker.answer([seen([ada(1)], 2.2)], 0) == "fused 2"
+  expect tracker.shows(0, [circle(2.0, 0.0, 0.02), circle(2.6, 0.0, 0.02)])
+}
+
+test "a track keeps out a frame's second ball, even if it no longer names the first" {
+  var tracker = Tracker(no_drift)
+  _ = tracker.absorb([seen([ada(0)], 2.0)], 0)
+  for time in 1..=20 {
+    expect tracker.answer([seen([sighting("bo", time)], 2.0)], time) == "fused 1"
+  }
+
+  expect not tracker.map_at(20)[0].estimate.history.listed.has(ada(0))
+  now = each(20, 60_000)
+  expect tracker.answer([seen([ada(1)], 2.2)], now) == "started 2"
+  expect tracker.shows(now, [circle(2.0, 0.0, 0.04 / 21.0), circle(2.2, 0.0, 0.04)])
+}
+
+test "different frames and made-up names keep nothing apart" {
+  var tracker = Tracker(no_drift)
+  _ = tracker.absorb([seen([ada(0)], 2.0)], 0)
+  expect tracker.answer([seen([sighting("ada", 1, 1)], 2.2)], 1) == "fused 1"
+  expect tracker.answer([unknown(0, 20.0)], 1) == "started 2"
+  expect tracker.answer([unknown(0, 20.2)], 1) == "intersected 2"
+  expect tracker.shows(1, [circle(2.1, 0.0, 0.02), circle(20.1, 0.0, 0.04)])
+}
