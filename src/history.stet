@@ -13,6 +13,10 @@ pub type RobotName = Text
 pub data Sighting { time: Time, robot: RobotName, index: u32 }
 pub Sighting is Json { time as "time_ms" }
 
+pub spec fn Sighting.is_other_ball(self, other: Sighting) -> Bool {
+  @robot != "?" and @robot == other.robot and @time == other.time and @index != other.index
+}
+
 pub data History {
   listed: List<Sighting>,
   unlisted_until: Time? = none,  // Any sighting made up to this time may be in it too.

@@ -67,6 +67,17 @@ pub fn Tracker.absorb(edit self, report: [Estimate], now: Time) -> List<Outcome>
   // **Two balls.** Two estimates never get the same track.
   claim if succeeds { result.size == report.size and tracks_differ(result) }
 
+  // **One frame.** Nor do two balls of a frame that arrive in different reports.
+  claim if succeeds {
+    every i, estimate in report {
+      if result[i].track is some(id) {
+        every sighting in estimate.history.listed {
+          if is_recent(sighting, now, old @tuning) { not is_second_ball(sighting, id, old @heard) }
+        }
+      }
+    }
+  }
+
   // **Far away.** News that's far from every track starts one of its own.
   claim if succeeds {
     every i, estimate in report {

@@ -188,3 +188,54 @@ test "different frames and made-up names keep nothing apart" {
   expect tracker.answer([unknown(0, 20.2)], 1) == "intersected 2"
   expect tracker.shows(1, [circle(2.1, 0.0, 0.02), circle(20.1, 0.0, 0.04)])
 }
+
+// With so few names and places, estimates often share a frame, a sighting or a track.
+type Choice = u8 where it < 3
+data Name { is_bo: Bool, is_later: Bool, index: Choice }
+data Relayed { first: Name, second: Name?, place: Choice }
+type Report = List<Relayed> where 1 <= it.size <= 2
+
+fn Name.sighting(self) -> Sighting {
+  sighting(if @is_bo { "bo" } else { "ada" }, if @is_later { 1 } else { 0 }, @index)
+}
+
+fn Relayed.estimate(self) -> Estimate {
+  names = [some(@first), @second].filter_map(name => name?.sighting())
+  seen(names, [2.0, 2.2, 9.0][@place])
+}
+
+fn are_two_balls(a: Sighting, b: Sighting) -> Bool {
+  a != b and a == Sighting { ..b, index: a.index }
+}
+
+test "however a frame's balls are relayed, the node is never the one to mix them" (
+  reports: List<Report>,
+) {
+  var tracker = Tracker(no_drift), taken = Map<Int, List<Sighting>>()
+  for relayed in reports {
+    report = relayed.map(each => each.estimate())
+    (map, before) = (tracker.map_at(1), copy taken)
+    for at, outcome in tracker.absorb(report, 1) {
+      if outcome.action is :repeat { continue }
+      id = outcome.track else panic("news gets a track")
+      names = report[at].history.listed
+      edit held = taken.get_or_insert(id, [])
+
+      // Only a friend can bring them together, by mixing a known ball with one from this track.
+      for name in names {
+        if held.any(other => are_two_balls(name, other)) {
+          expect before.any((_, all) => all.has(name)) and names.any(each => held.has(each))
+        }
+      }
+
+      held.extend(names)
+
+      // Nothing else keeps a lone estimate from a track that it's near.
+      if report.size > 1 or outcome.action is not :started { continue }
+      for track in map {
+        expect (track.estimate.belief.x - report[at].belief.x).abs() > 1.0
+          or before[track.id].any(other => names.any(name => are_two_balls(name, other)))
+      }
+    }
+  }
+}

@@ -5,9 +5,20 @@ spec fn is_repeat(estimate: Estimate, heard: Heard) -> Bool {
   every sighting in estimate.history.listed { heard.has(sighting) }
 }
 
+spec fn is_recent(sighting: Sighting, now: Time, tuning: Tuning) -> Bool {
+  now - sighting.time <= tuning.forget_after.ms()
+}
+
+// The sighting is new, and another ball of its frame first went to this track.
+spec fn is_second_ball(sighting: Sighting, id: Int, heard: Heard) -> Bool {
+  not heard.has(sighting) and any other: Sighting {
+    sighting.is_other_ball(other) and heard.track_of(other) == id
+  }
+}
+
 spec fn is_recent_news(estimate: Estimate, before: Tracker, now: Time) -> Bool {
   not estimate.is_expired(now, before.tuning) and any sighting in estimate.history.listed {
-    not before.heard.has(sighting) and now - sighting.time <= before.tuning.forget_after.ms()
+    not before.heard.has(sighting) and is_recent(sighting, now, before.tuning)
   }
 }
 
