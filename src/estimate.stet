@@ -1,7 +1,7 @@
 // What a robot, or the node, knows about one ball.
 import fnv
 import ./belief { Belief }
-import ./history { History, Sighting }
+import ./history { History, Sighting, unknown_robot }
 import ./node_clock { Time }
 import ./tuning { Tuning }
 
@@ -31,7 +31,7 @@ fn made_up_sighting(time: Time, belief: Belief) -> Sighting {
     bytes.put_le64((number + 0.0).bits())  // Adding 0 turns -0 into 0, as a friend's JSON may.
   }
 
-  Sighting { time, robot: "?", index: fnv.hash_32(bytes) }
+  Sighting { time, robot: unknown_robot, index: fnv.hash_32(bytes) }
 }
 
 pub fn Estimate.belief_at(self, later: Time, tuning: Tuning) -> Belief {

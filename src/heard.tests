@@ -15,3 +15,12 @@ test "a sighting stays with the track that it first went to" {
   heard.add([sighting("ada", 1)], 8)
   expect heard.track_of(sighting("ada", 1)) == 7
 }
+
+test "a frame is forgotten along with its sightings" {
+  var heard = Heard()
+  heard.add([sighting("ada", 4999), sighting("ada", 5000)], 7)
+  heard.forget_before(5000)
+  heard.add([sighting("ada", 4999, 1), sighting("ada", 5000, 1)], 8)
+  expect heard.frames.size() == 1
+  expect heard.tracks_of_other_balls([sighting("ada", 5000, 2)]) == Set.of([7, 8])
+}

@@ -13,6 +13,16 @@ pub type RobotName = Text
 pub data Sighting { time: Time, robot: RobotName, index: u32 }
 pub Sighting is Json { time as "time_ms" }
 
+// The robot in the names that a node makes up.
+pub const unknown_robot: RobotName = "?"
+
+pub data Frame { time: Time, robot: RobotName }
+
+// A made-up name has no frame.
+pub fn Sighting.frame(self) -> Frame? {
+  if @robot == unknown_robot { none } else { Frame { time: @time, robot: @robot } }
+}
+
 pub spec fn Sighting.is_other_ball(self, other: Sighting) -> Bool {
   @robot != "?" and @robot == other.robot and @time == other.time and @index != other.index
 }

@@ -20,12 +20,14 @@ pub spec fn is_one_to_one(pairs: [Size?]) -> Bool {
 
 // Returns the position of each estimate's track, if it has one. It solves the whole report at once,
 // for the likeliest pairs in which no track is used twice. A pair that `is_related` by its history
-// comes before one that's only near. An estimate that's none is left out.
+// comes before one that's only near. An estimate that's none is left out, and so is a pair that
+// `is_barred`.
 pub fn pair_up(
   estimates: [Belief?],
   tracks: [Belief],
   gate: F64,
   is_related: fn(Size, Size) -> Bool,
+  is_barred: pure fn(Size, Size) -> Bool,
 ) -> List<Size?> {
   claim result.size == estimates.size
   claim is_one_to_one(result)
@@ -34,10 +36,11 @@ pub fn pair_up(
       column < tracks.size
         and estimates[row] is some(belief)
         and belief.is_near(tracks[column], gate)
+        and not is_barred(row, column)
     }
   }
 
-  candidates = find_candidates(estimates, tracks, gate)
+  candidates = find_candidates(estimates, tracks, gate, is_barred)
   unpaired: List<Size?> = List.filled(estimates.size, none)
   best = candidates.map(pair => pair.vagueness).min() else return unpaired
   worst = candidates.map(pair => pair.vagueness + gate * gate).max() else return unpaired
@@ -51,12 +54,13 @@ pub fn pair_up(
       u32(if is_related(row, column) { cost } else { cost + unrelated_cost })
   }
 
-  // The solver pairs all that it can, so drop its pairs that are outside the gate.
+  // The solver pairs all that it can, so drop its pairs that are barred or outside the gate.
   var pairs = List<Size?>()
   for row, proposed in graph.min_cost_assignment(estimates.size, tracks.size, costs) {
     if proposed is some(column)
         and estimates[row] is some(belief)
-        and belief.is_near(tracks[column], gate) {
+        and belief.is_near(tracks[column], gate)
+        and not is_barred(row, column) {
       if pairs.has(Int(column)) { panic("the solver uses each column once") }
       pairs.push(Int(column))
     } else {
@@ -67,12 +71,17 @@ pub fn pair_up(
   pairs
 }
 
-fn find_candidates(estimates: [Belief?], tracks: [Belief], gate: F64) -> List<Candidate> {
+fn find_candidates(
+  estimates: [Belief?],
+  tracks: [Belief],
+  gate: F64,
+  is_barred: fn(Size, Size) -> Bool,
+) -> List<Candidate> {
   var candidates = List<Candidate>()
   for row, estimate in estimates {
     belief = estimate else continue
     for column, track in tracks {
-      if not belief.is_near(track, gate) { continue }
+      if not belief.is_near(track, gate) or is_barred(row, column) { continue }
       gap = belief.minus(track)
       candidates.push(Candidate {
         row,

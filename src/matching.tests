@@ -1,12 +1,18 @@
 import ./samples { circle }
 
 // Balls along a line, with a meter between two of them as one standard deviation.
-fn pair_along(estimates: [F64], tracks: [F64], related: [(Int, Int)] = []) -> List<Size?> {
+fn pair_along(
+  estimates: [F64],
+  tracks: [F64],
+  related: [(Int, Int)] = [],
+  barred: [(Int, Int)] = [],
+) -> List<Size?> {
   pair_up(
     estimates.map(x => some(circle(x, 0.0, 0.5))),
     tracks.map(x => circle(x, 0.0, 0.5)),
     5.0,
     (row, column) => related.has((row, column)),
+    (row, column) => barred.has((row, column)),
   )
 }
 
@@ -28,12 +34,18 @@ test "a report that's shifted sideways keeps its order" {
 
 test "a stale track doesn't take an estimate from a sharp one" {
   tracks = [circle(0.5, 0.0, 0.6), circle(0.0, 0.0, 0.001)]
-  expect pair_up([some(circle(0.08, 0.0, 0.0025))], tracks, 5.0, (_, _) => false) == [some(1)]
+  estimate = some(circle(0.08, 0.0, 0.0025))
+  expect pair_up([estimate], tracks, 5.0, (_, _) => false, (_, _) => false) == [some(1)]
 }
 
 test "a shared history counts for more than nearness, but only within the gate" {
   expect pair_along([4.0, 0.0], [0.0, 6.0], related: [(0, 0)]) == [some(0), none]
   expect pair_along([9.0], [0.0], related: [(0, 0)]) == [none]
+}
+
+test "a barred pair is never made, and leaves its track to another estimate" {
+  expect pair_along([0.0], [0.0], related: [(0, 0)], barred: [(0, 0)]) == [none]
+  expect pair_along([0.0, 4.0], [0.0], barred: [(0, 0)]) == [none, some(0)]
 }
 
 // Tries every way to pair them up. An unpaired estimate costs as much as one at the gate's edge.

@@ -59,6 +59,15 @@ pub fn Tracker.absorb(edit self, report: [Estimate], now: Time) -> List<Outcome>
     }
   }
 
+  // A recent sighting stays with the track that it first went to.
+  claim if succeeds {
+    every sighting: Sighting {
+      if is_recent(sighting, now, old @tuning) {
+        has_first_track(sighting, report, result, old @heard, @heard)
+      }
+    }
+  }
+
   // **Repeats.** A report of repeats leaves the tracks as silence would have.
   claim if succeeds and every estimate in report { is_repeat(estimate, old @heard) } {
     identical(@tracks, known)
@@ -70,9 +79,9 @@ pub fn Tracker.absorb(edit self, report: [Estimate], now: Time) -> List<Outcome>
   // **One frame.** Nor do two balls of a frame that arrive in different reports.
   claim if succeeds {
     every i, estimate in report {
-      if result[i].track is some(id) {
+      if result[i].track is some(id) and id < old @next_id {
         every sighting in estimate.history.listed {
-          if is_recent(sighting, now, old @tuning) { not is_second_ball(sighting, id, old @heard) }
+          if is_recent(sighting, now, old @tuning) { not (old @heard).is_second_ball(sighting, id) }
         }
       }
     }
@@ -118,6 +127,20 @@ fn Tracker.update_tracks(edit self, report: [Estimate], now: Time) -> List<Outco
 
   claim if succeeds and every estimate in report { is_repeat(estimate, @heard) } {
     identical(@tracks, known)
+  }
+
+  claim if succeeds {
+    every i, estimate in report {
+      if result[i].track is some(id) and id < old @next_id {
+        not brings_second_ball(estimate, id, @heard)
+      }
+    }
+  }
+
+  claim if succeeds {
+    every i, outcome in result {
+      if outcome.action is :repeat { is_repeat(report[i], @heard) }
+    }
   }
 
   // A track either stays exactly as it was, or takes in just one estimate.
@@ -176,7 +199,9 @@ fn Tracker.pair_up(self, report: [Estimate], now: Time) -> List<Size?> {
   claim result.size == report.size and matching.is_one_to_one(result)
   claim every i, pair in result {
     if pair is some(k) {
-      k < @tracks.size and is_near(report[i], @tracks[k], now, @tuning)
+      k < @tracks.size
+        and is_near(report[i], @tracks[k], now, @tuning)
+        and not brings_second_ball(report[i], @tracks[k].id, @heard)
     }
   }
 
@@ -188,12 +213,36 @@ fn Tracker.pair_up(self, report: [Estimate], now: Time) -> List<Size?> {
     Set.of(estimate.history.listed.filter_map(sighting => @heard.track_of(sighting)))
   })
 
+  barred_ids = List.filled_by(report.size, at => @barred_ids(report[at], related_ids[at], now))
   matching.pair_up(
     beliefs,
     @tracks.map(track => track.estimate.belief_at(now, @tuning)),
     @tuning.gate,
     (row, column) => related_ids[row].has(@tracks[column].id),
+    (row, column) => barred_ids[row].has(@tracks[column].id),
   )
+}
+
+// Returns the tracks that an estimate can't join, since they hold another ball from its frames.
+fn Tracker.barred_ids(self, estimate: Estimate, related_ids: Set<Int>, now: Time) -> Set<Int> {
+  claim every id: Int {
+    if brings_second_ball(estimate, id, @heard) { result.has(id) }
+  }
+
+  unheard = estimate.history.listed.filter(sighting => not @heard.has(sighting))
+  barred = @heard.tracks_of_other_balls(unheard)
+  if unheard.is_empty() or unheard.size == estimate.history.listed.size { return barred }
+
+  // Sightings that were heard before don't bar a related track. A friend who matched them another
+  // way has already mixed the balls, and each such disagreement would start a phantom one.
+  belief = estimate.belief_at(now, @tuning)
+  is_near_unrelated = @tracks.any(track => {
+    belief.is_near(track.estimate.belief_at(now, @tuning), @tuning.gate)
+      and not related_ids.has(track.id)
+  })
+
+  if not is_near_unrelated { return barred }  // This saves searching a long history.
+  barred.union(@heard.tracks_of_other_balls(estimate.history.listed).difference(related_ids))
 }
 
 fn Tracker.apply(edit self, estimate: Estimate, pair: Size?, now: Time) -> Outcome {
@@ -212,6 +261,11 @@ fn Tracker.apply(edit self, estimate: Estimate, pair: Size?, now: Time) -> Outco
 }
 
 fn Tracker.remember(edit self, report: [Estimate], outcomes: [Outcome]) {
+  proved require outcomes.size == report.size
+  proved require every i, outcome in outcomes {
+    if outcome.action is :repeat { is_repeat(report[i], @heard) }
+  }
+
   claim identical(@tracks, old @tracks)
   claim every sighting: Sighting {
     if (old @heard).has(sighting) { @heard.has(sighting) }
@@ -221,13 +275,23 @@ fn Tracker.remember(edit self, report: [Estimate], outcomes: [Outcome]) {
     is_repeat(estimate, @heard) and @heard.has(estimate.fingerprint())
   }
 
+  claim every sighting: Sighting {
+    has_first_track(sighting, report, outcomes, old @heard, @heard)
+  }
+
   for at, estimate in report {
+    invariant every sighting: Sighting {
+      has_first_track(sighting, report[..at], outcomes, old @heard, @heard)
+    }
+
     invariant every done in report[..at] {
       is_repeat(done, @heard) and @heard.has(done.fingerprint())
     }
 
-    @heard.add(estimate.history.listed, outcomes[at].track)
-    @heard.add([estimate.fingerprint()], outcomes[at].track)
+    // A repeat may match a track, but doesn't go into it.
+    Outcome { action, track } = outcomes[at]
+    @heard.add(estimate.history.listed, if action is :repeat { none } else { track })
+    @heard.add([estimate.fingerprint()], track)
   }
 
   if @heard.size() > max_sightings { fail Refusal.too_many_sightings }

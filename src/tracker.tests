@@ -189,6 +189,40 @@ test "different frames and made-up names keep nothing apart" {
   expect tracker.shows(1, [circle(2.1, 0.0, 0.02), circle(20.1, 0.0, 0.04)])
 }
 
+test "an estimate that mixes two balls stays one, and a friend can build on it" {
+  var tracker = Tracker(no_drift)
+  expect tracker.answer([seen([ada(0), ada(1)], 2.5)], 0) == "started 1"
+  expect tracker.answer([seen([ada(0), ada(1), sighting("bo", 0)], 2.5)], 0) == "intersected 1"
+  expect tracker.answer([seen([ada(1), ada(2)], 2.5)], 0) == "started 2"
+}
+
+test "a friend who mixed two balls that are on the map starts no third" {
+  var tracker = Tracker(no_drift)
+  _ = tracker.absorb([seen([ada(0)], 2.0), seen([ada(1)], 3.0)], 0)
+  expect tracker.answer([seen([ada(0), ada(1), sighting("bo", 0)], 2.9)], 0) == "intersected 2"
+}
+
+test "other news doesn't carry a known ball into the track of another from its frame" {
+  var tracker = Tracker(no_drift)
+  _ = tracker.absorb([seen([ada(0)], 2.0), seen([ada(1)], 9.0)], 0)
+  expect tracker.answer([seen([ada(1), sighting("bo", 0)], 2.2)], 0) == "started 3"
+}
+
+test "a ball that went into two tracks keeps the rest of its frame out of both" {
+  var tracker = Tracker(no_drift)
+  _ = tracker.absorb([seen([ada(0)], 2.0)], 0)
+  expect tracker.answer([seen([ada(0), sighting("bo", 0)], 9.0)], 0) == "started 2"
+  expect tracker.answer([seen([ada(0), sighting("cy", 0)], 9.0)], 0) == "intersected 2"
+  expect tracker.answer([seen([ada(1)], each(2.0, 9.0))], 0) == "started 3"
+}
+
+test "a repeat keeps nothing out of the track that it only matched" {
+  var tracker = Tracker(no_drift)
+  _ = tracker.absorb([seen([ada(0)], 2.0), seen([sighting("bo", 0)], 9.0)], 0)
+  expect tracker.answer([seen([ada(0)], 9.0)], 0) == "repeat 2"
+  expect tracker.answer([seen([ada(1)], 9.0)], 0) == "fused 2"
+}
+
 // With so few names and places, estimates often share a frame, a sighting or a track.
 type Choice = u8 where it < 3
 data Name { is_bo: Bool, is_later: Bool, index: Choice }

@@ -9,11 +9,29 @@ spec fn is_recent(sighting: Sighting, now: Time, tuning: Tuning) -> Bool {
   now - sighting.time <= tuning.forget_after.ms()
 }
 
-// The sighting is new, and another ball of its frame first went to this track.
-spec fn is_second_ball(sighting: Sighting, id: Int, heard: Heard) -> Bool {
-  not heard.has(sighting) and any other: Sighting {
-    sighting.is_other_ball(other) and heard.track_of(other) == id
+// A sighting that's newly heard has the track of an estimate that named it. Any other keeps its
+// own.
+spec fn has_first_track(
+  sighting: Sighting,
+  report: [Estimate],
+  outcomes: [Outcome],
+  before: Heard,
+  after: Heard,
+) -> Bool {
+  if sighting.robot == "?" or before.has_forgotten(sighting) { return true }
+  if before.has(sighting) or not after.has(sighting) {
+    return after.track_of(sighting) == before.track_of(sighting)
   }
+
+  any i, estimate in report {
+    estimate.history.listed.has(sighting)
+      and i < outcomes.size
+      and after.track_of(sighting) == outcomes[i].track
+  }
+}
+
+spec fn brings_second_ball(estimate: Estimate, id: Int, heard: Heard) -> Bool {
+  any sighting in estimate.history.listed { heard.is_second_ball(sighting, id) }
 }
 
 spec fn is_recent_news(estimate: Estimate, before: Tracker, now: Time) -> Bool {

@@ -38,7 +38,7 @@ fn many_robots(port: net.Port) {
   now = ask(port, report([])).at("time_ms").int()
   robots = List.filled_by(100, _ => net.connect("127.0.0.1", port))
   for i, robot in robots {
-    robot.add("{report([estimate(now, "ada", i / 2, 1)])}\n".bytes)
+    robot.add("{report([estimate(now - i / 2, "ada", 0, 1)])}\n".bytes)
   }
 
   for robot in robots {
@@ -54,9 +54,12 @@ fn many_robots(port: net.Port) {
 fn largest_map(port: net.Port) {
   now = ask(port, report([])).at("time_ms").int()
   for round, action in ["started", "fused"] {
-    line = report(List.filled_by(500, i => estimate(now, longest_name, (round * 500 + i) * 22, 22)))
+    line = report(List.filled_by(500, i => estimate(now - round, longest_name, i * 22, 22)))
     expect_all(ask(port, line.pad_end(max_line_size)), action)
   }
+
+  // Every track has a ball of this frame, so one more has nowhere to go.
+  expect_error(ask(port, report([estimate(now, longest_name, 500 * 22, 1)])), "too_many_tracks")
 
   map = ask(port, report([]))
   echo = report(map.at("tracks").items().map(track => "{track.at("estimate").json().text()}"))
