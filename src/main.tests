@@ -17,12 +17,19 @@ fn send(robot: Str, estimates: [Text]) -> Text {
 
 fn node_time() -> Int { json.parse(send("clock", [])).at("time_ms").int() }
 
-fn ball_at(time: Int, x: F64, sightings: [Sighting] = []) -> Text {
+const half_meter = Covariance { xx: 0.25, xy: 0.0, yy: 0.25 }
+
+fn ball_at(
+  time: Int,
+  x: F64,
+  sightings: [Sighting] = [],
+  covariance: Covariance = half_meter,
+) -> Text {
   json.object()
     .put("time_ms", time)
     .put("x", x)
     .put("y", 0)
-    .put("covariance", Covariance { xx: 0.25, xy: 0.0, yy: 0.25 })
+    .put("covariance", covariance)
     .put("sightings", copy sightings)
     .finish()
 }
@@ -58,6 +65,36 @@ test "the map that comes back through a friend is a repeat" with scenarios {
     second = send("bo", estimates_in(first))
     expect actions(second) == ["repeat", "repeat"]
     expect track_count(second) == 2 and variance(second) > variance(first)
+  })
+}
+
+fn ellipse_at(time: Int, xx: F64, yy: F64, sightings: [Sighting] = []) -> Text {
+  ball_at(time, 2.0, sightings, Covariance { xx, xy: 0.0, yy })
+}
+
+// Returns the first track without its history, moved along x by `shift`.
+fn bare_copy(reply: Str, shift: F64 = 0.0) -> Text {
+  estimate = json.parse(reply).at("tracks").item(0).at("estimate").tree()
+  covariance = json.decode<Covariance>(estimate.at("covariance").json().text())
+  ball_at(estimate.at("time_ms").int(), estimate.at("x").float() + shift, [], covariance)
+}
+
+test "a track without its history is a repeat, even after the track has changed" with scenarios {
+  scenarios.run(main, settings: ["--listen", "127.0.0.1:8090", "--drift", "0"], () => {
+    now = node_time()
+    _ = send("ada", [ellipse_at(now, 0.01, 1.0, [sighting("ada", now)])])
+    wait(10ms)
+    kept = send("ada", [])
+    for (xx, yy) in [(1.0, 0.01), (0.04, 0.001)] {
+      expect actions(send("ada", [ellipse_at(now, xx, yy)])) == ["intersected"]
+    }
+
+    before = variance(send("ada", []))
+    expect (before - 0.03857).abs() < 5e-6
+    reply = send("bo", [bare_copy(kept)])
+    expect reply.contains(`"outcomes":[{"action":"repeat","track":1}]`)
+    expect variance(reply) == before
+    expect actions(send("bo", [bare_copy(kept, shift: 0.01)])) == ["intersected"]
   })
 }
 

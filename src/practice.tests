@@ -5,7 +5,7 @@ import ./belief { Belief }
 import ./estimate { Estimate }
 import ./history { History }
 import ./node_clock { Time }
-import ./samples { circle, ellipse, sighting }
+import ./samples { circle, ellipse, sighting, without_history }
 import ./tracker { Tracker }
 import ./tuning { Tuning }
 
@@ -41,10 +41,6 @@ fn camera_frame(balls: [Belief], robot: Int, now: Time, edit rng: Rng) -> List<E
 
 fn Tracker.estimates(self, now: Time) -> List<Estimate> {
   @map_at(now).map(track => track.estimate)
-}
-
-fn without_history(estimate: Estimate) -> Estimate {
-  Estimate(estimate.time, estimate.belief, History { listed: [] })
 }
 
 // The true errors, in the map's own squared standard deviations. If it's honest, they average 2.

@@ -1,10 +1,15 @@
 // Values and comparisons that several tests share.
 import ./belief { Belief, Covariance }
-import ./history { RobotName, Sighting }
+import ./estimate { Estimate }
+import ./history { History, RobotName, Sighting }
 import ./node_clock { Time }
 
 pub fn sighting(robot: RobotName, time: Time, index: u32 = 0) -> Sighting {
   Sighting { time, robot, index }
+}
+
+pub fn without_history(estimate: Estimate) -> Estimate {
+  Estimate(estimate.time, estimate.belief, History { listed: [] })
 }
 
 pub fn circle(x: F64, y: F64, variance: F64) -> Belief {

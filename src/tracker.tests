@@ -1,6 +1,6 @@
 import ./belief { Belief }
 import ./history { History, Sighting }
-import ./samples { circle, is_close, sighting }
+import ./samples { circle, is_close, sighting, without_history }
 
 // An estimate from exactly these sightings, as of the newest.
 fn seen(sightings: [Sighting], x: F64, variance: F64 = 0.04) -> Estimate {
@@ -272,4 +272,31 @@ test "however a frame's balls are relayed, the node is never the one to mix them
       }
     }
   }
+}
+
+// Fetches the map, as a simple robot that keeps no histories does.
+fn Tracker.fetch_bare(edit self, now: Time) -> List<Estimate> {
+  _ = @absorb([], now)
+  @map_at(now).map(track => without_history(track.estimate))
+}
+
+test "the map, sent back without its history, doesn't keep a ball alive" {
+  var tracker = Tracker(Tuning { forget_after: 1s })
+  _ = tracker.absorb([seen([ada(0)], 2.0)], 0)
+  for now in [400, 800] {
+    map = tracker.fetch_bare(now)
+    expect tracker.answer(map, now) == "repeat 1"
+  }
+
+  expect tracker.fetch_bare(1001).is_empty()
+}
+
+test "a late copy of the map doesn't bring a ball back" {
+  var tracker = Tracker(Tuning { forget_after: 1s })
+  _ = tracker.absorb([seen([ada(0)], 2.0)], 0)
+  map = tracker.fetch_bare(800)
+  now = each(1700, 1800)
+  expect tracker.answer(map, now) == "repeat"
+  expect tracker.map_at(now).is_empty()
+  expect tracker.answer(map, 1801) == "expired"
 }
