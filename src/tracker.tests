@@ -1,6 +1,6 @@
 import ./belief { Belief }
 import ./history { History, Sighting }
-import ./samples { circle, is_close, sighting, without_history }
+import ./samples { circle, ellipse, is_close, sighting, without_history }
 
 // An estimate from exactly these sightings, as of the newest.
 fn seen(sightings: [Sighting], x: F64, variance: F64 = 0.04) -> Estimate {
@@ -299,4 +299,49 @@ test "a late copy of the map doesn't bring a ball back" {
   expect tracker.answer(map, now) == "repeat"
   expect tracker.map_at(now).is_empty()
   expect tracker.answer(map, 1801) == "expired"
+}
+
+data Look { place: Choice, angle: Choice, is_named: Bool, is_late: Bool }
+data Echo { reply: u8, skipped: Choice, keeps_history: Bool }
+type Step = look(Look) | wait(Choice) | echo(Echo)
+
+fn Look.estimate(self, robot: Int, now: Time) -> Estimate {
+  time = if @is_late { now - 600 } else { now }
+  belief = ellipse([2.0, 2.2, 9.0][@place], 0.0, 0.04, 0.0025, F64(@angle))
+  named = Estimate(time, belief, History { listed: [sighting("robot-{robot}", time)] })
+  if @is_named { named } else { without_history(named) }
+}
+
+test "any earlier reply can come back, with its history or without, and changes nothing" (
+  steps: List<Step>,
+  has_drift: Bool,
+) {
+  tuning = Tuning { drift: if has_drift { 0.1 } else { 0.0 }, forget_after: 1s }
+  var quiet = Tracker(tuning), noisy = Tracker(tuning), now = 1000
+  var replies: List<List<Estimate>> = [[]]
+  for at, step in steps {
+    match step {
+      :look(look) => {
+        report = [look.estimate(at, now)]
+        expect noisy.absorb(report, now) == quiet.absorb(report, now)
+      }
+      :wait(choice) => {
+        now += [1, 400, 600][choice]
+        continue
+      }
+      :echo(echo) => {
+        reply = replies[Int(echo.reply) % replies.size]
+        tracks = reply[min(Int(echo.skipped), reply.size)..]
+        report = if echo.keeps_history { copy tracks } else { tracks.map(without_history) }
+        expect noisy.actions(report, now) == report.map(estimate => {
+          if now - estimate.history.newest() > 1000 { Action.expired } else { :repeat }
+        })
+
+        _ = quiet.absorb([], now)
+      }
+    }
+
+    expect noisy.map_at(now) == quiet.map_at(now)
+    replies.push(noisy.map_at(now).map(track => track.estimate))
+  }
 }
