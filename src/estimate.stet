@@ -22,6 +22,11 @@ pub fn Estimate.new(time: Time, belief: Belief, take history: History) -> Estima
 // The name that this estimate would get if it came back without its history.
 pub fn Estimate.fingerprint(self) -> Sighting { made_up_sighting(@time, @belief) }
 
+// Whether all that's known of its history is what `new` makes of an empty one.
+pub fn Estimate.has_no_history(self) -> Bool {
+  @history.unlisted_until == @time and @history.listed == [@fingerprint()]
+}
+
 // If two hashes from the same millisecond collide, one estimate is taken for a repeat, which is
 // safe.
 fn made_up_sighting(time: Time, belief: Belief) -> Sighting {

@@ -111,6 +111,17 @@ test "robots that report at once are each counted once, however many relay them"
   })
 }
 
+test "robots that send the map back at once, without its history, add nothing" with scenarios {
+  with_server(() => {
+    _ = send("ada", [ball_at(node_time(), 1.0)])
+    replies = simulate(only: [], () => tasks.map_index(3, i => {
+      send("relay-{i}", [bare_copy(send("robot-{i}", []))])
+    }))
+
+    expect replies.flat_map(actions) == ["repeat", "repeat", "repeat"]
+  })
+}
+
 test "the map ages steadily, even if the machine's date jumps" with scenarios {
   with_server(() => {
     seen = node_time()

@@ -8,6 +8,7 @@ import ./heard { Heard }
 import ./history { Sighting }
 import ./matching
 import ./node_clock { Time }
+import ./sent { Sent }
 import ./track { Track }
 import ./tuning { Tuning }
 
@@ -24,6 +25,7 @@ pub type Tracker {
   tuning: Tuning,
   tracks: List<Track> = [],
   heard: Heard = Heard(),
+  sent: Sent,
   next_id: Int = 1,
 }
   // No id is given out twice.
@@ -32,9 +34,12 @@ pub type Tracker {
     every j in 0..i { @tracks[i].id != @tracks[j].id }
   }
 
-pub fn Tracker.new(tuning: Tuning) -> Tracker { Tracker { tuning } }
+pub fn Tracker.new(tuning: Tuning) -> Tracker { Tracker { tuning, sent: Sent(tuning) } }
 
-pub fn Tracker.visit_tables(edit self, edit visitor: Visitor) { @heard.visit_tables(edit visitor) }
+pub fn Tracker.visit_tables(edit self, edit visitor: Visitor) {
+  @heard.visit_tables(edit visitor)
+  @sent.visit_tables(edit visitor)
+}
 
 // Returns the tracks that haven't expired, with their uncertainty grown to `now`.
 pub fn Tracker.map_at(self, now: Time) -> List<Track> {
@@ -43,19 +48,20 @@ pub fn Tracker.map_at(self, now: Time) -> List<Track> {
     .map(track => Track { ..track, estimate: track.estimate.aged(now, @tuning) })
 }
 
-// Returns an outcome for each estimate, in order. `now` must never go back. After a refusal,
-// discard the tracker, since it may hold part of the report.
+// Returns an outcome for each estimate, in order, and records that `map_at(now)` is sent in reply.
+// `now` must never go back. After a refusal, discard the tracker, since it may hold part of the
+// report.
 pub fn Tracker.absorb(edit self, report: [Estimate], now: Time) -> List<Outcome> {
   spec known = (old @tracks).filter(track => not track.estimate.is_expired(now, old @tuning))
 
-  // What was heard stays heard, and that now includes all of this report.
+  // What was heard stays heard, and that now includes all of this report but the node's own tracks.
   claim every sighting: Sighting {
     if (old @heard).has(sighting) { @heard.has(sighting) }
   }
 
   claim if succeeds {
     every estimate in report {
-      is_repeat(estimate, @heard) and @heard.has(estimate.fingerprint())
+      (old self).is_own_track(estimate) or is_remembered(estimate, @heard)
     }
   }
 
@@ -69,7 +75,7 @@ pub fn Tracker.absorb(edit self, report: [Estimate], now: Time) -> List<Outcome>
   }
 
   // **Repeats.** A report of repeats leaves the tracks as silence would have.
-  claim if succeeds and every estimate in report { is_repeat(estimate, old @heard) } {
+  claim if succeeds and every estimate in report { is_repeat(estimate, old self) } {
     identical(@tracks, known)
   }
 
@@ -101,7 +107,7 @@ pub fn Tracker.absorb(edit self, report: [Estimate], now: Time) -> List<Outcome>
   claim if succeeds {
     @tracks.size >= known.size and every k, track in known {
       identical(@tracks[k], track) or any estimate in report {
-        not is_repeat(estimate, old @heard) and is_near(estimate, track, now, old @tuning)
+        not is_repeat(estimate, old self) and is_near(estimate, track, now, old @tuning)
       }
     }
   }
@@ -109,23 +115,26 @@ pub fn Tracker.absorb(edit self, report: [Estimate], now: Time) -> List<Outcome>
   if report.any(estimate => estimate.time > now) { fail Refusal.from_the_future }
   tuning = @tuning
   @tracks.retain(track => not track.estimate.is_expired(now, tuning))
-  @heard.forget_before(now - tuning.forget_after.ms())
+  oldest_kept = now - tuning.forget_after.ms()
+  @heard.forget_before(oldest_kept)
   outcomes = @update_tracks(report, now)
 
-  // This comes last, so that one estimate doesn't make another in its report look like a repeat.
+  // This comes after, so that one estimate doesn't make another in its report look like a repeat.
   @remember(report, outcomes)
+  @sent.forget_before(oldest_kept)
+  @sent.add(@tracks, now)
   outcomes
 }
 
 fn Tracker.update_tracks(edit self, report: [Estimate], now: Time) -> List<Outcome> {
   spec known = old @tracks
 
-  claim identical(@heard, old @heard)
+  claim identical(@heard, old @heard) and identical(@sent, old @sent)
   claim if succeeds {
     result.size == report.size and @tracks.size >= known.size and tracks_differ(result)
   }
 
-  claim if succeeds and every estimate in report { is_repeat(estimate, @heard) } {
+  claim if succeeds and every estimate in report { is_repeat(estimate, old self) } {
     identical(@tracks, known)
   }
 
@@ -139,7 +148,7 @@ fn Tracker.update_tracks(edit self, report: [Estimate], now: Time) -> List<Outco
 
   claim if succeeds {
     every i, outcome in result {
-      if outcome.action is :repeat { is_repeat(report[i], @heard) }
+      if outcome.action is :repeat { is_repeat(report[i], old self) }
     }
   }
 
@@ -164,7 +173,7 @@ fn Tracker.update_tracks(edit self, report: [Estimate], now: Time) -> List<Outco
   var outcomes = List<Outcome>()
   for at, estimate in report {
     invariant outcomes.size == at and @tracks.size >= known.size and @next_id >= old @next_id
-    invariant if every done in report[..at] { is_repeat(done, @heard) } {
+    invariant if every done in report[..at] { is_repeat(done, old self) } {
       identical(@tracks, known)
     }
 
@@ -210,7 +219,8 @@ fn Tracker.pair_up(self, report: [Estimate], now: Time) -> List<Size?> {
   })
 
   related_ids = report.map(estimate => {
-    Set.of(estimate.history.listed.filter_map(sighting => @heard.track_of(sighting)))
+    first_ids = estimate.history.listed.filter_map(sighting => @heard.track_of(sighting))
+    Set.of(first_ids + @copied_ids(estimate))
   })
 
   barred_ids = List.filled_by(report.size, at => @barred_ids(report[at], related_ids[at], now))
@@ -245,9 +255,17 @@ fn Tracker.barred_ids(self, estimate: Estimate, related_ids: Set<Int>, now: Time
   barred.union(@heard.tracks_of_other_balls(estimate.history.listed).difference(related_ids))
 }
 
+// If an estimate is a track from a reply, without its history, this returns that track's id. There
+// are several if the reply had identical tracks.
+fn Tracker.copied_ids(self, estimate: Estimate) -> List<Int> {
+  if estimate.has_no_history() { @sent.ids_of(estimate.time, estimate.belief) } else { [] }
+}
+
+fn Tracker.is_own_track(self, estimate: Estimate) -> Bool { not @copied_ids(estimate).is_empty() }
+
 fn Tracker.apply(edit self, estimate: Estimate, pair: Size?, now: Time) -> Outcome {
   if estimate.is_expired(now, @tuning) { return Outcome { action: :expired, track: none } }
-  if estimate.history.listed.all(sighting => @heard.has(sighting)) {
+  if estimate.history.listed.all(sighting => @heard.has(sighting)) or @is_own_track(estimate) {
     return Outcome { action: :repeat, track: pair.map(position => @tracks[position].id) }
   }
 
@@ -263,7 +281,7 @@ fn Tracker.apply(edit self, estimate: Estimate, pair: Size?, now: Time) -> Outco
 fn Tracker.remember(edit self, report: [Estimate], outcomes: [Outcome]) {
   proved require outcomes.size == report.size
   proved require every i, outcome in outcomes {
-    if outcome.action is :repeat { is_repeat(report[i], @heard) }
+    if outcome.action is :repeat { is_repeat(report[i], self) }
   }
 
   claim identical(@tracks, old @tracks)
@@ -272,7 +290,7 @@ fn Tracker.remember(edit self, report: [Estimate], outcomes: [Outcome]) {
   }
 
   claim every estimate in report {
-    is_repeat(estimate, @heard) and @heard.has(estimate.fingerprint())
+    (old self).is_own_track(estimate) or is_remembered(estimate, @heard)
   }
 
   claim every sighting: Sighting {
@@ -280,13 +298,12 @@ fn Tracker.remember(edit self, report: [Estimate], outcomes: [Outcome]) {
   }
 
   for at, estimate in report {
-    invariant every sighting: Sighting {
-      has_first_track(sighting, report[..at], outcomes, old @heard, @heard)
+    invariant every done in report[..at] {
+      (old self).is_own_track(done) or is_remembered(done, @heard)
     }
 
-    invariant every done in report[..at] {
-      is_repeat(done, @heard) and @heard.has(done.fingerprint())
-    }
+    // These are known already, and a robot that sends back every reply would fill the memory.
+    if @is_own_track(estimate) { continue }
 
     // A repeat may match a track, but doesn't go into it.
     Outcome { action, track } = outcomes[at]

@@ -301,6 +301,41 @@ test "a late copy of the map doesn't bring a ball back" {
   expect tracker.answer(map, 1801) == "expired"
 }
 
+test "a copy of the map that's restamped, rounded or has a new sighting is news" {
+  var tracker = Tracker(no_drift)
+  _ = tracker.absorb([seen([ada(0)], 2.001)], 0)
+  sent = tracker.fetch_bare(10)[0]
+  _ = tracker.fetch_bare(20)
+  restamped = without_history(sent.aged(15, no_drift))
+  expect tracker.answer([seen([sighting("bo", 10)], 2.001)], 20) == "fused 1"
+  expect tracker.answer([each(restamped, unknown(10, 2.0))], 20) == "intersected 1"
+}
+
+test "a bare copy prefers its own track, and keeps a new ball beside it out" {
+  var tracker = Tracker(no_drift)
+  _ = tracker.absorb([seen([ada(0)], 2.0)], 0)
+  report = [seen([sighting("bo", 10)], 2.0, 0.001), tracker.fetch_bare(10)[0]]
+  expect tracker.answer(report, 10) == "started 2, repeat 1"
+}
+
+test "fetching the map and sending it back bare doesn't fill the node's memory" {
+  var tracker = Tracker(Tuning {})
+  _ = tracker.absorb([seen([ada(0)], 2.0)], 0)
+  size = tracker.heard.size()
+  first = tracker.fetch_bare(1)
+  for now in 1..3000 {
+    map = tracker.fetch_bare(now)
+    expect tracker.answer(map, now) == "repeat 1"
+  }
+
+  expect tracker.heard.size() == size
+
+  // A reply is kept for as long as a copy of it could count.
+  expect tracker.answer(first, 60_001) == "repeat"
+  expect tracker.answer(first, 70_000) == "expired"
+  expect not tracker.is_own_track(first[0])
+}
+
 data Look { place: Choice, angle: Choice, is_named: Bool, is_late: Bool }
 data Echo { reply: u8, skipped: Choice, keeps_history: Bool }
 type Step = look(Look) | wait(Choice) | echo(Echo)

@@ -1,8 +1,16 @@
 // The terms that the claims in tracker.stet use. `before` is the tracker as a report found it.
 part of tracker
 
-spec fn is_repeat(estimate: Estimate, heard: Heard) -> Bool {
+spec fn is_heard(estimate: Estimate, heard: Heard) -> Bool {
   every sighting in estimate.history.listed { heard.has(sighting) }
+}
+
+spec fn is_remembered(estimate: Estimate, heard: Heard) -> Bool {
+  is_heard(estimate, heard) and heard.has(estimate.fingerprint())
+}
+
+spec fn is_repeat(estimate: Estimate, before: Tracker) -> Bool {
+  is_heard(estimate, before.heard) or before.is_own_track(estimate)
 }
 
 spec fn is_recent(sighting: Sighting, now: Time, tuning: Tuning) -> Bool {
@@ -35,9 +43,11 @@ spec fn brings_second_ball(estimate: Estimate, id: Int, heard: Heard) -> Bool {
 }
 
 spec fn is_recent_news(estimate: Estimate, before: Tracker, now: Time) -> Bool {
-  not estimate.is_expired(now, before.tuning) and any sighting in estimate.history.listed {
-    not before.heard.has(sighting) and is_recent(sighting, now, before.tuning)
-  }
+  not estimate.is_expired(now, before.tuning)
+    and not before.is_own_track(estimate)
+    and any sighting in estimate.history.listed {
+      not before.heard.has(sighting) and is_recent(sighting, now, before.tuning)
+    }
 }
 
 spec fn is_near(estimate: Estimate, track: Track, now: Time, tuning: Tuning) -> Bool {
@@ -52,7 +62,7 @@ spec fn is_update(
   before: Tracker,
   now: Time,
 ) -> Bool {
-  not is_repeat(estimate, before.heard)
+  not is_repeat(estimate, before)
     and is_near(estimate, track, now, before.tuning)
     and identical(
       after,

@@ -63,6 +63,7 @@ fn largest_map(port: net.Port) {
 
   map = ask(port, report([]))
   echo = report(map.at("tracks").items().map(track => "{track.at("estimate").json().text()}"))
+  expect_all(ask(port, without_histories(map)), "repeat")
   expect_all(ask(port, echo), "repeat")
   expect_error(ask(port, echo.pad_end(max_line_size + 1)), "bad_request")
   expect_error(ask(port, report(List.filled(501, estimate(now, "ada", 0, 1)))), "bad_request")
@@ -76,8 +77,10 @@ fn most_sightings(port: net.Port) {
   }
 
   expect_error(ask(port, report([estimate(now, "b", 0, 1)])), "too_many_sightings")
-  if ask(port, report([])).at("tracks").items().count() != 1 {
-    panic("the map should still be there")
+  map = ask(port, report([]))
+  if map.at("tracks").items().count() != 1 { panic("the map should still be there") }
+  if ask(port, without_histories(map)).at("outcomes").item(0).at("action").text() != "repeat" {
+    panic("a copy of the map should need no room")
   }
 }
 
@@ -102,6 +105,15 @@ fn estimate(time: Int, robot: Str, first_index: Int, count: Size) -> Text {
 }
 
 fn report(estimates: [Text]) -> Text { `{"estimates":[` + estimates.join(",") + "]}" }
+
+fn without_histories(map: json.Tree) -> Text {
+  report(map.at("tracks").items().map(track => {
+    sent = track.at("estimate").tree()
+    fields =
+      ["time_ms", "x", "y", "covariance"].map(name => "\"{name}\":{sent.at(name).json().text()}")
+    "\{{fields.join(",")}}"
+  }))
+}
 
 fn ask(port: net.Port, line: Str) -> json.Tree {
   socket = net.connect("127.0.0.1", port)
