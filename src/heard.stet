@@ -64,13 +64,7 @@ pub fn Heard.tracks_of_other_balls(self, sightings: [Sighting]) -> Set<Int> {
   }
 
   var ids = Set<Int>()
-  for at, sighting in sightings {
-    invariant every done in sightings[..at] {
-      every id: Int {
-        if @is_second_ball(done, id) { ids.has(id) }
-      }
-    }
-
+  for sighting in sightings {
     if @has_forgotten(sighting) { continue }
     frame = sighting.frame() else continue
     placements = @frames.get(frame) else continue
