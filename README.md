@@ -83,7 +83,7 @@ A refused report changes nothing, and gets `{"error": ..., "message": ...}`. The
 ## What's proved
 
 These hold for every report that the tracker (src/tracker.stet) accepts.
-- Once a sighting has been heard by name, it always counts as heard. A report of such sightings, or of copies that the node knows as its own tracks, leaves the tracks exactly as an empty report would.
+- Once a sighting has been heard by name, it always counts as heard. A report of such sightings, or of copies that the node knows as its own tracks, leaves the tracks exactly as an empty report would. An estimate that names a robot's sighting is never taken for such a copy, but finding the copies is only tested.
 - Two estimates in one report never get the same track, and a track takes in at most one of them. This rests on the matching library using each track once, which is checked on every call.
 - An estimate with a new sighting never gets the track that another ball of that frame first went to.
 - Apart from expiring, a track is changed only by an estimate that's near it and isn't a repeat. A recent estimate that isn't a repeat and is far from every track starts a new one, with exactly its position and uncertainty.

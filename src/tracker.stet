@@ -261,7 +261,14 @@ fn Tracker.copied_ids(self, estimate: Estimate) -> List<Int> {
   if estimate.has_no_history() { @sent.ids_of(estimate.time, estimate.belief) } else { [] }
 }
 
-fn Tracker.is_own_track(self, estimate: Estimate) -> Bool { not @copied_ids(estimate).is_empty() }
+fn Tracker.is_own_track(self, estimate: Estimate) -> Bool {
+  // A robot's named sighting is never thrown away as a copy of the map.
+  claim if result {
+    every sighting in estimate.history.listed { sighting.robot == "?" }
+  }
+
+  not @copied_ids(estimate).is_empty()
+}
 
 fn Tracker.apply(edit self, estimate: Estimate, pair: Size?, now: Time) -> Outcome {
   if estimate.is_expired(now, @tuning) { return Outcome { action: :expired, track: none } }
