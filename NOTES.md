@@ -1,7 +1,7 @@
 # Notes
 
 ## Open questions
-1. **Should a frame keep an estimate out of more than the track that another of its balls first went to?** That alone would let one track take in two balls of a frame, against rule 6. So the node also bars any later track that the other ball went into. And an estimate that brings news is barred by its older sightings too, except from a track that one of its sightings first went to. There a friend has already mixed the balls, and barring it would start phantom ones.
+1. **Should a frame keep an estimate out of more than the track that another of its balls first went to?** That alone would let one track take in two balls of a frame, against rule 6. So the node also bars any later track that the other ball went into. And an estimate that brings news is barred by its older sightings too, except from a track that one of its sightings first went to (a name from the robot `?` doesn't count). There a friend has already mixed the balls, and barring it would start phantom ones.
 
 ## Rules that must always hold
 1. Hearing the same sightings again, by any route, never makes the node more certain.

@@ -18,9 +18,11 @@ pub const unknown_robot: RobotName = "?"
 
 pub data Frame { time: Time, robot: RobotName }
 
+pub fn Sighting.is_made_up(self) -> Bool { @robot == unknown_robot }
+
 // A made-up name has no frame.
 pub fn Sighting.frame(self) -> Frame? {
-  if @robot == unknown_robot { none } else { Frame { time: @time, robot: @robot } }
+  if @is_made_up() { none } else { Frame { time: @time, robot: @robot } }
 }
 
 pub spec fn Sighting.is_other_ball(self, other: Sighting) -> Bool {

@@ -218,23 +218,44 @@ fn Tracker.pair_up(self, report: [Estimate], now: Time) -> List<Size?> {
     if estimate.is_expired(now, @tuning) { none } else { some(estimate.belief_at(now, @tuning)) }
   })
 
-  related_ids = report.map(estimate => {
-    first_ids = estimate.history.listed.filter_map(sighting => @heard.track_of(sighting))
-    Set.of(first_ids + @copied_ids(estimate))
-  })
-
-  barred_ids = List.filled_by(report.size, at => @barred_ids(report[at], related_ids[at], now))
+  shared_ids = report.map(estimate => @shared_ids(estimate))
+  hinted_ids = report.map(estimate => @hinted_ids(estimate))
+  barred_ids = List.filled_by(report.size, at => @barred_ids(report[at], shared_ids[at], now))
   matching.pair_up(
     beliefs,
     @tracks.map(track => track.estimate.belief_at(now, @tuning)),
     @tuning.gate,
-    (row, column) => related_ids[row].has(@tracks[column].id),
+    (row, column) => {
+      id = @tracks[column].id
+      shared_ids[row].has(id) or hinted_ids[row].has(id)
+    },
     (row, column) => barred_ids[row].has(@tracks[column].id),
   )
 }
 
+// Returns the tracks that the robots' sightings in an estimate first went to.
+fn Tracker.shared_ids(self, estimate: Estimate) -> Set<Int> {
+  var ids = Set<Int>()
+  for sighting in estimate.history.listed {
+    if not sighting.is_made_up() and @heard.track_of(sighting) is some(id) { ids.add(id) }
+  }
+
+  ids
+}
+
+// Returns the tracks that its made-up names point to. The node may have matched those to the wrong
+// ball, since they have no frame, so they only guide the matching and lift no bar.
+fn Tracker.hinted_ids(self, estimate: Estimate) -> Set<Int> {
+  var ids = Set.of(@copied_ids(estimate))
+  for sighting in estimate.history.listed {
+    if sighting.is_made_up() and @heard.track_of(sighting) is some(id) { ids.add(id) }
+  }
+
+  ids
+}
+
 // Returns the tracks that an estimate can't join, since they hold another ball from its frames.
-fn Tracker.barred_ids(self, estimate: Estimate, related_ids: Set<Int>, now: Time) -> Set<Int> {
+fn Tracker.barred_ids(self, estimate: Estimate, shared_ids: Set<Int>, now: Time) -> Set<Int> {
   claim every id: Int {
     if brings_second_ball(estimate, id, @heard) { result.has(id) }
   }
@@ -243,16 +264,16 @@ fn Tracker.barred_ids(self, estimate: Estimate, related_ids: Set<Int>, now: Time
   barred = @heard.tracks_of_other_balls(unheard)
   if unheard.is_empty() or unheard.size == estimate.history.listed.size { return barred }
 
-  // Sightings that were heard before don't bar a related track. A friend who matched them another
+  // Sightings that were heard before don't bar a shared track. A friend who matched them another
   // way has already mixed the balls, and each such disagreement would start a phantom one.
   belief = estimate.belief_at(now, @tuning)
-  is_near_unrelated = @tracks.any(track => {
+  is_near_unshared = @tracks.any(track => {
     belief.is_near(track.estimate.belief_at(now, @tuning), @tuning.gate)
-      and not related_ids.has(track.id)
+      and not shared_ids.has(track.id)
   })
 
-  if not is_near_unrelated { return barred }  // This saves searching a long history.
-  barred.union(@heard.tracks_of_other_balls(estimate.history.listed).difference(related_ids))
+  if not is_near_unshared { return barred }  // This saves searching a long history.
+  barred.union(@heard.tracks_of_other_balls(estimate.history.listed).difference(shared_ids))
 }
 
 // If an estimate is a track from a reply, without its history, this returns that track's id. There

@@ -223,6 +223,28 @@ test "a repeat keeps nothing out of the track that it only matched" {
   expect tracker.answer([seen([ada(1)], 9.0)], 0) == "fused 2"
 }
 
+// A friend heard Ada's second ball both with its name and without, and has mixed nothing.
+test "a made-up name doesn't carry a known ball into the track of another from its frame" {
+  var tracker = Tracker(no_drift)
+  _ = tracker.absorb([seen([ada(0)], 2.0)], 0)
+  bare = unknown(0, 2.4)
+  expect tracker.answer([bare], 0) == "intersected 1"
+  expect tracker.answer([seen([ada(1)], 2.4)], 0) == "started 2"
+
+  history = bare.history.merged(History { listed: [ada(1), sighting("bo", 0)] })
+  expect tracker.answer([Estimate(0, circle(2.25, 0.0, 0.04), history)], 0) == "intersected 2"
+}
+
+test "nor does the made-up name of a repeat, which only matched that track" {
+  var tracker = Tracker(no_drift)
+  _ = tracker.absorb([seen([ada(0)], 2.0), seen([ada(1)], 9.0)], 0)
+  stray = seen([ada(1)], 2.2)
+  expect tracker.answer([stray], 0) == "repeat 1"
+
+  history = without_history(stray).history.merged(History { listed: [ada(1), sighting("bo", 0)] })
+  expect tracker.answer([Estimate(0, stray.belief, history)], 0) == "started 3"
+}
+
 // With so few names and places, estimates often share a frame, a sighting or a track.
 type Choice = u8 where it < 3
 data Name { is_bo: Bool, is_later: Bool, index: Choice }
