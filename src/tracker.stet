@@ -13,7 +13,9 @@ import ./track { Track }
 import ./tuning { Tuning }
 
 pub const max_tracks = 500
-const max_sightings = 1_000_000
+
+// How much the node has room for. Tests pass smaller numbers.
+pub data Limits { tracks: Size = max_tracks, sightings: Size = 1_000_000 }
 
 // What became of one estimate in a report.
 pub data Outcome is Json { action: Action, track: Int? }
@@ -23,6 +25,7 @@ pub type Refusal = from_the_future | too_many_tracks | too_many_sightings
 
 pub type Tracker {
   tuning: Tuning,
+  limits: Limits,
   tracks: List<Track> = [],
   heard: Heard = Heard(),
   sent: Sent,
@@ -34,7 +37,9 @@ pub type Tracker {
     every j in 0..i { @tracks[i].id != @tracks[j].id }
   }
 
-pub fn Tracker.new(tuning: Tuning) -> Tracker { Tracker { tuning, sent: Sent(tuning) } }
+pub fn Tracker.new(tuning: Tuning, limits: Limits = Limits {}) -> Tracker {
+  Tracker { tuning, limits, sent: Sent(tuning) }
+}
 
 pub fn Tracker.visit_tables(edit self, edit visitor: Visitor) {
   @heard.visit_tables(edit visitor)
@@ -339,11 +344,11 @@ fn Tracker.remember(edit self, report: [Estimate], outcomes: [Outcome]) {
     @heard.add([estimate.fingerprint()], track)
   }
 
-  if @heard.size() > max_sightings { fail Refusal.too_many_sightings }
+  if @heard.size() > @limits.sightings { fail Refusal.too_many_sightings }
 }
 
 fn Tracker.start_track(edit self, estimate: Estimate) -> Int {
-  if @tracks.size >= max_tracks { fail Refusal.too_many_tracks }
+  if @tracks.size >= @limits.tracks { fail Refusal.too_many_tracks }
   id = @next_id
   @next_id += 1
   @tracks.push(Track.start(id, estimate))

@@ -1,0 +1,85 @@
+// A refused report stops partway through the tracker. These tests see that it leaves no trace, on
+// nodes that have very little room.
+import ./history { History, Sighting }
+import ./samples { circle, sighting, without_history }
+import ./tracker { Limits }
+import ./tuning { Tuning }
+
+fn small_tracker() -> Tracker {
+  Tracker(Tuning { forget_after: 1s }, Limits { tracks: 2, sightings: 6 })
+}
+
+fn small_node() -> SharedState<Tracker> { shared_state.new(small_tracker(), Tracker.visit_tables) }
+
+fn seen(sightings: [Sighting], x: F64) -> Estimate {
+  history = History { listed: sightings }
+  Estimate(history.newest(), circle(x, 0.0, 0.04), history)
+}
+
+test "a refused report changes nothing, and the part that fits is still news" {
+  clock = NodeClock.start()
+  now = clock.now()
+  (error, excess) = each(
+    ("from_the_future", [seen([sighting("cy", now + 1)], 9.0)][..]),
+    ("too_many_tracks", [seen([sighting("cy", now)], 9.0), seen([sighting("di", now)], 20.0)][..]),
+    ("too_many_sightings", [seen([sighting("cy", now), sighting("di", now)], 9.0)][..]),
+  )
+
+  with Shared = small_node() {
+    _ = reply_to([seen([sighting("ada", now)], 2.0)], clock)
+    map = reply_to([], clock)
+    news = seen([sighting("bo", now)], 2.1)
+    expect reply_to([news] + excess, clock).contains("\"error\":\"{error}\"")
+    expect reply_to([], clock) == map
+
+    // This takes the last of the room: three sightings, three estimates and two tracks.
+    expect reply_to([news, seen([sighting("cy", now)], 9.0)], clock)
+      .contains(`[{"action":"fused","track":1},{"action":"started","track":2}]`)
+  }
+}
+
+test "a node that's full of sightings still gives its map, and has room once they expire" {
+  clock = NodeClock.start()
+  with Shared = small_node() {
+    _ = reply_to([seen(List.filled_by(5, i => sighting("robot-{i}", clock.now())), 2.0)], clock)
+    _ = tasks.sleep(1s)
+    report = [seen([sighting("ada", clock.now())], 9.0)]
+    expect reply_to(report, clock).contains(`"error":"too_many_sightings"`)
+    expect reply_to([], clock).contains(`"tracks":[{"id":1,`)
+    _ = tasks.sleep(1ms)
+    expect reply_to(report, clock).contains(`[{"action":"started","track":2}]`)
+  }
+}
+
+type Choice = u8 where it < 3
+data Ball { is_bo: Bool, index: Choice, place: Choice, is_named: Bool }
+type Balls = List<Ball> where it.size <= 3
+data Call { balls: Balls, waits: Bool }
+
+fn Ball.estimate(self, clock: NodeClock) -> Estimate {
+  robot = if @is_bo { "bo" } else { "ada" }
+  named = seen([sighting(robot, clock.now(), @index)], [2.0, 2.2, 9.0][@place])
+  if @is_named { named } else { without_history(named) }
+}
+
+test "a node that refuses reports replies exactly as one that was never sent them" (
+  calls: List<Call>,
+) {
+  clock = NodeClock.start()
+  var spared = small_tracker()
+  with Shared = small_node() {
+    for call in calls {
+      if call.waits { _ = tasks.sleep(600ms) }
+      now = clock.now()
+      report = call.balls.map(ball => ball.estimate(clock))
+      var trial = copy spared
+      outcomes = trial.absorb(report, now) catch refusal {
+        expect reply_to(report, clock) == protocol.refusal_reply(refusal)
+        continue
+      }
+
+      spared = trial
+      expect reply_to(report, clock) == protocol.map_reply(now, outcomes, spared.map_at(now))
+    }
+  }
+}
