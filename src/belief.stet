@@ -27,10 +27,23 @@ pub fn Belief.is_in_range(self) -> Bool {
     and @covariance.is_at_least(min_variance)
 }
 
+// It's in the same place as `earlier`, and no surer in any direction.
+pub spec fn Belief.is_faded_from(self, earlier: Belief) -> Bool {
+  (p, q) = (@covariance, earlier.covariance)
+  @x == earlier.x and @y == earlier.y and p.xy == q.xy and p.xx >= q.xx and p.yy >= q.yy
+}
+
 // Adds `variance` in every direction.
 pub fn Belief.widened(self, variance: F64) -> Belief {
   Covariance { xx, xy, yy } = @covariance
   Belief { ..self, covariance: Covariance { xx: xx + variance, xy, yy: yy + variance } }
+}
+
+pub proof fn widening_fades(belief: Belief, less: F64, more: F64) {
+  require 0.0 <= less <= more, belief.widened(less).is_in_range()
+
+  claim belief.widened(less).is_faded_from(belief)
+  claim belief.widened(more).is_faded_from(belief.widened(less))
 }
 
 // No number of sightings makes the node surer than a robot may claim to be.

@@ -1,9 +1,9 @@
 // What a robot, or the node, knows about one ball.
 import fnv
-import ./belief { Belief }
+import ./belief { Belief, widening_fades }
 import ./history { History, Sighting, unknown_robot }
 import ./node_clock { Time }
-import ./tuning { Tuning }
+import ./tuning { Tuning, drift_grows }
 
 // The belief says where the ball was at `time`.
 pub data Estimate { time: Time, belief: Belief, history: History }
@@ -43,6 +43,18 @@ pub fn Estimate.belief_at(self, later: Time, tuning: Tuning) -> Belief {
   @belief.widened(tuning.drift_variance(later - @time))
 }
 
+// A ball that nobody sees only gets less certain, whatever the rounding.
+pub proof fn only_fades(estimate: Estimate, first: Time, second: Time, tuning: Tuning) {
+  require estimate.time <= first <= second, estimate.belief_at(first, tuning).is_in_range()
+
+  claim estimate.belief_at(first, tuning).is_faded_from(estimate.belief)
+  claim estimate.belief_at(second, tuning).is_faded_from(estimate.belief_at(first, tuning))
+
+  (shorter, longer) = (first - estimate.time, second - estimate.time)
+  drift_grows(tuning, shorter, longer)
+  widening_fades(estimate.belief, tuning.drift_variance(shorter), tuning.drift_variance(longer))
+}
+
 pub fn Estimate.aged(self, later: Time, tuning: Tuning) -> Estimate {
   Estimate { time: later, belief: @belief_at(later, tuning), history: @history }
 }
@@ -50,5 +62,9 @@ pub fn Estimate.aged(self, later: Time, tuning: Tuning) -> Estimate {
 // Whether it's too old, or has grown too vague, to be on the map. Its age is that of its newest
 // sighting, so friends can't keep a ball alive by passing it around.
 pub fn Estimate.is_expired(self, now: Time, tuning: Tuning) -> Bool {
+  claim result
+    != (any sighting in @history.listed { sighting.is_recent(now, tuning) }
+      and @belief_at(now, tuning).is_in_range())
+
   now - @history.newest() > tuning.forget_after.ms() or not @belief_at(now, tuning).is_in_range()
 }

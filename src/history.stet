@@ -1,6 +1,7 @@
 // The record of which original sightings went into an estimate.
 import json { Json }
 import ./node_clock { Time }
+import ./tuning { Tuning }
 
 // How many of its sightings a track names, so that the map stays small however long practice runs.
 const max_listed = 16
@@ -27,6 +28,10 @@ pub fn Sighting.frame(self) -> Frame? {
 
 pub spec fn Sighting.is_other_ball(self, other: Sighting) -> Bool {
   @robot != "?" and @robot == other.robot and @time == other.time and @index != other.index
+}
+
+pub spec fn Sighting.is_recent(self, now: Time, tuning: Tuning) -> Bool {
+  now - @time <= tuning.forget_after.ms()
 }
 
 pub data History {

@@ -33,9 +33,7 @@ pub type Tracker {
 }
   // No id is given out twice.
   claim every track in @tracks { track.id < @next_id }
-  claim every i in 0..@tracks.size {
-    every j in 0..i { @tracks[i].id != @tracks[j].id }
-  }
+  claim ids_differ(@tracks)
 
 pub fn Tracker.new(tuning: Tuning, limits: Limits = Limits {}) -> Tracker {
   Tracker { tuning, limits, sent: Sent(tuning) }
@@ -48,6 +46,20 @@ pub fn Tracker.visit_tables(edit self, edit visitor: Visitor) {
 
 // Returns the tracks that haven't expired, with their uncertainty grown to `now`.
 pub fn Tracker.map_at(self, now: Time) -> List<Track> {
+  // It shows each track that hasn't expired, once, and nothing else.
+  claim every track in @tracks {
+    track.estimate.is_expired(now, @tuning)
+      or any shown in result { is_shown_as(track, shown, now, @tuning) }
+  }
+
+  claim every shown in result {
+    any track in @tracks {
+      not track.estimate.is_expired(now, @tuning) and is_shown_as(track, shown, now, @tuning)
+    }
+  }
+
+  claim ids_differ(result)
+
   @tracks
     .filter(track => not track.estimate.is_expired(now, @tuning))
     .map(track => Track { ..track, estimate: track.estimate.aged(now, @tuning) })
@@ -73,7 +85,7 @@ pub fn Tracker.absorb(edit self, report: [Estimate], now: Time) -> List<Outcome>
   // A recent sighting stays with the track that it first went to.
   claim if succeeds {
     every sighting: Sighting {
-      if is_recent(sighting, now, old @tuning) {
+      if sighting.is_recent(now, old @tuning) {
         has_first_track(sighting, report, result, old @heard, @heard)
       }
     }
@@ -92,7 +104,7 @@ pub fn Tracker.absorb(edit self, report: [Estimate], now: Time) -> List<Outcome>
     every i, estimate in report {
       if result[i].track is some(id) and id < old @next_id {
         every sighting in estimate.history.listed {
-          if is_recent(sighting, now, old @tuning) { not (old @heard).is_second_ball(sighting, id) }
+          if sighting.is_recent(now, old @tuning) { not (old @heard).is_second_ball(sighting, id) }
         }
       }
     }

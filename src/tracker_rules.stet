@@ -13,10 +13,6 @@ spec fn is_repeat(estimate: Estimate, before: Tracker) -> Bool {
   is_heard(estimate, before.heard) or before.is_own_track(estimate)
 }
 
-spec fn is_recent(sighting: Sighting, now: Time, tuning: Tuning) -> Bool {
-  now - sighting.time <= tuning.forget_after.ms()
-}
-
 // A sighting that's newly heard has the track of an estimate that named it. Any other keeps its
 // own.
 spec fn has_first_track(
@@ -46,7 +42,7 @@ spec fn is_recent_news(estimate: Estimate, before: Tracker, now: Time) -> Bool {
   not estimate.is_expired(now, before.tuning)
     and not before.is_own_track(estimate)
     and any sighting in estimate.history.listed {
-      not before.heard.has(sighting) and is_recent(sighting, now, before.tuning)
+      not before.heard.has(sighting) and sighting.is_recent(now, before.tuning)
     }
 }
 
@@ -89,4 +85,18 @@ spec fn has_started(
       and track.id >= before.next_id
       and identical(track.estimate.belief, estimate.belief)
   }
+}
+
+spec fn ids_differ(tracks: [Track]) -> Bool {
+  every i in 0..tracks.size {
+    every j in 0..i { tracks[i].id != tracks[j].id }
+  }
+}
+
+spec fn is_shown_as(track: Track, shown: Track, now: Time, tuning: Tuning) -> Bool {
+  shown.id == track.id
+    and shown.estimate.time == now
+    and shown.estimate.history == track.estimate.history
+    and identical(shown.estimate.belief, track.estimate.belief_at(now, tuning))
+    and shown.estimate.belief.is_in_range()
 }

@@ -1,4 +1,5 @@
 // What the club can adjust to suit its field and its cameras.
+import ./node_clock { Time }
 
 pub type Drift = F64 where 0.0 <= it <= 100.0
 pub type Gate = F64 where 1.0 <= it <= 100.0
@@ -17,4 +18,10 @@ pub fn Tuning.drift_variance(self, elapsed_ms: Int) -> F64 {
   require elapsed_ms >= 0
 
   @drift * @drift * (F64(elapsed_ms) / 1000.0)
+}
+
+pub proof fn drift_grows(tuning: Tuning, shorter: Time, longer: Time) {
+  require shorter <= longer
+
+  claim 0.0 <= tuning.drift_variance(shorter) <= tuning.drift_variance(longer)
 }
