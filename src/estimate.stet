@@ -11,6 +11,27 @@ pub data Estimate { time: Time, belief: Belief, history: History }
 // Takes a history as a robot gave it, where an empty one means that it's unknown. If it doesn't
 // name its newest sighting, the node makes up a name, so that it will know it when it comes back.
 pub fn Estimate.new(time: Time, belief: Belief, take history: History) -> Estimate {
+  spec given = old history
+
+  claim result.time == time and identical(result.belief, belief)
+
+  // An unknown history may hold anything up to its time, and any other keeps all that it had.
+  claim result.history.unlisted_until
+    == if given.listed.is_empty() {
+      some(given.unlisted_until else time)
+    } else {
+      given.unlisted_until
+    }
+
+  claim every sighting in given.listed { result.history.listed.has(sighting) }
+  claim every sighting in result.history.listed {
+    given.listed.has(sighting) or sighting.robot == "?"
+  }
+
+  claim if given.listed.is_empty() and (given.unlisted_until else time) == time {
+    result.has_no_history()
+  }
+
   if history.listed.is_empty() and history.unlisted_until is none { history.unlisted_until = time }
   if history.unlisted_until is some(until) and history.listed.all(each => each.time < until) {
     history.listed.push(made_up_sighting(until, belief))
@@ -30,6 +51,9 @@ pub fn Estimate.has_no_history(self) -> Bool {
 // If two hashes from the same millisecond collide, one estimate is taken for a repeat, which is
 // safe.
 fn made_up_sighting(time: Time, belief: Belief) -> Sighting {
+  claim never panics
+  claim result.time == time and result.robot == "?"
+
   Belief { x, y, covariance } = belief
   var bytes = List<u8>()
   for number in [x, y, covariance.xx, covariance.xy, covariance.yy] {

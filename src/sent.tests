@@ -1,4 +1,3 @@
-import ./estimate { Estimate }
 import ./history { History }
 import ./samples { circle }
 import ./tuning { defaults }
@@ -10,7 +9,6 @@ fn track_at(id: Int, time: Time, x: F64) -> Track {
 type Choice = u8 where it < 3
 type Change = put(Choice, Choice) | remove(Choice) | keep
 data Step { wait_ms: Choice, change: Change }
-data Showing { id: Int, time: Time, belief: Belief }
 
 test "it knows just what a plain list of the replies would" (
   steps: List<Step>,

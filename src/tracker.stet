@@ -8,7 +8,7 @@ import ./heard { Heard }
 import ./history { Sighting }
 import ./matching
 import ./node_clock { Time }
-import ./sent { Sent }
+import ./sent { Sent, Showing }
 import ./track { Track }
 import ./tuning { Tuning }
 
@@ -34,6 +34,7 @@ pub type Tracker {
   // No id is given out twice.
   claim every track in @tracks { track.id < @next_id }
   claim ids_differ(@tracks)
+  claim identical(@sent.tuning, @tuning)
 
 pub fn Tracker.new(tuning: Tuning, limits: Limits = Limits {}) -> Tracker {
   Tracker { tuning, limits, sent: Sent(tuning) }
@@ -66,7 +67,7 @@ pub fn Tracker.map_at(self, now: Time) -> List<Track> {
 }
 
 // Returns an outcome for each estimate, in order, and records that `map_at(now)` is sent in reply.
-// `now` must never go back. After a refusal, discard the tracker, since it may hold part of the
+// It panics if `now` goes back. After a refusal, discard the tracker, since it may hold part of the
 // report.
 pub fn Tracker.absorb(edit self, report: [Estimate], now: Time) -> List<Outcome> {
   spec known = (old @tracks).filter(track => not track.estimate.is_expired(now, old @tuning))
@@ -78,9 +79,12 @@ pub fn Tracker.absorb(edit self, report: [Estimate], now: Time) -> List<Outcome>
 
   claim if succeeds {
     every estimate in report {
-      (old self).is_own_track(estimate) or is_remembered(estimate, @heard)
+      is_bare_copy(estimate, old @sent) or is_remembered(estimate, @heard)
     }
   }
+
+  // The node knows this reply and its other recent ones, and takes nothing else for a reply.
+  claim if succeeds { is_recorded(@tracks, now, old @sent, @sent) }
 
   // A recent sighting stays with the track that it first went to.
   claim if succeeds {
@@ -300,6 +304,8 @@ fn Tracker.copied_ids(self, estimate: Estimate) -> List<Int> {
 }
 
 fn Tracker.is_own_track(self, estimate: Estimate) -> Bool {
+  claim result == is_bare_copy(estimate, @sent)
+
   // A robot's named sighting is never thrown away as a copy of the map.
   claim if result {
     every sighting in estimate.history.listed { sighting.robot == "?" }
@@ -335,7 +341,7 @@ fn Tracker.remember(edit self, report: [Estimate], outcomes: [Outcome]) {
   }
 
   claim every estimate in report {
-    (old self).is_own_track(estimate) or is_remembered(estimate, @heard)
+    is_bare_copy(estimate, old @sent) or is_remembered(estimate, @heard)
   }
 
   claim every sighting: Sighting {
@@ -344,7 +350,7 @@ fn Tracker.remember(edit self, report: [Estimate], outcomes: [Outcome]) {
 
   for at, estimate in report {
     invariant every done in report[..at] {
-      (old self).is_own_track(done) or is_remembered(done, @heard)
+      is_bare_copy(done, old @sent) or is_remembered(done, @heard)
     }
 
     // These are known already, and a robot that sends back every reply would fill the memory.

@@ -9,8 +9,26 @@ spec fn is_remembered(estimate: Estimate, heard: Heard) -> Bool {
   is_heard(estimate, heard) and heard.has(estimate.fingerprint())
 }
 
+spec fn is_bare_copy(estimate: Estimate, sent: Sent) -> Bool {
+  estimate.has_no_history() and any id: Int {
+    sent.has(Showing { id, time: estimate.time, belief: estimate.belief })
+  }
+}
+
+spec fn is_recorded(tracks: [Track], now: Time, before: Sent, after: Sent) -> Bool {
+  before.latest() <= now and after.latest() == now and every showing: Showing {
+    was_sent = before.has(showing)
+      or any track in tracks { showing.is_of(track, now, before.tuning) }
+    if after.has(showing) {
+      was_sent
+    } else {
+      not was_sent or now - showing.time > before.tuning.forget_after.ms()
+    }
+  }
+}
+
 spec fn is_repeat(estimate: Estimate, before: Tracker) -> Bool {
-  is_heard(estimate, before.heard) or before.is_own_track(estimate)
+  is_heard(estimate, before.heard) or is_bare_copy(estimate, before.sent)
 }
 
 // A sighting that's newly heard has the track of an estimate that named it. Any other keeps its
@@ -40,7 +58,7 @@ spec fn brings_second_ball(estimate: Estimate, id: Int, heard: Heard) -> Bool {
 
 spec fn is_recent_news(estimate: Estimate, before: Tracker, now: Time) -> Bool {
   not estimate.is_expired(now, before.tuning)
-    and not before.is_own_track(estimate)
+    and not is_bare_copy(estimate, before.sent)
     and any sighting in estimate.history.listed {
       not before.heard.has(sighting) and sighting.is_recent(now, before.tuning)
     }
