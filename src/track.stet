@@ -17,8 +17,12 @@ pub data Track {
 
 pub type Method = full | cautious
 
+pub spec fn Track.may_hold_unnamed(self, sighting: Sighting) -> Bool {
+  @unknown_until is some(until) and sighting.time <= until
+}
+
 pub spec fn Track.may_hold(self, sighting: Sighting, heard: Heard) -> Bool {
-  heard.has(sighting) or (@unknown_until is some(until) and sighting.time <= until)
+  heard.has(sighting) or @may_hold_unnamed(sighting)
 }
 
 pub fn Track.start(id: Int, first: Estimate) -> Track {

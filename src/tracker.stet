@@ -9,7 +9,7 @@ import ./history { Sighting }
 import ./matching
 import ./node_clock { Time }
 import ./sent { Sent, Showing }
-import ./track { Track }
+import ./track { Method, Track }
 import ./tuning { Tuning }
 
 pub const max_tracks = 500
@@ -83,6 +83,13 @@ pub fn Tracker.absorb(edit self, report: [Estimate], now: Time) -> List<Outcome>
     }
   }
 
+  // No other recent sighting counts as heard.
+  claim every sighting: Sighting {
+    if @heard.has(sighting) {
+      has_heard(sighting, old self, now) or is_named_in(report, sighting)
+    }
+  }
+
   // The node knows this reply and its other recent ones, and takes nothing else for a reply.
   claim if succeeds { is_recorded(@tracks, now, old @sent, @sent) }
 
@@ -95,15 +102,25 @@ pub fn Tracker.absorb(edit self, report: [Estimate], now: Time) -> List<Outcome>
     }
   }
 
-  // **Repeats.** A report of repeats leaves the tracks as silence would have.
-  claim if succeeds and every estimate in report { is_repeat(estimate, old self) } {
-    identical(@tracks, known)
-  }
-
   // **Two balls.** Two estimates never get the same track.
   claim if succeeds { result.size == report.size and tracks_differ(result) }
 
-  // **One frame.** Nor do two balls of a frame that arrive in different reports.
+  // **Outcomes.** Each says just what became of its estimate, and nothing else changes the tracks.
+  claim if succeeds {
+    every i, estimate in report {
+      is_right(result[i], estimate, known, old self, now)
+        and is_carried_out(result[i], estimate, known, @tracks, @tuning)
+    }
+  }
+
+  claim if succeeds { changes_only_as(result, known, @tracks) }
+
+  // **Repeats.** A report of repeats leaves the tracks as silence would have.
+  claim if succeeds and every estimate in report { is_repeat(estimate, old self, now) } {
+    identical(@tracks, known)
+  }
+
+  // **One frame.** Two balls of a frame get different tracks, even in different reports.
   claim if succeeds {
     every i, estimate in report {
       if result[i].track is some(id) and id < old @next_id {
@@ -117,9 +134,9 @@ pub fn Tracker.absorb(edit self, report: [Estimate], now: Time) -> List<Outcome>
   // **Far away.** News that's far from every track starts one of its own.
   claim if succeeds {
     every i, estimate in report {
-      if is_recent_news(estimate, old self, now)
+      if is_news(estimate, old self, now)
           and every track in known { not is_near(estimate, track, now, old @tuning) } {
-        has_started(estimate, result[i], @tracks, old self)
+        result[i].action is :started
       }
     }
   }
@@ -128,7 +145,7 @@ pub fn Tracker.absorb(edit self, report: [Estimate], now: Time) -> List<Outcome>
   claim if succeeds {
     @tracks.size >= known.size and every k, track in known {
       identical(@tracks[k], track) or any estimate in report {
-        not is_repeat(estimate, old self) and is_near(estimate, track, now, old @tuning)
+        not is_repeat(estimate, old self, now) and is_near(estimate, track, now, old @tuning)
       }
     }
   }
@@ -148,14 +165,21 @@ pub fn Tracker.absorb(edit self, report: [Estimate], now: Time) -> List<Outcome>
 }
 
 fn Tracker.update_tracks(edit self, report: [Estimate], now: Time) -> List<Outcome> {
+  proved require @has_forgotten_old(now)
+
   spec known = old @tracks
 
   claim identical(@heard, old @heard) and identical(@sent, old @sent)
+  claim if succeeds { result.size == report.size and tracks_differ(result) }
   claim if succeeds {
-    result.size == report.size and @tracks.size >= known.size and tracks_differ(result)
+    every i, estimate in report {
+      is_right(result[i], estimate, known, old self, now)
+        and is_carried_out(result[i], estimate, known, @tracks, @tuning)
+    }
   }
 
-  claim if succeeds and every estimate in report { is_repeat(estimate, old self) } {
+  claim if succeeds { changes_only_as(result, known, @tracks) }
+  claim if succeeds and every estimate in report { is_repeat(estimate, old self, now) } {
     identical(@tracks, known)
   }
 
@@ -167,53 +191,29 @@ fn Tracker.update_tracks(edit self, report: [Estimate], now: Time) -> List<Outco
     }
   }
 
-  claim if succeeds {
-    every i, outcome in result {
-      if outcome.action is :repeat { is_repeat(report[i], old self) }
-    }
-  }
-
-  // A track either stays exactly as it was, or takes in just one estimate.
-  claim if succeeds {
-    every k, track in known {
-      identical(@tracks[k], track)
-        or any estimate in report { is_update(track, @tracks[k], estimate, old self, now) }
-    }
-  }
-
-  claim if succeeds {
-    every i, estimate in report {
-      if is_recent_news(estimate, old self, now)
-          and every track in known { not is_near(estimate, track, now, old @tuning) } {
-        has_started(estimate, result[i], @tracks, old self)
-      }
-    }
-  }
-
   pairs = @pair_up(report, now)
   var outcomes = List<Outcome>()
   for at, estimate in report {
     invariant outcomes.size == at and @tracks.size >= known.size and @next_id >= old @next_id
-    invariant if every done in report[..at] { is_repeat(done, old self) } {
+    invariant if every done in report[..at] { is_repeat(done, old self, now) } {
       identical(@tracks, known)
     }
 
-    invariant every k, track in known {
-      identical(@tracks[k], track) or any i in 0..at {
-        pairs[i] == k and is_update(track, @tracks[k], report[i], old self, now)
-      }
-    }
-
+    invariant changes_only_as(outcomes, known, @tracks)
     invariant every i, outcome in outcomes {
       if outcome.track is some(id) {
         if pairs[i] is some(k) { id == known[k].id } else { old @next_id <= id < @next_id }
       }
     }
 
+    invariant every i, outcome in outcomes { is_right(outcome, report[i], known, old self, now) }
+
     invariant every i, outcome in outcomes {
-      if pairs[i] is none and is_recent_news(report[i], old self, now) {
-        has_started(report[i], outcome, @tracks, old self)
-      }
+      is_carried_out(outcome, report[i], known, @tracks, @tuning)
+    }
+
+    prove if pairs[at] is some(k) {
+      every outcome in outcomes { outcome.track != known[k].id }
     }
 
     prove if pairs[at] is some(k) { identical(@tracks[k], known[k]) }
@@ -315,6 +315,39 @@ fn Tracker.is_own_track(self, estimate: Estimate) -> Bool {
 }
 
 fn Tracker.apply(edit self, estimate: Estimate, pair: Size?, now: Time) -> Outcome {
+  proved require @has_forgotten_old(now)
+  proved require if pair is some(k) { k < @tracks.size }
+
+  spec tracks = old @tracks
+
+  claim identical(self, Tracker { ..old self, tracks: @tracks, next_id: @next_id })
+  claim @next_id >= old @next_id
+  claim if succeeds {
+    (result.action is :expired) == estimate.is_expired(now, @tuning)
+      and (result.action is :expired
+        or (result.action is :repeat) == is_repeat(estimate, old self, now))
+  }
+
+  claim if succeeds {
+    match result.action {
+      :expired => identical(@tracks, tracks) and result.track is none
+      :repeat => identical(@tracks, tracks) and result.track == pair.map(k => tracks[k].id)
+      :started => pair is none
+        and @tracks.last() is some(new)
+        and identical(@tracks, tracks + [new])
+        and result.track == new.id
+        and old @next_id <= new.id
+        and is_start(new, estimate)
+      :fused | :intersected => pair is some(k)
+        and @tracks.get(k) is some(new)
+        and identical(@tracks, tracks.with_item_at(k, new))
+        and result.track == new.id
+        and new.id == tracks[k].id
+        and (result.action is :fused) == is_independent(estimate, tracks[k], old self, now)
+        and is_update(new, tracks[k], estimate, result.action, @tuning)
+    }
+  }
+
   if estimate.is_expired(now, @tuning) { return Outcome { action: :expired, track: none } }
   if estimate.history.listed.all(sighting => @heard.has(sighting)) or @is_own_track(estimate) {
     return Outcome { action: :repeat, track: pair.map(position => @tracks[position].id) }
@@ -332,7 +365,9 @@ fn Tracker.apply(edit self, estimate: Estimate, pair: Size?, now: Time) -> Outco
 fn Tracker.remember(edit self, report: [Estimate], outcomes: [Outcome]) {
   proved require outcomes.size == report.size
   proved require every i, outcome in outcomes {
-    if outcome.action is :repeat { is_repeat(report[i], self) }
+    if outcome.action is :repeat {
+      is_heard(report[i], @heard) or is_bare_copy(report[i], @sent)
+    }
   }
 
   claim identical(@tracks, old @tracks)
@@ -342,6 +377,10 @@ fn Tracker.remember(edit self, report: [Estimate], outcomes: [Outcome]) {
 
   claim every estimate in report {
     is_bare_copy(estimate, old @sent) or is_remembered(estimate, @heard)
+  }
+
+  claim every sighting: Sighting {
+    if @heard.has(sighting) { (old @heard).has(sighting) or is_named_in(report, sighting) }
   }
 
   claim every sighting: Sighting {

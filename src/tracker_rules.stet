@@ -27,8 +27,24 @@ spec fn is_recorded(tracks: [Track], now: Time, before: Sent, after: Sent) -> Bo
   }
 }
 
-spec fn is_repeat(estimate: Estimate, before: Tracker) -> Bool {
-  is_heard(estimate, before.heard) or is_bare_copy(estimate, before.sent)
+spec fn is_named_in(report: [Estimate], sighting: Sighting) -> Bool {
+  any estimate in report {
+    estimate.history.listed.has(sighting) or sighting == estimate.fingerprint()
+  }
+}
+
+// A sighting that's too old to be remembered counts as heard.
+spec fn has_heard(sighting: Sighting, before: Tracker, now: Time) -> Bool {
+  before.heard.has(sighting) or not sighting.is_recent(now, before.tuning)
+}
+
+spec fn Tracker.has_forgotten_old(self, now: Time) -> Bool {
+  every sighting: Sighting { @heard.has(sighting) or sighting.is_recent(now, @tuning) }
+}
+
+spec fn is_repeat(estimate: Estimate, before: Tracker, now: Time) -> Bool {
+  is_bare_copy(estimate, before.sent)
+    or every sighting in estimate.history.listed { has_heard(sighting, before, now) }
 }
 
 // A sighting that's newly heard has the track of an estimate that named it. Any other keeps its
@@ -56,32 +72,93 @@ spec fn brings_second_ball(estimate: Estimate, id: Int, heard: Heard) -> Bool {
   any sighting in estimate.history.listed { heard.is_second_ball(sighting, id) }
 }
 
-spec fn is_recent_news(estimate: Estimate, before: Tracker, now: Time) -> Bool {
-  not estimate.is_expired(now, before.tuning)
-    and not is_bare_copy(estimate, before.sent)
-    and any sighting in estimate.history.listed {
-      not before.heard.has(sighting) and sighting.is_recent(now, before.tuning)
-    }
+spec fn is_news(estimate: Estimate, before: Tracker, now: Time) -> Bool {
+  not estimate.is_expired(now, before.tuning) and not is_repeat(estimate, before, now)
+}
+
+spec fn is_independent(estimate: Estimate, track: Track, before: Tracker, now: Time) -> Bool {
+  estimate.history.unlisted_until is none and every sighting in estimate.history.listed {
+    not has_heard(sighting, before, now) and not track.may_hold_unnamed(sighting)
+  }
 }
 
 spec fn is_near(estimate: Estimate, track: Track, now: Time, tuning: Tuning) -> Bool {
   estimate.belief_at(now, tuning).is_near(track.estimate.belief_at(now, tuning), tuning.gate)
 }
 
-// The track took in this one estimate, which is near it and isn't a repeat.
-spec fn is_update(
-  track: Track,
-  after: Track,
+// The estimate went into this track. A repeat only matches one.
+spec fn Outcome.went_into(self, id: Int) -> Bool {
+  @action is :started | :fused | :intersected and @track == id
+}
+
+// `known` is the tracks that hadn't expired.
+spec fn is_right(
+  outcome: Outcome,
   estimate: Estimate,
+  known: [Track],
   before: Tracker,
   now: Time,
 ) -> Bool {
-  not is_repeat(estimate, before)
-    and is_near(estimate, track, now, before.tuning)
-    and identical(
-      after,
-      track.updated(estimate, track.method_for(estimate, before.heard), before.tuning),
-    )
+  match outcome.action {
+    :expired => estimate.is_expired(now, before.tuning) and outcome.track is none
+    :repeat => not estimate.is_expired(now, before.tuning) and is_repeat(estimate, before, now)
+    :started =>
+      is_news(estimate, before, now) and outcome.track is some(id) and id >= before.next_id
+    :fused | :intersected => is_news(estimate, before, now) and any track in known {
+      outcome.track == track.id
+        and is_near(estimate, track, now, before.tuning)
+        and (outcome.action is :fused) == is_independent(estimate, track, before, now)
+    }
+  }
+}
+
+// `after` is the tracks that the report left.
+spec fn is_carried_out(
+  outcome: Outcome,
+  estimate: Estimate,
+  known: [Track],
+  after: [Track],
+  tuning: Tuning,
+) -> Bool {
+  match outcome.action {
+    :expired | :repeat => true
+    :started => any k in known.size..after.size {
+      outcome.track == after[k].id and is_start(after[k], estimate)
+    }
+    :fused | :intersected => any k, track in known {
+      outcome.track == track.id
+        and k < after.size
+        and is_update(after[k], track, estimate, outcome.action, tuning)
+    }
+  }
+}
+
+spec fn is_start(after: Track, estimate: Estimate) -> Bool {
+  opaque
+  Track.start(after.id, estimate) returns _ and identical(after, Track.start(after.id, estimate))
+}
+
+spec fn is_update(
+  after: Track,
+  track: Track,
+  estimate: Estimate,
+  action: Action,
+  tuning: Tuning,
+) -> Bool {
+  opaque
+  method = if action is :fused { Method.full } else { :cautious }
+  track.updated(estimate, method, tuning) returns _
+    and identical(after, track.updated(estimate, method, tuning))
+}
+
+// No track is lost, and none is added or changed unless an outcome says so.
+spec fn changes_only_as(outcomes: [Outcome], known: [Track], after: [Track]) -> Bool {
+  after.size >= known.size
+    and (every k, track in known { after[k].id == track.id })
+    and every k, track in after {
+      (k < known.size and identical(track, known[k]))
+        or any outcome in outcomes { outcome.went_into(track.id) }
+    }
 }
 
 spec fn tracks_differ(outcomes: [Outcome]) -> Bool {
@@ -89,19 +166,6 @@ spec fn tracks_differ(outcomes: [Outcome]) -> Bool {
     every j in 0..i {
       outcomes[i].track is none or outcomes[i].track != outcomes[j].track
     }
-  }
-}
-
-spec fn has_started(
-  estimate: Estimate,
-  outcome: Outcome,
-  tracks: [Track],
-  before: Tracker,
-) -> Bool {
-  outcome.action is :started and any track in tracks {
-    outcome.track == track.id
-      and track.id >= before.next_id
-      and identical(track.estimate.belief, estimate.belief)
   }
 }
 
