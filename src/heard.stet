@@ -82,6 +82,7 @@ pub fn Heard.tracks_of_other_balls(self, sightings: [Sighting]) -> Set<Int> {
 
 // `track` is the one that took the sightings in, if any did.
 pub fn Heard.add(edit self, sightings: [Sighting], track: Int?) {
+  claim @size() <= old @size() + sightings.size
   claim every other: Sighting {
     @has(other) == ((old self).has(other) or sightings.has(other))
   }
@@ -129,6 +130,7 @@ fn Heard.add_one(edit self, sighting: Sighting, track: Int?) {
 }
 
 pub fn Heard.forget_before(edit self, time: Int) {
+  claim @size() <= old @size()
   claim every sighting: Sighting {
     @has(sighting) == ((old self).has(sighting) or sighting.time < time)
   }

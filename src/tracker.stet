@@ -72,6 +72,11 @@ pub fn Tracker.map_at(self, now: Time) -> List<Track> {
 pub fn Tracker.absorb(edit self, report: [Estimate], now: Time) -> List<Outcome> {
   spec known = (old @tracks).filter(track => not track.estimate.is_expired(now, old @tuning))
 
+  // **Refusals.** A report is taken unless it's from the future, or may not fit.
+  claim (fails :from_the_future) == any estimate in report { estimate.time > now }
+  claim if fails :too_many_tracks { known.size + report.size > @limits.tracks }
+  claim if fails :too_many_sightings { old @heard.size() + most_room(report) > @limits.sightings }
+
   // What was heard stays heard, and that now includes all of this report but the node's own tracks.
   claim every sighting: Sighting {
     if (old @heard).has(sighting) { @heard.has(sighting) }
@@ -170,6 +175,10 @@ fn Tracker.update_tracks(edit self, report: [Estimate], now: Time) -> List<Outco
   spec known = old @tracks
 
   claim identical(@heard, old @heard) and identical(@sent, old @sent)
+  claim if fails {
+    fails :too_many_tracks and known.size + report.size > @limits.tracks
+  }
+
   claim if succeeds { result.size == report.size and tracks_differ(result) }
   claim if succeeds {
     every i, estimate in report {
@@ -194,7 +203,9 @@ fn Tracker.update_tracks(edit self, report: [Estimate], now: Time) -> List<Outco
   pairs = @pair_up(report, now)
   var outcomes = List<Outcome>()
   for at, estimate in report {
-    invariant outcomes.size == at and @tracks.size >= known.size and @next_id >= old @next_id
+    invariant outcomes.size == at
+      and known.size <= @tracks.size <= known.size + at
+      and @next_id >= old @next_id
     invariant if every done in report[..at] { is_repeat(done, old self, now) } {
       identical(@tracks, known)
     }
@@ -322,6 +333,7 @@ fn Tracker.apply(edit self, estimate: Estimate, pair: Size?, now: Time) -> Outco
 
   claim identical(self, Tracker { ..old self, tracks: @tracks, next_id: @next_id })
   claim @next_id >= old @next_id
+  claim if fails { fails :too_many_tracks and tracks.size >= @limits.tracks }
   claim if succeeds {
     (result.action is :expired) == estimate.is_expired(now, @tuning)
       and (result.action is :expired
@@ -371,6 +383,10 @@ fn Tracker.remember(edit self, report: [Estimate], outcomes: [Outcome]) {
   }
 
   claim identical(@tracks, old @tracks)
+  claim if fails {
+    fails :too_many_sightings and old @heard.size() + most_room(report) > @limits.sightings
+  }
+
   claim every sighting: Sighting {
     if (old @heard).has(sighting) { @heard.has(sighting) }
   }
@@ -388,6 +404,7 @@ fn Tracker.remember(edit self, report: [Estimate], outcomes: [Outcome]) {
   }
 
   for at, estimate in report {
+    invariant @heard.size() <= old @heard.size() + most_room(report[..at])
     invariant every done in report[..at] {
       is_bare_copy(done, old @sent) or is_remembered(done, @heard)
     }

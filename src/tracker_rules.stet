@@ -33,6 +33,11 @@ spec fn is_named_in(report: [Estimate], sighting: Sighting) -> Bool {
   }
 }
 
+// Each estimate takes one place besides its sightings.
+spec fn most_room(report: [Estimate]) -> Int {
+  report.sum(estimate => estimate.history.listed.size + 1)
+}
+
 // A sighting that's too old to be remembered counts as heard.
 spec fn has_heard(sighting: Sighting, before: Tracker, now: Time) -> Bool {
   before.heard.has(sighting) or not sighting.is_recent(now, before.tuning)
