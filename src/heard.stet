@@ -16,20 +16,36 @@ pub type Heard {
   frames: Table<Frame, List<Placement>> = Table(),
   arrivals: Queue<Sighting> = Queue(),
   forgotten_before: Int = 0,
+  intakes: ProofOnly<SpecSet<(Sighting, Int)>> = proof_only(SpecSet()),
 }
-  // A frame knows where each of its balls first went, and names only balls that were heard.
   claim every sighting: Sighting {
-    if sighting.time >= @forgotten_before and sighting.frame() is some(frame) {
-      is_placed_as(sighting, @tracks.get(sighting), @frames.get(frame) else [])
+    if @tracks.get(sighting) is some(some(id)) { @intakes.has((sighting, id)) }
+  }
+  // A frame knows every track that its balls went into, and no other.
+  claim every sighting: Sighting {
+    every id: Int {
+      if @intakes.has((sighting, id)) and sighting.time >= @forgotten_before {
+        @tracks.has(sighting)
+          and if sighting.frame() is some(frame) {
+            @frames.get(frame) is some(placements)
+              and any placement in placements { placement.track == id }
+          }
+      }
+    }
+  }
+  claim every frame: Frame {
+    if @frames.get(frame) is some(placements) {
+      every placement in placements { @intakes.has((frame.ball(placement.index), placement.track)) }
     }
   }
 
-spec fn is_placed_as(sighting: Sighting, row: Int??, placements: [Placement]) -> Bool {
-  track = row else return every placement in placements { placement.index != sighting.index }
-  track is none or any placement in placements { track == placement.track }
-}
+pub fn Heard.new() -> Heard {
+  claim every sighting: Sighting {
+    not result.has(sighting) and every id: Int { not result.went_into(sighting, id) }
+  }
 
-pub fn Heard.new() -> Heard { Heard {} }
+  Heard {}
+}
 
 pub fn Heard.visit_tables(edit self, edit visitor: Visitor) {
   claim every sighting: Sighting { @has(sighting) == (old self).has(sighting) }
@@ -49,18 +65,27 @@ pub fn Heard.has(self, sighting: Sighting) -> Bool {
 
 pub fn Heard.track_of(self, sighting: Sighting) -> Int? { try @tracks.get(sighting) }
 
-// The sighting is new, and another ball of its frame first went to this track.
-pub spec fn Heard.is_second_ball(self, sighting: Sighting, track: Int) -> Bool {
-  not @has(sighting)
-    and any other: Sighting { sighting.is_other_ball(other) and @track_of(other) == track }
+pub spec fn Heard.went_into(self, sighting: Sighting, track: Int) -> Bool {
+  @intakes.has((sighting, track))
 }
 
-// Returns the tracks that took in another ball from the frame of any of these sightings.
+// The track took in another ball of this sighting's frame, which isn't forgotten.
+pub spec fn Heard.has_other_ball(self, sighting: Sighting, track: Int) -> Bool {
+  not @has_forgotten(sighting)
+    and any other: Sighting { sighting.is_other_ball(other) and @went_into(other, track) }
+}
+
+// Returns the tracks that took in another ball from the frame of any of these sightings. It may
+// leave out one that has that sighting too, since there the balls are mixed already.
 pub fn Heard.tracks_of_other_balls(self, sightings: [Sighting]) -> Set<Int> {
   claim every sighting in sightings {
     every id: Int {
-      if @is_second_ball(sighting, id) { result.has(id) }
+      if @has_other_ball(sighting, id) and not @went_into(sighting, id) { result.has(id) }
     }
+  }
+
+  claim every id in result {
+    any sighting in sightings { @has_other_ball(sighting, id) }
   }
 
   var ids = Set<Int>()
@@ -73,6 +98,8 @@ pub fn Heard.tracks_of_other_balls(self, sightings: [Sighting]) -> Set<Int> {
         done.index == sighting.index or ids.has(done.track)
       }
 
+      prove placement.index == sighting.index or sighting.is_other_ball(frame.ball(placement.index))
+      prove @went_into(frame.ball(placement.index), placement.track)
       if placement.index != sighting.index { ids.add(placement.track) }
     }
   }
@@ -85,6 +112,13 @@ pub fn Heard.add(edit self, sightings: [Sighting], track: Int?) {
   claim @size() <= old @size() + sightings.size
   claim every other: Sighting {
     @has(other) == ((old self).has(other) or sightings.has(other))
+  }
+
+  claim every other: Sighting {
+    every id: Int {
+      @went_into(other, id)
+        == ((old self).went_into(other, id) or (sightings.has(other) and track == id))
+    }
   }
 
   // A sighting stays with the track that it first went to.
@@ -111,18 +145,27 @@ pub fn Heard.add(edit self, sightings: [Sighting], track: Int?) {
         }
     }
 
+    invariant every other: Sighting {
+      every id: Int {
+        @went_into(other, id)
+          == ((old self).went_into(other, id) or (sightings[..at].has(other) and track == id))
+      }
+    }
+
     @add_one(sighting, track)
   }
 }
 
 fn Heard.add_one(edit self, sighting: Sighting, track: Int?) {
-  if @has_forgotten(sighting) { return }
+  is_forgotten = @has_forgotten(sighting)
   if not @has(sighting) {
     @tracks.put(sighting, track)
     @arrivals.push_back(sighting)
   }
 
   id = track else return
+  @intakes = proof_only(@intakes.with_key((sighting, id)))
+  if is_forgotten { return }
   frame = sighting.frame() else return
   edit placements = @frames.get_or_insert(frame, [])
   if placements.any(placement => placement.track == id) { return }
@@ -131,6 +174,10 @@ fn Heard.add_one(edit self, sighting: Sighting, track: Int?) {
 
 pub fn Heard.forget_before(edit self, time: Int) {
   claim @size() <= old @size()
+  claim every sighting: Sighting {
+    @has_forgotten(sighting) == ((old self).has_forgotten(sighting) or sighting.time < time)
+  }
+
   claim every sighting: Sighting {
     @has(sighting) == ((old self).has(sighting) or sighting.time < time)
   }

@@ -19,6 +19,10 @@ pub const unknown_robot: RobotName = "?"
 
 pub data Frame { time: Time, robot: RobotName }
 
+pub spec fn Frame.ball(self, index: u32) -> Sighting {
+  Sighting { time: @time, robot: @robot, index }
+}
+
 pub fn Sighting.is_made_up(self) -> Bool { @robot == unknown_robot }
 
 // A made-up name has no frame.

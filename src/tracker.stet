@@ -125,13 +125,13 @@ pub fn Tracker.absorb(edit self, report: [Estimate], now: Time) -> List<Outcome>
     identical(@tracks, known)
   }
 
-  // **One frame.** Two balls of a frame get different tracks, even in different reports.
+  // **One frame.** The node notes every track that a ball goes into, and adds no other of its
+  // frame.
+  claim if succeeds { are_intakes_noted(report, result, old @heard, @heard) }
   claim if succeeds {
     every i, estimate in report {
-      if result[i].track is some(id) and id < old @next_id {
-        every sighting in estimate.history.listed {
-          if sighting.is_recent(now, old @tuning) { not (old @heard).is_second_ball(sighting, id) }
-        }
+      if result[i].track is some(id) and result[i].action is :fused | :intersected {
+        not would_mix(estimate, id, old self, now)
       }
     }
   }
@@ -194,8 +194,8 @@ fn Tracker.update_tracks(edit self, report: [Estimate], now: Time) -> List<Outco
 
   claim if succeeds {
     every i, estimate in report {
-      if result[i].track is some(id) and id < old @next_id {
-        not brings_second_ball(estimate, id, @heard)
+      if result[i].track is some(id) and result[i].action is :fused | :intersected {
+        not would_mix(estimate, id, old self, now)
       }
     }
   }
@@ -242,7 +242,7 @@ fn Tracker.pair_up(self, report: [Estimate], now: Time) -> List<Size?> {
     if pair is some(k) {
       k < @tracks.size
         and is_near(report[i], @tracks[k], now, @tuning)
-        and not brings_second_ball(report[i], @tracks[k].id, @heard)
+        and (is_heard(report[i], @heard) or not would_mix(report[i], @tracks[k].id, self, now))
     }
   }
 
@@ -267,6 +267,8 @@ fn Tracker.pair_up(self, report: [Estimate], now: Time) -> List<Size?> {
 
 // Returns the tracks that the robots' sightings in an estimate first went to.
 fn Tracker.shared_ids(self, estimate: Estimate) -> Set<Int> {
+  claim every id in result { shares_sighting(estimate, id, @heard) }
+
   var ids = Set<Int>()
   for sighting in estimate.history.listed {
     if not sighting.is_made_up() and @heard.track_of(sighting) is some(id) { ids.add(id) }
@@ -288,8 +290,15 @@ fn Tracker.hinted_ids(self, estimate: Estimate) -> Set<Int> {
 
 // Returns the tracks that an estimate can't join, since they hold another ball from its frames.
 fn Tracker.barred_ids(self, estimate: Estimate, shared_ids: Set<Int>, now: Time) -> Set<Int> {
-  claim every id: Int {
-    if brings_second_ball(estimate, id, @heard) { result.has(id) }
+  claim if not is_heard(estimate, @heard)
+      and every id in shared_ids { shares_sighting(estimate, id, @heard) } {
+    every track in @tracks {
+      if max(estimate.time, track.estimate.time) <= now
+          and is_near(estimate, track, now, @tuning)
+          and would_mix(estimate, track.id, self, now) {
+        result.has(track.id)
+      }
+    }
   }
 
   unheard = estimate.history.listed.filter(sighting => not @heard.has(sighting))
@@ -376,6 +385,10 @@ fn Tracker.apply(edit self, estimate: Estimate, pair: Size?, now: Time) -> Outco
 
 fn Tracker.remember(edit self, report: [Estimate], outcomes: [Outcome]) {
   proved require outcomes.size == report.size
+  proved require every outcome in outcomes {
+    if outcome.action is :expired { outcome.track is none }
+  }
+
   proved require every i, outcome in outcomes {
     if outcome.action is :repeat {
       is_heard(report[i], @heard) or is_bare_copy(report[i], @sent)
@@ -383,6 +396,7 @@ fn Tracker.remember(edit self, report: [Estimate], outcomes: [Outcome]) {
   }
 
   claim identical(@tracks, old @tracks)
+  claim are_intakes_noted(report, outcomes, old @heard, @heard)
   claim if fails {
     fails :too_many_sightings and old @heard.size() + most_room(report) > @limits.sightings
   }
@@ -404,6 +418,7 @@ fn Tracker.remember(edit self, report: [Estimate], outcomes: [Outcome]) {
   }
 
   for at, estimate in report {
+    invariant are_intakes_noted(report[..at], outcomes, old @heard, @heard)
     invariant @heard.size() <= old @heard.size() + most_room(report[..at])
     invariant every done in report[..at] {
       is_bare_copy(done, old @sent) or is_remembered(done, @heard)

@@ -73,8 +73,42 @@ spec fn has_first_track(
   }
 }
 
-spec fn brings_second_ball(estimate: Estimate, id: Int, heard: Heard) -> Bool {
-  any sighting in estimate.history.listed { heard.is_second_ball(sighting, id) }
+// The estimate would bring this track a second ball of a frame. If that ball was heard before, and
+// the two share a robot's sighting, it doesn't count, since a friend has done the mixing.
+spec fn would_mix(estimate: Estimate, id: Int, before: Tracker, now: Time) -> Bool {
+  heard = before.heard
+  any sighting in estimate.history.listed {
+    sighting.is_recent(now, before.tuning)
+      and heard.has_other_ball(sighting, id)
+      and not (heard.has(sighting) and shares_sighting(estimate, id, heard))
+  }
+}
+
+spec fn shares_sighting(estimate: Estimate, id: Int, heard: Heard) -> Bool {
+  any sighting in estimate.history.listed {
+    sighting.robot != "?" and heard.went_into(sighting, id)
+  }
+}
+
+spec fn is_put_into(sighting: Sighting, id: Int, report: [Estimate], outcomes: [Outcome]) -> Bool {
+  any i, estimate in report {
+    i < outcomes.size and outcomes[i].went_into(id) and estimate.history.listed.has(sighting)
+  }
+}
+
+spec fn are_intakes_noted(
+  report: [Estimate],
+  outcomes: [Outcome],
+  before: Heard,
+  after: Heard,
+) -> Bool {
+  every sighting: Sighting {
+    every id: Int {
+      sighting.robot == "?"
+        or after.went_into(sighting, id)
+          == (before.went_into(sighting, id) or is_put_into(sighting, id, report, outcomes))
+    }
+  }
 }
 
 spec fn is_news(estimate: Estimate, before: Tracker, now: Time) -> Bool {
