@@ -18,6 +18,10 @@ pub spec fn is_one_to_one(pairs: [Size?]) -> Bool {
   }
 }
 
+spec fn is_within_gate(estimate: Belief?, track: Belief, gate: F64) -> Bool {
+  estimate is some(belief) and belief.is_near(track, gate)
+}
+
 // Returns the position of each estimate's track, if it has one. It solves the whole report at once,
 // for the likeliest pairs in which no track is used twice. A pair that `is_related` by its history
 // comes before one that's only near. An estimate that's none is left out, and so is a pair that
@@ -37,6 +41,17 @@ pub fn pair_up(
         and estimates[row] is some(belief)
         and belief.is_near(tracks[column], gate)
         and not is_barred(row, column)
+    }
+  }
+
+  // An estimate isn't left out while a track that it could have is free.
+  claim every row, pair in result {
+    every column in 0..tracks.size {
+      if pair is none
+          and is_within_gate(estimates[row], tracks[column], gate)
+          and not is_barred(row, column) {
+        result.has(column)
+      }
     }
   }
 
@@ -68,6 +83,11 @@ pub fn pair_up(
     }
   }
 
+  taken = Set.of(pairs)
+  if candidates.any(pair => pairs[pair.row] is none and not taken.has(pair.column)) {
+    panic("the solver pairs all that it can")
+  }
+
   pairs
 }
 
@@ -75,8 +95,16 @@ fn find_candidates(
   estimates: [Belief?],
   tracks: [Belief],
   gate: F64,
-  is_barred: fn(Size, Size) -> Bool,
+  is_barred: pure fn(Size, Size) -> Bool,
 ) -> List<Candidate> {
+  claim every row, estimate in estimates {
+    every column, track in tracks {
+      if is_within_gate(estimate, track, gate) and not is_barred(row, column) {
+        any pair in result { pair.row == row and pair.column == column }
+      }
+    }
+  }
+
   var candidates = List<Candidate>()
   for row, estimate in estimates {
     belief = estimate else continue

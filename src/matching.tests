@@ -1,4 +1,5 @@
 import ./samples { circle }
+import ./tuning { Gate }
 
 // Balls along a line, with a meter between two of them as one standard deviation.
 fn pair_along(
@@ -71,4 +72,34 @@ test "no other pairing is likelier" (reported: Places, known: Places) {
   }
 
   expect total == least_cost(estimates, tracks)
+}
+
+type Choice = u8 where it < 3
+data Ball { place: Place, vagueness: Choice }
+type Balls = List<Ball> where it.size <= 6
+
+fn Ball.belief(self) -> Belief { circle(F64(@place), 0.0, [1e-8, 0.5, 10_000.0][@vagueness]) }
+
+// `pair_up` panics if the solver breaks this rule.
+test "no estimate is left out beside a free track, however unequal their uncertainties" (
+  reported: Balls,
+  known: Balls,
+  gate: Gate,
+) {
+  (estimates, tracks) = (reported.map(ball => ball.belief()), known.map(ball => ball.belief()))
+  pairs = pair_up(
+    estimates.map(belief => some(belief)),
+    tracks,
+    gate,
+    (row, column) => (row + column) % 3 == 1,
+    (row, column) => (row + column) % 3 == 2,
+  )
+
+  for row, estimate in estimates {
+    for column, track in tracks {
+      if estimate.is_near(track, gate) and (row + column) % 3 != 2 {
+        expect pairs[row] is not none or pairs.has(column)
+      }
+    }
+  }
 }

@@ -146,6 +146,13 @@ pub fn Tracker.absorb(edit self, report: [Estimate], now: Time) -> List<Outcome>
     }
   }
 
+  // Other news joins a track if it can.
+  claim if succeeds {
+    every i, estimate in report {
+      if result[i].action is :started { has_nowhere_to_go(estimate, result, known, old self, now) }
+    }
+  }
+
   // Neither a repeat nor a far estimate touches a track.
   claim if succeeds {
     @tracks.size >= known.size and every k, track in known {
@@ -200,6 +207,12 @@ fn Tracker.update_tracks(edit self, report: [Estimate], now: Time) -> List<Outco
     }
   }
 
+  claim if succeeds {
+    every i, estimate in report {
+      if result[i].action is :started { has_nowhere_to_go(estimate, result, known, old self, now) }
+    }
+  }
+
   pairs = @pair_up(report, now)
   var outcomes = List<Outcome>()
   for at, estimate in report {
@@ -211,6 +224,10 @@ fn Tracker.update_tracks(edit self, report: [Estimate], now: Time) -> List<Outco
     }
 
     invariant changes_only_as(outcomes, known, @tracks)
+    invariant every i, outcome in outcomes {
+      if pairs[i] is some(k) { outcome.track == known[k].id }
+    }
+
     invariant every i, outcome in outcomes {
       if outcome.track is some(id) {
         if pairs[i] is some(k) { id == known[k].id } else { old @next_id <= id < @next_id }
@@ -241,8 +258,19 @@ fn Tracker.pair_up(self, report: [Estimate], now: Time) -> List<Size?> {
   claim every i, pair in result {
     if pair is some(k) {
       k < @tracks.size
+        and not report[i].is_expired(now, @tuning)
         and is_near(report[i], @tracks[k], now, @tuning)
         and (is_heard(report[i], @heard) or not would_mix(report[i], @tracks[k].id, self, now))
+    }
+  }
+
+  claim every i, pair in result {
+    every k, track in @tracks {
+      if pair is none
+          and not report[i].is_expired(now, @tuning)
+          and is_near(report[i], track, now, @tuning) {
+        result.has(k) or shares_frame(report[i], track.id, @heard)
+      }
     }
   }
 
@@ -300,6 +328,8 @@ fn Tracker.barred_ids(self, estimate: Estimate, shared_ids: Set<Int>, now: Time)
       }
     }
   }
+
+  claim every id in result { shares_frame(estimate, id, @heard) }
 
   unheard = estimate.history.listed.filter(sighting => not @heard.has(sighting))
   barred = @heard.tracks_of_other_balls(unheard)

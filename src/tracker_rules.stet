@@ -84,6 +84,25 @@ spec fn would_mix(estimate: Estimate, id: Int, before: Tracker, now: Time) -> Bo
   }
 }
 
+spec fn shares_frame(estimate: Estimate, id: Int, heard: Heard) -> Bool {
+  any sighting in estimate.history.listed { heard.has_other_ball(sighting, id) }
+}
+
+// Each track that's near is matched to another estimate, or holds another ball from a frame.
+spec fn has_nowhere_to_go(
+  estimate: Estimate,
+  outcomes: [Outcome],
+  known: [Track],
+  before: Tracker,
+  now: Time,
+) -> Bool {
+  every track in known {
+    not is_near(estimate, track, now, before.tuning)
+      or shares_frame(estimate, track.id, before.heard)
+      or any outcome in outcomes { outcome.track == track.id }
+  }
+}
+
 spec fn shares_sighting(estimate: Estimate, id: Int, heard: Heard) -> Bool {
   any sighting in estimate.history.listed {
     sighting.robot != "?" and heard.went_into(sighting, id)
