@@ -44,7 +44,11 @@ pub data History {
 }
 
 pub spec fn History.may_hold(self, sighting: Sighting) -> Bool {
-  @listed.has(sighting) or (@unlisted_until is some(until) and sighting.time <= until)
+  @listed.has(sighting) or @may_hold_unnamed(sighting)
+}
+
+pub spec fn History.may_hold_unnamed(self, sighting: Sighting) -> Bool {
+  @unlisted_until is some(until) and sighting.time <= until
 }
 
 pub fn History.newest(self) -> Time {
@@ -62,6 +66,7 @@ pub fn History.goes_past(self, time: Time) -> Bool {
 }
 
 pub fn History.merged(self, other: History) -> History {
+  claim every sighting in result.listed { @listed.has(sighting) or other.listed.has(sighting) }
   claim every sighting: Sighting {
     if @may_hold(sighting) or other.may_hold(sighting) { result.may_hold(sighting) }
   }
@@ -75,6 +80,7 @@ pub fn History.merged(self, other: History) -> History {
 // Keeps the names of the newest sightings, and covers the rest with `unlisted_until`.
 pub fn History.shortened(self) -> History {
   claim result.listed.size <= max_listed
+  claim every sighting in result.listed { @listed.has(sighting) }
   claim every sighting: Sighting {
     if @may_hold(sighting) { result.may_hold(sighting) }
   }

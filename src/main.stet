@@ -7,8 +7,12 @@ import tasks
 import server/listener
 import ./node_clock { NodeClock }
 import ./talk { Shared }
-import ./tracker { Tracker }
+import ./tracker { Node }
 import ./tuning { Drift, Gate, Lifetime, Tuning, defaults }
+
+// Every report goes through the function that has the node's rules, and on a draft.
+claim never uses tracker.Tracker.absorb except [Node.answer]
+claim never uses Node.answer except [talk.reply_to]
 
 // Combines robots' estimates into a shared map.
 data Options is cli.Cli {
@@ -22,8 +26,8 @@ data Options is cli.Cli {
 fn main() {
   Options { listen: address, drift, gate, forget_after } = cli.read<Options>("fusion")
   clock = NodeClock.start()
-  tracker = Tracker(Tuning { drift, gate, forget_after })
-  with Shared = shared_state.new(tracker, Tracker.visit_tables) {
+  node = Node(Tuning { drift, gate, forget_after })
+  with Shared = shared_state.new(node, Node.visit_tables) {
     has_listened = listener.serve(
       address.host,
       address.port,

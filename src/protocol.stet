@@ -5,7 +5,7 @@ import ./estimate { Estimate }
 import ./history { History, Sighting }
 import ./node_clock { Time }
 import ./track { Track }
-import ./tracker { Outcome, Refusal }
+import ./tracker { Outcome, Refusal, Reply }
 
 data EstimateMessage {
   time_ms: Time,
@@ -54,8 +54,9 @@ fn parse_estimate(message: EstimateMessage) -> Estimate {
   Estimate(message.time_ms, belief, history)
 }
 
-pub fn map_reply(now: Time, outcomes: [Outcome], tracks: [Track]) -> Text {
-  json.encode(MapReply { time_ms: now, outcomes, tracks: tracks.map(track_message) }) + "\n"
+pub fn map_reply(reply: Reply) -> Text {
+  Reply { time, outcomes, map } = reply
+  json.encode(MapReply { time_ms: time, outcomes, tracks: map.map(track_message) }) + "\n"
 }
 
 fn track_message(track: Track) -> TrackMessage {

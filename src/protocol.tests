@@ -41,11 +41,11 @@ test "a track can be sent back as it is" {
 }
 
 test "any request is refused or answered" (requests: List<Request>, now: Time) {
-  var node = tracker.Tracker(tuning.defaults)
+  var node = tracker.Node(tuning.defaults)
   for request in requests {
     report = parse_report(json.encode(request)) catch _ { continue }
-    outcomes = node.absorb(report, now) catch _ { return }
-    reply = json.decode<MapReply>(map_reply(now, outcomes, node.map_at(now)))
+    answer = node.answer(report, now) catch _ { return }
+    reply = json.decode<MapReply>(map_reply(answer))
     expect reply.outcomes.size == report.size
   }
 }

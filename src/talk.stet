@@ -6,7 +6,7 @@ import server/listener
 import ./estimate { Estimate }
 import ./node_clock { NodeClock }
 import ./protocol
-import ./tracker { Tracker }
+import ./tracker { Node }
 
 const max_line_size = 2 << 20
 
@@ -16,7 +16,7 @@ pub const options: listener.Options = listener.Options {
   limits: tasks.Limits { cpu: :per_slice(10s), memory: 32 * max_line_size },
 }
 
-pub shared port Shared = SharedState<Tracker>
+pub shared port Shared = SharedState<Node>
 
 pub fn handle_connection(edit connection: listener.Connection, clock: NodeClock) {
   loop {
@@ -34,10 +34,11 @@ pub fn handle_connection(edit connection: listener.Connection, clock: NodeClock)
 
 // The change runs on a draft, so a refused report leaves nothing behind.
 fn reply_to(report: [Estimate], clock: NodeClock) -> Text {
-  shared_state.change(Shared, (state, _) => {
-    now = clock.now()
-    outcomes = state.absorb(report, now)
-    protocol.map_reply(now, outcomes, state.map_at(now))
+  shared_state.change(Shared, (node, _) => {
+    // A draft is never committed after a refusal.
+    claim if succeeds { Node.answer never failed }
+
+    protocol.map_reply(node.answer(report, clock.now()))
   }) catch refusal {
     protocol.refusal_reply(refusal)
   }

@@ -5,11 +5,11 @@ import ./samples { circle, sighting, without_history }
 import ./tracker { Limits }
 import ./tuning { Tuning }
 
-fn small_tracker() -> Tracker {
-  Tracker(Tuning { forget_after: 1s }, Limits { tracks: 2, sightings: 6 })
+fn small_node() -> Node {
+  Node(Tuning { forget_after: 1s }, Limits { tracks: 2, sightings: 6 })
 }
 
-fn small_node() -> SharedState<Tracker> { shared_state.new(small_tracker(), Tracker.visit_tables) }
+fn shared_node() -> SharedState<Node> { shared_state.new(small_node(), Node.visit_tables) }
 
 fn seen(sightings: [Sighting], x: F64) -> Estimate {
   history = History { listed: sightings }
@@ -25,7 +25,7 @@ test "a refused report changes nothing, and the part that fits is still news" {
     ("too_many_sightings", [seen([sighting("cy", now), sighting("di", now)], 9.0)][..]),
   )
 
-  with Shared = small_node() {
+  with Shared = shared_node() {
     _ = reply_to([seen([sighting("ada", now)], 2.0)], clock)
     map = reply_to([], clock)
     news = seen([sighting("bo", now)], 2.1)
@@ -40,7 +40,7 @@ test "a refused report changes nothing, and the part that fits is still news" {
 
 test "a node that's full of sightings still gives its map, and has room once they expire" {
   clock = NodeClock.start()
-  with Shared = small_node() {
+  with Shared = shared_node() {
     _ = reply_to([seen(List.filled_by(5, i => sighting("robot-{i}", clock.now())), 2.0)], clock)
     _ = tasks.sleep(1s)
     report = [seen([sighting("ada", clock.now())], 9.0)]
@@ -66,20 +66,20 @@ test "a node that refuses reports replies exactly as one that was never sent the
   calls: List<Call>,
 ) {
   clock = NodeClock.start()
-  var spared = small_tracker()
-  with Shared = small_node() {
+  var spared = small_node()
+  with Shared = shared_node() {
     for call in calls {
       if call.waits { _ = tasks.sleep(600ms) }
       now = clock.now()
       report = call.balls.map(ball => ball.estimate(clock))
       var trial = copy spared
-      outcomes = trial.absorb(report, now) catch refusal {
+      reply = trial.answer(report, now) catch refusal {
         expect reply_to(report, clock) == protocol.refusal_reply(refusal)
         continue
       }
 
       spared = trial
-      expect reply_to(report, clock) == protocol.map_reply(now, outcomes, spared.map_at(now))
+      expect reply_to(report, clock) == protocol.map_reply(reply)
     }
   }
 }

@@ -31,6 +31,12 @@ pub fn Track.start(id: Int, first: Estimate) -> Track {
     if first.history.may_hold(sighting) { result.estimate.history.may_hold(sighting) }
   }
 
+  claim every sighting in result.estimate.history.listed { first.history.listed.has(sighting) }
+  claim result.estimate.time == first.time
+  claim every sighting: Sighting {
+    result.may_hold_unnamed(sighting) == first.history.may_hold_unnamed(sighting)
+  }
+
   estimate = Estimate { time: first.time, belief: first.belief, history: first.history.shortened() }
   Track { id, estimate, unknown_until: first.history.unlisted_until }
 }
@@ -66,6 +72,16 @@ pub fn Track.updated(self, news: Estimate, method: Method, tuning: Tuning) -> Tr
     if @estimate.history.may_hold(sighting) or news.history.may_hold(sighting) {
       result.estimate.history.may_hold(sighting)
     }
+  }
+
+  claim every sighting in result.estimate.history.listed {
+    @estimate.history.listed.has(sighting) or news.history.listed.has(sighting)
+  }
+
+  // Nor can the node. Names that it cuts for room don't count as unnamed, since it has heard them.
+  claim every sighting: Sighting {
+    result.may_hold_unnamed(sighting)
+      == (@may_hold_unnamed(sighting) or news.history.may_hold_unnamed(sighting))
   }
 
   // Reports can arrive out of order, so either one may be the older.

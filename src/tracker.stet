@@ -1,5 +1,5 @@
 // The shared map, and what a report does to it.
-part tracker_rules
+part tracker_rules, node, node_proofs
 
 import json { Json }
 import shared_state { Visitor }
@@ -119,6 +119,11 @@ pub fn Tracker.absorb(edit self, report: [Estimate], now: Time) -> List<Outcome>
   }
 
   claim if succeeds { changes_only_as(result, known, @tracks) }
+  claim if succeeds {
+    every track in @tracks { has_source(track, report, result, old self) }
+  }
+
+  claim @next_id >= old @next_id
 
   // **Repeats.** A report of repeats leaves the tracks as silence would have.
   claim if succeeds and every estimate in report { is_repeat(estimate, old self, now) } {
@@ -181,7 +186,7 @@ fn Tracker.update_tracks(edit self, report: [Estimate], now: Time) -> List<Outco
 
   spec known = old @tracks
 
-  claim identical(@heard, old @heard) and identical(@sent, old @sent)
+  claim identical(@heard, old @heard) and identical(@sent, old @sent) and @next_id >= old @next_id
   claim if fails {
     fails :too_many_tracks and known.size + report.size > @limits.tracks
   }

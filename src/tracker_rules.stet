@@ -209,6 +209,23 @@ spec fn is_update(
     and identical(after, track.updated(estimate, method, tuning))
 }
 
+// The same, as seen from a track that the report left.
+spec fn has_source(track: Track, report: [Estimate], outcomes: [Outcome], before: Tracker) -> Bool {
+  is_kept = any was in before.tracks { identical(track, was) }
+    and every outcome in outcomes { not outcome.went_into(track.id) }
+  is_kept or any i, outcome in outcomes {
+    i < report.size
+      and outcome.went_into(track.id)
+      and if outcome.action is :started {
+        track.id >= before.next_id and is_start(track, report[i])
+      } else {
+        any was in before.tracks {
+          was.id == track.id and is_update(track, was, report[i], outcome.action, before.tuning)
+        }
+      }
+  }
+}
+
 // No track is lost, and none is added or changed unless an outcome says so.
 spec fn changes_only_as(outcomes: [Outcome], known: [Track], after: [Track]) -> Bool {
   after.size >= known.size

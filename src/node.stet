@@ -1,0 +1,109 @@
+// The tracker as the robots see it. The claims here span a whole practice, and speak only of what
+// was sent and replied, so they don't take the tracker's own records at their word.
+part of tracker
+
+pub data Reply { time: Time, outcomes: List<Outcome>, map: List<Track> }
+
+spec data Exchange { report: List<Estimate>, reply: Reply }
+
+pub type Node {
+  tracker: Tracker,
+  log: ProofOnly<List<Exchange>> = proof_only([]),  // every report that it has accepted
+  is_whole: ProofOnly<Bool> = proof_only(true),     // false once it has refused one
+}
+  claim if @is_whole {
+    every past in @log { @tracker.remembers(past) }
+  }
+  claim if @is_whole { @tracker.knows_only(@log) }
+
+pub fn Node.new(tuning: Tuning, limits: Limits = Limits {}) -> Node {
+  claim result.is_whole and result.log.is_empty()
+
+  Node { tracker: Tracker(tuning, limits) }
+}
+
+pub fn Node.visit_tables(edit self, edit visitor: Visitor) { @tracker.visit_tables(edit visitor) }
+
+// After a refusal, discard the node, since it may hold part of the report.
+pub fn Node.answer(edit self, report: [Estimate], now: Time) -> Reply {
+  spec log = old @log
+  spec tuning = old @tracker.tuning
+
+  claim if succeeds {
+    @is_whole == old @is_whole and identical(@log, log + [Exchange { report, reply: result }])
+  }
+
+  claim if succeeds {
+    result.time == now and result.outcomes.size == report.size and tracks_differ(result.outcomes)
+  }
+
+  // **No sighting counts twice.** A fused estimate shares none, named or not, with any other that
+  // went into its track.
+  claim if succeeds and @is_whole {
+    every i, outcome in result.outcomes {
+      if outcome.action is :fused and outcome.track is some(id) {
+        every sighting: Sighting {
+          if report[i].history.may_hold(sighting) {
+            not went_in_named(sighting, id, log) and not went_in_unnamed(sighting, id, log)
+          }
+        }
+      }
+    }
+  }
+
+  // **Independent estimates are combined fully.** One is only intersected for a reason.
+  claim if succeeds and @is_whole {
+    every i, outcome in result.outcomes {
+      if outcome.action is :intersected and outcome.track is some(id) {
+        report[i].history.unlisted_until is not none or any sighting in report[i].history.listed {
+          not sighting.is_recent(now, tuning)
+            or was_named(sighting, log)
+            or went_in_unnamed(sighting, id, log)
+        }
+      }
+    }
+  }
+
+  // **A friend can tell too.** A track's history covers every sighting that went into it.
+  claim if succeeds and @is_whole {
+    every track in result.map {
+      every sighting: Sighting {
+        if went_in_named(sighting, track.id, @log) or went_in_unnamed(sighting, track.id, @log) {
+          track.estimate.history.may_hold(sighting)
+        }
+      }
+    }
+  }
+
+  spec was_whole = @is_whole
+  spec before = @tracker
+  @is_whole = proof_only(false)
+  outcomes = @tracker.absorb(report, now)
+  reply = Reply { time: now, outcomes, map: @tracker.map_at(now) }
+  spec latest = Exchange { report, reply }
+  proof if was_whole { keeps_step(log, latest, before, @tracker) }
+  @log = proof_only(log + [latest])
+  @is_whole = proof_only(was_whole)
+  reply
+}
+
+spec fn Exchange.put(self, position: Int, id: Int) -> Bool {
+  @reply.outcomes.get(position) is some(outcome) and outcome.went_into(id)
+}
+
+spec fn was_named(sighting: Sighting, log: [Exchange]) -> Bool {
+  any past in log { is_named_in(past.report, sighting) }
+}
+
+spec fn went_in_named(sighting: Sighting, id: Int, log: [Exchange]) -> Bool {
+  any past in log { is_put_into(sighting, id, past.report, past.reply.outcomes) }
+}
+
+// It may have been in an estimate with an incomplete history that went into the track.
+spec fn went_in_unnamed(sighting: Sighting, id: Int, log: [Exchange]) -> Bool {
+  any past in log { past.put_unnamed(sighting, id) }
+}
+
+spec fn Exchange.put_unnamed(self, sighting: Sighting, id: Int) -> Bool {
+  any i, estimate in @report { @put(i, id) and estimate.history.may_hold_unnamed(sighting) }
+}
