@@ -37,6 +37,28 @@ pub fn Node.answer(edit self, report: [Estimate], now: Time) -> Reply {
     result.time == now and result.outcomes.size == report.size and tracks_differ(result.outcomes)
   }
 
+  claim if fails { Tracker.absorb failed _ }
+
+  // **Echoes.** Nothing that the node has heard or said before goes into a track.
+  claim if succeeds and @is_whole {
+    every i, estimate in report {
+      if has_no_new_sighting(estimate, log) or any past in log { is_echo(estimate, past) } {
+        result.outcomes[i].action is :repeat | :expired
+      }
+    }
+  }
+
+  // An estimate with a history is only called a repeat if it has no new, recent sighting.
+  claim if succeeds and @is_whole {
+    every i, estimate in report {
+      if result.outcomes[i].action is :repeat and not estimate.has_no_history() {
+        every sighting in estimate.history.listed {
+          was_named(sighting, log) or not sighting.is_recent(now, tuning)
+        }
+      }
+    }
+  }
+
   // **No sighting counts twice.** A fused estimate shares none, named or not, with any other that
   // went into its track.
   claim if succeeds and @is_whole {
@@ -75,6 +97,17 @@ pub fn Node.answer(edit self, report: [Estimate], now: Time) -> Reply {
     }
   }
 
+  // **One frame.** No estimate brings a track a second ball from a recent frame, unless a friend
+  // has mixed them: that ball was heard before, and one of the estimate's sightings is in the
+  // track.
+  claim if succeeds and @is_whole {
+    every i, outcome in result.outcomes {
+      if outcome.track is some(id) and outcome.went_into(id) {
+        keeps_balls_apart(report[i], id, log, now, tuning)
+      }
+    }
+  }
+
   spec was_whole = @is_whole
   spec before = @tracker
   @is_whole = proof_only(false)
@@ -82,6 +115,23 @@ pub fn Node.answer(edit self, report: [Estimate], now: Time) -> Reply {
   reply = Reply { time: now, outcomes, map: @tracker.map_at(now) }
   spec latest = Exchange { report, reply }
   proof if was_whole { keeps_step(log, latest, before, @tracker) }
+  prove every estimate in report {
+    if was_whole
+        and (has_no_new_sighting(estimate, log) or any past in log { is_echo(estimate, past) }) {
+      is_repeat(estimate, before, now)
+    }
+  } by {
+    is_old_news(estimate, log, before, now)
+  }
+
+  prove every i, outcome in reply.outcomes {
+    every id: Int {
+      if was_whole and outcome.went_into(id) { keeps_balls_apart(report[i], id, log, now, tuning) }
+    }
+  } by {
+    does_not_mix(report[i], id, log, before, now)
+  }
+
   @log = proof_only(log + [latest])
   @is_whole = proof_only(was_whole)
   reply
@@ -93,6 +143,50 @@ spec fn Exchange.put(self, position: Int, id: Int) -> Bool {
 
 spec fn was_named(sighting: Sighting, log: [Exchange]) -> Bool {
   any past in log { is_named_in(past.report, sighting) }
+}
+
+spec fn has_no_new_sighting(estimate: Estimate, log: [Exchange]) -> Bool {
+  every sighting in estimate.history.listed {
+    any past in log { past.lists(sighting) }
+  }
+}
+
+// The sighting was in a history that a robot sent, or that the map showed.
+spec fn Exchange.lists(self, sighting: Sighting) -> Bool {
+  (any sent in @report {
+    not sent.has_no_history() and sent.history.listed.has(sighting)
+  }) or any shown in @reply.map { shown.estimate.history.listed.has(sighting) }
+}
+
+// It has no history, and exactly the numbers of an estimate that a robot sent or the map showed.
+spec fn is_echo(estimate: Estimate, past: Exchange) -> Bool {
+  estimate.has_no_history()
+    and ((any sent in past.report {
+      sent.time == estimate.time and identical(sent.belief, estimate.belief)
+    })
+      or any shown in past.reply.map {
+        shown.estimate.time == estimate.time and shown.estimate.belief == estimate.belief
+      })
+}
+
+spec fn keeps_balls_apart(
+  estimate: Estimate,
+  id: Int,
+  log: [Exchange],
+  now: Time,
+  tuning: Tuning,
+) -> Bool {
+  listed = estimate.history.listed
+  every ball in listed {
+    every other: Sighting {
+      if ball.is_other_ball(other)
+          and ball.is_recent(now, tuning)
+          and went_in_named(other, id, log) {
+        was_named(ball, log)
+          and any shared in listed { shared.robot != "?" and went_in_named(shared, id, log) }
+      }
+    }
+  }
 }
 
 spec fn went_in_named(sighting: Sighting, id: Int, log: [Exchange]) -> Bool {

@@ -9,10 +9,26 @@ spec fn Tracker.remembers(self, past: Exchange) -> Bool {
   })
     and every sighting: Sighting {
       every id: Int {
-        if is_put_into(sighting, id, past.report, past.reply.outcomes) { @heard.has(sighting) }
+        if is_put_into(sighting, id, past.report, past.reply.outcomes) {
+          @heard.has(sighting) and (sighting.robot == "?" or @heard.went_into(sighting, id))
+        }
       }
     }
     and every track in @tracks { covers(track, past) }
+    and every sent in past.report {
+      is_remembered(sent, @heard) or (sent.has_no_history() and @would_know(sent.time, sent.belief))
+    }
+    and every shown in past.reply.map {
+      is_heard(shown.estimate, @heard) and every belief: Belief {
+        if shown.estimate.belief == belief { @would_know(shown.estimate.time, belief) }
+      }
+    }
+}
+
+// A bare copy with these numbers would be found among the replies, or be too old.
+spec fn Tracker.would_know(self, time: Time, belief: Belief) -> Bool {
+  @sent.latest() - time > @tuning.forget_after.ms()
+    or any id: Int { @sent.has(Showing { id, time, belief }) }
 }
 
 spec fn covers(track: Track, past: Exchange) -> Bool {
@@ -30,10 +46,18 @@ spec fn covers(track: Track, past: Exchange) -> Bool {
 spec fn Tracker.knows_only(self, log: [Exchange]) -> Bool {
   every sighting: Sighting {
     (if @heard.has(sighting) and sighting.is_recent(@sent.latest(), @tuning) {
-      was_named(sighting, log)
+      was_named(sighting, log) and not @heard.has_forgotten(sighting)
     })
+      and every id: Int {
+        if sighting.robot != "?" and @heard.went_into(sighting, id) {
+          went_in_named(sighting, id, log)
+        }
+      }
       and every track in @tracks {
-        if track.may_hold_unnamed(sighting) { went_in_unnamed(sighting, track.id, log) }
+        (if track.may_hold_unnamed(sighting) { went_in_unnamed(sighting, track.id, log) })
+          and if track.estimate.history.listed.has(sighting) {
+            went_in_named(sighting, track.id, log)
+          }
       }
   }
 }
@@ -58,6 +82,18 @@ spec fn is_step(latest: Exchange, before: Tracker, after: Tracker) -> Bool {
       }
     }
     and tracks_differ(outcomes)
+    and are_intakes_noted(report, outcomes, before.heard, after.heard)
+    and every sighting: Sighting {
+      if after.heard.has_forgotten(sighting) {
+        before.heard.has_forgotten(sighting) or not sighting.is_recent(now, before.tuning)
+      }
+    }
+    and every estimate in report {
+      is_bare_copy(estimate, before.sent) or is_remembered(estimate, after.heard)
+    }
+    and every shown in latest.reply.map {
+      any track in after.tracks { is_shown_as(track, shown, now, after.tuning) }
+    }
     and every track in after.tracks { has_source(track, report, outcomes, before) }
 }
 
@@ -84,12 +120,39 @@ proof fn still_remembers(past: Exchange, latest: Exchange, before: Tracker, afte
 
 proof fn remembers_latest(latest: Exchange, before: Tracker, after: Tracker) {
   require is_step(latest, before, after)
+  require every track in before.tracks { is_heard(track.estimate, before.heard) }
 
   claim after.remembers(latest)
+
+  prove every track in after.tracks { is_heard(track.estimate, after.heard) }
+
+  now = latest.reply.time
+  prove every shown in latest.reply.map {
+    every belief: Belief {
+      if shown.estimate.belief == belief {
+        after.sent.has(Showing { id: shown.id, time: now, belief })
+      }
+    }
+  }
 }
 
 proof fn still_knows_only(log: [Exchange], latest: Exchange, before: Tracker, after: Tracker) {
   require is_step(latest, before, after), before.knows_only(log)
 
   claim after.knows_only(log + [latest])
+}
+
+proof fn is_old_news(estimate: Estimate, log: [Exchange], before: Tracker, now: Time) {
+  require every past in log { before.remembers(past) }, before.sent.latest() <= now
+  require has_no_new_sighting(estimate, log) or any past in log { is_echo(estimate, past) }
+
+  claim is_repeat(estimate, before, now)
+}
+
+proof fn does_not_mix(estimate: Estimate, id: Int, log: [Exchange], before: Tracker, now: Time) {
+  require every past in log { before.remembers(past) }, before.knows_only(log)
+  require before.sent.latest() <= now
+  require id >= before.next_id or not would_mix(estimate, id, before, now)
+
+  claim keeps_balls_apart(estimate, id, log, now, before.tuning)
 }

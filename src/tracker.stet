@@ -3,6 +3,7 @@ part tracker_rules, node, node_proofs
 
 import json { Json }
 import shared_state { Visitor }
+import ./belief { Belief }
 import ./estimate { Estimate }
 import ./heard { Heard }
 import ./history { Sighting }
@@ -92,6 +93,12 @@ pub fn Tracker.absorb(edit self, report: [Estimate], now: Time) -> List<Outcome>
   claim every sighting: Sighting {
     if @heard.has(sighting) {
       has_heard(sighting, old self, now) or is_named_in(report, sighting)
+    }
+  }
+
+  claim every sighting: Sighting {
+    if @heard.has_forgotten(sighting) {
+      (old @heard).has_forgotten(sighting) or not sighting.is_recent(now, @tuning)
     }
   }
 
