@@ -15,6 +15,7 @@ pub type Node {
     every past in @log { @tracker.remembers(past) }
   }
   claim if @is_whole { @tracker.knows_only(@log) }
+  claim if @is_whole and @log.last() is some(latest) { @tracker.is_shown_by(latest.reply) }
 
 pub fn Node.new(tuning: Tuning, limits: Limits = Limits {}) -> Node {
   claim result.is_whole and result.log.is_empty()
@@ -22,7 +23,12 @@ pub fn Node.new(tuning: Tuning, limits: Limits = Limits {}) -> Node {
   Node { tracker: Tracker(tuning, limits) }
 }
 
-pub fn Node.visit_tables(edit self, edit visitor: Visitor) { @tracker.visit_tables(edit visitor) }
+pub fn Node.visit_tables(edit self, edit visitor: Visitor) {
+  claim identical(@log, old @log) and @is_whole == old @is_whole
+  claim identical(@tracker.tracks, old @tracker.tracks)
+
+  @tracker.visit_tables(edit visitor)
+}
 
 // After a refusal, discard the node, since it may hold part of the report.
 pub fn Node.answer(edit self, report: [Estimate], now: Time) -> Reply {
@@ -37,7 +43,17 @@ pub fn Node.answer(edit self, report: [Estimate], now: Time) -> Reply {
     result.time == now and result.outcomes.size == report.size and tracks_differ(result.outcomes)
   }
 
+  // The tracker gets the report once, and the reply has just its outcomes and its map.
+  claim before Tracker.absorb(_, given, time) {
+    identical(given, report) and time == now and not Tracker.absorb called
+  }
+
   claim if fails { Tracker.absorb failed _ }
+  claim if succeeds {
+    last Tracker.absorb returned outcomes
+      and outcomes == result.outcomes
+      and identical(result.map, @tracker.map_at(now))
+  }
 
   // **Echoes.** Nothing that the node has heard or said before goes into a track.
   claim if succeeds and @is_whole {
@@ -88,13 +104,7 @@ pub fn Node.answer(edit self, report: [Estimate], now: Time) -> Reply {
 
   // **A friend can tell too.** A track's history covers every sighting that went into it.
   claim if succeeds and @is_whole {
-    every track in result.map {
-      every sighting: Sighting {
-        if went_in_named(sighting, track.id, @log) or went_in_unnamed(sighting, track.id, @log) {
-          track.estimate.history.may_hold(sighting)
-        }
-      }
-    }
+    every track in result.map { has_honest_history(track, @log) }
   }
 
   // **One frame.** No estimate brings a track a second ball from a recent frame, unless a friend
@@ -106,6 +116,16 @@ pub fn Node.answer(edit self, report: [Estimate], now: Time) -> Reply {
         keeps_balls_apart(report[i], id, log, now, tuning)
       }
     }
+  }
+
+  // **A ball that nobody sees** stays where the last reply had it, and only gets less certain.
+  claim if succeeds and @is_whole and log.last() is some(previous) {
+    unseen_balls_fade(previous.reply, result)
+  }
+
+  // It's only on the map while a recent sighting has gone into it.
+  claim if succeeds and @is_whole {
+    every track in result.map { has_recent_sighting(track, @log, now, tuning) }
   }
 
   spec was_whole = @is_whole
@@ -132,6 +152,11 @@ pub fn Node.answer(edit self, report: [Estimate], now: Time) -> Reply {
     does_not_mix(report[i], id, log, before, now)
   }
 
+  proof if was_whole and log.last() is some(previous) {
+    map_fades(previous.reply, latest, before, @tracker)
+  }
+
+  proof if was_whole { map_is_honest(reply, log + [latest], @tracker) }
   @log = proof_only(log + [latest])
   @is_whole = proof_only(was_whole)
   reply
@@ -184,6 +209,32 @@ spec fn keeps_balls_apart(
           and went_in_named(other, id, log) {
         was_named(ball, log)
           and any shared in listed { shared.robot != "?" and went_in_named(shared, id, log) }
+      }
+    }
+  }
+}
+
+spec fn has_honest_history(track: Track, log: [Exchange]) -> Bool {
+  every sighting: Sighting {
+    if went_in_named(sighting, track.id, log) or went_in_unnamed(sighting, track.id, log) {
+      track.estimate.history.may_hold(sighting)
+    }
+  }
+}
+
+spec fn has_recent_sighting(track: Track, log: [Exchange], now: Time, tuning: Tuning) -> Bool {
+  any sighting in track.estimate.history.listed {
+    sighting.is_recent(now, tuning) and went_in_named(sighting, track.id, log)
+  }
+}
+
+spec fn unseen_balls_fade(previous: Reply, reply: Reply) -> Bool {
+  every earlier in previous.map {
+    every track in reply.map {
+      if track.id == earlier.id
+          and every outcome in reply.outcomes { not outcome.went_into(track.id) } {
+        track.estimate.belief.is_faded_from(earlier.estimate.belief)
+          and track.estimate.history == earlier.estimate.history
       }
     }
   }

@@ -62,6 +62,13 @@ spec fn Tracker.knows_only(self, log: [Exchange]) -> Bool {
   }
 }
 
+// The tracks are still those that this reply showed.
+spec fn Tracker.is_shown_by(self, reply: Reply) -> Bool {
+  reply.time == @sent.latest() and every shown in reply.map {
+    any track in @tracks { is_shown_as(track, shown, reply.time, @tuning) }
+  }
+}
+
 // What `absorb` claims, as far as these proofs need it.
 spec fn is_step(latest: Exchange, before: Tracker, after: Tracker) -> Bool {
   (report, outcomes, now) = (latest.report, latest.reply.outcomes, latest.reply.time)
@@ -155,4 +162,28 @@ proof fn does_not_mix(estimate: Estimate, id: Int, log: [Exchange], before: Trac
   require id >= before.next_id or not would_mix(estimate, id, before, now)
 
   claim keeps_balls_apart(estimate, id, log, now, before.tuning)
+}
+
+proof fn map_fades(previous: Reply, latest: Exchange, before: Tracker, after: Tracker) {
+  require is_step(latest, before, after), before.is_shown_by(previous), ids_differ(before.tracks)
+
+  claim unseen_balls_fade(previous, latest.reply)
+
+  (then, now, tuning) = (previous.time, latest.reply.time, before.tuning)
+  prove every track in before.tracks {
+    if track.estimate.time <= then and track.estimate.belief_at(then, tuning).is_in_range() {
+      track.estimate.belief_at(now, tuning).is_faded_from(track.estimate.belief_at(then, tuning))
+    }
+  } by {
+    only_fades(track.estimate, then, now, tuning)
+  }
+}
+
+proof fn map_is_honest(reply: Reply, log: [Exchange], tracker: Tracker) {
+  require every past in log { tracker.remembers(past) },
+    tracker.knows_only(log),
+    tracker.is_shown_by(reply)
+
+  claim every track in reply.map { has_honest_history(track, log) }
+  claim every track in reply.map { has_recent_sighting(track, log, reply.time, tracker.tuning) }
 }

@@ -4,7 +4,7 @@ part tracker_rules, node, node_proofs
 import json { Json }
 import shared_state { Visitor }
 import ./belief { Belief }
-import ./estimate { Estimate }
+import ./estimate { Estimate, only_fades }
 import ./heard { Heard }
 import ./history { Sighting }
 import ./matching

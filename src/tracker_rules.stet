@@ -257,4 +257,5 @@ spec fn is_shown_as(track: Track, shown: Track, now: Time, tuning: Tuning) -> Bo
     and shown.estimate.history == track.estimate.history
     and identical(shown.estimate.belief, track.estimate.belief_at(now, tuning))
     and shown.estimate.belief.is_in_range()
+    and any sighting in shown.estimate.history.listed { sighting.is_recent(now, tuning) }
 }
