@@ -6,7 +6,13 @@ import ./node_clock { Time }
 import ./tuning { Tuning, drift_grows }
 
 // The belief says where the ball was at `time`.
-pub data Estimate { time: Time, belief: Belief, history: History }
+pub type Estimate {
+  pub readonly time: Time,
+  pub readonly belief: Belief,
+  pub readonly history: History,
+}
+  // Otherwise a track that came back would be given a made-up name, and so look like news.
+  claim @history.names_newest()
 
 // Takes a history as a robot gave it, where an empty one means that it's unknown. If it doesn't
 // name its newest sighting, the node makes up a name, so that it will know it when it comes back.
@@ -23,9 +29,12 @@ pub fn Estimate.new(time: Time, belief: Belief, take history: History) -> Estima
       given.unlisted_until
     }
 
-  claim every sighting in given.listed { result.history.listed.has(sighting) }
-  claim every sighting in result.history.listed {
-    given.listed.has(sighting) or sighting.robot == "?"
+  claim if given.names_newest() {
+    result.history == given
+  } else {
+    result.history.listed.last() is some(name)
+      and name.robot == "?"
+      and result.history.listed == given.listed + [name]
   }
 
   claim if given.listed.is_empty() and (given.unlisted_until else time) == time {
@@ -36,6 +45,13 @@ pub fn Estimate.new(time: Time, belief: Belief, take history: History) -> Estima
   if history.unlisted_until is some(until) and history.listed.all(each => each.time < until) {
     history.listed.push(made_up_sighting(until, belief))
   }
+
+  Estimate { time, belief, history }
+}
+
+// Makes an estimate from a history that the node has built.
+pub fn Estimate.of(time: Time, belief: Belief, take history: History) -> Estimate {
+  proved require history.names_newest()
 
   Estimate { time, belief, history }
 }

@@ -51,6 +51,10 @@ pub spec fn History.may_hold_unnamed(self, sighting: Sighting) -> Bool {
   @unlisted_until is some(until) and sighting.time <= until
 }
 
+pub spec fn History.names_newest(self) -> Bool {
+  any sighting in @listed { sighting.time >= (@unlisted_until else 0) }
+}
+
 pub fn History.newest(self) -> Time {
   @listed.map(sighting => sighting.time).max() else panic("a history lists its newest sighting")
 }
@@ -66,6 +70,7 @@ pub fn History.goes_past(self, time: Time) -> Bool {
 }
 
 pub fn History.merged(self, other: History) -> History {
+  claim if @names_newest() and other.names_newest() { result.names_newest() }
   claim every sighting in result.listed { @listed.has(sighting) or other.listed.has(sighting) }
   claim every sighting: Sighting {
     if @may_hold(sighting) or other.may_hold(sighting) { result.may_hold(sighting) }
@@ -80,6 +85,7 @@ pub fn History.merged(self, other: History) -> History {
 // Keeps the names of the newest sightings, and covers the rest with `unlisted_until`.
 pub fn History.shortened(self) -> History {
   claim result.listed.size <= max_listed
+  claim if @names_newest() { result.names_newest() }
   claim every sighting in result.listed { @listed.has(sighting) }
   claim every sighting: Sighting {
     if @may_hold(sighting) { result.may_hold(sighting) }
@@ -89,6 +95,8 @@ pub fn History.shortened(self) -> History {
   newest_first = @listed.sorted_by(sighting => -sighting.time)
   for at, sighting in newest_first {
     invariant every done in newest_first[..at] { short.may_hold(done) }
+    invariant at == 0 or short.listed.has(newest_first[0])
+    invariant if @names_newest() { (short.unlisted_until else 0) <= newest_first[0].time }
     invariant if @unlisted_until is some(until) {
       short.unlisted_until is some(now) and now >= until
     }

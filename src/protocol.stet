@@ -26,10 +26,62 @@ data ErrorReply is Json { error: Text, message: Text }
 
 pub data BadRequest { message: Text }
 
+spec fn EstimateMessage.has_numbers_of(self, estimate: Estimate) -> Bool {
+  @time_ms == estimate.time
+    and identical(Belief { x: @x, y: @y, covariance: @covariance }, estimate.belief)
+}
+
+spec fn EstimateMessage.history(self) -> History {
+  History { listed: @sightings else [], unlisted_until: @unlisted_until_ms }
+}
+
+// A history that names its newest sighting, as each track's does, is read just as it was sent. Any
+// other only gains a made-up name.
+spec fn is_read_as(message: EstimateMessage, estimate: Estimate) -> Bool {
+  given = message.history()
+  is_unknown = given.listed.is_empty() and given.unlisted_until is none
+  message.has_numbers_of(estimate)
+    and estimate.belief.is_in_range()
+    and if is_unknown {
+      estimate.has_no_history()
+    } else if given.names_newest() {
+      estimate.history == given
+    } else {
+      estimate.history.unlisted_until == given.unlisted_until
+        and estimate.history.listed.last() is some(name)
+        and name.robot == "?"
+        and estimate.history.listed == given.listed + [name]
+    }
+}
+
+spec fn is_written_as(reply: Reply, message: MapReply) -> Bool {
+  message.time_ms == reply.time
+    and message.outcomes == reply.outcomes
+    and message.tracks.size == reply.map.size
+    and every i, track in reply.map {
+      written = message.tracks[i]
+      written.id == track.id
+        and written.estimate.has_numbers_of(track.estimate)
+        and written.estimate.history() == track.estimate.history
+    }
+}
+
 pub fn parse_report(line: [u8]) -> List<Estimate> {
+  claim if succeeds {
+    any request: Request {
+      json.means_strictly(json.unmarked(line), request)
+        and result.size == request.estimates.size
+        and every i, message in request.estimates { is_read_as(message, result[i]) }
+    }
+  }
+
   request = json.decode_strict<Request>(line) catch e { fail BadRequest { message: "{e}" } }
   var report = List<Estimate>()
+  prove json.means_strictly(json.unmarked(line), request)
   for position, message in request.estimates {
+    invariant report.size == position
+    invariant every i, done in report { is_read_as(request.estimates[i], done) }
+
     estimate = parse_estimate(message) catch e {
       fail BadRequest { message: "\"estimates[{position}]\": {e.message}" }
     }
@@ -41,6 +93,14 @@ pub fn parse_report(line: [u8]) -> List<Estimate> {
 }
 
 fn parse_estimate(message: EstimateMessage) -> Estimate {
+  spec given = message.history()
+
+  claim if succeeds { is_read_as(message, result) }
+  claim succeeds
+    == (Belief { x: message.x, y: message.y, covariance: message.covariance }.is_in_range()
+      and (given.unlisted_until else 0) <= message.time_ms
+      and every sighting in given.listed { sighting.time <= message.time_ms })
+
   belief = Belief { x: message.x, y: message.y, covariance: message.covariance }
   if not belief.is_in_range() {
     fail BadRequest { message: "its position or covariance is out of range" }
@@ -55,6 +115,11 @@ fn parse_estimate(message: EstimateMessage) -> Estimate {
 }
 
 pub fn map_reply(reply: Reply) -> Text {
+  // A robot reads exactly the node's outcomes and map, with no digit lost.
+  claim any message: MapReply {
+    json.means(result, message) and is_written_as(reply, message)
+  }
+
   Reply { time, outcomes, map } = reply
   json.encode(MapReply { time_ms: time, outcomes, tracks: map.map(track_message) }) + "\n"
 }

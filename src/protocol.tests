@@ -9,11 +9,11 @@ fn parse_with(fields: Str) -> Estimate {
 
 test "an estimate is read field for field" {
   fields = `,"sightings":[{"robot":"ada","time_ms":90,"index":3}],"unlisted_until_ms":80`
-  expect parse_with(fields) == Estimate {
-    time: 100,
-    belief: Belief { x: 1.0, y: 2.0, covariance: Covariance { xx: 3.0, xy: 0.5, yy: 4.0 } },
-    history: History { listed: [sighting("ada", 90, 3)], unlisted_until: 80 },
-  }
+  expect parse_with(fields) == Estimate.of(
+    100,
+    Belief { x: 1.0, y: 2.0, covariance: Covariance { xx: 3.0, xy: 0.5, yy: 4.0 } },
+    History { listed: [sighting("ada", 90, 3)], unlisted_until: 80 },
+  )
 }
 
 test "a missing or empty history is unknown" {

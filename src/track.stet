@@ -37,7 +37,7 @@ pub fn Track.start(id: Int, first: Estimate) -> Track {
     result.may_hold_unnamed(sighting) == first.history.may_hold_unnamed(sighting)
   }
 
-  estimate = Estimate { time: first.time, belief: first.belief, history: first.history.shortened() }
+  estimate = Estimate.of(first.time, first.belief, first.history.shortened())
   Track { id, estimate, unknown_until: first.history.unlisted_until }
 }
 
@@ -97,7 +97,7 @@ pub fn Track.updated(self, news: Estimate, method: Method, tuning: Tuning) -> Tr
 
   Track {
     id: @id,
-    estimate: Estimate { time, belief, history: @estimate.history.merged(news.history) },
+    estimate: Estimate.of(time, belief, @estimate.history.merged(news.history)),
     unknown_until: history.later(@unknown_until, news.history.unlisted_until),
   }
 }
