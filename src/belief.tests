@@ -12,6 +12,15 @@ test "a covariance has to leave some doubt in every direction" {
   expect not at_origin(-1.0, 0.0, -1.0).is_in_range()
 }
 
+test "both coordinates and both variances have their limits" {
+  (edge, beyond) = (each(-10_000.0, 10_000.0), each(-10_000.1, 10_000.1, F64.nan()))
+  expect circle(edge, -edge, 10_000.0).is_in_range()
+  expect not circle(beyond, 0.0, 1.0).is_in_range() and not circle(0.0, beyond, 1.0).is_in_range()
+  expect not at_origin(beyond, 0.0, 1.0).is_in_range()
+    and not at_origin(1.0, 0.0, beyond).is_in_range()
+  expect not at_origin(1.0, beyond, 1.0).is_in_range()
+}
+
 test "nearness counts both uncertainties, and follows the ellipse" {
   expect circle(0.0, 0.0, 0.25).is_near(circle(3.0, 4.0, 0.75), 5.0)
   expect not circle(0.0, 0.0, 0.25).is_near(circle(3.0, 4.001, 0.75), 5.0)

@@ -61,6 +61,13 @@ pub fn Estimate.fingerprint(self) -> Sighting { made_up_sighting(@time, @belief)
 
 // Whether all that's known of its history is what `new` makes of an empty one.
 pub fn Estimate.has_no_history(self) -> Bool {
+  claim if result {
+    @history.unlisted_until == @time
+      and @history.listed is [name]
+      and name.robot == "?"
+      and name.time == @time
+  }
+
   @history.unlisted_until == @time and @history.listed == [@fingerprint()]
 }
 

@@ -146,6 +146,15 @@ test "the options set how fast the map ages" with scenarios {
   })
 }
 
+test "the gate option sets how far is too far" with scenarios {
+  (gate, action) = each(("2", "started"), ("3", "intersected"))
+  scenarios.run(main, settings: ["--listen", "127.0.0.1:8090", "--gate", gate], () => {
+    now = node_time()
+    _ = send("ada", [ball_at(now, 1.0)])
+    expect actions(send("bo", [ball_at(now, 3.0)])) == [action]
+  })
+}
+
 test "a report from the future is refused, and the connection stays open" with scenarios {
   with_server(() => {
     now = node_time()

@@ -45,11 +45,13 @@ fn reply_to(report: [Estimate], clock: NodeClock) -> Text {
 }
 
 pub fn send_goodbye(socket: net.Conn, reason: listener.EndReason) {
-  reply = match reason {
+  if goodbye(reason) is some(reply) { _ = Net.write(socket, reply) }
+}
+
+fn goodbye(reason: listener.EndReason) -> Text? {
+  match reason {
     :full => protocol.error_reply("busy", "the node has no room for this connection")
     :too_long => protocol.error_reply("bad_request", "the line is over {max_line_size} bytes")
-    :draining | :idle | :stopped(_) | :closed | :aborted => return
+    :draining | :idle | :stopped(_) | :closed | :aborted => none
   }
-
-  _ = Net.write(socket, reply)
 }

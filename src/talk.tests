@@ -51,6 +51,27 @@ test "a node that's full of sightings still gives its map, and has room once the
   }
 }
 
+test "robots that race for the last room get it whole, or leave nothing behind" {
+  clock = NodeClock.start()
+  reports = List.filled_by(4, i => [
+    seen([sighting("a{i}", clock.now()), sighting("b{i}", clock.now())], 2.0),
+  ])
+  with Shared = shared_node() {
+    replies = simulate(only: [], () => tasks.map(reports, report => reply_to(report, clock)))
+    expect replies.count(reply => reply.contains("too_many_sightings")) == 2
+    map = reply_to([], clock)
+    for i, reply in replies {
+      expect map.contains("\"a{i}\"") != reply.contains("too_many_sightings")
+    }
+  }
+}
+
+test "a robot is told why it's turned away" {
+  expect goodbye(:full) is some(full) and full.contains(`"error":"busy"`)
+  expect goodbye(:too_long) is some(long) and long.contains(`"error":"bad_request"`)
+  expect goodbye(:idle) is none
+}
+
 type Choice = u8 where it < 3
 data Ball { is_bo: Bool, index: Choice, place: Choice, is_named: Bool }
 type Balls = List<Ball> where it.size <= 3

@@ -107,6 +107,15 @@ test "histories that overlap or are unknown are intersected, in either order" {
   expect tracker.actions([seen([sighting("cy", 11)], 2.1)], 11) == [:fused]
 }
 
+test "an intersection ages the older side first, whichever arrives first" {
+  var tracker = Tracker(Tuning {})
+  both = [unknown(0, 2.0, 0.03), unknown(1000, 2.2)]
+  first = each(0, 1)
+  _ = tracker.absorb([both[first]], 1000)
+  expect tracker.actions([both[1 - first]], 1000) == [:intersected]
+  expect tracker.shows(1000, [circle(2.1, 0.0, 0.04)])
+}
+
 test "a track with a long history still tells late news from a repeat" {
   var tracker = Tracker(Tuning {})
   for time in 0..40 {
@@ -223,6 +232,14 @@ test "a repeat keeps nothing out of the track that it only matched" {
   expect tracker.answer([seen([ada(1)], 9.0)], 0) == "fused 2"
 }
 
+test "an estimate prefers the track that its made-up name went to" {
+  var tracker = Tracker(no_drift)
+  bare = unknown(0, 2.0)
+  _ = tracker.absorb([bare, unknown(0, 2.5)], 0)
+  history = bare.history.merged(History { listed: [ada(0)] })
+  expect tracker.answer([Estimate(0, circle(2.4, 0.0, 0.04), history)], 0) == "intersected 1"
+}
+
 // A friend heard Ada's second ball both with its name and without, and has mixed nothing.
 test "a made-up name doesn't carry a known ball into the track of another from its frame" {
   var tracker = Tracker(no_drift)
@@ -331,6 +348,20 @@ test "a copy of the map that's restamped, rounded or has a new sighting is news"
   restamped = without_history(sent.aged(15, no_drift))
   expect tracker.answer([seen([sighting("bo", 10)], 2.001)], 20) == "fused 1"
   expect tracker.answer([each(restamped, unknown(10, 2.0))], 20) == "intersected 1"
+}
+
+// See the open questions in NOTES.md.
+test "a sighting that comes first without its name, and then with it, is intersected" {
+  var tracker = Tracker(no_drift)
+  named = Estimate(0, ellipse(2.0, 0.0, 0.01, 1.0, 0.0), History { listed: [ada(0)] })
+  for (xx, yy) in [(0.01, 1.0), (1.0, 0.01), (0.04, 0.001)] {
+    _ = tracker.absorb([Estimate(0, ellipse(2.0, 0.0, xx, yy, 0.0), History { listed: [] })], 0)
+  }
+
+  before = tracker.map_at(0)[0].estimate.belief.covariance.xx
+  expect tracker.answer([without_history(named)], 0) == "repeat 1"
+  expect tracker.answer([named], 0) == "intersected 1"
+  expect 0.01 < tracker.map_at(0)[0].estimate.belief.covariance.xx < before
 }
 
 test "a bare copy prefers its own track, and keeps a new ball beside it out" {
