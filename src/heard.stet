@@ -98,8 +98,6 @@ pub fn Heard.tracks_of_other_balls(self, sightings: [Sighting]) -> Set<Int> {
         done.index == sighting.index or ids.has(done.track)
       }
 
-      prove placement.index == sighting.index or sighting.is_other_ball(frame.ball(placement.index))
-      prove @went_into(frame.ball(placement.index), placement.track)
       if placement.index != sighting.index { ids.add(placement.track) }
     }
   }

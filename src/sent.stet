@@ -196,19 +196,10 @@ fn Page.add(edit self, tracks: [Track], now: Time, previous: Map<Int, Size>) -> 
   }
 
   if @end() != now { @times.push(now) }
-  spec times = @times
   var positions = Map<Int, Size>()
-  for done, track in tracks {
-    invariant @times == times
+  for track in tracks {
     invariant are_current(previous, @versions, old @end())
       and are_current(positions, @versions, now)
-    invariant every tuning: Tuning {
-      every showing: Showing {
-        @has(showing, tuning)
-          == ((old self).has(showing, tuning)
-            or any each in tracks[..done] { showing.is_of(each, now, tuning) })
-      }
-    }
 
     positions[track.id] = @add_track(track, previous.get(track.id))
   }

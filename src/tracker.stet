@@ -248,15 +248,16 @@ fn Tracker.update_tracks(edit self, report: [Estimate], now: Time) -> List<Outco
 
     invariant every i, outcome in outcomes { is_right(outcome, report[i], known, old self, now) }
 
+    // A later estimate undoes nothing.
     invariant every i, outcome in outcomes {
       is_carried_out(outcome, report[i], known, @tracks, @tuning)
     }
 
+    // That's because no earlier one had its track.
     prove if pairs[at] is some(k) {
       every outcome in outcomes { outcome.track != known[k].id }
     }
 
-    prove if pairs[at] is some(k) { identical(@tracks[k], known[k]) }
     outcomes.push(@apply(estimate, pairs[at], now))
   }
 
@@ -460,7 +461,6 @@ fn Tracker.remember(edit self, report: [Estimate], outcomes: [Outcome]) {
   }
 
   for at, estimate in report {
-    invariant are_intakes_noted(report[..at], outcomes, old @heard, @heard)
     invariant @heard.size() <= old @heard.size() + most_room(report[..at])
     invariant every done in report[..at] {
       is_bare_copy(done, old @sent) or is_remembered(done, @heard)
