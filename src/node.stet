@@ -161,94 +161,3 @@ pub fn Node.answer(edit self, report: [Estimate], now: Time) -> Reply {
   @is_whole = proof_only(was_whole)
   reply
 }
-
-spec fn Exchange.put(self, position: Int, id: Int) -> Bool {
-  @reply.outcomes.get(position) is some(outcome) and outcome.went_into(id)
-}
-
-spec fn was_named(sighting: Sighting, log: [Exchange]) -> Bool {
-  any past in log { is_named_in(past.report, sighting) }
-}
-
-spec fn has_no_new_sighting(estimate: Estimate, log: [Exchange]) -> Bool {
-  every sighting in estimate.history.listed {
-    any past in log { past.lists(sighting) }
-  }
-}
-
-// The sighting was in a history that a robot sent, or that the map showed.
-spec fn Exchange.lists(self, sighting: Sighting) -> Bool {
-  (any sent in @report {
-    not sent.has_no_history() and sent.history.listed.has(sighting)
-  }) or any shown in @reply.map { shown.estimate.history.listed.has(sighting) }
-}
-
-// It has no history, and exactly the numbers of an estimate that a robot sent or the map showed.
-spec fn is_echo(estimate: Estimate, past: Exchange) -> Bool {
-  estimate.has_no_history()
-    and ((any sent in past.report {
-      sent.time == estimate.time and identical(sent.belief, estimate.belief)
-    })
-      or any shown in past.reply.map {
-        shown.estimate.time == estimate.time and shown.estimate.belief == estimate.belief
-      })
-}
-
-spec fn keeps_balls_apart(
-  estimate: Estimate,
-  id: Int,
-  log: [Exchange],
-  now: Time,
-  tuning: Tuning,
-) -> Bool {
-  listed = estimate.history.listed
-  every ball in listed {
-    every other: Sighting {
-      if ball.is_other_ball(other)
-          and ball.is_recent(now, tuning)
-          and went_in_named(other, id, log) {
-        was_named(ball, log)
-          and any shared in listed { shared.robot != "?" and went_in_named(shared, id, log) }
-      }
-    }
-  }
-}
-
-spec fn has_honest_history(track: Track, log: [Exchange]) -> Bool {
-  every sighting: Sighting {
-    if went_in_named(sighting, track.id, log) or went_in_unnamed(sighting, track.id, log) {
-      track.estimate.history.may_hold(sighting)
-    }
-  }
-}
-
-spec fn has_recent_sighting(track: Track, log: [Exchange], now: Time, tuning: Tuning) -> Bool {
-  any sighting in track.estimate.history.listed {
-    sighting.is_recent(now, tuning) and went_in_named(sighting, track.id, log)
-  }
-}
-
-spec fn unseen_balls_fade(previous: Reply, reply: Reply) -> Bool {
-  every earlier in previous.map {
-    every track in reply.map {
-      if track.id == earlier.id
-          and every outcome in reply.outcomes { not outcome.went_into(track.id) } {
-        track.estimate.belief.is_faded_from(earlier.estimate.belief)
-          and track.estimate.history == earlier.estimate.history
-      }
-    }
-  }
-}
-
-spec fn went_in_named(sighting: Sighting, id: Int, log: [Exchange]) -> Bool {
-  any past in log { is_put_into(sighting, id, past.report, past.reply.outcomes) }
-}
-
-// It may have been in an estimate with an incomplete history that went into the track.
-spec fn went_in_unnamed(sighting: Sighting, id: Int, log: [Exchange]) -> Bool {
-  any past in log { past.put_unnamed(sighting, id) }
-}
-
-spec fn Exchange.put_unnamed(self, sighting: Sighting, id: Int) -> Bool {
-  any i, estimate in @report { @put(i, id) and estimate.history.may_hold_unnamed(sighting) }
-}

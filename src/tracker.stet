@@ -1,5 +1,5 @@
 // The shared map, and what a report does to it.
-part tracker_rules, node, node_proofs
+part tracker_rules, node, node_rules, node_proofs
 
 import json { Json }
 import shared_state { Visitor }
