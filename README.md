@@ -79,21 +79,41 @@ A refused report changes nothing, and gets `{"error": ..., "message": ...}`. The
 
 - **It can't split an estimate in which a friend has already mixed two balls.** That stays one estimate, and isn't refused, so the map may show a ball at an empty spot between the two.
 - **It can't tell any other estimate whose history was dropped from news,** such as a rounded or restamped copy of the map. That gets covariance intersection, which counts nothing twice, but can still move a track and make it surer in some direction, though nobody saw anything. It also counts as a sighting made at its `time_ms`, so it can keep a ball on the map after it was picked up, or bring back one that had left. So pass histories on.
+- **It can't tell that a named sighting is one that it first got with no history.** That gets covariance intersection too, with the same risk of a surer track.
 
 ## What's proved
 
-These hold for every report that the tracker (src/tracker.stet) accepts.
-- Once a sighting has been heard by name, it always counts as heard. A report of such sightings, or of copies that the node knows as its own tracks, leaves the tracks exactly as an empty report would. An estimate that names a robot's sighting is never taken for such a copy, but finding the copies is only tested.
-- Two estimates in one report never get the same track, and a track takes in at most one of them. This rests on the matching library using each track once, which is checked on every call.
-- An estimate with a new sighting never gets the track that another ball of that frame first went to.
-- Apart from expiring, a track is changed only by an estimate that's near it and isn't a repeat. A recent estimate that isn't a repeat and is far from every track starts a new one, with exactly its position and uncertainty.
-- An estimate is combined fully exactly when its history is complete and none of its sightings was heard before, or could have reached that track unnamed. Keeping track of the unnamed ones is only tested.
+**Over a whole practice,** for any run of accepted reports (src/node.stet). A sighting is *recent* if it's no older than `--forget-after`.
+- An estimate goes into no track if all its sightings were in histories that robots sent or the map showed. Nor does one with no history that has exactly the numbers of an earlier estimate, or of a track in an earlier reply.
+- A `fused` estimate shares no sighting, named or not, with any that went into its track before. One is only `intersected` if its history is incomplete, or has a sighting that isn't recent, was heard before, or may have reached that track unnamed.
 - A track's history covers every sighting that went into it, even after it's shortened.
+- No estimate brings a track a second ball from a recent frame, unless that ball was heard before and one of the estimate's sightings, not from `?`, is in the track already. This covers only the sightings that histories name, and not two balls in one estimate.
+- A track that's in two replies in a row, and took nothing in, is in the same place in the second, and no surer in any direction. A track is only on the map while a recent sighting has gone into it, counting those from `?`.
+
+**For each report** (src/tracker.stet):
+- Two estimates never get the same track.
+- Each outcome says what happened. An estimate that hasn't expired is a `repeat` exactly when each of its recent sightings was heard before, or it's a bare copy of a track as it stood at an earlier reply. Any other starts a track with exactly its position and uncertainty, or goes into one that it's near, by the method that the outcome names. Apart from expiring, nothing else adds, changes or removes a track.
+- Such news starts a track if it's far from every one. Otherwise it does so only if each near track was matched to another estimate, or holds another ball from one of its frames.
+- The map shows each track that hasn't expired, once, aged to the present, and nothing else.
+- A report is refused if it's from the future. Otherwise it's refused only if it would pass a limit, were all its estimates and sightings new.
+
+**On the wire** (src/protocol.stet), a reply's JSON has exactly the node's outcomes and map. A report is read as it was sent, except that a missing history becomes an unknown one, and a newest sighting with no name gets a made-up one.
+
+### Where the proofs stop
+- They're about calls that return. A panic closes that robot's connection.
+- **A refused report changes nothing because std's `shared_state` drops its draft.** It's proved that a refusal always fails the change, and the compiler checks that reports reach the tracker by no other route. That the draft leaves no trace is only tested, for each kind of refusal, and the rules over a whole practice rest on it.
+- They take the formulas for nearness, drift, fusion and the ranges as they are. So "`fused`" and "`intersected`" above say which method was chosen, and not that its numbers are right.
+- A made-up name is a 32-bit hash. If two from the same millisecond collide, the later estimate counts as heard.
+
+## What's checked on every call
+
+- That the matching library uses each track once, and leaves no estimate out beside a track that it could have. The rules on two estimates, and on when near news starts a track, rest on those checks.
+- That the node's time never goes back.
 
 ## What's only tested
 
-- The arithmetic: what counts as near or expired, aging, and both kinds of fusion, which are compared with the textbook formulas.
-- That matching finds the likeliest pairs, and that an exact copy with no history is known as a repeat, whether it's of an estimate or of a track in a reply. The record of replies is compared with a plain list of them.
-- That a frame's balls also stay apart when one of them goes into a second track, or arrives again along with other news.
+- The arithmetic: what counts as near or in range, how fast a track ages, and both kinds of fusion, which are compared with the textbook formulas.
+- That matching finds the likeliest pairs, and prefers a track that an estimate's history points to.
+- That the limits are exact, and that old sightings and replies free their memory.
 - That the map is about as sure as its true errors allow, in simulated practices with late reports and with nodes that pass their maps around.
-- The server: its JSON, refusals, robots that call at once, and the largest reports.
+- The server: its options and clock, which lines are bad, that it sends each reply, robots that call at once, and the largest reports. Of `busy`, only the text is tested.
