@@ -147,6 +147,15 @@ test "a far estimate starts a track and moves no other" {
   expect tracker.shows(0, [circle(2.0, 0.0, 0.5), circle(5.01, 0.0, 0.5)])
 }
 
+test "a far estimate is just as far when it arrives late" {
+  var tracker = Tracker(Tuning {})
+  (now, x) = each((0, 2.5), (1000, 2.5), (30_000, 5.0))
+  _ = tracker.absorb([seen([sighting("ada", 0)], 2.0, 0.0025)], 0)
+  before = tracker.map_at(now)[0]
+  expect tracker.actions([seen([sighting("bo", 0)], x, 0.0025)], now) == [:started]
+  expect tracker.map_at(now)[0] == before
+}
+
 const no_drift = Tuning { drift: 0.0 }
 
 // A ball in Ada's frame at time 0.
