@@ -442,3 +442,25 @@ test "any earlier reply can come back, with its history or without, and changes 
     replies.push(noisy.map_at(now).map(track => track.estimate))
   }
 }
+
+data Glimpse { look: Look, step: Choice }
+type Glimpses = List<Glimpse> where it.size <= 3
+
+// No estimate is stamped with a prompt reply's time, so none is a copy of just one node's map.
+test "the time that reports take to arrive changes no outcome and no ball" (
+  reports: List<Glimpses>,
+  delay_ms: u16,
+) {
+  tuning = Tuning { forget_after: 1h }
+  var prompt = Tracker(tuning), delayed = Tracker(tuning)
+  for at, glimpses in reports {
+    now = 1000 + 100 * at
+    report = List.filled_by(glimpses.size, i => {
+      sent = glimpses[i].look.estimate(3 * at + i, now - 1)
+      Estimate(sent.time, Belief { ..sent.belief, y: 0.5 * F64(glimpses[i].step) }, sent.history)
+    })
+
+    expect delayed.absorb(report, now + delay_ms) == prompt.absorb(report, now)
+    expect delayed.map_at(now + delay_ms) == prompt.map_at(now + delay_ms)
+  }
+}
