@@ -10,7 +10,7 @@ A teammate node that combines robots' estimates of where the balls are, without 
 | Option | Default | Meaning |
 |-|-|-|
 | `--drift` | 0.1 | How far a ball may roll in a second: a standard deviation, in meters. Each second adds its square to a track's variance. |
-| `--gate` | 5 | An estimate more than this many standard deviations from a track is too far from it. Both uncertainties count. |
+| `--gate` | 5 | An estimate more than this many standard deviations from a track is too far from it. Both uncertainties count, as of the later of their two times. |
 | `--forget-after` | 60s | How long a ball stays on the map after its newest sighting. |
 
 There's no sign-in, so listen only on the club's own network. The map is in memory, and a restart empties it.

@@ -65,7 +65,5 @@ pub fn Belief.squared_deviations(self) -> F64 {
   @x * @x / xx + across * across * xx / @covariance.determinant()
 }
 
-// Whether the two are within `gate` standard deviations, and so could be the same ball.
-pub fn Belief.is_near(self, other: Belief, gate: F64) -> Bool {
-  @minus(other).squared_deviations() <= gate * gate
-}
+// Whether a gap is at most `gate` standard deviations.
+pub fn Belief.is_within(self, gate: F64) -> Bool { @squared_deviations() <= gate * gate }

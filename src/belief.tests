@@ -22,13 +22,13 @@ test "both coordinates and both variances have their limits" {
 }
 
 test "nearness counts both uncertainties, and follows the ellipse" {
-  expect circle(0.0, 0.0, 0.25).is_near(circle(3.0, 4.0, 0.75), 5.0)
-  expect not circle(0.0, 0.0, 0.25).is_near(circle(3.0, 4.001, 0.75), 5.0)
+  expect circle(0.0, 0.0, 0.25).minus(circle(3.0, 4.0, 0.75)).is_within(5.0)
+  expect not circle(0.0, 0.0, 0.25).minus(circle(3.0, 4.001, 0.75)).is_within(5.0)
 
   // The gap's variance is 3.98 along the diagonal, and 0.02 across it.
   slanted = at_origin(1.0, 0.99, 1.0)
-  expect slanted.is_near(Belief { ..slanted, x: 7.0, y: 7.0 }, 5.0)
-  expect not slanted.is_near(Belief { ..slanted, x: 7.1, y: 7.1 }, 5.0)
-  expect slanted.is_near(Belief { ..slanted, x: 0.49, y: -0.49 }, 5.0)
-  expect not slanted.is_near(Belief { ..slanted, x: 0.51, y: -0.51 }, 5.0)
+  expect slanted.minus(Belief { ..slanted, x: 7.0, y: 7.0 }).is_within(5.0)
+  expect not slanted.minus(Belief { ..slanted, x: 7.1, y: 7.1 }).is_within(5.0)
+  expect slanted.minus(Belief { ..slanted, x: 0.49, y: -0.49 }).is_within(5.0)
+  expect not slanted.minus(Belief { ..slanted, x: 0.51, y: -0.51 }).is_within(5.0)
 }

@@ -90,6 +90,18 @@ pub fn Estimate.belief_at(self, later: Time, tuning: Tuning) -> Belief {
   @belief.widened(tuning.drift_variance(later - @time))
 }
 
+// Two estimates are compared as of the later one. Any rolling since then leaves both wrong by the
+// same amount, so it can't explain a gap between them.
+pub fn Estimate.minus(self, other: Estimate, tuning: Tuning) -> Belief {
+  time = max(@time, other.time)
+  @belief_at(time, tuning).minus(other.belief_at(time, tuning))
+}
+
+// Whether the two could be the same ball.
+pub fn Estimate.is_near(self, other: Estimate, tuning: Tuning) -> Bool {
+  @minus(other, tuning).is_within(tuning.gate)
+}
+
 // A ball that nobody sees only gets less certain, whatever the rounding.
 pub proof fn only_fades(estimate: Estimate, first: Time, second: Time, tuning: Tuning) {
   require estimate.time <= first <= second, estimate.belief_at(first, tuning).is_in_range()

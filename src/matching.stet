@@ -1,6 +1,8 @@
 // Decides which track each estimate in a report is about.
 import graph
-import ./belief { Belief }
+import ./estimate { Estimate }
+import ./track { Track }
+import ./tuning { Tuning }
 
 // What it costs to leave an estimate unpaired. Each pair within the gate costs less.
 const unpaired_cost = 1_000_000
@@ -18,18 +20,13 @@ pub spec fn is_one_to_one(pairs: [Size?]) -> Bool {
   }
 }
 
-spec fn is_within_gate(estimate: Belief?, track: Belief, gate: F64) -> Bool {
-  estimate is some(belief) and belief.is_near(track, gate)
-}
-
 // Returns the position of each estimate's track, if it has one. It solves the whole report at once,
 // for the likeliest pairs in which no track is used twice. A pair that `is_related` by its history
-// comes before one that's only near. An estimate that's none is left out, and so is a pair that
-// `is_barred`.
+// comes before one that's only near. A pair that `is_barred` is left out.
 pub fn pair_up(
-  estimates: [Belief?],
-  tracks: [Belief],
-  gate: F64,
+  estimates: [Estimate],
+  tracks: [Track],
+  tuning: Tuning,
   is_related: fn(Size, Size) -> Bool,
   is_barred: pure fn(Size, Size) -> Bool,
 ) -> List<Size?> {
@@ -38,8 +35,7 @@ pub fn pair_up(
   claim every row, pair in result {
     if pair is some(column) {
       column < tracks.size
-        and estimates[row] is some(belief)
-        and belief.is_near(tracks[column], gate)
+        and estimates[row].is_near(tracks[column].estimate, tuning)
         and not is_barred(row, column)
     }
   }
@@ -48,17 +44,18 @@ pub fn pair_up(
   claim every row, pair in result {
     every column in 0..tracks.size {
       if pair is none
-          and is_within_gate(estimates[row], tracks[column], gate)
+          and estimates[row].is_near(tracks[column].estimate, tuning)
           and not is_barred(row, column) {
         result.has(column)
       }
     }
   }
 
-  candidates = find_candidates(estimates, tracks, gate, is_barred)
+  candidates = find_candidates(estimates, tracks, tuning, is_barred)
   unpaired: List<Size?> = List.filled(estimates.size, none)
   best = candidates.map(pair => pair.vagueness).min() else return unpaired
-  worst = candidates.map(pair => pair.vagueness + gate * gate).max() else return unpaired
+  worst =
+    candidates.map(pair => pair.vagueness + tuning.gate * tuning.gate).max() else return unpaired
 
   var costs = List.filled(estimates.size * tracks.size, u32(unpaired_cost + unrelated_cost))
   for Candidate { row, column, squared_distance, vagueness } in candidates {
@@ -73,8 +70,7 @@ pub fn pair_up(
   var pairs = List<Size?>()
   for row, proposed in graph.min_cost_assignment(estimates.size, tracks.size, costs) {
     if proposed is some(column)
-        and estimates[row] is some(belief)
-        and belief.is_near(tracks[column], gate)
+        and estimates[row].is_near(tracks[column].estimate, tuning)
         and not is_barred(row, column) {
       if pairs.has(Int(column)) { panic("the solver uses each column once") }
       pairs.push(Int(column))
@@ -92,14 +88,14 @@ pub fn pair_up(
 }
 
 fn find_candidates(
-  estimates: [Belief?],
-  tracks: [Belief],
-  gate: F64,
+  estimates: [Estimate],
+  tracks: [Track],
+  tuning: Tuning,
   is_barred: pure fn(Size, Size) -> Bool,
 ) -> List<Candidate> {
   claim every row, estimate in estimates {
     every column, track in tracks {
-      if is_within_gate(estimate, track, gate) and not is_barred(row, column) {
+      if estimate.is_near(track.estimate, tuning) and not is_barred(row, column) {
         any pair in result { pair.row == row and pair.column == column }
       }
     }
@@ -107,10 +103,9 @@ fn find_candidates(
 
   var candidates = List<Candidate>()
   for row, estimate in estimates {
-    belief = estimate else continue
     for column, track in tracks {
-      if not belief.is_near(track, gate) or is_barred(row, column) { continue }
-      gap = belief.minus(track)
+      if not estimate.is_near(track.estimate, tuning) or is_barred(row, column) { continue }
+      gap = estimate.minus(track.estimate, tuning)
       candidates.push(Candidate {
         row,
         column,

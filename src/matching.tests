@@ -1,5 +1,20 @@
+import ./belief { Belief }
+import ./history { History }
 import ./samples { circle }
 import ./tuning { Gate }
+
+fn at_start(belief: Belief) -> Estimate { Estimate(0, belief, History { listed: [] }) }
+
+fn pair_beliefs(
+  estimates: [Belief],
+  tracks: [Belief],
+  gate: Gate,
+  is_related: fn(Size, Size) -> Bool,
+  is_barred: pure fn(Size, Size) -> Bool,
+) -> List<Size?> {
+  map = List.filled_by(tracks.size, id => Track.start(id, at_start(tracks[id])))
+  pair_up(estimates.map(at_start), map, Tuning { gate }, is_related, is_barred)
+}
 
 // Balls along a line, with a meter between two of them as one standard deviation.
 fn pair_along(
@@ -8,8 +23,8 @@ fn pair_along(
   related: [(Int, Int)] = [],
   barred: [(Int, Int)] = [],
 ) -> List<Size?> {
-  pair_up(
-    estimates.map(x => some(circle(x, 0.0, 0.5))),
+  pair_beliefs(
+    estimates.map(x => circle(x, 0.0, 0.5)),
     tracks.map(x => circle(x, 0.0, 0.5)),
     5.0,
     (row, column) => related.has((row, column)),
@@ -35,8 +50,8 @@ test "a report that's shifted sideways keeps its order" {
 
 test "a stale track doesn't take an estimate from a sharp one" {
   tracks = [circle(0.5, 0.0, 0.6), circle(0.0, 0.0, 0.001)]
-  estimate = some(circle(0.08, 0.0, 0.0025))
-  expect pair_up([estimate], tracks, 5.0, (_, _) => false, (_, _) => false) == [some(1)]
+  estimate = circle(0.08, 0.0, 0.0025)
+  expect pair_beliefs([estimate], tracks, 5.0, (_, _) => false, (_, _) => false) == [some(1)]
 }
 
 test "a shared history counts for more than nearness, but only within the gate" {
@@ -87,8 +102,8 @@ test "no estimate is left out beside a free track, however unequal their uncerta
   gate: Gate,
 ) {
   (estimates, tracks) = (reported.map(ball => ball.belief()), known.map(ball => ball.belief()))
-  pairs = pair_up(
-    estimates.map(belief => some(belief)),
+  pairs = pair_beliefs(
+    estimates,
     tracks,
     gate,
     (row, column) => (row + column) % 3 == 1,
@@ -97,7 +112,7 @@ test "no estimate is left out beside a free track, however unequal their uncerta
 
   for row, estimate in estimates {
     for column, track in tracks {
-      if estimate.is_near(track, gate) and (row + column) % 3 != 2 {
+      if estimate.minus(track).is_within(gate) and (row + column) % 3 != 2 {
         expect pairs[row] is not none or pairs.has(column)
       }
     }

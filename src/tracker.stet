@@ -152,7 +152,7 @@ pub fn Tracker.absorb(edit self, report: [Estimate], now: Time) -> List<Outcome>
   claim if succeeds {
     every i, estimate in report {
       if is_news(estimate, old self, now)
-          and every track in known { not is_near(estimate, track, now, old @tuning) } {
+          and every track in known { not is_near(estimate, track, old @tuning) } {
         result[i].action is :started
       }
     }
@@ -161,7 +161,7 @@ pub fn Tracker.absorb(edit self, report: [Estimate], now: Time) -> List<Outcome>
   // Other news joins a track if it can.
   claim if succeeds {
     every i, estimate in report {
-      if result[i].action is :started { has_nowhere_to_go(estimate, result, known, old self, now) }
+      if result[i].action is :started { has_nowhere_to_go(estimate, result, known, old self) }
     }
   }
 
@@ -169,7 +169,7 @@ pub fn Tracker.absorb(edit self, report: [Estimate], now: Time) -> List<Outcome>
   claim if succeeds {
     @tracks.size >= known.size and every k, track in known {
       identical(@tracks[k], track) or any estimate in report {
-        not is_repeat(estimate, old self, now) and is_near(estimate, track, now, old @tuning)
+        not is_repeat(estimate, old self, now) and is_near(estimate, track, old @tuning)
       }
     }
   }
@@ -221,7 +221,7 @@ fn Tracker.update_tracks(edit self, report: [Estimate], now: Time) -> List<Outco
 
   claim if succeeds {
     every i, estimate in report {
-      if result[i].action is :started { has_nowhere_to_go(estimate, result, known, old self, now) }
+      if result[i].action is :started { has_nowhere_to_go(estimate, result, known, old self) }
     }
   }
 
@@ -272,7 +272,7 @@ fn Tracker.pair_up(self, report: [Estimate], now: Time) -> List<Size?> {
     if pair is some(k) {
       k < @tracks.size
         and not report[i].is_expired(now, @tuning)
-        and is_near(report[i], @tracks[k], now, @tuning)
+        and is_near(report[i], @tracks[k], @tuning)
         and (is_heard(report[i], @heard) or not would_mix(report[i], @tracks[k].id, self, now))
     }
   }
@@ -281,28 +281,25 @@ fn Tracker.pair_up(self, report: [Estimate], now: Time) -> List<Size?> {
     every k, track in @tracks {
       if pair is none
           and not report[i].is_expired(now, @tuning)
-          and is_near(report[i], track, now, @tuning) {
+          and is_near(report[i], track, @tuning) {
         result.has(k) or shares_frame(report[i], track.id, @heard)
       }
     }
   }
 
-  beliefs = report.map(estimate => {
-    if estimate.is_expired(now, @tuning) { none } else { some(estimate.belief_at(now, @tuning)) }
-  })
-
+  is_expired = report.map(estimate => estimate.is_expired(now, @tuning))
   shared_ids = report.map(estimate => @shared_ids(estimate))
   hinted_ids = report.map(estimate => @hinted_ids(estimate))
   barred_ids = List.filled_by(report.size, at => @barred_ids(report[at], shared_ids[at], now))
   matching.pair_up(
-    beliefs,
-    @tracks.map(track => track.estimate.belief_at(now, @tuning)),
-    @tuning.gate,
+    report,
+    @tracks,
+    @tuning,
     (row, column) => {
       id = @tracks[column].id
       shared_ids[row].has(id) or hinted_ids[row].has(id)
     },
-    (row, column) => barred_ids[row].has(@tracks[column].id),
+    (row, column) => is_expired[row] or barred_ids[row].has(@tracks[column].id),
   )
 }
 
@@ -334,9 +331,7 @@ fn Tracker.barred_ids(self, estimate: Estimate, shared_ids: Set<Int>, now: Time)
   claim if not is_heard(estimate, @heard)
       and every id in shared_ids { shares_sighting(estimate, id, @heard) } {
     every track in @tracks {
-      if max(estimate.time, track.estimate.time) <= now
-          and is_near(estimate, track, now, @tuning)
-          and would_mix(estimate, track.id, self, now) {
+      if is_near(estimate, track, @tuning) and would_mix(estimate, track.id, self, now) {
         result.has(track.id)
       }
     }
@@ -350,10 +345,8 @@ fn Tracker.barred_ids(self, estimate: Estimate, shared_ids: Set<Int>, now: Time)
 
   // Sightings that were heard before don't bar a shared track. A friend who matched them another
   // way has already mixed the balls, and each such disagreement would start a phantom one.
-  belief = estimate.belief_at(now, @tuning)
   is_near_unshared = @tracks.any(track => {
-    belief.is_near(track.estimate.belief_at(now, @tuning), @tuning.gate)
-      and not shared_ids.has(track.id)
+    estimate.is_near(track.estimate, @tuning) and not shared_ids.has(track.id)
   })
 
   if not is_near_unshared { return barred }  // This saves searching a long history.

@@ -94,10 +94,9 @@ spec fn has_nowhere_to_go(
   outcomes: [Outcome],
   known: [Track],
   before: Tracker,
-  now: Time,
 ) -> Bool {
   every track in known {
-    not is_near(estimate, track, now, before.tuning)
+    not is_near(estimate, track, before.tuning)
       or shares_frame(estimate, track.id, before.heard)
       or any outcome in outcomes { outcome.track == track.id }
   }
@@ -140,8 +139,9 @@ spec fn is_independent(estimate: Estimate, track: Track, before: Tracker, now: T
   }
 }
 
-spec fn is_near(estimate: Estimate, track: Track, now: Time, tuning: Tuning) -> Bool {
-  estimate.belief_at(now, tuning).is_near(track.estimate.belief_at(now, tuning), tuning.gate)
+// It doesn't depend on when the estimate arrives.
+spec fn is_near(estimate: Estimate, track: Track, tuning: Tuning) -> Bool {
+  estimate.is_near(track.estimate, tuning)
 }
 
 // The estimate went into this track. A repeat only matches one.
@@ -164,7 +164,7 @@ spec fn is_right(
       is_news(estimate, before, now) and outcome.track is some(id) and id >= before.next_id
     :fused | :intersected => is_news(estimate, before, now) and any track in known {
       outcome.track == track.id
-        and is_near(estimate, track, now, before.tuning)
+        and is_near(estimate, track, before.tuning)
         and (outcome.action is :fused) == is_independent(estimate, track, before, now)
     }
   }
