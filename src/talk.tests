@@ -51,6 +51,17 @@ test "a node that's full of sightings still gives its map, and has room once the
   }
 }
 
+test "a robot that sends back each map, with its history, never fills the node" {
+  var node = small_node()
+  var reply = node.answer([seen([sighting("ada", 0)], 2.0)], 0)
+  for now in 1..20 {
+    reply = node.answer(reply.map.map(track => track.estimate), now)
+    expect reply.outcomes[0].action is :repeat
+  }
+
+  expect node.answer([seen([sighting("bo", 20)], 2.0)], 20).outcomes[0].action is :fused
+}
+
 test "robots that race for the last room get it whole, or leave nothing behind" {
   clock = NodeClock.start()
   reports = List.filled_by(4, i => [
