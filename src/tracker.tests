@@ -439,6 +439,7 @@ test "any earlier reply can come back, with its history or without, and changes 
     }
 
     expect noisy.map_at(now) == quiet.map_at(now)
+    expect noisy.heard.size() == quiet.heard.size()
     replies.push(noisy.map_at(now).map(track => track.estimate))
   }
 }
