@@ -25,4 +25,4 @@
 - An id is never used again until the node restarts.
 - A coordinate is within 10,000 m of the origin. A variance is at least 1e-8 m² in every direction, and fusion never goes below that. `xx` and `yy` are at most 10,000 m². A track or an estimate that moves or ages out of these ranges expires.
 - A line is at most 2 MiB. A report has at most 500 estimates, and the map at most 500 tracks. A robot's name is 1 to 64 bytes with no control characters, and an index fits in 32 bits, unsigned. An unknown field is refused.
-- The node remembers up to a million sightings at once, and each estimate counts as one more, unless it's one of the node's own tracks without its history. Those older than `--forget-after` are dropped, and any sighting that old counts as heard.
+- The node remembers up to a million sightings at once, and each estimate counts as one more, unless it has exactly the numbers of a track in one of its replies. Those older than `--forget-after` are dropped, and any sighting that old counts as heard.

@@ -16,7 +16,8 @@ spec fn Tracker.remembers(self, past: Exchange) -> Bool {
     }
     and every track in @tracks { covers(track, past) }
     and every sent in past.report {
-      is_remembered(sent, @heard) or (sent.has_no_history() and @would_know(sent.time, sent.belief))
+      (sent.has_no_history() or is_heard(sent, @heard))
+        and (@heard.has(sent.fingerprint()) or @would_know(sent.time, sent.belief))
     }
     and every shown in past.reply.map {
       is_heard(shown.estimate, @heard) and every belief: Belief {
@@ -95,9 +96,7 @@ spec fn is_step(latest: Exchange, before: Tracker, after: Tracker) -> Bool {
         before.heard.has_forgotten(sighting) or not sighting.is_recent(now, before.tuning)
       }
     }
-    and every estimate in report {
-      is_bare_copy(estimate, before.sent) or is_remembered(estimate, after.heard)
-    }
+    and every estimate in report { is_remembered(estimate, after.heard, before.sent) }
     and every shown in latest.reply.map {
       any track in after.tracks { is_shown_as(track, shown, now, after.tuning) }
     }

@@ -84,9 +84,7 @@ pub fn Tracker.absorb(edit self, report: [Estimate], now: Time) -> List<Outcome>
   }
 
   claim if succeeds {
-    every estimate in report {
-      is_bare_copy(estimate, old @sent) or is_remembered(estimate, @heard)
-    }
+    every estimate in report { is_remembered(estimate, @heard, old @sent) }
   }
 
   // No other recent sighting counts as heard.
@@ -359,6 +357,12 @@ fn Tracker.copied_ids(self, estimate: Estimate) -> List<Int> {
   if estimate.has_no_history() { @sent.ids_of(estimate.time, estimate.belief) } else { [] }
 }
 
+fn Tracker.has_shown(self, estimate: Estimate) -> Bool {
+  claim result == was_shown(estimate, @sent)
+
+  not @sent.ids_of(estimate.time, estimate.belief).is_empty()
+}
+
 fn Tracker.is_own_track(self, estimate: Estimate) -> Bool {
   claim result == is_bare_copy(estimate, @sent)
 
@@ -441,9 +445,7 @@ fn Tracker.remember(edit self, report: [Estimate], outcomes: [Outcome]) {
     if (old @heard).has(sighting) { @heard.has(sighting) }
   }
 
-  claim every estimate in report {
-    is_bare_copy(estimate, old @sent) or is_remembered(estimate, @heard)
-  }
+  claim every estimate in report { is_remembered(estimate, @heard, old @sent) }
 
   claim every sighting: Sighting {
     if @heard.has(sighting) { (old @heard).has(sighting) or is_named_in(report, sighting) }
@@ -455,17 +457,22 @@ fn Tracker.remember(edit self, report: [Estimate], outcomes: [Outcome]) {
 
   for at, estimate in report {
     invariant @heard.size() <= old @heard.size() + most_room(report[..at])
-    invariant every done in report[..at] {
-      is_bare_copy(done, old @sent) or is_remembered(done, @heard)
+    invariant identical(@sent, old @sent)
+    invariant every sighting: Sighting {
+      if (old @heard).has(sighting) { @heard.has(sighting) }
     }
 
-    // These are known already, and a robot that sends back every reply would fill the memory.
-    if @is_own_track(estimate) { continue }
+    invariant every i in 0..at { outcomes[i].action is :repeat or is_heard(report[i], @heard) }
+    invariant every done in report[..at] {
+      @heard.has(done.fingerprint()) or was_shown(done, old @sent)
+    }
 
     // A repeat may match a track, but doesn't go into it.
     Outcome { action, track } = outcomes[at]
-    @heard.add(estimate.history.listed, if action is :repeat { none } else { track })
-    @heard.add([estimate.fingerprint()], track)
+    if action is not :repeat { @heard.add(estimate.history.listed, track) }
+
+    // A reply's numbers are known already, and a robot that sends back each would fill the memory.
+    if not @has_shown(estimate) { @heard.add([estimate.fingerprint()], track) }
   }
 
   if @heard.size() > @limits.sightings { fail Refusal.too_many_sightings }

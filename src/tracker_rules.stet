@@ -5,14 +5,21 @@ spec fn is_heard(estimate: Estimate, heard: Heard) -> Bool {
   every sighting in estimate.history.listed { heard.has(sighting) }
 }
 
-spec fn is_remembered(estimate: Estimate, heard: Heard) -> Bool {
-  is_heard(estimate, heard) and heard.has(estimate.fingerprint())
+// The node would know its sightings again, and its numbers.
+spec fn is_remembered(estimate: Estimate, heard: Heard, sent: Sent) -> Bool {
+  (is_heard(estimate, heard) or is_bare_copy(estimate, sent))
+    and (heard.has(estimate.fingerprint()) or was_shown(estimate, sent))
+}
+
+// A reply had a track with exactly these numbers.
+spec fn was_shown(estimate: Estimate, sent: Sent) -> Bool {
+  any id: Int {
+    sent.has(Showing { id, time: estimate.time, belief: estimate.belief })
+  }
 }
 
 spec fn is_bare_copy(estimate: Estimate, sent: Sent) -> Bool {
-  estimate.has_no_history() and any id: Int {
-    sent.has(Showing { id, time: estimate.time, belief: estimate.belief })
-  }
+  estimate.has_no_history() and was_shown(estimate, sent)
 }
 
 spec fn is_recorded(tracks: [Track], now: Time, before: Sent, after: Sent) -> Bool {
