@@ -359,6 +359,34 @@ test "a copy of the map that's restamped, rounded or has a new sighting is news"
   expect tracker.answer([each(restamped, unknown(10, 2.0))], 20) == "intersected 1"
 }
 
+// These turn a track that was sure of x into one that's sure of y, so a copy of the old track would
+// make it surer of x again.
+fn Tracker.turn_track(edit self, now: Time) {
+  for (xx, yy) in [(1.0, 0.01), (0.04, 0.001)] {
+    bare = Estimate(now, ellipse(2.0, 0.0, xx, yy, 0.0), History { listed: [] })
+    expect @answer([bare], now) == "intersected 1"
+  }
+}
+
+test "a copy that has lost just part of its history is a repeat" {
+  var tracker = Tracker(no_drift)
+  long_history = History { listed: List.filled_by(20, time => sighting("ada", time)) }
+  original = Estimate(20, ellipse(2.0, 0.0, 0.01, 1.0, 0.0), long_history)
+  _ = tracker.absorb([original], 30)
+  shown = tracker.map_at(30)[0].estimate
+  tracker.turn_track(30)
+  before = tracker.map_at(30)
+
+  source = each(original, shown)
+  history = each(
+    History { ..shown.history, listed: [] },
+    History { ..shown.history, unlisted_until: source.time },
+  )
+
+  expect tracker.answer([Estimate(source.time, source.belief, history)], 30) == "repeat 1"
+  expect tracker.map_at(30) == before
+}
+
 // See the open questions in NOTES.md.
 test "a sighting that comes first without its name, and then with it, is intersected" {
   var tracker = Tracker(no_drift)
