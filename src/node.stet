@@ -58,7 +58,7 @@ pub fn Node.answer(edit self, report: [Estimate], now: Time) -> Reply {
   // **Echoes.** Nothing that the node has heard or said before goes into a track.
   claim if succeeds and @is_whole {
     every i, estimate in report {
-      if has_no_new_sighting(estimate, log) or any past in log { is_echo(estimate, past) } {
+      if has_no_new_sighting(estimate, log) or is_echo(estimate, log) {
         result.outcomes[i].action is :repeat | :expired
       }
     }
@@ -136,8 +136,7 @@ pub fn Node.answer(edit self, report: [Estimate], now: Time) -> Reply {
   spec latest = Exchange { report, reply }
   proof if was_whole { keeps_step(log, latest, before, @tracker) }
   prove every estimate in report {
-    if was_whole
-        and (has_no_new_sighting(estimate, log) or any past in log { is_echo(estimate, past) }) {
+    if was_whole and (has_no_new_sighting(estimate, log) or is_echo(estimate, log)) {
       is_repeat(estimate, before, now)
     }
   } by {

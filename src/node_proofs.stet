@@ -150,7 +150,7 @@ proof fn still_knows_only(log: [Exchange], latest: Exchange, before: Tracker, af
 
 proof fn is_old_news(estimate: Estimate, log: [Exchange], before: Tracker, now: Time) {
   require every past in log { before.remembers(past) }, before.sent.latest() <= now
-  require has_no_new_sighting(estimate, log) or any past in log { is_echo(estimate, past) }
+  require has_no_new_sighting(estimate, log) or is_echo(estimate, log)
 
   claim is_repeat(estimate, before, now)
 }

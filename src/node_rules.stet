@@ -35,15 +35,22 @@ spec fn Exchange.lists(self, sighting: Sighting) -> Bool {
   }) or any shown in @reply.map { shown.estimate.history.listed.has(sighting) }
 }
 
-// It has no history, and exactly the numbers of an estimate that a robot sent or the map showed.
-spec fn is_echo(estimate: Estimate, past: Exchange) -> Bool {
-  estimate.has_no_history()
-    and ((any sent in past.report {
-      sent.time == estimate.time and identical(sent.belief, estimate.belief)
-    })
-      or any shown in past.reply.map {
-        shown.estimate.time == estimate.time and shown.estimate.belief == estimate.belief
-      })
+// It has numbers that the node has heard or said, and whatever is left of its history names no
+// robot's sighting that's new.
+spec fn is_echo(estimate: Estimate, log: [Exchange]) -> Bool {
+  (any past in log { past.has_numbers_of(estimate) })
+    and every sighting in estimate.history.listed {
+      sighting.robot == "?" or any past in log { past.lists(sighting) }
+    }
+}
+
+spec fn Exchange.has_numbers_of(self, estimate: Estimate) -> Bool {
+  (any sent in @report {
+    sent.time == estimate.time and identical(sent.belief, estimate.belief)
+  })
+    or any shown in @reply.map {
+      shown.estimate.time == estimate.time and shown.estimate.belief == estimate.belief
+    }
 }
 
 spec fn keeps_balls_apart(

@@ -427,7 +427,7 @@ test "fetching the map and sending it back bare doesn't fill the node's memory" 
 }
 
 data Look { place: Choice, angle: Choice, is_named: Bool, is_late: Bool }
-data Echo { reply: u8, skipped: Choice, keeps_history: Bool }
+data Echo { reply: u8, skipped: Choice, names_kept: Choice, marked_until: Choice }
 type Step = look(Look) | wait(Choice) | echo(Echo)
 
 fn Look.estimate(self, robot: Int, now: Time) -> Estimate {
@@ -437,7 +437,17 @@ fn Look.estimate(self, robot: Int, now: Time) -> Estimate {
   if @is_named { named } else { without_history(named) }
 }
 
-test "any earlier reply can come back, with its history or without, and changes nothing" (
+// It keeps none, one or all of the names, and drops, keeps or raises `unlisted_until`.
+fn Echo.of(self, shown: Estimate) -> Estimate {
+  history = shown.history
+  untils: List<Time?> = [none, history.unlisted_until, some(shown.time)]
+  Estimate(shown.time, shown.belief, History {
+    listed: history.listed.last_items([0, 1, history.listed.size][@names_kept]),
+    unlisted_until: untils[@marked_until],
+  })
+}
+
+test "any earlier reply can come back, with any part of its history, and changes nothing" (
   steps: List<Step>,
   has_drift: Bool,
 ) {
@@ -457,7 +467,7 @@ test "any earlier reply can come back, with its history or without, and changes 
       :echo(echo) => {
         reply = replies[Int(echo.reply) % replies.size]
         tracks = reply[min(Int(echo.skipped), reply.size)..]
-        report = if echo.keeps_history { copy tracks } else { tracks.map(without_history) }
+        report = tracks.map(shown => echo.of(shown))
         expect noisy.actions(report, now) == report.map(estimate => {
           if now - estimate.history.newest() > 1000 { Action.expired } else { :repeat }
         })
