@@ -14,14 +14,13 @@
 7. The node's own map, sent back unchanged with its history or without, never makes the node more certain, moves a ball or keeps one on the map.
 
 ## Other rules
-- Matching takes a whole report at once. Within the gate, an estimate prefers a track that its sightings went to before, and then the likeliest one. A copy of a track without its history prefers that track.
+- Matching takes a whole report at once. Within the gate, an estimate prefers a track that its sightings went to before, and then the likeliest one. An exact copy with an incomplete history prefers the track that had its numbers.
 - A frame doesn't keep a repeat from matching a track, since that changes nothing. A frame older than `--forget-after` keeps nothing apart.
 - Two tracks are never joined. If one ball gets two, the spare leaves only when nothing has matched it for `--forget-after`.
 - A track has no velocity. A ball that's kicked beyond the gate starts a new track, and the old one fades.
 - Drift since both sides saw a ball is an error that they share, so a full combination doesn't average it away. The allowance is approximate, and a very late sighting may add nothing.
 - Covariance intersection picks the weight that leaves the smallest ellipse. If one side is surer in every direction it wins outright, and equal sides meet halfway.
 - An estimate that doesn't name its newest sighting is given one from the robot `?`, which shows in the map.
-- An estimate with no `sightings` has no history if its `unlisted_until_ms` is missing or equals its `time_ms`. With an earlier one it has an incomplete history, and isn't checked against the node's replies.
 - An id is never used again until the node restarts.
 - A coordinate is within 10,000 m of the origin. A variance is at least 1e-8 m² in every direction, and fusion never goes below that. `xx` and `yy` are at most 10,000 m². A track or an estimate that moves or ages out of these ranges expires.
 - A line is at most 2 MiB. A report has at most 500 estimates, and the map at most 500 tracks. A robot's name is 1 to 64 bytes with no control characters, and an index fits in 32 bits, unsigned. An unknown field is refused.

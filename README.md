@@ -66,12 +66,12 @@ The reply has `time_ms`, `tracks` and `outcomes`. Each track has an `id` and an 
 | `started` | No free track that it could join was near, so it has a new one. |
 | `fused` | It was independent of its track, and was combined fully. |
 | `intersected` | The histories overlap or are unknown, so it got covariance intersection. |
-| `repeat` | The node had heard all its sightings, or it's an exact copy with no history. It changed nothing, even if it's far from every track. |
+| `repeat` | The node had heard all its sightings, or it's an exact copy that names no new one. It changed nothing, even if it's far from every track. |
 | `expired` | It's too old to be on the map. It changed nothing. |
 
 **Sightings with the same `robot` and `time_ms` and a different `index` are different balls,** in whatever reports they arrive. An estimate with a new sighting never joins a track that took in another ball of that frame, even if the track no longer names it. It's matched among the other tracks, or starts one. The names from the robot `?` aren't frames, and keep nothing apart.
 
-**The node knows its own map, even without the history.** An estimate with no history changes nothing if its `time_ms`, `x`, `y` and `covariance` are exactly those of a track in any earlier reply, or of an estimate that the node was sent. That holds on any connection, and after the track has changed or left the map. It's `expired` if its own `time_ms` is too old, and otherwise a `repeat`. The node keeps its replies for about `--forget-after`, and they count toward no limit, so fetch the map as often as you like.
+**The node knows its own map, even without the history.** An estimate with none of its history, or just part of it, changes nothing if its `time_ms`, `x`, `y` and `covariance` are exactly those of a track in any earlier reply, or of an estimate that the node was sent. That holds on any connection, and after the track has changed or left the map. It's `expired` if it's too old, and otherwise a `repeat`. The node keeps its replies for about `--forget-after`, and they count toward no limit, so fetch the map as often as you like.
 
 A refused report changes nothing, and gets `{"error": ..., "message": ...}`. The errors are `from_the_future`, `too_many_tracks`, `too_many_sightings`, `bad_request` and `busy`. The last two close the connection, as does a minute of silence. NOTES.md has the limits.
 
@@ -84,7 +84,7 @@ A refused report changes nothing, and gets `{"error": ..., "message": ...}`. The
 ## What's proved
 
 **Over a whole practice,** for any run of accepted reports (src/node.stet). A sighting is *recent* if it's no older than `--forget-after`.
-- An estimate goes into no track if all its sightings were in histories that robots sent or the map showed. Nor does one with no history that has exactly the numbers of an earlier estimate, or of a track in an earlier reply.
+- An estimate goes into no track if all its sightings were in histories that robots sent or the map showed. A repeat's names from `?` don't count. Nor does one that has exactly the numbers of an earlier estimate, or of a track in an earlier reply, unless it names a new sighting that isn't from `?`.
 - A `fused` estimate shares no sighting, named or not, with any that went into its track before. One is only `intersected` if its history is incomplete, or has a sighting that isn't recent, was heard before, or may have reached that track unnamed.
 - A track's history covers every sighting that went into it, even after it's shortened.
 - No estimate brings a track a second ball from a recent frame, unless that ball was heard before and one of the estimate's sightings, not from `?`, is in the track already. This covers only the sightings that histories name, and not two balls in one estimate.
@@ -92,7 +92,7 @@ A refused report changes nothing, and gets `{"error": ..., "message": ...}`. The
 
 **For each report** (src/tracker.stet):
 - Two estimates never get the same track.
-- Each outcome says what happened. An estimate that hasn't expired is a `repeat` exactly when each of its recent sightings was heard before, or it's a bare copy of a track as it stood at an earlier reply. Any other starts a track with exactly its position and uncertainty, or goes into one that it's near, by the method that the outcome names. Apart from expiring, nothing else adds, changes or removes a track.
+- Each outcome says what happened. An estimate that hasn't expired is a `repeat` exactly when each of its recent sightings was heard before, leaving aside those from `?` if the node has heard or shown its exact numbers. Any other starts a track with exactly its position and uncertainty, or goes into one that it's near, by the method that the outcome names. Apart from expiring, nothing else adds, changes or removes a track.
 - Such news starts a track if it's far from every one. Otherwise it does so only if each near track was matched to another estimate, or holds another ball from one of its frames.
 - The map shows each track that hasn't expired, once, aged to the present, and nothing else.
 - A report is refused if it's from the future. Otherwise it's refused only if it would pass a limit, were all its estimates and sightings new.

@@ -60,14 +60,7 @@ pub fn Estimate.of(time: Time, belief: Belief, take history: History) -> Estimat
 pub fn Estimate.fingerprint(self) -> Sighting { made_up_sighting(@time, @belief) }
 
 // Whether all that's known of its history is what `new` makes of an empty one.
-pub fn Estimate.has_no_history(self) -> Bool {
-  claim if result {
-    @history.unlisted_until == @time
-      and @history.listed is [name]
-      and name.robot == "?"
-      and name.time == @time
-  }
-
+pub spec fn Estimate.has_no_history(self) -> Bool {
   @history.unlisted_until == @time and @history.listed == [@fingerprint()]
 }
 

@@ -29,8 +29,8 @@ test "a made-up name depends on the time and on each number" {
 test "an estimate with a friend's made-up names has a history" {
   (first, second) = (bare(5, [1.0, 2.0, 0.04, 0.0, 0.04]), bare(5, [1.1, 2.0, 0.04, 0.0, 0.04]))
   history = each(second.history, first.history.merged(second.history), History {
-    listed: first.history.listed,
+    listed: [first.fingerprint()],
   })
 
-  expect first.has_no_history() and not Estimate(5, first.belief, history).has_no_history()
+  claim first.has_no_history() and not Estimate(5, first.belief, history).has_no_history()
 }

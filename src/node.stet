@@ -64,12 +64,12 @@ pub fn Node.answer(edit self, report: [Estimate], now: Time) -> Reply {
     }
   }
 
-  // An estimate with a history is only called a repeat if it has no new, recent sighting.
+  // A repeat has no new, recent sighting of a robot's.
   claim if succeeds and @is_whole {
     every i, estimate in report {
-      if result.outcomes[i].action is :repeat and not estimate.has_no_history() {
+      if result.outcomes[i].action is :repeat {
         every sighting in estimate.history.listed {
-          was_named(sighting, log) or not sighting.is_recent(now, tuning)
+          sighting.robot == "?" or was_named(sighting, log) or not sighting.is_recent(now, tuning)
         }
       }
     }

@@ -15,8 +15,9 @@ spec fn Tracker.remembers(self, past: Exchange) -> Bool {
       }
     }
     and every track in @tracks { covers(track, past) }
-    and every sent in past.report {
-      (sent.has_no_history() or is_heard(sent, @heard))
+    and every i, sent in past.report {
+      names_nothing_new(sent, @heard)
+        and (past.was_repeat(i) or is_heard(sent, @heard))
         and (@heard.has(sent.fingerprint()) or @would_know(sent.time, sent.belief))
     }
     and every shown in past.reply.map {
@@ -96,7 +97,9 @@ spec fn is_step(latest: Exchange, before: Tracker, after: Tracker) -> Bool {
         before.heard.has_forgotten(sighting) or not sighting.is_recent(now, before.tuning)
       }
     }
-    and every estimate in report { is_remembered(estimate, after.heard, before.sent) }
+    and every i, estimate in report {
+      is_remembered(estimate, outcomes[i], after.heard, before.sent)
+    }
     and every shown in latest.reply.map {
       any track in after.tracks { is_shown_as(track, shown, now, after.tuning) }
     }

@@ -28,10 +28,15 @@ spec fn has_no_new_sighting(estimate: Estimate, log: [Exchange]) -> Bool {
   }
 }
 
-// The sighting was in a history that a robot sent, or that the map showed.
+spec fn Exchange.was_repeat(self, position: Int) -> Bool {
+  @reply.outcomes.get(position) is some(outcome) and outcome.action is :repeat
+}
+
+// The sighting was in a history that a robot sent, or that the map showed. The name that's made up
+// for a repeat doesn't count.
 spec fn Exchange.lists(self, sighting: Sighting) -> Bool {
-  (any sent in @report {
-    not sent.has_no_history() and sent.history.listed.has(sighting)
+  (any i, sent in @report {
+    sent.history.listed.has(sighting) and not (sighting.robot == "?" and @was_repeat(i))
   }) or any shown in @reply.map { shown.estimate.history.listed.has(sighting) }
 }
 

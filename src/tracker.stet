@@ -78,13 +78,13 @@ pub fn Tracker.absorb(edit self, report: [Estimate], now: Time) -> List<Outcome>
   claim if fails :too_many_tracks { known.size + report.size > @limits.tracks }
   claim if fails :too_many_sightings { old @heard.size() + most_room(report) > @limits.sightings }
 
-  // What was heard stays heard, and that now includes all of this report but the node's own tracks.
+  // What was heard stays heard, and the node would now know all of this report.
   claim every sighting: Sighting {
     if (old @heard).has(sighting) { @heard.has(sighting) }
   }
 
   claim if succeeds {
-    every estimate in report { is_remembered(estimate, @heard, old @sent) }
+    every i, estimate in report { is_remembered(estimate, result[i], @heard, old @sent) }
   }
 
   // No other recent sighting counts as heard.
@@ -313,10 +313,11 @@ fn Tracker.shared_ids(self, estimate: Estimate) -> Set<Int> {
   ids
 }
 
-// Returns the tracks that its made-up names point to. The node may have matched those to the wrong
-// ball, since they have no frame, so they only guide the matching and lift no bar.
+// Returns the tracks that its made-up names point to, and its numbers too if its history is
+// incomplete. The node may have matched those to the wrong ball, since they have no frame, so they
+// only guide the matching and lift no bar.
 fn Tracker.hinted_ids(self, estimate: Estimate) -> Set<Int> {
-  var ids = Set.of(@copied_ids(estimate))
+  var ids = if estimate.history.unlisted_until is none { Set<Int>() } else { @copied_ids(estimate) }
   for sighting in estimate.history.listed {
     if sighting.is_made_up() and @heard.track_of(sighting) is some(id) { ids.add(id) }
   }
@@ -351,10 +352,12 @@ fn Tracker.barred_ids(self, estimate: Estimate, shared_ids: Set<Int>, now: Time)
   barred.union(@heard.tracks_of_other_balls(estimate.history.listed).difference(shared_ids))
 }
 
-// If an estimate is a track from a reply, without its history, this returns that track's id. There
-// are several if the reply had identical tracks.
-fn Tracker.copied_ids(self, estimate: Estimate) -> List<Int> {
-  if estimate.has_no_history() { @sent.ids_of(estimate.time, estimate.belief) } else { [] }
+// Returns the tracks that had exactly this estimate's numbers in a reply, or were matched with
+// them.
+fn Tracker.copied_ids(self, estimate: Estimate) -> Set<Int> {
+  var ids = Set.of(@sent.ids_of(estimate.time, estimate.belief))
+  if @heard.track_of(estimate.fingerprint()) is some(id) { ids.add(id) }
+  ids
 }
 
 fn Tracker.has_shown(self, estimate: Estimate) -> Bool {
@@ -363,15 +366,16 @@ fn Tracker.has_shown(self, estimate: Estimate) -> Bool {
   not @sent.ids_of(estimate.time, estimate.belief).is_empty()
 }
 
-fn Tracker.is_own_track(self, estimate: Estimate) -> Bool {
-  claim result == is_bare_copy(estimate, @sent)
+fn Tracker.knows_numbers(self, estimate: Estimate) -> Bool {
+  @heard.has(estimate.fingerprint()) or @has_shown(estimate)
+}
 
-  // A robot's named sighting is never thrown away as a copy of the map.
-  claim if result {
-    every sighting in estimate.history.listed { sighting.robot == "?" }
-  }
-
-  not @copied_ids(estimate).is_empty()
+// A made-up name only stands for some numbers, so it isn't news if they aren't.
+fn Tracker.knows(self, estimate: Estimate) -> Bool {
+  is_copy = @knows_numbers(estimate)
+  estimate.history.listed.all(sighting => {
+    @heard.has(sighting) or (is_copy and sighting.is_made_up())
+  })
 }
 
 fn Tracker.apply(edit self, estimate: Estimate, pair: Size?, now: Time) -> Outcome {
@@ -410,7 +414,7 @@ fn Tracker.apply(edit self, estimate: Estimate, pair: Size?, now: Time) -> Outco
   }
 
   if estimate.is_expired(now, @tuning) { return Outcome { action: :expired, track: none } }
-  if estimate.history.listed.all(sighting => @heard.has(sighting)) or @is_own_track(estimate) {
+  if @knows(estimate) {
     return Outcome { action: :repeat, track: pair.map(position => @tracks[position].id) }
   }
 
@@ -430,9 +434,7 @@ fn Tracker.remember(edit self, report: [Estimate], outcomes: [Outcome]) {
   }
 
   proved require every i, outcome in outcomes {
-    if outcome.action is :repeat {
-      is_heard(report[i], @heard) or is_bare_copy(report[i], @sent)
-    }
+    if outcome.action is :repeat { names_nothing_new(report[i], @heard) }
   }
 
   claim identical(@tracks, old @tracks)
@@ -445,7 +447,7 @@ fn Tracker.remember(edit self, report: [Estimate], outcomes: [Outcome]) {
     if (old @heard).has(sighting) { @heard.has(sighting) }
   }
 
-  claim every estimate in report { is_remembered(estimate, @heard, old @sent) }
+  claim every i, estimate in report { is_remembered(estimate, outcomes[i], @heard, old @sent) }
 
   claim every sighting: Sighting {
     if @heard.has(sighting) { (old @heard).has(sighting) or is_named_in(report, sighting) }

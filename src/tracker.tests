@@ -423,7 +423,7 @@ test "fetching the map and sending it back bare doesn't fill the node's memory" 
   // A reply is kept for as long as a copy of it could count.
   expect tracker.answer(first, 60_001) == "repeat"
   expect tracker.answer(first, 70_000) == "expired"
-  expect not tracker.is_own_track(first[0])
+  expect not tracker.has_shown(first[0])
 }
 
 data Look { place: Choice, angle: Choice, is_named: Bool, is_late: Bool }

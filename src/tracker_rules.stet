@@ -5,9 +5,15 @@ spec fn is_heard(estimate: Estimate, heard: Heard) -> Bool {
   every sighting in estimate.history.listed { heard.has(sighting) }
 }
 
+// It may still have a made-up name that's new.
+spec fn names_nothing_new(estimate: Estimate, heard: Heard) -> Bool {
+  every sighting in estimate.history.listed { sighting.robot == "?" or heard.has(sighting) }
+}
+
 // The node would know its sightings again, and its numbers.
-spec fn is_remembered(estimate: Estimate, heard: Heard, sent: Sent) -> Bool {
-  (is_heard(estimate, heard) or is_bare_copy(estimate, sent))
+spec fn is_remembered(estimate: Estimate, outcome: Outcome, heard: Heard, sent: Sent) -> Bool {
+  names_nothing_new(estimate, heard)
+    and (outcome.action is :repeat or is_heard(estimate, heard))
     and (heard.has(estimate.fingerprint()) or was_shown(estimate, sent))
 }
 
@@ -16,10 +22,6 @@ spec fn was_shown(estimate: Estimate, sent: Sent) -> Bool {
   any id: Int {
     sent.has(Showing { id, time: estimate.time, belief: estimate.belief })
   }
-}
-
-spec fn is_bare_copy(estimate: Estimate, sent: Sent) -> Bool {
-  estimate.has_no_history() and was_shown(estimate, sent)
 }
 
 spec fn is_recorded(tracks: [Track], now: Time, before: Sent, after: Sent) -> Bool {
@@ -54,9 +56,15 @@ spec fn Tracker.has_forgotten_old(self, now: Time) -> Bool {
   every sighting: Sighting { @heard.has(sighting) or sighting.is_recent(now, @tuning) }
 }
 
+spec fn has_known_numbers(estimate: Estimate, before: Tracker, now: Time) -> Bool {
+  has_heard(estimate.fingerprint(), before, now) or was_shown(estimate, before.sent)
+}
+
 spec fn is_repeat(estimate: Estimate, before: Tracker, now: Time) -> Bool {
-  is_bare_copy(estimate, before.sent)
-    or every sighting in estimate.history.listed { has_heard(sighting, before, now) }
+  every sighting in estimate.history.listed {
+    has_heard(sighting, before, now)
+      or (sighting.robot == "?" and has_known_numbers(estimate, before, now))
+  }
 }
 
 // A sighting that's newly heard has the track of an estimate that named it. Any other keeps its
