@@ -387,18 +387,17 @@ test "a copy that has lost just part of its history is a repeat" {
   expect tracker.map_at(30) == before
 }
 
-// See the open questions in NOTES.md.
-test "a sighting that comes first without its name, and then with it, is intersected" {
+test "a sighting that comes first without its name, and then with it, only adds the name" {
   var tracker = Tracker(no_drift)
   named = Estimate(0, ellipse(2.0, 0.0, 0.01, 1.0, 0.0), History { listed: [ada(0)] })
-  for (xx, yy) in [(0.01, 1.0), (1.0, 0.01), (0.04, 0.001)] {
-    _ = tracker.absorb([Estimate(0, ellipse(2.0, 0.0, xx, yy, 0.0), History { listed: [] })], 0)
-  }
+  _ = tracker.absorb([without_history(named)], 0)
+  tracker.turn_track(0)
 
-  before = tracker.map_at(0)[0].estimate.belief.covariance.xx
+  before = tracker.map_at(0)[0].estimate.belief
   expect tracker.answer([without_history(named)], 0) == "repeat 1"
   expect tracker.answer([named], 0) == "intersected 1"
-  expect 0.01 < tracker.map_at(0)[0].estimate.belief.covariance.xx < before
+  expect tracker.map_at(0)[0].estimate.belief == before
+  expect tracker.answer([seen([ada(1)], 2.0)], 0) == "started 2"
 }
 
 test "a bare copy prefers its own track, and keeps a new ball beside it out" {
