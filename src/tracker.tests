@@ -502,3 +502,31 @@ test "the time that reports take to arrive changes no outcome and no ball" (
     expect delayed.map_at(now + delay_ms) == prompt.map_at(now + delay_ms)
   }
 }
+
+// Some balls are reported, with their names or without. Then an earlier one comes with its name.
+data Round { glimpses: Glimpses, named_again: u8 }
+
+test "a sighting changes no ball when it comes again, whether or not it had its name before" (
+  rounds: List<Round>,
+) {
+  var tracker = Tracker(Tuning { forget_after: 1h }), originals = List<Estimate>()
+  for at, round in rounds {
+    now = 1000 + 100 * at
+    var report = List<Estimate>()
+    for Glimpse { look, step } in round.glimpses {
+      // No two cameras give exactly the same numbers.
+      y = 0.1 * F64(step) + 1e-6 * F64(originals.size)
+      named = Look { ..look, is_named: true }.estimate(originals.size, now)
+      original = Estimate(named.time, Belief { ..named.belief, y }, named.history)
+      report.push(if look.is_named { original } else { without_history(original) })
+      originals.push(original)
+    }
+
+    _ = tracker.absorb(report, now)
+    if originals.is_empty() { continue }
+    before = tracker.map_at(now)
+    _ = tracker.absorb([originals[Int(round.named_again) % originals.size]], now)
+    after = tracker.map_at(now)
+    for i, track in before { expect after[i].estimate.belief == track.estimate.belief }
+  }
+}
