@@ -2,7 +2,6 @@
 
 ## Open questions
 1. **Should a frame keep an estimate out of more than the track that another of its balls first went to?** That alone would let one track take in two balls of a frame, against rule 6. So the node also bars any later track that the other ball went into. And an estimate that brings news is barred by its older sightings too, except from a track that one of its sightings first went to (a name from the robot `?` doesn't count). There a friend has already mixed the balls, and barring it would start phantom ones.
-2. **Is a named sighting a repeat, if its exact numbers came earlier with no history?** It's probably the same sighting, and intersecting it again can make the track surer in one direction, against rule 1. But it may be another robot's, or another ball of the frame, and ignoring it would lose that. So a new name is always news.
 
 ## Rules that must always hold
 1. Hearing the same sightings again, by any route, never makes the node more certain.

@@ -73,19 +73,21 @@ The reply has `time_ms`, `tracks` and `outcomes`. Each track has an `id` and an 
 
 **The node knows its own map, even without the history.** An estimate with none of its history, or just part of it, changes nothing if its `time_ms`, `x`, `y` and `covariance` are exactly those of a track in any earlier reply, or of an estimate that the node was sent. That holds on any connection, and after the track has changed or left the map. It's `expired` if it's too old, and otherwise a `repeat`. The node keeps its replies for about `--forget-after`, and they count toward no limit, so fetch the map as often as you like.
 
+**A sighting's name may come after its numbers.** If an estimate came without its history, and then comes with it, it's `intersected` with all the weight on the track, which only gains the names. If no free track that it could join is near, it starts one.
+
 A refused report changes nothing, and gets `{"error": ..., "message": ...}`. The errors are `from_the_future`, `too_many_tracks`, `too_many_sightings`, `bad_request` and `busy`. The last two close the connection, as does a minute of silence. NOTES.md has the limits.
 
 ## What it can't do
 
 - **It can't split an estimate in which a friend has already mixed two balls.** That stays one estimate, and isn't refused, so the map may show a ball at an empty spot between the two.
 - **It can't tell any other estimate whose history was dropped from news,** such as a rounded or restamped copy of the map. That gets covariance intersection, which counts nothing twice, but can still move a track and make it surer in some direction, though nobody saw anything. It also counts as a sighting made at its `time_ms`, so it can keep a ball on the map after it was picked up, or bring back one that had left. So pass histories on.
-- **It can't tell that a named sighting is one that it first got with no history.** That gets covariance intersection too, with the same risk of a surer track.
+- **It can't tell that a named sighting was already part of some other estimate that didn't name it.** That gets covariance intersection too, with the same risk of a surer track.
 
 ## What's proved
 
 **Over a whole practice,** for any run of accepted reports (src/node.stet). A sighting is *recent* if it's no older than `--forget-after`.
 - An estimate goes into no track if all its sightings were in histories that robots sent or the map showed. A repeat's names from `?` don't count. Nor does one that has exactly the numbers of an earlier estimate, or of a track in an earlier reply, unless it names a new sighting that isn't from `?`.
-- A `fused` estimate shares no sighting, named or not, with any that went into its track before. One is only `intersected` if its history is incomplete, or has a sighting that isn't recent, was heard before, or may have reached that track unnamed.
+- A `fused` estimate shares no sighting, named or not, with any that went into its track before. One is only `intersected` if its history is incomplete, or has a sighting that isn't recent, was heard before, or may have reached that track unnamed, or any track if its exact numbers were heard before.
 - A track's history covers every sighting that went into it, even after it's shortened.
 - No estimate brings a track a second ball from a recent frame, unless that ball was heard before and one of the estimate's sightings, not from `?`, is in the track already. This covers only the sightings that histories name, and not two balls in one estimate.
 - A track that's in two replies in a row, and took nothing in, is in the same place in the second, and no surer in any direction. A track is only on the map while a recent sighting has gone into it, counting those from `?`.

@@ -93,11 +93,7 @@ pub fn Node.answer(edit self, report: [Estimate], now: Time) -> Reply {
   claim if succeeds and @is_whole {
     every i, outcome in result.outcomes {
       if outcome.action is :intersected and outcome.track is some(id) {
-        report[i].history.unlisted_until is not none or any sighting in report[i].history.listed {
-          not sighting.is_recent(now, tuning)
-            or was_named(sighting, log)
-            or went_in_unnamed(sighting, id, log)
-        }
+        may_overlap(report[i], id, log, now, tuning)
       }
     }
   }
@@ -149,6 +145,19 @@ pub fn Node.answer(edit self, report: [Estimate], now: Time) -> Reply {
     }
   } by {
     does_not_mix(report[i], id, log, before, now)
+  }
+
+  spec known = before.tracks.filter(track => not track.estimate.is_expired(now, tuning))
+  prove every estimate in report {
+    every track in known {
+      if was_whole
+          and (is_relabeled(estimate, known, before, now)
+            or not is_independent(estimate, track, before, now)) {
+        may_overlap(estimate, track.id, log, now, tuning)
+      }
+    }
+  } by {
+    is_cautious_for_a_reason(estimate, track, known, log, before, now)
   }
 
   proof if was_whole and log.last() is some(previous) {

@@ -158,6 +158,34 @@ proof fn is_old_news(estimate: Estimate, log: [Exchange], before: Tracker, now: 
   claim is_repeat(estimate, before, now)
 }
 
+proof fn is_cautious_for_a_reason(
+  estimate: Estimate,
+  track: Track,
+  known: [Track],
+  log: [Exchange],
+  before: Tracker,
+  now: Time,
+) {
+  require before.knows_only(log), before.sent.latest() <= now
+  require every each in known {
+    any was in before.tracks { identical(each, was) }
+  }
+
+  require any each in known { identical(each, track) }
+  require is_relabeled(estimate, known, before, now)
+    or not is_independent(estimate, track, before, now)
+
+  claim may_overlap(estimate, track.id, log, now, before.tuning)
+
+  prove estimate.history.listed.size > 0
+
+  first = estimate.history.listed[0]
+  prove if is_relabeled(estimate, known, before, now) {
+    was_named(estimate.fingerprint(), log)
+      and (has_heard(first, before, now) or went_anywhere_unnamed(first, log))
+  }
+}
+
 proof fn does_not_mix(estimate: Estimate, id: Int, log: [Exchange], before: Tracker, now: Time) {
   require every past in log { before.remembers(past) }, before.knows_only(log)
   require before.sent.latest() <= now

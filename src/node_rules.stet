@@ -22,6 +22,27 @@ spec fn was_named(sighting: Sighting, log: [Exchange]) -> Bool {
   any past in log { is_named_in(past.report, sighting) }
 }
 
+// Its history is incomplete, or one of its sightings may have come before. That includes one that
+// went into some other track unnamed, if these very numbers are known too.
+spec fn may_overlap(
+  estimate: Estimate,
+  id: Int,
+  log: [Exchange],
+  now: Time,
+  tuning: Tuning,
+) -> Bool {
+  estimate.history.unlisted_until is not none or any sighting in estimate.history.listed {
+    not sighting.is_recent(now, tuning)
+      or was_named(sighting, log)
+      or went_in_unnamed(sighting, id, log)
+      or (was_named(estimate.fingerprint(), log) and went_anywhere_unnamed(sighting, log))
+  }
+}
+
+spec fn went_anywhere_unnamed(sighting: Sighting, log: [Exchange]) -> Bool {
+  any id: Int { went_in_unnamed(sighting, id, log) }
+}
+
 spec fn has_no_new_sighting(estimate: Estimate, log: [Exchange]) -> Bool {
   every sighting in estimate.history.listed {
     any past in log { past.lists(sighting) }

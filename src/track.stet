@@ -15,7 +15,8 @@ pub data Track {
   unknown_until: Time?,
 }
 
-pub type Method = full | cautious
+// `names_only` is covariance intersection with all the weight on the track.
+pub type Method = full | cautious | names_only
 
 pub spec fn Track.may_hold_unnamed(self, sighting: Sighting) -> Bool {
   @unknown_until is some(until) and sighting.time <= until
@@ -51,17 +52,18 @@ pub fn Track.method_for(self, news: Estimate, heard: Heard) -> Method {
   }
 
   // Nor is the node cautious without a reason.
-  claim if result is :cautious {
+  claim if result is not :full {
     news.history.unlisted_until is not none
       or any sighting in news.history.listed { @may_hold(sighting, heard) }
   }
 
   if news.history.unlisted_until is not none { return :cautious }
-  may_overlap = news.history.listed.any(sighting => {
-    heard.has(sighting) or (@unknown_until is some(until) and sighting.time <= until)
-  })
+  if news.history.listed.all(sighting => @lacks(sighting, heard)) { :full } else { :cautious }
+}
 
-  if may_overlap { :cautious } else { :full }
+// Whether the sighting can't be in this track.
+pub fn Track.lacks(self, sighting: Sighting, heard: Heard) -> Bool {
+  not heard.has(sighting) and not (@unknown_until is some(until) and sighting.time <= until)
 }
 
 pub fn Track.updated(self, news: Estimate, method: Method, tuning: Tuning) -> Track {
@@ -93,6 +95,7 @@ pub fn Track.updated(self, news: Estimate, method: Method, tuning: Tuning) -> Tr
       fusion.combine(ours, theirs, tuning.drift_variance(time - both_seen))
     }
     :cautious => fusion.intersect(ours, theirs)
+    :names_only => ours
   }
 
   Track {

@@ -119,7 +119,7 @@ pub fn Tracker.absorb(edit self, report: [Estimate], now: Time) -> List<Outcome>
   claim if succeeds {
     every i, estimate in report {
       is_right(result[i], estimate, known, old self, now)
-        and is_carried_out(result[i], estimate, known, @tracks, @tuning)
+        and is_carried_out(result[i], estimate, known, @tracks, old self, now)
     }
   }
 
@@ -177,6 +177,11 @@ pub fn Tracker.absorb(edit self, report: [Estimate], now: Time) -> List<Outcome>
   @tracks.retain(track => not track.estimate.is_expired(now, tuning))
   oldest_kept = now - tuning.forget_after.ms()
   @heard.forget_before(oldest_kept)
+  prove every estimate in report {
+    is_relabeled(estimate, known, self, now) == is_relabeled(estimate, known, old self, now)
+      and is_repeat(estimate, self, now) == is_repeat(estimate, old self, now)
+  }
+
   outcomes = @update_tracks(report, now)
 
   // This comes after, so that one estimate doesn't make another in its report look like a repeat.
@@ -200,7 +205,7 @@ fn Tracker.update_tracks(edit self, report: [Estimate], now: Time) -> List<Outco
   claim if succeeds {
     every i, estimate in report {
       is_right(result[i], estimate, known, old self, now)
-        and is_carried_out(result[i], estimate, known, @tracks, @tuning)
+        and is_carried_out(result[i], estimate, known, @tracks, old self, now)
     }
   }
 
@@ -224,6 +229,11 @@ fn Tracker.update_tracks(edit self, report: [Estimate], now: Time) -> List<Outco
   }
 
   pairs = @pair_up(report, now)
+  only_adds_names = report.map(estimate => @unnamed_source(estimate) is not none)
+  prove every i, estimate in report {
+    only_adds_names[i] == is_relabeled(estimate, known, self, now)
+  }
+
   var outcomes = List<Outcome>()
   for at, estimate in report {
     invariant outcomes.size == at
@@ -248,7 +258,7 @@ fn Tracker.update_tracks(edit self, report: [Estimate], now: Time) -> List<Outco
 
     // A later estimate undoes nothing.
     invariant every i, outcome in outcomes {
-      is_carried_out(outcome, report[i], known, @tracks, @tuning)
+      is_carried_out(outcome, report[i], known, @tracks, old self, now)
     }
 
     // That's because no earlier one had its track.
@@ -256,7 +266,18 @@ fn Tracker.update_tracks(edit self, report: [Estimate], now: Time) -> List<Outco
       every outcome in outcomes { outcome.track != known[k].id }
     }
 
-    outcomes.push(@apply(estimate, pairs[at], now))
+    prove if pairs[at] is some(k) {
+      identical(@tracks[k], known[k])
+        and right_method(estimate, known[k], only_adds_names[at], self, now) == right_method(
+          estimate,
+          known[k],
+          is_relabeled(estimate, known, old self, now),
+          old self,
+          now,
+        )
+    }
+
+    outcomes.push(@apply(estimate, pairs[at], only_adds_names[at], now))
   }
 
   outcomes
@@ -313,11 +334,12 @@ fn Tracker.shared_ids(self, estimate: Estimate) -> Set<Int> {
   ids
 }
 
-// Returns the tracks that its made-up names point to, and its numbers too if its history is
-// incomplete. The node may have matched those to the wrong ball, since they have no frame, so they
-// only guide the matching and lift no bar.
+// Returns the tracks that its made-up names point to, and its numbers too if they came with an
+// incomplete history, now or before. The node may have matched those to the wrong ball, since they
+// have no frame, so they only guide the matching and lift no bar.
 fn Tracker.hinted_ids(self, estimate: Estimate) -> Set<Int> {
   var ids = if estimate.history.unlisted_until is none { Set<Int>() } else { @copied_ids(estimate) }
+  if @unnamed_source(estimate) is some(id) { ids.add(id) }
   for sighting in estimate.history.listed {
     if sighting.is_made_up() and @heard.track_of(sighting) is some(id) { ids.add(id) }
   }
@@ -360,6 +382,23 @@ fn Tracker.copied_ids(self, estimate: Estimate) -> Set<Int> {
   ids
 }
 
+// If an estimate only puts names to numbers that came without them, this returns the track that
+// those were matched with.
+fn Tracker.unnamed_source(self, estimate: Estimate) -> Int? {
+  claim every now: Time {
+    if @has_forgotten_old(now) {
+      (result is not none) == is_relabeled(estimate, @tracks, self, now)
+    }
+  }
+
+  fingerprint = estimate.fingerprint()
+  if @heard.has_forgotten(fingerprint) { return none }
+  id = try @heard.track_of(fingerprint)
+  @tracks.first_where(track => {
+    track.id == id and not estimate.history.listed.any(sighting => track.lacks(sighting, @heard))
+  })?.id
+}
+
 fn Tracker.has_shown(self, estimate: Estimate) -> Bool {
   claim result == was_shown(estimate, @sent)
 
@@ -378,7 +417,13 @@ fn Tracker.knows(self, estimate: Estimate) -> Bool {
   })
 }
 
-fn Tracker.apply(edit self, estimate: Estimate, pair: Size?, now: Time) -> Outcome {
+fn Tracker.apply(
+  edit self,
+  estimate: Estimate,
+  pair: Size?,
+  only_adds_names: Bool,
+  now: Time,
+) -> Outcome {
   proved require @has_forgotten_old(now)
   proved require if pair is some(k) { k < @tracks.size }
 
@@ -408,8 +453,15 @@ fn Tracker.apply(edit self, estimate: Estimate, pair: Size?, now: Time) -> Outco
         and identical(@tracks, tracks.with_item_at(k, new))
         and result.track == new.id
         and new.id == tracks[k].id
-        and (result.action is :fused) == is_independent(estimate, tracks[k], old self, now)
-        and is_update(new, tracks[k], estimate, result.action, @tuning)
+        and (result.action is :fused)
+          == (right_method(estimate, tracks[k], only_adds_names, old self, now) is :full)
+        and is_update(
+          new,
+          tracks[k],
+          estimate,
+          right_method(estimate, tracks[k], only_adds_names, old self, now),
+          @tuning,
+        )
     }
   }
 
@@ -419,7 +471,12 @@ fn Tracker.apply(edit self, estimate: Estimate, pair: Size?, now: Time) -> Outco
   }
 
   position = pair else return Outcome { action: :started, track: @start_track(estimate) }
-  method = @tracks[position].method_for(estimate, @heard)
+  method: Method = if only_adds_names {
+    :names_only
+  } else {
+    @tracks[position].method_for(estimate, @heard)
+  }
+
   @tracks[position] = @tracks[position].updated(estimate, method, @tuning)
   Outcome {
     action: if method is :full { :fused } else { :intersected },

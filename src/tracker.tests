@@ -400,6 +400,14 @@ test "a sighting that comes first without its name, and then with it, only adds 
   expect tracker.answer([seen([ada(1)], 2.0)], 0) == "started 2"
 }
 
+test "nor does it make another track surer, if its name shows that it went to the wrong one" {
+  var tracker = Tracker(no_drift)
+  _ = tracker.absorb([seen([ada(0)], 2.0), seen([sighting("bo", 0)], 3.0)], 0)
+  expect tracker.answer([unknown(0, 2.4)], 0) == "intersected 1"
+  expect tracker.answer([seen([ada(1)], 2.4)], 0) == "intersected 2"
+  expect tracker.shows(0, [circle(2.2, 0.0, 0.04), circle(3.0, 0.0, 0.04)])
+}
+
 test "a bare copy prefers its own track, and keeps a new ball beside it out" {
   var tracker = Tracker(no_drift)
   _ = tracker.absorb([seen([ada(0)], 2.0)], 0)

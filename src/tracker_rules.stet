@@ -53,7 +53,9 @@ spec fn has_heard(sighting: Sighting, before: Tracker, now: Time) -> Bool {
 }
 
 spec fn Tracker.has_forgotten_old(self, now: Time) -> Bool {
-  every sighting: Sighting { @heard.has(sighting) or sighting.is_recent(now, @tuning) }
+  every sighting: Sighting {
+    @heard.has_forgotten(sighting) or sighting.is_recent(now, @tuning)
+  }
 }
 
 spec fn has_known_numbers(estimate: Estimate, before: Tracker, now: Time) -> Bool {
@@ -154,6 +156,30 @@ spec fn is_independent(estimate: Estimate, track: Track, before: Tracker, now: T
   }
 }
 
+// A track was matched with exactly these numbers, and may hold all of these sightings already.
+spec fn is_relabeled(estimate: Estimate, known: [Track], before: Tracker, now: Time) -> Bool {
+  opaque
+  fingerprint = estimate.fingerprint()
+  fingerprint.is_recent(now, before.tuning)
+    and not before.heard.has_forgotten(fingerprint)
+    and any track in known {
+      before.heard.track_of(fingerprint) == track.id and every sighting in estimate.history.listed {
+        has_heard(sighting, before, now) or track.may_hold_unnamed(sighting)
+      }
+    }
+}
+
+spec fn right_method(
+  estimate: Estimate,
+  track: Track,
+  only_adds_names: Bool,
+  before: Tracker,
+  now: Time,
+) -> Method {
+  if only_adds_names { return :names_only }
+  if is_independent(estimate, track, before, now) { :full } else { :cautious }
+}
+
 // It doesn't depend on when the estimate arrives.
 spec fn is_near(estimate: Estimate, track: Track, tuning: Tuning) -> Bool {
   estimate.is_near(track.estimate, tuning)
@@ -180,7 +206,9 @@ spec fn is_right(
     :fused | :intersected => is_news(estimate, before, now) and any track in known {
       outcome.track == track.id
         and is_near(estimate, track, before.tuning)
-        and (outcome.action is :fused) == is_independent(estimate, track, before, now)
+        and (outcome.action is :fused)
+          == (right_method(estimate, track, is_relabeled(estimate, known, before, now), before, now)
+            is :full)
     }
   }
 }
@@ -191,7 +219,8 @@ spec fn is_carried_out(
   estimate: Estimate,
   known: [Track],
   after: [Track],
-  tuning: Tuning,
+  before: Tracker,
+  now: Time,
 ) -> Bool {
   match outcome.action {
     :expired | :repeat => true
@@ -199,9 +228,11 @@ spec fn is_carried_out(
       outcome.track == after[k].id and is_start(after[k], estimate)
     }
     :fused | :intersected => any k, track in known {
+      method =
+        right_method(estimate, track, is_relabeled(estimate, known, before, now), before, now)
       outcome.track == track.id
         and k < after.size
-        and is_update(after[k], track, estimate, outcome.action, tuning)
+        and is_update(after[k], track, estimate, method, before.tuning)
     }
   }
 }
@@ -215,11 +246,10 @@ spec fn is_update(
   after: Track,
   track: Track,
   estimate: Estimate,
-  action: Action,
+  method: Method,
   tuning: Tuning,
 ) -> Bool {
   opaque
-  method = if action is :fused { Method.full } else { :cautious }
   track.updated(estimate, method, tuning) returns _
     and identical(after, track.updated(estimate, method, tuning))
 }
@@ -235,7 +265,8 @@ spec fn has_source(track: Track, report: [Estimate], outcomes: [Outcome], before
         track.id >= before.next_id and is_start(track, report[i])
       } else {
         any was in before.tracks {
-          was.id == track.id and is_update(track, was, report[i], outcome.action, before.tuning)
+          was.id == track.id
+            and any method: Method { is_update(track, was, report[i], method, before.tuning) }
         }
       }
   }
