@@ -51,6 +51,13 @@ test "a node that's full of sightings still gives its map, and has room once the
   }
 }
 
+test "late sightings free their room when they expire, though a newer one came first" {
+  var node = small_node()
+  _ = node.answer([seen([sighting("ada", 1000)], 2.0)], 1000)
+  _ = node.answer([seen(List.filled_by(3, i => sighting("robot-{i}", 0)), 2.0)], 1000)
+  expect node.answer([seen([sighting("bo", 1001)], 2.0)], 1001).outcomes[0].action is :fused
+}
+
 test "a robot that sends back each map, with its history, never fills the node" {
   var node = small_node()
   var reply = node.answer([seen([sighting("ada", 0)], 2.0)], 0)
