@@ -24,3 +24,18 @@ test "a frame is forgotten along with its sightings" {
   expect heard.frames.size() == 1
   expect heard.tracks_of_other_balls([sighting("ada", 5000, 2)]) == Set.of([7, 8])
 }
+
+data Arrival { wait_ms: u8, age_ms: u8 }
+
+test "only recent sightings take room, in whatever order they arrive" (arrivals: List<Arrival>) {
+  var heard = Heard(), all = Set<Sighting>(), now = 1000
+  for Arrival { wait_ms, age_ms } in arrivals {
+    now += wait_ms
+    heard.forget_before(now - 200)
+    heard.add([sighting("ada", now - age_ms)], 7)
+    all.add(sighting("ada", now - age_ms))
+
+    recent = all.count(each => each.time >= now - 200)
+    expect heard.size() == recent and heard.frames.size() == recent
+  }
+}
