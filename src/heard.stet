@@ -1,5 +1,5 @@
 // Every sighting that the node has heard of, by any route.
-import shared_state { Queue, Table, Visitor }
+import shared_state { PriorityQueue, Table, Visitor }
 import ./history { Frame, Sighting }
 
 // After a pause every row is old at once, and dropping them all would take more memory than one
@@ -14,7 +14,7 @@ data Placement { track: Int, index: u32 }
 pub type Heard {
   tracks: Table<Sighting, Int?> = Table(),  // the track that each sighting first went to, if any
   frames: Table<Frame, List<Placement>> = Table(),
-  arrivals: Queue<Sighting> = Queue(),
+  oldest_first: PriorityQueue<Sighting> = PriorityQueue(),
   forgotten_before: Int = 0,
   intakes: ProofOnly<SpecSet<(Sighting, Int)>> = proof_only(SpecSet()),
 }
@@ -52,7 +52,7 @@ pub fn Heard.visit_tables(edit self, edit visitor: Visitor) {
 
   @tracks.visit(edit visitor)
   @frames.visit(edit visitor)
-  @arrivals.visit(edit visitor)
+  @oldest_first.visit(edit visitor)
 }
 
 pub fn Heard.size(self) -> Size { @tracks.size() }
@@ -158,7 +158,7 @@ fn Heard.add_one(edit self, sighting: Sighting, track: Int?) {
   is_forgotten = @has_forgotten(sighting)
   if not @has(sighting) {
     @tracks.put(sighting, track)
-    @arrivals.push_back(sighting)
+    @oldest_first.push(sighting)
   }
 
   id = track else return
@@ -186,10 +186,10 @@ pub fn Heard.forget_before(edit self, time: Int) {
 
   @forgotten_before = max(@forgotten_before, time)
   for _ in 0..max_dropped_at_once {
-    oldest = @arrivals.first() else return
+    oldest = @oldest_first.first() else return
     if oldest.time >= @forgotten_before { return }
     @tracks.remove(oldest)
     if oldest.frame() is some(frame) { @frames.remove(frame) }
-    @arrivals.pop_front()
+    _ = @oldest_first.pop()
   }
 }

@@ -12,6 +12,7 @@ pub type RobotName = Text
 
 // One ball in one camera frame. `index` tells the balls of a frame apart.
 pub data Sighting { time: Time, robot: RobotName, index: u32 }
+pub Sighting is Ordered  // by time first
 pub Sighting is Json { time as "time_ms" }
 
 // The robot in the names that a node makes up.
