@@ -34,6 +34,17 @@ test "a history that's impossible or misspelled is refused" {
   ) fails BadRequest { .. }
 }
 
+fn parse_name(robot: Str) -> Text {
+  parse_with(
+    `,"sightings":[{"time_ms":90,"index":0,"robot":"` + robot + `"}]`
+  ).history.listed[0].robot
+}
+
+test "a robot's name has no control characters" {
+  expect parse_name(`Zo\u00eb 2`) == "Zoë 2"
+  expect parse_name(each(`\u001f`, `\u007f`, `\u0085`, `\u009f`)) fails BadRequest { .. }
+}
+
 test "a track can be sent back as it is" {
   estimate = parse_with(each("", `,"sightings":[{"robot":"ada","time_ms":90,"index":3}]`))
   request = Request { estimates: [track_message(Track.start(1, estimate)).estimate] }
