@@ -7,7 +7,7 @@ import ./tuning { Tuning }
 const max_listed = 16
 
 pub type RobotName = Text
-  where 1 <= it.size <= 64 and it.bytes.all(byte => byte >= ' '),
+  where 1 <= it.size <= 64 and not it.has_controls(),
     "must be 1 to 64 bytes, with no control characters"
 
 // One ball in one camera frame. `index` tells the balls of a frame apart.
