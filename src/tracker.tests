@@ -234,6 +234,17 @@ test "a ball that went into two tracks keeps the rest of its frame out of both" 
   expect tracker.answer([seen([ada(1)], each(2.0, 9.0))], 0) == "started 3"
 }
 
+test "a frame doesn't pile up tracks that have left the map" {
+  var tracker = Tracker(Tuning {}, Limits { tracks: 2 })
+  for now in 0..10 {
+    // It's too vague for the map a millisecond later.
+    vague = Estimate(now, circle(2.0, 0.0, 10_000.0), History { listed: [ada(u32(now))] })
+    expect tracker.actions([vague], now) == [:started]
+  }
+
+  expect tracker.heard.tracks_of_other_balls([ada(10)]).size <= 2
+}
+
 test "a repeat keeps nothing out of the track that it only matched" {
   var tracker = Tracker(no_drift)
   _ = tracker.absorb([seen([ada(0)], 2.0), seen([sighting("bo", 0)], 9.0)], 0)
