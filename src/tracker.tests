@@ -333,6 +333,22 @@ test "however a frame's balls are relayed, the node is never the one to mix them
   }
 }
 
+test "however tracks come and go, a frame lists no more of them than the map has held" (
+  steps: List<(Relayed, Bool)>,
+) {
+  var tracker = Tracker(Tuning {}), most_tracks = 0
+  for at, (relayed, is_vague) in steps {
+    (now, sent) = (at + 1, relayed.estimate())
+    belief = if is_vague { circle(sent.belief.x, 0.0, 10_000.0) } else { sent.belief }
+    _ = tracker.absorb([Estimate(now, belief, sent.history)], now)
+    most_tracks = max(most_tracks, tracker.tracks.size)
+    for name in sent.history.listed {
+      expect tracker.heard.tracks_of_other_balls([Sighting { ..name, index: 9 }]).size
+        <= most_tracks
+    }
+  }
+}
+
 // Fetches the map, as a simple robot that keeps no histories does.
 fn Tracker.fetch_bare(edit self, now: Time) -> List<Estimate> {
   _ = @absorb([], now)
