@@ -9,6 +9,11 @@ const max_dropped_at_once = 50_000
 // A track, and the index of the first ball that it took in from some frame.
 data Placement { track: Int, index: u32 }
 
+// The tracks that are on the map. Any other before `next_id` has left for good.
+data Roster { on_map: Set<Int>, next_id: Int }
+
+fn Roster.has_left(self, track: Int) -> Bool { 0 <= track < @next_id and not @on_map.has(track) }
+
 // Old rows are dropped to save memory. Every sighting that old then counts as heard, so forgetting
 // one can't turn it back into news.
 pub type Heard {
@@ -16,15 +21,16 @@ pub type Heard {
   frames: Table<Frame, List<Placement>> = Table(),
   oldest_first: PriorityQueue<Sighting> = PriorityQueue(),
   forgotten_before: Int = 0,
+  roster: Roster = Roster { on_map: Set(), next_id: 0 },
   intakes: ProofOnly<SpecSet<(Sighting, Int)>> = proof_only(SpecSet()),
 }
   claim every sighting: Sighting {
     if @tracks.get(sighting) is some(some(id)) { @intakes.has((sighting, id)) }
   }
-  // A frame knows every track that its balls went into, and no other.
+  // A frame knows every track on the map that its balls went into, and none that they didn't.
   claim every sighting: Sighting {
     every id: Int {
-      if @intakes.has((sighting, id)) and sighting.time >= @forgotten_before {
+      if @intakes.has((sighting, id)) and sighting.time >= @forgotten_before and not @has_left(id) {
         @tracks.has(sighting)
           and if sighting.frame() is some(frame) {
             @frames.get(frame) is some(placements)
@@ -43,6 +49,8 @@ pub fn Heard.new() -> Heard {
   claim every sighting: Sighting {
     not result.has(sighting) and every id: Int { not result.went_into(sighting, id) }
   }
+
+  claim every id: Int { not result.has_left(id) }
 
   Heard {}
 }
@@ -65,6 +73,8 @@ pub fn Heard.has(self, sighting: Sighting) -> Bool {
 
 pub fn Heard.track_of(self, sighting: Sighting) -> Int? { try @tracks.get(sighting) }
 
+pub spec fn Heard.has_left(self, track: Int) -> Bool { @roster.has_left(track) }
+
 pub spec fn Heard.went_into(self, sighting: Sighting, track: Int) -> Bool {
   @intakes.has((sighting, track))
 }
@@ -76,11 +86,14 @@ pub spec fn Heard.has_other_ball(self, sighting: Sighting, track: Int) -> Bool {
 }
 
 // Returns the tracks that took in another ball from the frame of any of these sightings. It may
-// leave out one that has that sighting too, since there the balls are mixed already.
+// leave out one that has left the map, or has that sighting too, since there the balls are mixed
+// already.
 pub fn Heard.tracks_of_other_balls(self, sightings: [Sighting]) -> Set<Int> {
   claim every sighting in sightings {
     every id: Int {
-      if @has_other_ball(sighting, id) and not @went_into(sighting, id) { result.has(id) }
+      if @has_other_ball(sighting, id) and not @went_into(sighting, id) and not @has_left(id) {
+        result.has(id)
+      }
     }
   }
 
@@ -167,7 +180,18 @@ fn Heard.add_one(edit self, sighting: Sighting, track: Int?) {
   frame = sighting.frame() else return
   edit placements = @frames.get_or_insert(frame, [])
   if placements.any(placement => placement.track == id) { return }
+  placements.retain(placement => not @roster.has_left(placement.track))
   placements.push(Placement { track: id, index: sighting.index })
+}
+
+// A vague track can leave the map long before its frames are forgotten. This lets them drop it, so
+// that none lists more tracks than the map holds.
+pub fn Heard.forget_tracks_except(edit self, take on_map: Set<Int>, next_id: Int) {
+  proved require every id: Int {
+    if @has_left(id) { id < next_id and not on_map.has(id) }
+  }
+
+  @roster = Roster { on_map, next_id }
 }
 
 pub fn Heard.forget_before(edit self, time: Int) {

@@ -1,5 +1,5 @@
 // The shared map, and what a report does to it.
-part tracker_rules, node, node_rules, node_proofs
+part tracker_rules, tracker_proofs, node, node_rules, node_proofs
 
 import json { Json }
 import shared_state { Visitor }
@@ -36,6 +36,11 @@ pub type Tracker {
   claim every track in @tracks { track.id < @next_id }
   claim ids_differ(@tracks)
   claim identical(@sent.tuning, @tuning)
+  // A track that has left never comes back.
+  claim every id: Int {
+    if @heard.has_left(id) { id < @next_id }
+  }
+  claim every track in @tracks { not @heard.has_left(track.id) }
 
 pub fn Tracker.new(tuning: Tuning, limits: Limits = Limits {}) -> Tracker {
   Tracker { tuning, limits, sent: Sent(tuning) }
@@ -177,12 +182,17 @@ pub fn Tracker.absorb(edit self, report: [Estimate], now: Time) -> List<Outcome>
   @tracks.retain(track => not track.estimate.is_expired(now, tuning))
   oldest_kept = now - tuning.forget_after.ms()
   @heard.forget_before(oldest_kept)
-  prove every estimate in report {
-    is_relabeled(estimate, known, self, now) == is_relabeled(estimate, known, old self, now)
-      and is_repeat(estimate, self, now) == is_repeat(estimate, old self, now)
+  @heard.forget_tracks_except(Set.of(@tracks.map(track => track.id)), @next_id)
+  prove every estimate in report { is_judged_alike(estimate, known, old self, self, now) } by {
+    forgetting_changes_no_outcome(estimate, known, old self, self, now)
   }
 
+  prove identical(@tracks, known)
   outcomes = @update_tracks(report, now)
+  prove every i, estimate in report { is_right(outcomes[i], estimate, known, old self, now) }
+  prove every i, estimate in report {
+    is_carried_out(outcomes[i], estimate, known, @tracks, old self, now)
+  }
 
   // This comes after, so that one estimate doesn't make another in its report look like a repeat.
   @remember(report, outcomes)

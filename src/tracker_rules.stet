@@ -176,6 +176,7 @@ spec fn right_method(
   before: Tracker,
   now: Time,
 ) -> Method {
+  opaque
   if only_adds_names { return :names_only }
   if is_independent(estimate, track, before, now) { :full } else { :cautious }
 }
