@@ -66,8 +66,8 @@ The reply has `time_ms`, `tracks` and `outcomes`. Each track has an `id` and an 
 | `started` | No free track that it could join was near, so it has a new one. |
 | `fused` | It was independent of its track, and was combined fully. |
 | `intersected` | The histories overlap or are unknown, so it got covariance intersection. |
-| `repeat` | The node had heard all its sightings, or it's an exact copy that names no new one. It changed nothing, even if it's far from every track. |
-| `expired` | It's too old to be on the map. It changed nothing. |
+| `repeat` | The node had heard all the sightings that it names, or it's an exact copy that names no new one. It changed nothing, even if it's far from every track. |
+| `expired` | It's too old or too vague to be on the map. It changed no track, but its sightings count as heard. |
 
 **Sightings with the same `robot` and `time_ms` and a different `index` are different balls,** in whatever reports they arrive. An estimate with a new sighting never joins a track that took in another ball of that frame, even if the track no longer names it. It's matched among the other tracks, or starts one. The names from the robot `?` aren't frames, and keep nothing apart.
 
@@ -86,7 +86,8 @@ A refused report changes nothing, and gets `{"error": ..., "message": ...}`. The
 ## What's proved
 
 **Over a whole practice,** for any run of accepted reports (src/node.stet). A sighting is *recent* if it's no older than `--forget-after`.
-- An estimate goes into no track if all its sightings were in histories that robots sent or the map showed. A repeat's names from `?` don't count. Nor does one that has exactly the numbers of an earlier estimate, or of a track in an earlier reply, unless it names a new sighting that isn't from `?`.
+- An estimate goes into no track if all its sightings were in histories that robots sent or the map showed. The names from `?` in a repeat don't count as sent.
+- Nor does an estimate go into a track if it has exactly the numbers of an earlier estimate, or of a track in an earlier reply, unless it names a new sighting that isn't from `?`.
 - A `fused` estimate shares no sighting, named or not, with any that went into its track before. One is only `intersected` if its history is incomplete, or has a sighting that isn't recent, was heard before, or may have reached that track unnamed, or any track if its exact numbers were heard before.
 - A track's history covers every sighting that went into it, even after it's shortened.
 - No estimate brings a track a second ball from a recent frame, unless that ball was heard before and one of the estimate's sightings, not from `?`, is in the track already. This covers only the sightings that histories name, and not two balls in one estimate.
@@ -102,9 +103,10 @@ A refused report changes nothing, and gets `{"error": ..., "message": ...}`. The
 **On the wire** (src/protocol.stet), a reply's JSON has exactly the node's outcomes and map. A report is read as it was sent, except that a missing history becomes an unknown one, and a newest sighting with no name gets a made-up one.
 
 ### Where the proofs stop
-- They're about calls that return. A panic closes that robot's connection.
+- They're about calls that return. A panic closes that robot's connection, and so does a report that needs over 64 MiB, such as one whose 38,000 sightings have each gone into 60 other tracks.
 - **A refused report changes nothing because std's `shared_state` drops its draft.** It's proved that a refusal always fails the change, and the compiler checks that reports reach the tracker by no other route. That the draft leaves no trace is only tested, for each kind of refusal, and the rules over a whole practice rest on it.
-- They take the formulas for nearness, drift, fusion and the ranges as they are. So "`fused`" and "`intersected`" above say which method was chosen, and not that its numbers are right.
+- They take the formulas for nearness, drift, fusion and the ranges as they are. So "`fused`" and "`intersected`" above say which method was chosen, and not that its numbers are right, or still in range for the map.
+- A report's room is measured by the node's own count of its sightings.
 - A made-up name is a 32-bit hash. If two from the same millisecond collide, the later estimate counts as heard.
 
 ## What's checked on every call
@@ -116,6 +118,7 @@ A refused report changes nothing, and gets `{"error": ..., "message": ...}`. The
 
 - The arithmetic: what counts as near or in range, how fast a track ages, and both kinds of fusion, which are compared with the textbook formulas.
 - That matching finds the likeliest pairs, and prefers a track that an estimate's history points to.
-- That the limits are exact, and that old sightings and replies free their memory.
+- That a report's delay doesn't change its matching, and that a sighting whose name comes after its numbers changes no ball.
+- That the limits are exact, that echoes of the map take no room, and that old sightings and replies free theirs.
 - That the map is about as sure as its true errors allow, in simulated practices with late reports and with nodes that pass their maps around.
 - The server: its options and clock, which lines are bad, that it sends each reply, robots that call at once, and the largest reports. Of `busy`, only the text is tested.
