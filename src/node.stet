@@ -79,13 +79,7 @@ pub fn Node.answer(edit self, report: [Estimate], now: Time) -> Reply {
   // went into its track.
   claim if succeeds and @is_whole {
     every i, outcome in result.outcomes {
-      if outcome.action is :fused and outcome.track is some(id) {
-        every sighting: Sighting {
-          if report[i].history.may_hold(sighting) {
-            not went_in_named(sighting, id, log) and not went_in_unnamed(sighting, id, log)
-          }
-        }
-      }
+      if outcome.action is :fused and outcome.track is some(id) { is_new_to(report[i], id, log) }
     }
   }
 
@@ -158,6 +152,16 @@ pub fn Node.answer(edit self, report: [Estimate], now: Time) -> Reply {
     }
   } by {
     is_cautious_for_a_reason(estimate, track, known, log, before, now)
+  }
+
+  prove every estimate in report {
+    every track in known {
+      if was_whole and is_independent(estimate, track, before, now) {
+        is_new_to(estimate, track.id, log)
+      }
+    }
+  } by {
+    shares_nothing(estimate, track, log, before, now)
   }
 
   proof if was_whole and log.last() is some(previous) {

@@ -158,6 +158,20 @@ proof fn is_old_news(estimate: Estimate, log: [Exchange], before: Tracker, now: 
   claim is_repeat(estimate, before, now)
 }
 
+proof fn shares_nothing(
+  estimate: Estimate,
+  track: Track,
+  log: [Exchange],
+  before: Tracker,
+  now: Time,
+) {
+  require every past in log { before.remembers(past) }
+  require any was in before.tracks { identical(track, was) }
+  require is_independent(estimate, track, before, now)
+
+  claim is_new_to(estimate, track.id, log)
+}
+
 proof fn is_cautious_for_a_reason(
   estimate: Estimate,
   track: Track,

@@ -22,6 +22,15 @@ spec fn was_named(sighting: Sighting, log: [Exchange]) -> Bool {
   any past in log { is_named_in(past.report, sighting) }
 }
 
+spec fn is_new_to(estimate: Estimate, id: Int, log: [Exchange]) -> Bool {
+  opaque
+  every sighting: Sighting {
+    if estimate.history.may_hold(sighting) {
+      not went_in_named(sighting, id, log) and not went_in_unnamed(sighting, id, log)
+    }
+  }
+}
+
 // Its history is incomplete, or one of its sightings may have come before. That includes one that
 // went into some other track unnamed, if these very numbers are known too.
 spec fn may_overlap(

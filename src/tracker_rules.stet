@@ -177,6 +177,9 @@ spec fn right_method(
   now: Time,
 ) -> Method {
   opaque
+
+  claim (result is :full) == (not only_adds_names and is_independent(estimate, track, before, now))
+
   if only_adds_names { return :names_only }
   if is_independent(estimate, track, before, now) { :full } else { :cautious }
 }
