@@ -190,14 +190,6 @@ proof fn is_cautious_for_a_reason(
     or not is_independent(estimate, track, before, now)
 
   claim may_overlap(estimate, track.id, log, now, before.tuning)
-
-  prove estimate.history.listed.size > 0
-
-  first = estimate.history.listed[0]
-  prove if is_relabeled(estimate, known, before, now) {
-    was_named(estimate.fingerprint(), log)
-      and (has_heard(first, before, now) or went_anywhere_unnamed(first, log))
-  }
 }
 
 proof fn does_not_mix(estimate: Estimate, id: Int, log: [Exchange], before: Tracker, now: Time) {

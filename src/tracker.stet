@@ -183,10 +183,7 @@ pub fn Tracker.absorb(edit self, report: [Estimate], now: Time) -> List<Outcome>
   oldest_kept = now - tuning.forget_after.ms()
   @heard.forget_before(oldest_kept)
   @heard.forget_tracks_except(Set.of(@tracks.map(track => track.id)), @next_id)
-  prove every estimate in report { is_judged_alike(estimate, known, old self, self, now) } by {
-    forgetting_changes_no_outcome(estimate, known, old self, self, now)
-  }
-
+  proof forgetting_changes_no_method(report, known, old self, self, now)
   prove identical(@tracks, known)
   outcomes = @update_tracks(report, now)
   prove every i, estimate in report { is_right(outcomes[i], estimate, known, old self, now) }

@@ -2,27 +2,14 @@
 // the report found it. This is why that makes no difference.
 part of tracker
 
-spec fn is_judged_alike(
-  estimate: Estimate,
-  known: [Track],
-  before: Tracker,
-  after: Tracker,
-  now: Time,
-) -> Bool {
-  is_repeat(estimate, after, now) == is_repeat(estimate, before, now) and every track in known {
-    right_method(estimate, track, is_relabeled(estimate, known, after, now), after, now)
-      == right_method(estimate, track, is_relabeled(estimate, known, before, now), before, now)
-  }
-}
-
-proof fn forgetting_changes_no_outcome(
-  estimate: Estimate,
+proof fn forgetting_changes_no_method(
+  report: [Estimate],
   known: [Track],
   before: Tracker,
   after: Tracker,
   now: Time,
 ) {
-  require identical(after.tuning, before.tuning), identical(after.sent, before.sent)
+  require identical(after.tuning, before.tuning)
   require every sighting: Sighting {
     if sighting.is_recent(now, before.tuning) {
       after.heard.has(sighting) == before.heard.has(sighting)
@@ -32,12 +19,22 @@ proof fn forgetting_changes_no_outcome(
     }
   }
 
-  claim is_judged_alike(estimate, known, before, after, now)
+  claim every estimate in report {
+    is_relabeled(estimate, known, after, now) == is_relabeled(estimate, known, before, now)
+  }
+
+  claim every estimate in report {
+    every track in known {
+      right_method(estimate, track, is_relabeled(estimate, known, after, now), after, now)
+        == right_method(estimate, track, is_relabeled(estimate, known, before, now), before, now)
+    }
+  }
 
   prove every sighting: Sighting {
     has_heard(sighting, after, now) == has_heard(sighting, before, now)
   }
 
-  prove if is_relabeled(estimate, known, after, now) { is_relabeled(estimate, known, before, now) }
-  prove if is_relabeled(estimate, known, before, now) { is_relabeled(estimate, known, after, now) }
+  prove every estimate in report {
+    if is_relabeled(estimate, known, after, now) { is_relabeled(estimate, known, before, now) }
+  }
 }
