@@ -82,6 +82,11 @@ A refused report changes nothing, and gets `{"error": ..., "message": ...}`. The
 - **It can't split an estimate in which a friend has already mixed two balls.** That stays one estimate, and isn't refused, so the map may show a ball at an empty spot between the two.
 - **It can't tell any other estimate whose history was dropped from news,** such as a rounded or restamped copy of the map. That gets covariance intersection, which counts nothing twice, but can still move a track and make it surer in some direction, though nobody saw anything. It also counts as a sighting made at its `time_ms`, so it can keep a ball on the map after it was picked up, or bring back one that had left. So pass histories on.
 - **It can't tell that a named sighting was already part of some other estimate that didn't name it.** That gets covariance intersection too, with the same risk of a surer track.
+- **A frame can't keep apart balls that a friend has mixed.** It bars every track that another of its balls went into, and news is barred by its older sightings too. But those don't bar a track that one of the estimate's sightings first went to, leaving aside those from `?`, since each such disagreement would start a phantom ball.
+- **A repeat never splits a track.** Ada's ball at x = 2 and Bo's at x = 3, each with variance 0.04, are within the default gate, so they're fused at 2.5 if they arrive apart. A friend who then lists them as two gets two repeats, and the map keeps one ball. A smaller `--gate` makes that rarer.
+- **The first copy of a sighting counts, however vague.** If a friend passes it on first, with variance 9,000, Ada's own sharp estimate is a repeat. With 10,000 the relay has expired, and that frame's ball never shows.
+- **The allowance for shared drift is approximate,** and errs both ways. At the default `--drift`, two independent estimates with variance 0.04, whose histories both go back 4 s, are `fused` to 0.04 and not 0.02. And two crossing ellipses of 20 by 5 cm, which robots have aged by a second, can leave a variance 20% too small in one direction, or nearly 50% if they're very thin.
+- **The node doesn't assume how robots age their estimates,** so drift that a robot has added widens the gate. Two balls seen 3 m apart, to within 10 cm, are fused if a friend ages one by 30 s first.
 
 ## What's proved
 
