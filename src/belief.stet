@@ -6,6 +6,8 @@ const max_coordinate = 10_000.0
 const min_variance = 1e-8      // a standard deviation of 0.1 mm
 const max_variance = 10_000.0  // a standard deviation of 100 m
 
+pub type Coordinate = F64 where -max_coordinate <= it <= max_coordinate
+
 // A symmetric 2 by 2 matrix, in square meters.
 pub data Covariance is Json { xx: F64, xy: F64, yy: F64 }
 
@@ -13,6 +15,12 @@ pub data Covariance is Json { xx: F64, xy: F64, yy: F64 }
 pub data Belief { x: F64, y: F64, covariance: Covariance }
 
 pub fn Covariance.determinant(self) -> F64 { @xx * @yy - @xy * @xy }
+
+// The dot product of two steps on the field, measured in standard deviations.
+pub fn Covariance.dot(self, a: (F64, F64), b: (F64, F64)) -> F64 {
+  shear = @xy / @xx
+  a.0 * b.0 / @xx + (a.1 - shear * a.0) * (b.1 - shear * b.0) * @xx / @determinant()
+}
 
 // Whether the variance is at least `variance` in every direction.
 fn Covariance.is_at_least(self, variance: F64) -> Bool {

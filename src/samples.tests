@@ -1,8 +1,9 @@
 // Values and comparisons that several tests share.
 import ./belief { Belief, Covariance }
 import ./estimate { Estimate }
-import ./history { History, RobotName, Sighting }
+import ./history { Frame, History, RobotName, Sighting }
 import ./node_clock { Time }
+import ./view { Corner, View }
 
 pub fn sighting(robot: RobotName, time: Time, index: u32 = 0) -> Sighting {
   Sighting { time, robot, index }
@@ -36,4 +37,10 @@ pub fn variance_toward(belief: Belief, angle: F64) -> F64 {
   (cos, sin) = (angle.cos(), angle.sin())
   Covariance { xx, xy, yy } = belief.covariance
   xx * cos * cos + 2.0 * xy * cos * sin + yy * sin * sin
+}
+
+// A view of the square from (0, 0) to (side, side).
+pub fn square_view(robot: RobotName, time: Time, side: F64 = 4.0) -> View {
+  corners = [(0.0, 0.0), (side, 0.0), (side, side), (0.0, side)].map(((x, y)) => Corner { x, y })
+  View { frame: Frame { time, robot }, corners }
 }
