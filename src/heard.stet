@@ -4,7 +4,7 @@ import ./history { Frame, Sighting }
 
 // After a pause every row is old at once, and dropping them all would take more memory than one
 // request may use. This is still more than a report can add.
-const max_dropped_at_once = 50_000
+pub const max_dropped_at_once = 50_000
 
 // A track, and the index of the first ball that it took in from some frame.
 data Placement { track: Int, index: u32 }

@@ -19,6 +19,7 @@ pub Sighting is Json { time as "time_ms" }
 pub const unknown_robot: RobotName = "?"
 
 pub data Frame { time: Time, robot: RobotName }
+pub Frame is Ordered  // by time first
 
 pub spec fn Frame.ball(self, index: u32) -> Sighting {
   Sighting { time: @time, robot: @robot, index }

@@ -5,14 +5,16 @@ import server/scenarios { checkpoint, move_clock, send_sigterm, wait, write_byte
 import ./belief { Covariance }
 import ./history { Sighting }
 import ./samples { sighting }
+import ./view { Corner }
 
 fn with_server(scenario: fn()) {
   scenarios.run(main, settings: ["--listen", "127.0.0.1:8090"], scenario)
 }
 
 // Sends a report on the robot's own connection, and returns the reply.
-fn send(robot: Str, estimates: [Text]) -> Text {
-  write_bytes(robot, `{"estimates":[` + estimates.join(",") + "]}\n", 1s).bytes().utf8_lossy()
+fn send(robot: Str, estimates: [Text], view: Text? = none) -> Text {
+  rest = view.map(given => ",\"view\":{given}") else ""
+  write_bytes(robot, `{"estimates":[` + estimates.join(",") + "]{rest}}\n", 1s).bytes().utf8_lossy()
 }
 
 fn node_time() -> Int { json.parse(send("clock", [])).at("time_ms").int() }
@@ -194,5 +196,26 @@ test "a shutdown doesn't wait for an idle robot" with scenarios {
     expect since.exit_codes() == [0]
     elapsed_ms = checkpoint().at - since.at
     expect elapsed_ms < 1000
+  })
+}
+
+// A square around the origin.
+fn view_at(robot: Str, time: Int, reach: Int = 4) -> Text {
+  corners = [(-1, -1), (1, -1), (1, 1), (-1, 1)].map(((x, y)) => Corner {
+    x: F64(x * reach),
+    y: F64(y * reach),
+  })
+
+  json.object().put("robot", robot).put("time_ms", time).put("corners", corners).finish()
+}
+
+test "a view doesn't count if it, or an estimate beside it, is from the future" with scenarios {
+  with_server(() => {
+    now = node_time()
+    expect not send("ada", [ball_at(now - 100, 1.0)]).contains("view")
+    expect send("bo", [], view_at("bo", now + 60_000)).contains(`"error":"from_the_future"`)
+    expect send("bo", [ball_at(now + 60_000, 1.0)], view_at("bo", now))
+      .contains(`"error":"from_the_future"`)
+    expect send("bo", [], view_at("bo", now)).contains(`"view":{"action":"counted"}`)
   })
 }

@@ -2,7 +2,7 @@
 // was sent and replied, so they don't take the tracker's own records at their word.
 part of tracker
 
-pub data Reply { time: Time, outcomes: List<Outcome>, map: List<Track> }
+pub data Reply { time: Time, outcomes: List<Outcome>, view: ViewOutcome?, map: List<Track> }
 
 spec data Exchange { report: List<Estimate>, reply: Reply }
 
@@ -31,7 +31,7 @@ pub fn Node.visit_tables(edit self, edit visitor: Visitor) {
 }
 
 // After a refusal, discard the node, since it may hold part of the report.
-pub fn Node.answer(edit self, report: [Estimate], now: Time) -> Reply {
+pub fn Node.answer(edit self, report: [Estimate], now: Time, view: View? = none) -> Reply {
   spec log = old @log
   spec tuning = old @tracker.tuning
 
@@ -44,14 +44,18 @@ pub fn Node.answer(edit self, report: [Estimate], now: Time) -> Reply {
   }
 
   // The tracker gets the report once, and the reply has just its outcomes and its map.
-  claim before Tracker.absorb(_, given, time) {
-    identical(given, report) and time == now and not Tracker.absorb called
+  claim before Tracker.absorb(_, given, time, given_view) {
+    identical(given, report)
+      and time == now
+      and identical(given_view, view)
+      and not Tracker.absorb called
   }
 
   claim if fails { Tracker.absorb failed _ }
   claim if succeeds {
-    last Tracker.absorb returned outcomes
-      and outcomes == result.outcomes
+    last Tracker.absorb returned receipt
+      and receipt.outcomes == result.outcomes
+      and receipt.view == result.view
       and identical(result.map, @tracker.map_at(now))
   }
 
@@ -121,8 +125,8 @@ pub fn Node.answer(edit self, report: [Estimate], now: Time) -> Reply {
   spec was_whole = @is_whole
   spec before = @tracker
   @is_whole = proof_only(false)
-  outcomes = @tracker.absorb(report, now)
-  reply = Reply { time: now, outcomes, map: @tracker.map_at(now) }
+  Receipt { outcomes, view: seen } = @tracker.absorb(report, now, view)
+  reply = Reply { time: now, outcomes, view: seen, map: @tracker.map_at(now) }
   spec latest = Exchange { report, reply }
   proof if was_whole { keeps_step(log, latest, before, @tracker) }
   prove every estimate in report {

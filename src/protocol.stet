@@ -2,12 +2,13 @@
 import json { Json }
 import ./belief { Belief, Covariance }
 import ./estimate { Estimate }
-import ./history { History, Sighting }
+import ./history { Frame, History, RobotName, Sighting, unknown_robot }
 import ./node_clock { Time }
 import ./track { Track }
-import ./tracker { Outcome, Refusal, Reply }
+import ./tracker { Outcome, Refusal, Reply, ViewOutcome }
+import ./view { Outline, View }
 
-data EstimateMessage {
+data EstimateMessage is Json {
   time_ms: Time,
   x: F64,
   y: F64,
@@ -20,10 +21,22 @@ data TrackMessage { id: Int, estimate: EstimateMessage }
 
 type Estimates = List<EstimateMessage> where it.size <= tracker.max_tracks
 
-data Request is Json { estimates: Estimates }
-data MapReply is Json { time_ms: Time, outcomes: List<Outcome>, tracks: List<TrackMessage> }
+type Viewer = RobotName where it != unknown_robot, "can't be ?"
+data ViewMessage { robot: Viewer, time_ms: Time, corners: Outline }
+
+data Request { estimates: Estimates, view: ViewMessage? = none }
+Request is Json { null_is_none = false }
+
+data MapReply is Json {
+  time_ms: Time,
+  outcomes: List<Outcome>,
+  view: ViewOutcome?,
+  tracks: List<TrackMessage>,
+}
+
 data ErrorReply is Json { error: Text, message: Text }
 
+pub data Report { estimates: List<Estimate>, view: View? }
 pub data BadRequest { message: Text }
 
 spec fn EstimateMessage.has_numbers_of(self, estimate: Estimate) -> Bool {
@@ -54,9 +67,18 @@ spec fn is_read_as(message: EstimateMessage, estimate: Estimate) -> Bool {
     }
 }
 
+spec fn is_view_read_as(message: ViewMessage?, view: View?) -> Bool {
+  sent = message else return view is none
+  view is some(View { frame, corners })
+    and frame.robot == sent.robot
+    and frame.time == sent.time_ms
+    and identical(corners, sent.corners)
+}
+
 spec fn is_written_as(reply: Reply, message: MapReply) -> Bool {
   message.time_ms == reply.time
     and message.outcomes == reply.outcomes
+    and message.view == reply.view
     and message.tracks.size == reply.map.size
     and every i, track in reply.map {
       written = message.tracks[i]
@@ -66,26 +88,31 @@ spec fn is_written_as(reply: Reply, message: MapReply) -> Bool {
     }
 }
 
-pub fn parse_report(line: [u8]) -> List<Estimate> {
+pub fn parse_report(line: [u8]) -> Report {
   claim if succeeds {
     any request: Request {
       json.means_strictly(json.unmarked(line), request)
-        and result.size == request.estimates.size
-        and every i, message in request.estimates { is_read_as(message, result[i]) }
+        and result.estimates.size == request.estimates.size
+        and every i, message in request.estimates { is_read_as(message, result.estimates[i]) }
+        and is_view_read_as(request.view, result.view)
     }
   }
 
   request = json.decode_strict<Request>(line) catch e { fail BadRequest { message: "{e}" } }
-  var report = List<Estimate>()
+  var estimates = List<Estimate>()
   for position, message in request.estimates {
     estimate = parse_estimate(message) catch e {
       fail BadRequest { message: "\"estimates[{position}]\": {e.message}" }
     }
 
-    report.push(estimate)
+    estimates.push(estimate)
   }
 
-  report
+  Report { estimates, view: request.view.map(parse_view) }
+}
+
+fn parse_view(message: ViewMessage) -> View {
+  View { frame: Frame { time: message.time_ms, robot: message.robot }, corners: message.corners }
 }
 
 fn parse_estimate(message: EstimateMessage) -> Estimate {
@@ -116,8 +143,8 @@ pub fn map_reply(reply: Reply) -> Text {
     json.means(result, message) and is_written_as(reply, message)
   }
 
-  Reply { time, outcomes, map } = reply
-  json.encode(MapReply { time_ms: time, outcomes, tracks: map.map(track_message) }) + "\n"
+  Reply { time, outcomes, view, map } = reply
+  json.encode(MapReply { time_ms: time, outcomes, view, tracks: map.map(track_message) }) + "\n"
 }
 
 fn track_message(track: Track) -> TrackMessage {
@@ -135,12 +162,16 @@ fn track_message(track: Track) -> TrackMessage {
   }
 }
 
-pub fn refusal_reply(refusal: Refusal) -> Text { error_reply(refusal.name, explain(refusal)) }
+pub fn refusal_reply(refusal: Refusal) -> Text {
+  error = if refusal is :view_from_the_future { Refusal.from_the_future } else { refusal }
+  error_reply(error.name, explain(refusal))
+}
 
 table explain(refusal: Refusal) -> Str {
-  :from_the_future    => "an estimate's time_ms is ahead of the node's, which an empty report returns"
-  :too_many_tracks    => "the map has no room for another track"
-  :too_many_sightings => "the node has no room for more sightings until older ones expire"
+  :from_the_future      => "an estimate's time_ms is ahead of the node's, which an empty report returns"
+  :view_from_the_future => "the view's time_ms is ahead of the node's, which an empty report returns"
+  :too_many_tracks      => "the map has no room for another track"
+  :too_many_sightings   => "the node has no room for more sightings until older ones expire"
 }
 
 pub fn error_reply(error: Str, message: Str) -> Text {

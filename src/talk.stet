@@ -7,6 +7,7 @@ import ./estimate { Estimate }
 import ./node_clock { NodeClock }
 import ./protocol
 import ./tracker { Node }
+import ./view { View }
 
 const max_line_size = 2 << 20
 
@@ -28,17 +29,17 @@ pub fn handle_connection(edit connection: listener.Connection, clock: NodeClock)
       return connection.send(protocol.error_reply("bad_request", e.message))
     }
 
-    connection.send(reply_to(report, clock))
+    connection.send(reply_to(report.estimates, clock, report.view))
   }
 }
 
 // The change runs on a draft, so a refused report leaves nothing behind.
-fn reply_to(report: [Estimate], clock: NodeClock) -> Text {
+fn reply_to(report: [Estimate], clock: NodeClock, view: View? = none) -> Text {
   shared_state.change(Shared, (node, _) => {
     // A draft is never committed after a refusal.
     claim if succeeds { Node.answer never failed }
 
-    protocol.map_reply(node.answer(report, clock.now()))
+    protocol.map_reply(node.answer(report, clock.now(), view))
   }) catch refusal {
     protocol.refusal_reply(refusal)
   }

@@ -1,7 +1,7 @@
 // A refused report stops partway through the tracker. These tests see that it leaves no trace, on
 // nodes that have very little room.
 import ./history { History, Sighting }
-import ./samples { circle, sighting, without_history }
+import ./samples { circle, sighting, square_view, without_history }
 import ./tracker { Limits }
 import ./tuning { Tuning }
 
@@ -93,7 +93,7 @@ test "a robot is told why it's turned away" {
 type Choice = u8 where it < 3
 data Ball { is_bo: Bool, index: Choice, place: Choice, is_named: Bool }
 type Balls = List<Ball> where it.size <= 3
-data Call { balls: Balls, waits: Bool }
+data Call { balls: Balls, viewer: Choice?, waits: Bool }
 
 fn Ball.estimate(self, clock: NodeClock) -> Estimate {
   robot = if @is_bo { "bo" } else { "ada" }
@@ -111,14 +111,15 @@ test "a node that refuses reports replies exactly as one that was never sent the
       if call.waits { _ = tasks.sleep(600ms) }
       now = clock.now()
       report = call.balls.map(ball => ball.estimate(clock))
+      view = call.viewer.map(robot => square_view("robot-{robot}", now))
       var trial = copy spared
-      reply = trial.answer(report, now) catch refusal {
-        expect reply_to(report, clock) == protocol.refusal_reply(refusal)
+      reply = trial.answer(report, now, view) catch refusal {
+        expect reply_to(report, clock, view) == protocol.refusal_reply(refusal)
         continue
       }
 
       spared = trial
-      expect reply_to(report, clock) == protocol.map_reply(reply)
+      expect reply_to(report, clock, view) == protocol.map_reply(reply)
     }
   }
 }

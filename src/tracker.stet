@@ -1,5 +1,5 @@
 // The shared map, and what a report does to it.
-part tracker_rules, tracker_proofs, node, node_rules, node_proofs
+part clearing, tracker_rules, tracker_proofs, node, node_rules, node_proofs
 
 import json { Json }
 import shared_state { Visitor }
@@ -12,6 +12,8 @@ import ./node_clock { Time }
 import ./sent { Sent, Showing }
 import ./track { Method, Track }
 import ./tuning { Tuning }
+import ./view { View }
+import ./viewed { Viewed }
 
 pub const max_tracks = 500
 
@@ -22,13 +24,16 @@ pub data Limits { tracks: Size = max_tracks, sightings: Size = 1_000_000 }
 pub data Outcome is Json { action: Action, track: Int? }
 pub type Action = started | fused | intersected | repeat | expired
 
-pub type Refusal = from_the_future | too_many_tracks | too_many_sightings
+pub data Receipt { outcomes: List<Outcome>, view: ViewOutcome? }
+
+pub type Refusal = from_the_future | view_from_the_future | too_many_tracks | too_many_sightings
 
 pub type Tracker {
   tuning: Tuning,
   limits: Limits,
   tracks: List<Track> = [],
   heard: Heard = Heard(),
+  viewed: Viewed = Viewed(),
   sent: Sent,
   next_id: Int = 1,
 }
@@ -48,8 +53,11 @@ pub fn Tracker.new(tuning: Tuning, limits: Limits = Limits {}) -> Tracker {
 
 pub fn Tracker.visit_tables(edit self, edit visitor: Visitor) {
   @heard.visit_tables(edit visitor)
+  @viewed.visit_tables(edit visitor)
   @sent.visit_tables(edit visitor)
 }
+
+fn Tracker.room_used(self) -> Int { @heard.size() + @viewed.size() }
 
 // Returns the tracks that haven't expired, with their uncertainty grown to `now`.
 pub fn Tracker.map_at(self, now: Time) -> List<Track> {
@@ -72,16 +80,29 @@ pub fn Tracker.map_at(self, now: Time) -> List<Track> {
     .map(track => Track { ..track, estimate: track.estimate.aged(now, @tuning) })
 }
 
-// Returns an outcome for each estimate, in order, and records that `map_at(now)` is sent in reply.
+// Takes a report's estimates and then its view, and records that `map_at(now)` is sent in reply.
 // It panics if `now` goes back. After a refusal, discard the tracker, since it may hold part of the
 // report.
-pub fn Tracker.absorb(edit self, report: [Estimate], now: Time) -> List<Outcome> {
+pub fn Tracker.absorb(edit self, report: [Estimate], now: Time, view: View? = none) -> Receipt {
+  // The node knows this reply and its other recent ones, and takes nothing else for a reply.
+  claim if succeeds { is_recorded(@tracks, now, old @sent, @sent) }
+
+  if view is some(given) and given.frame.time > now { fail Refusal.view_from_the_future }
+  var receipt = Receipt { outcomes: @take_estimates(report, now), view: none }
+  if view is some(given) { receipt.view = @take_view(given, now) }
+  @sent.forget_before(now - @tuning.forget_after.ms())
+  @sent.add(@tracks, now)
+  receipt
+}
+
+// Returns an outcome for each estimate, in order.
+fn Tracker.take_estimates(edit self, report: [Estimate], now: Time) -> List<Outcome> {
   spec known = (old @tracks).filter(track => not track.estimate.is_expired(now, old @tuning))
 
   // **Refusals.** A report is taken unless it's from the future, or may not fit.
   claim (fails :from_the_future) == any estimate in report { estimate.time > now }
   claim if fails :too_many_tracks { known.size + report.size > @limits.tracks }
-  claim if fails :too_many_sightings { old @heard.size() + most_room(report) > @limits.sightings }
+  claim if fails :too_many_sightings { old @room_used() + most_room(report) > @limits.sightings }
 
   // What was heard stays heard, and the node would now know all of this report.
   claim every sighting: Sighting {
@@ -104,9 +125,6 @@ pub fn Tracker.absorb(edit self, report: [Estimate], now: Time) -> List<Outcome>
       (old @heard).has_forgotten(sighting) or not sighting.is_recent(now, @tuning)
     }
   }
-
-  // The node knows this reply and its other recent ones, and takes nothing else for a reply.
-  claim if succeeds { is_recorded(@tracks, now, old @sent, @sent) }
 
   // A recent sighting stays with the track that it first went to.
   claim if succeeds {
@@ -182,6 +200,7 @@ pub fn Tracker.absorb(edit self, report: [Estimate], now: Time) -> List<Outcome>
   @tracks.retain(track => not track.estimate.is_expired(now, tuning))
   oldest_kept = now - tuning.forget_after.ms()
   @heard.forget_before(oldest_kept)
+  @viewed.forget_before(oldest_kept)
   @heard.forget_tracks_except(Set.of(@tracks.map(track => track.id)), @next_id)
   proof forgetting_changes_no_method(report, known, old self, self, now)
   prove identical(@tracks, known)
@@ -193,8 +212,6 @@ pub fn Tracker.absorb(edit self, report: [Estimate], now: Time) -> List<Outcome>
 
   // This comes after, so that one estimate doesn't make another in its report look like a repeat.
   @remember(report, outcomes)
-  @sent.forget_before(oldest_kept)
-  @sent.add(@tracks, now)
   outcomes
 }
 
@@ -504,7 +521,7 @@ fn Tracker.remember(edit self, report: [Estimate], outcomes: [Outcome]) {
   claim identical(@tracks, old @tracks)
   claim are_intakes_noted(report, outcomes, old @heard, @heard)
   claim if fails {
-    fails :too_many_sightings and old @heard.size() + most_room(report) > @limits.sightings
+    fails :too_many_sightings and old @room_used() + most_room(report) > @limits.sightings
   }
 
   claim every sighting: Sighting {
@@ -541,7 +558,7 @@ fn Tracker.remember(edit self, report: [Estimate], outcomes: [Outcome]) {
     if not @has_shown(estimate) { @heard.add([estimate.fingerprint()], track) }
   }
 
-  if @heard.size() > @limits.sightings { fail Refusal.too_many_sightings }
+  if @room_used() > @limits.sightings { fail Refusal.too_many_sightings }
 }
 
 fn Tracker.start_track(edit self, estimate: Estimate) -> Int {

@@ -13,7 +13,7 @@ fn unknown(time: Time, x: F64, variance: F64 = 0.04) -> Estimate {
 }
 
 fn Tracker.actions(edit self, report: [Estimate], now: Time) -> List<Action> {
-  @absorb(report, now).map(outcome => outcome.action)
+  @absorb(report, now).outcomes.map(outcome => outcome.action)
 }
 
 test "an unseen ball grows uncertain where it is, and leaves the map after a minute" {
@@ -24,7 +24,8 @@ test "an unseen ball grows uncertain where it is, and leaves the map after a min
   expect tracker.map_at(61_001).is_empty()
 
   // Its id isn't used again.
-  expect tracker.absorb([unknown(61_001, 2.0)], 61_001) == [Outcome { action: :started, track: 2 }]
+  expect tracker.absorb([unknown(61_001, 2.0)], 61_001).outcomes
+    == [Outcome { action: :started, track: 2 }]
   expect tracker.tracks.size == 1
 }
 
@@ -130,7 +131,8 @@ test "two balls in one report stay two, even in the same spot with the same hist
   var tracker = Tracker(Tuning {})
   if each(false, true) { _ = tracker.absorb([seen([sighting("bo", 0)], 2.1)], 0) }
   twin = each(seen([sighting("ada", 0)], 2.0), unknown(0, 2.0))
-  expect tracker.absorb([twin, twin], 0).filter_map(outcome => outcome.track).sorted() == [1, 2]
+  expect tracker.absorb([twin, twin], 0).outcomes.filter_map(outcome => outcome.track).sorted()
+    == [1, 2]
 }
 
 test "a new ball beside an echo isn't merged into the echo's track" {
@@ -163,7 +165,7 @@ fn ada(index: u32) -> Sighting { sighting("ada", 0, index) }
 
 // Returns the outcomes in the form "fused 1, repeat".
 fn Tracker.answer(edit self, report: [Estimate], now: Time) -> Text {
-  @absorb(report, now)
+  @absorb(report, now).outcomes
     .map(outcome => outcome.action.name + (outcome.track.map(id => " {id}") else ""))
     .join(", ")
 }
@@ -308,7 +310,7 @@ test "however a frame's balls are relayed, the node is never the one to mix them
   for relayed in reports {
     report = relayed.map(each => each.estimate())
     (map, before) = (tracker.map_at(1), copy taken)
-    for at, outcome in tracker.absorb(report, 1) {
+    for at, outcome in tracker.absorb(report, 1).outcomes {
       if outcome.action is :repeat { continue }
       id = outcome.track else panic("news gets a track")
       names = report[at].history.listed

@@ -1,5 +1,5 @@
-// `absorb` drops old sightings before it applies a report, but its claims speak of the tracker as
-// the report found it. This is why that makes no difference.
+// `take_estimates` drops old sightings before it applies a report, but its claims speak of the
+// tracker as the report found it. This is why that makes no difference.
 part of tracker
 
 proof fn forgetting_changes_no_method(

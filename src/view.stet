@@ -1,4 +1,5 @@
 // Where a robot looked, and which balls it should have seen there.
+import json { Json }
 import ./belief { Belief, Coordinate }
 import ./estimate { Estimate }
 import ./history { Frame }
@@ -7,7 +8,7 @@ import ./tuning { Tuning }
 // A ball that's fewer standard deviations than this from an edge may have been out of sight.
 const margin = 2.0
 
-pub data Corner { x: Coordinate, y: Coordinate }
+pub data Corner is Json { x: Coordinate, y: Coordinate }
 pub type Outline = List<Corner> where 3 <= it.size <= 32
 
 // The ground that one camera frame showed.
