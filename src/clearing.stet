@@ -2,7 +2,7 @@
 part of tracker
 
 // What became of a report's view.
-pub data ViewOutcome is Json { action: ViewAction }
+pub data ViewOutcome is Json { action: ViewAction, missed: List<Int> = [] }
 pub type ViewAction = counted | repeat | expired
 
 fn Tracker.take_view(edit self, view: View, now: Time) -> ViewOutcome {
@@ -10,5 +10,15 @@ fn Tracker.take_view(edit self, view: View, now: Time) -> ViewOutcome {
   if @viewed.has(view.frame) { return ViewOutcome { action: :repeat } }
   if @room_used() >= @limits.sightings { fail Refusal.too_many_sightings }
   @viewed.add(view.frame)
-  ViewOutcome { action: :counted }
+
+  var missed = List<Int>()
+  for edit track in @tracks {
+    // This report's estimates may have moved a track out of range, and so off the map.
+    if view.misses(track.estimate, @tuning) and not track.estimate.is_expired(now, @tuning) {
+      track.misses.push(view.frame.time)
+      missed.push(track.id)
+    }
+  }
+
+  ViewOutcome { action: :counted, missed }
 }

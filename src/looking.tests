@@ -1,30 +1,39 @@
 // Views, misses and clearing, as robots see them. Times are in milliseconds after `start`, and the
 // reports arrive 10 s after it.
+import ./belief { Belief }
 import ./estimate { Estimate }
 import ./history { History, RobotName }
-import ./samples { circle, sighting, square_view }
-import ./tracker { Limits, Node, Reply }
+import ./samples { circle, ellipse, is_close, sighting, square_view, without_history }
+import ./track { Track }
+import ./tracker { Limits, Node }
 import ./tuning { Tuning }
-import ./view { View }
+import ./view { Corner, View }
 
 const start = 100_000
 
-type Field { node: Node, now: Int = 10_000, reply: Reply? = none }
+type Field { node: Node, now: Int = 10_000, map: List<Track> = [] }
 
 fn Field.new(tuning: Tuning = Tuning {}, limits: Limits = Limits {}) -> Field {
   Field { node: Node(Tuning { ..tuning, drift: 0.0 }, limits) }
 }
 
-// Returns the outcomes in the form "fused 1, repeat, counted".
+// Returns the outcomes in the form "fused 1, repeat, counted, missed [2]".
 fn Field.send(edit self, report: [Estimate], view: View? = none) -> Text {
   reply = @node.answer(report, start + @now, view)
   var parts = reply.outcomes.map(each => each.action.name + (each.track.map(id => " {id}") else ""))
-  if reply.view is some(seen) { parts.push("{seen.action.name}") }
-  @reply = reply
+  if reply.view is some(seen) {
+    parts.push("{seen.action.name}")
+    if not seen.missed.is_empty() { parts.push("missed {seen.missed}") }
+  }
+
+  @map = reply.map
   parts.join(", ")
 }
 
 fn Field.look(edit self, robot: RobotName, time: Int) -> Text { @send([], view_by(robot, time)) }
+
+fn Field.misses(self) -> List<Int> { @map.map(track => track.misses.size) }
+fn Field.beliefs(self) -> List<Belief> { @map.map(track => track.estimate.belief) }
 
 fn view_by(robot: RobotName, time: Int, side: F64 = 4.0) -> View {
   square_view(robot, start + time, side)
@@ -68,4 +77,62 @@ test "a counted view takes one sighting's room until it's too old" {
   } else {
     _ = field.send(report, view)
   }
+}
+
+test "a view misses the balls that are well inside it, and moves none" {
+  var field = Field()
+  expect field.send(balls("ada", 0, [2.0, 3.7, 6.0])) == "started 1, started 2, started 3"
+  before = field.beliefs()
+  for count in 1..=4 {
+    expect field.look("bo", 100 * count) == "counted, missed [1]"
+    expect field.misses() == [count, 0, 0] and field.beliefs() == before
+  }
+}
+
+test "a view lists the balls that it missed in order" {
+  var field = Field()
+  beliefs = [1.0, 3.0, 1.7, 1.75].map(at => circle(at, at, 0.04))
+    + [ellipse(3.0, 0.3, 0.04, 0.01, 0.0), ellipse(3.0, 0.3, 0.01, 0.04, 0.0)]
+  frame = balls("ada", 0, [0.0; 6])
+  _ = field.send(List.filled_by(6, i => Estimate(start, beliefs[i], frame[i].history)))
+  corners = [(0, 0), (4, 0), (4, 2), (2, 2), (2, 4), (0, 4)].map(((x, y)) => Corner {
+    x: F64(x),
+    y: F64(y),
+  })
+
+  for view in [
+    View { ..view_by("bo", 100), corners },
+    View { ..view_by("bo", 200), corners: corners.reversed() },
+  ] {
+    expect field.send([], view) == "counted, missed [1, 3, 5]"
+  }
+}
+
+test "a sighting cancels the misses up to its own time" {
+  var field = Field()
+  _ = field.send(balls("ada", 0))
+  for time in [100, 300] { _ = field.look("bo", time) }
+  expect field.misses() == [2]
+  expect field.send(balls("cy", 100, [2.2])) == "fused 1"
+  expect is_close(field.beliefs()[0], circle(2.1, 2.0, 0.02)) and field.misses() == [1]
+  _ = field.look("bo", 200)
+  expect field.misses() == [2]
+  expect field.send(balls("bo", 400, [2.1]), view_by("bo", 400)) == "fused 1, counted"
+  expect field.misses() == [0]
+}
+
+test "an old sighting cancels no later miss, however far a robot has aged it" {
+  var field = Field()
+  _ = field.send(balls("ada", 0), view_by("bo", 200))
+  expect field.send([balls("cy", 100)[0].aged(start + 300, Tuning {})]) == "fused 1"
+  expect field.misses() == [1]
+  expect field.send(balls("cy", 200).map(without_history)) == "intersected 1"
+  expect field.misses() == [0]
+}
+
+test "a view applies to a track that its report starts, and to no later one" {
+  var field = Field()
+  expect field.send(balls("ada", 0, [1.0]), view_by("bo", 200)) == "started 1, counted, missed [1]"
+  expect field.send(balls("cy", 0, [3.0]), view_by("bo", 200)) == "started 2, repeat"
+  expect field.misses() == [1, 0]
 }

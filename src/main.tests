@@ -216,6 +216,6 @@ test "a view doesn't count if it, or an estimate beside it, is from the future" 
     expect send("bo", [], view_at("bo", now + 60_000)).contains(`"error":"from_the_future"`)
     expect send("bo", [ball_at(now + 60_000, 1.0)], view_at("bo", now))
       .contains(`"error":"from_the_future"`)
-    expect send("bo", [], view_at("bo", now)).contains(`"view":{"action":"counted"}`)
+    expect send("bo", [], view_at("bo", now)).contains(`"view":{"action":"counted","missed":[1]}`)
   })
 }

@@ -17,7 +17,7 @@ data EstimateMessage is Json {
   unlisted_until_ms: Time? = none,
 }
 
-data TrackMessage { id: Int, estimate: EstimateMessage }
+data TrackMessage { id: Int, misses: Int, estimate: EstimateMessage }
 
 type Estimates = List<EstimateMessage> where it.size <= tracker.max_tracks
 
@@ -83,6 +83,7 @@ spec fn is_written_as(reply: Reply, message: MapReply) -> Bool {
     and every i, track in reply.map {
       written = message.tracks[i]
       written.id == track.id
+        and written.misses == track.misses.size
         and written.estimate.has_numbers_of(track.estimate)
         and written.estimate.history() == track.estimate.history
     }
@@ -151,6 +152,7 @@ fn track_message(track: Track) -> TrackMessage {
   Estimate { time, belief: Belief { x, y, covariance }, history } = track.estimate
   TrackMessage {
     id: track.id,
+    misses: track.misses.size,
     estimate: EstimateMessage {
       time_ms: time,
       x,

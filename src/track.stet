@@ -13,6 +13,8 @@ pub data Track {
   // Sightings up to this time may have come in without their names. The history's own
   // `unlisted_until` can be later, since it also covers names that were cut for room.
   unknown_until: Time?,
+
+  misses: List<Time> = [],  // the time of each view that missed it since its newest sighting
 }
 
 // `names_only` is covariance intersection with all the weight on the track.
@@ -33,7 +35,7 @@ pub fn Track.start(id: Int, first: Estimate) -> Track {
   }
 
   claim every sighting in result.estimate.history.listed { first.history.listed.has(sighting) }
-  claim result.estimate.time == first.time
+  claim result.estimate.time == first.time and result.misses.is_empty()
   claim every sighting: Sighting {
     result.may_hold_unnamed(sighting) == first.history.may_hold_unnamed(sighting)
   }
@@ -86,6 +88,9 @@ pub fn Track.updated(self, news: Estimate, method: Method, tuning: Tuning) -> Tr
       == (@may_hold_unnamed(sighting) or news.history.may_hold_unnamed(sighting))
   }
 
+  // Only the misses that are later than all of the news stay.
+  claim result.misses == @misses.filter(miss => miss > news.history.newest())
+
   // Reports can arrive out of order, so either one may be the older.
   time = max(@estimate.time, news.time)
   (ours, theirs) = (@estimate.belief_at(time, tuning), news.belief_at(time, tuning))
@@ -98,9 +103,11 @@ pub fn Track.updated(self, news: Estimate, method: Method, tuning: Tuning) -> Tr
     :names_only => ours
   }
 
+  last_seen = news.history.newest()
   Track {
     id: @id,
     estimate: Estimate.of(time, belief, @estimate.history.merged(news.history)),
     unknown_until: history.later(@unknown_until, news.history.unlisted_until),
+    misses: @misses.filter(miss => miss > last_seen),
   }
 }

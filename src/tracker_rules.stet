@@ -302,6 +302,7 @@ spec fn ids_differ(tracks: [Track]) -> Bool {
 
 spec fn is_shown_as(track: Track, shown: Track, now: Time, tuning: Tuning) -> Bool {
   shown.id == track.id
+    and shown.misses == track.misses
     and track.estimate.time <= now
     and shown.estimate.time == now
     and shown.estimate.history == track.estimate.history
