@@ -87,21 +87,20 @@ test "a view has to be one, and name a real frame" {
   expect parse_report(line) fails BadRequest { .. }
 }
 
-test "any request is refused or answered" (requests: List<Request>, now: Time) {
+// The generator can't make a whole outline, so it makes the corners.
+data Triangle { robot: Viewer, time_ms: Time, corners: [Corner; 3] }
+data Call { estimates: Estimates, view: Triangle? }
+
+test "any request is refused or answered" (calls: List<Call>, now: Time) {
   var node = tracker.Node(tuning.defaults)
+  for call in calls {
+    view = call.view.map(each => ViewMessage {
+      robot: each.robot,
+      time_ms: each.time_ms,
+      corners: each.corners[..],
+    })
 
-  // The generator needs this example of an outline.
-  outline: Outline = [
-    Corner { x: -9.0, y: -9.0 },
-    Corner { x: 9.0, y: -9.0 },
-    Corner { x: 0.0, y: 9.0 },
-  ]
-  last = Request {
-    estimates: [],
-    view: ViewMessage { robot: "bo", time_ms: now, corners: outline },
-  }
-
-  for request in requests + [last] {
+    request = Request { estimates: call.estimates, view }
     report = parse_report(json.encode(request)) catch _ { continue }
     answer = node.answer(report.estimates, now, report.view) catch _ { return }
     reply = json.decode<MapReply>(map_reply(answer))
