@@ -24,6 +24,7 @@ fn Field.send(edit self, report: [Estimate], view: View? = none) -> Text {
   if reply.view is some(seen) {
     parts.push("{seen.action.name}")
     if not seen.missed.is_empty() { parts.push("missed {seen.missed}") }
+    if not seen.cleared.is_empty() { parts.push("cleared {seen.cleared}") }
   }
 
   @map = reply.map
@@ -79,7 +80,7 @@ test "a counted view takes one sighting's room until it's too old" {
   }
 }
 
-test "a view misses the balls that are well inside it, and moves none" {
+test "five views clear a ball that's well inside them, and move none" {
   var field = Field()
   expect field.send(balls("ada", 0, [2.0, 3.7, 6.0])) == "started 1, started 2, started 3"
   before = field.beliefs()
@@ -87,6 +88,10 @@ test "a view misses the balls that are well inside it, and moves none" {
     expect field.look("bo", 100 * count) == "counted, missed [1]"
     expect field.misses() == [count, 0, 0] and field.beliefs() == before
   }
+
+  expect field.look("bo", 500) == "counted, missed [1], cleared [1]"
+  expect field.map.map(track => track.id) == [2, 3]
+  expect field.misses() == [0, 0] and field.beliefs() == before[1..]
 }
 
 test "a view lists the balls that it missed in order" {
@@ -135,4 +140,35 @@ test "a view applies to a track that its report starts, and to no later one" {
   expect field.send(balls("ada", 0, [1.0]), view_by("bo", 200)) == "started 1, counted, missed [1]"
   expect field.send(balls("cy", 0, [3.0]), view_by("bo", 200)) == "started 2, repeat"
   expect field.misses() == [1, 0]
+}
+
+test "only different frames clear a ball, and its echo doesn't save it or bring it back" {
+  var field = Field(Tuning { misses: 3 })
+  _ = field.send(balls("ada", 0))
+  expect field.look("bo", 100) == "counted, missed [1]"
+  expect field.send([], view_by("bo", 100, side: 5.0)) == "repeat"
+  expect field.look("cy", 100) == "counted, missed [1]"
+  expect field.look("cy", 0) == "counted"
+  expect field.look("cy", -60_000) == "expired"
+
+  echo = field.map[0].estimate
+  expect field.send([echo], view_by("bo", 200)) == "repeat 1, counted, missed [1], cleared [1]"
+  expect field.send([without_history(echo)]) == "repeat"
+  expect field.map.is_empty()
+}
+
+test "the reply that clears a track doesn't count as having shown it" {
+  var field = Field(Tuning { misses: 1 })
+  expect field.send(balls("ada", 0), view_by("bo", 100))
+    == "started 1, counted, missed [1], cleared [1]"
+  expect field.send(balls("cy", field.now).map(without_history)) == "started 2"
+}
+
+test "a cleared track frees its place, but not for its own report" {
+  var field = Field(Tuning { misses: 1 }, Limits { tracks: 1 })
+  _ = field.send(balls("ada", 0))
+  var hasty = copy field
+  expect hasty.send(balls("bo", 100, [9.0]), view_by("bo", 100)) fails :too_many_tracks
+  _ = field.look("bo", 100)
+  expect field.send(balls("bo", 100, [9.0])) == "started 2"
 }

@@ -8,7 +8,7 @@ import server/listener
 import ./node_clock { NodeClock }
 import ./talk { Shared }
 import ./tracker { Node }
-import ./tuning { Drift, Gate, Lifetime, Tuning, defaults }
+import ./tuning { Drift, Gate, Lifetime, Misses, Tuning, defaults }
 
 // Every report goes through the function that has the node's rules, and on a draft.
 claim never uses tracker.Tracker.absorb except [Node.answer]
@@ -20,13 +20,14 @@ data Options is cli.Cli {
   drift: Drift = defaults.drift,  // how far a ball may roll in 1 s, in meters
   gate: Gate = defaults.gate,  // how many standard deviations is too far to match
   forget_after: Lifetime = defaults.forget_after,  // how long an unseen ball stays on the map
+  misses: Misses = defaults.misses,  // how many views have to miss a ball to clear it
 }
 
 // The exit code is 2 for a bad option, and 1 for any other failure.
 fn main() {
-  Options { listen: address, drift, gate, forget_after } = cli.read<Options>("fusion")
+  Options { listen: address, drift, gate, forget_after, misses } = cli.read<Options>("fusion")
   clock = NodeClock.start()
-  node = Node(Tuning { drift, gate, forget_after })
+  node = Node(Tuning { drift, gate, forget_after, misses })
   with Shared = shared_state.new(node, Node.visit_tables) {
     has_listened = listener.serve(
       address.host,

@@ -216,6 +216,23 @@ test "a view doesn't count if it, or an estimate beside it, is from the future" 
     expect send("bo", [], view_at("bo", now + 60_000)).contains(`"error":"from_the_future"`)
     expect send("bo", [ball_at(now + 60_000, 1.0)], view_at("bo", now))
       .contains(`"error":"from_the_future"`)
-    expect send("bo", [], view_at("bo", now)).contains(`"view":{"action":"counted","missed":[1]}`)
+    expect send("bo", [], view_at("bo", now))
+      .contains(`"view":{"action":"counted","missed":[1],"cleared":[]}`)
+  })
+}
+
+test "views that arrive at once each count once, however many relay them" with scenarios {
+  scenarios.run(main, settings: ["--listen", "127.0.0.1:8090", "--misses", "3"], () => {
+    now = node_time()
+    _ = send("ada", [ball_at(now - 100, 1.0)])
+    replies = simulate(only: [], () => tasks.map_index(4, i => {
+      send("relay-{i}", [], view_at("robot-{i % 2}", now, reach: 4 + i))
+    }))
+
+    expect replies.count(
+      reply => reply.contains(`"view":{"action":"repeat","missed":[],"cleared":[]}`)
+    ) == 2
+    expect send("ada", []).contains(`{"id":1,"misses":2,`)
+    expect send("ada", [], view_at("ada", now)).contains(`"missed":[1],"cleared":[1]},"tracks":[]`)
   })
 }

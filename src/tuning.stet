@@ -4,11 +4,13 @@ import ./node_clock { Time }
 pub type Drift = F64 where 0.0 <= it <= 100.0
 pub type Gate = F64 where 1.0 <= it <= 100.0
 pub type Lifetime = Duration where it > 0s
+pub type Misses = Int where 1 <= it <= 100
 
 pub data Tuning {
   drift: Drift = 0.1,            // the standard deviation of a ball's motion in a second, in meters
   gate: Gate = 5.0,              // how many standard deviations from a track is too far
   forget_after: Lifetime = 60s,  // how long a track outlives its newest sighting
+  misses: Misses = 5,            // how many views have to miss a ball to clear it
 }
 
 pub const defaults = Tuning {}

@@ -12,6 +12,7 @@ const max_line_size = 2 << 20
 const longest_name: Text = `\"`.repeat(64)
 
 fn main() {
+  bad_misses()
   with_node(many_robots)
   with_node(largest_map)
   with_node(most_sightings)
@@ -31,6 +32,16 @@ fn with_node<E>(scenario: fn(net.Port) fails E) {
 
   scenario(port)
   if exec.stop(node, :term, 10s) is not :exited(0) { panic("the node didn't stop cleanly") }
+}
+
+fn bad_misses() {
+  program = Env.get("PROGRAM") else panic("PROGRAM isn't set")
+  for misses in ["0", "101"] {
+    command = exec.any_program(program, ["--listen", "127.0.0.1:0", "--misses", misses])
+    if exec.run(command, timeout: 30s).status is not :exited(2) {
+      panic("--misses {misses} should be refused")
+    }
+  }
 }
 
 // A hundred robots relay fifty sightings of one ball.
