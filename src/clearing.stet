@@ -32,6 +32,31 @@ fn Tracker.give_misses(edit self, view: View, now: Time) -> List<Int> {
 fn Tracker.clear_missing(edit self) -> List<Int> {
   limit = @tuning.misses
   missing = @tracks.filter(track => track.misses.size >= limit)
+  if missing.is_empty() { return [] }  // This saves copying the cleared tracks.
   @tracks.retain(track => track.misses.size < limit)
+  @cleared.edit_value(cleared => {
+    cleared.extend(missing)
+    cleared.remove_range(0, max(cleared.size - @limits.cleared, 0))
+  })
+
   missing.map(track => track.id)
+}
+
+// Returns the cleared tracks that some estimate is old enough to match. Most reports have none.
+fn Tracker.cleared_since(self, report: [Estimate]) -> List<Track> {
+  earliest = report.map(estimate => estimate.history.newest()).min() else return []
+  @cleared.value.filter(track => track.is_missed_only_after(earliest))
+}
+
+// Unnamed sightings count as having gone to a cleared track too, so that the node knows them if
+// their names come later.
+fn Tracker.remember_unnamed(edit self, report: [Estimate], outcomes: [Outcome]) {
+  if not outcomes.any(outcome => outcome.action is :gone) { return }
+  @cleared = Frozen.of(@cleared.value.map(track => {
+    at = outcomes.find(Outcome { action: :gone, track: track.id }) else return track
+    Track {
+      ..track,
+      unknown_until: history.later(track.unknown_until, report[at].history.unlisted_until),
+    }
+  }))
 }

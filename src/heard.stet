@@ -9,10 +9,11 @@ pub const max_dropped_at_once = 50_000
 // A track, and the index of the first ball that it took in from some frame.
 data Placement { track: Int, index: u32 }
 
-// The tracks that are on the map. Any other before `next_id` has left for good.
-data Roster { on_map: Set<Int>, next_id: Int }
+// The tracks that are on the map, or kept after being cleared. Any other before `next_id` has left
+// for good.
+data Roster { kept: Set<Int>, next_id: Int }
 
-fn Roster.has_left(self, track: Int) -> Bool { 0 <= track < @next_id and not @on_map.has(track) }
+fn Roster.has_left(self, track: Int) -> Bool { 0 <= track < @next_id and not @kept.has(track) }
 
 // Old rows are dropped to save memory. Every sighting that old then counts as heard, so forgetting
 // one can't turn it back into news.
@@ -21,13 +22,13 @@ pub type Heard {
   frames: Table<Frame, List<Placement>> = Table(),
   oldest_first: PriorityQueue<Sighting> = PriorityQueue(),
   forgotten_before: Int = 0,
-  roster: Roster = Roster { on_map: Set(), next_id: 0 },
+  roster: Roster = Roster { kept: Set(), next_id: 0 },
   intakes: ProofOnly<SpecSet<(Sighting, Int)>> = proof_only(SpecSet()),
 }
   claim every sighting: Sighting {
     if @tracks.get(sighting) is some(some(id)) { @intakes.has((sighting, id)) }
   }
-  // A frame knows every track on the map that its balls went into, and none that they didn't.
+  // A frame knows every kept track that its balls went into, and none that they didn't.
   claim every sighting: Sighting {
     every id: Int {
       if @intakes.has((sighting, id)) and sighting.time >= @forgotten_before and not @has_left(id) {
@@ -86,8 +87,7 @@ pub spec fn Heard.has_other_ball(self, sighting: Sighting, track: Int) -> Bool {
 }
 
 // Returns the tracks that took in another ball from the frame of any of these sightings. It may
-// leave out one that has left the map, or has that sighting too, since there the balls are mixed
-// already.
+// leave out one that has left, or has that sighting too, since there the balls are mixed already.
 pub fn Heard.tracks_of_other_balls(self, sightings: [Sighting]) -> Set<Int> {
   claim every sighting in sightings {
     every id: Int {
@@ -185,13 +185,13 @@ fn Heard.add_one(edit self, sighting: Sighting, track: Int?) {
 }
 
 // A vague track can leave the map long before its frames are forgotten. This lets them drop it, so
-// that none lists more tracks than the map holds.
-pub fn Heard.forget_tracks_except(edit self, take on_map: Set<Int>, next_id: Int) {
+// that none lists more tracks than the node keeps.
+pub fn Heard.forget_tracks_except(edit self, take kept: Set<Int>, next_id: Int) {
   proved require every id: Int {
-    if @has_left(id) { id < next_id and not on_map.has(id) }
+    if @has_left(id) { id < next_id and not kept.has(id) }
   }
 
-  @roster = Roster { on_map, next_id }
+  @roster = Roster { kept, next_id }
 }
 
 pub fn Heard.forget_before(edit self, time: Int) {

@@ -153,6 +153,7 @@ test "only different frames clear a ball, and its echo doesn't save it or bring 
 
   echo = field.map[0].estimate
   expect field.send([echo], view_by("bo", 200)) == "repeat 1, counted, missed [1], cleared [1]"
+  expect field.send([echo]) == "repeat 1"
   expect field.send([without_history(echo)]) == "repeat"
   expect field.map.is_empty()
 }
@@ -171,4 +172,84 @@ test "a cleared track frees its place, but not for its own report" {
   expect hasty.send(balls("bo", 100, [9.0]), view_by("bo", 100)) fails :too_many_tracks
   _ = field.look("bo", 100)
   expect field.send(balls("bo", 100, [9.0])) == "started 2"
+}
+
+// Ada sees these balls at time 0, and Bo's view at 200 clears those that are inside it.
+fn after_clearing(places: [F64] = [2.0], limits: Limits = Limits {}) -> Field {
+  var field = Field(Tuning { misses: 1 }, limits)
+  _ = field.send(balls("ada", 0, places))
+  _ = field.look("bo", 200)
+  field
+}
+
+test "a late report doesn't bring a ball back, unless it's as new as one of the misses" {
+  var field = Field(Tuning { misses: 2 })
+  _ = field.send(balls("ada", 0))
+  for time in each([200, 300], [300, 200]) { _ = field.look("bo", time) }
+  expect field.send(balls("cy", 100, [2.2])) == "gone 1"
+  expect field.send(balls("cy", 100, [2.2])) == "repeat 1"
+  expect field.send(balls("cy", 150, [2.1]).map(without_history)) == "gone 1"
+  expect field.send([balls("cy", 199)[0].aged(start + 900, Tuning {})]) == "gone 1"
+  expect field.map.is_empty()
+  expect field.send(balls("cy", 200)) == "started 2"
+  expect field.beliefs() == [circle(2.0, 2.0, 0.04)] and field.misses() == [0]
+}
+
+test "each estimate in a report has to be old enough to match a cleared track" {
+  var field = after_clearing()
+  expect field.send(balls("cy", 200) + balls("di", 100, [9.0])) == "started 2, started 3"
+}
+
+test "two balls of one report or frame aren't both taken for a cleared one" {
+  frame = balls("cy", 100, [2.5, 2.1])
+  var together = after_clearing(), apart = after_clearing(), straggling = after_clearing()
+  expect together.send(frame) == "started 2, gone 1"
+  expect apart.send([frame[1]]) == "gone 1"
+  expect apart.send([frame[0]]) == "started 2"
+
+  // The frame still bars the cleared track after it has gained another.
+  adas = balls("ada", 0, [2.0, 9.0, 2.1])
+  expect straggling.send([adas[1]]) == "started 2"
+  expect straggling.send([adas[2]]) == "started 3"
+}
+
+test "other news doesn't carry a known ball to the cleared track of another from its frame" {
+  var field = after_clearing([2.0, 9.0])
+  history = History { listed: [sighting("ada", start, 1), sighting("cy", start)] }
+  expect field.send([Estimate(start, circle(2.2, 2.0, 0.04), history)]) == "started 3"
+}
+
+test "a cleared track and one on the map compete for a late estimate" {
+  var field = after_clearing([3.5, 4.5])
+  before = field.map
+  expect before.map(track => track.id) == [2]
+  expect field.send(balls("cy", 100, [3.7])) == "gone 1"
+  expect field.map == before
+  expect field.send(balls("di", 100, [4.1])) == "fused 2"
+}
+
+test "a sighting whose name comes after its numbers is still gone, beside a likelier track" {
+  var field = Field(Tuning { misses: 1 })
+  _ = field.send(balls("ada", 0))
+  (named, is_late) = (balls("cy", 100, [2.4]), each(false, true))
+  if is_late { _ = field.look("bo", 200) }
+  expect field.send(named.map(without_history)) == if is_late { "gone 1" } else { "intersected 1" }
+  _ = field.look("bo", 200)
+  expect field.send(balls("di", 300, [2.4])) == "started 2"
+  expect field.send(named) == "gone 1"
+}
+
+test "a cleared track is kept however old it is" {
+  var field = Field(Tuning { misses: 1, forget_after: 12s })
+  _ = field.send(balls("ada", 0))
+  expect field.look("bo", 6000) == "counted, missed [1], cleared [1]"
+  field.now = 12_500
+  expect field.send(balls("cy", 5000)) == "gone 1"
+  expect field.map.is_empty()
+}
+
+test "only the last cleared tracks are kept, and one view clears in order of id" {
+  var field = after_clearing([6.0, 1.0, 3.0], Limits { cleared: 2 })
+  expect field.send([], view_by("bo", 300, side: 9.0)) == "counted, missed [1], cleared [1]"
+  expect field.send(balls("cy", 100, [6.0, 1.0, 3.0])) == "gone 1, started 4, gone 3"
 }

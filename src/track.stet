@@ -68,6 +68,9 @@ pub fn Track.lacks(self, sighting: Sighting, heard: Heard) -> Bool {
   not heard.has(sighting) and not (@unknown_until is some(until) and sighting.time <= until)
 }
 
+// Whether a sighting at this time is earlier than all the track's misses.
+pub fn Track.is_missed_only_after(self, time: Time) -> Bool { @misses.all(miss => time < miss) }
+
 pub fn Track.updated(self, news: Estimate, method: Method, tuning: Tuning) -> Track {
   claim result.id == @id
 

@@ -18,11 +18,11 @@ import ./viewed { Viewed }
 pub const max_tracks = 500
 
 // How much the node has room for. Tests pass smaller numbers.
-pub data Limits { tracks: Size = max_tracks, sightings: Size = 1_000_000 }
+pub data Limits { tracks: Size = max_tracks, sightings: Size = 1_000_000, cleared: Size = 500 }
 
 // What became of one estimate in a report.
 pub data Outcome is Json { action: Action, track: Int? }
-pub type Action = started | fused | intersected | repeat | expired
+pub type Action = started | fused | intersected | gone | repeat | expired
 
 pub data Receipt { outcomes: List<Outcome>, view: ViewOutcome? }
 
@@ -32,6 +32,7 @@ pub type Tracker {
   tuning: Tuning,
   limits: Limits,
   tracks: List<Track> = [],
+  cleared: Frozen<List<Track>> = Frozen.of([]),  // oldest first, and not copied for each draft
   heard: Heard = Heard(),
   viewed: Viewed = Viewed(),
   sent: Sent,
@@ -201,7 +202,8 @@ fn Tracker.take_estimates(edit self, report: [Estimate], now: Time) -> List<Outc
   oldest_kept = now - tuning.forget_after.ms()
   @heard.forget_before(oldest_kept)
   @viewed.forget_before(oldest_kept)
-  @heard.forget_tracks_except(Set.of(@tracks.map(track => track.id)), @next_id)
+  ids = @tracks.map(track => track.id) + @cleared.value.map(track => track.id)
+  @heard.forget_tracks_except(Set.of(ids), @next_id)
   proof forgetting_changes_no_method(report, known, old self, self, now)
   prove identical(@tracks, known)
   outcomes = @update_tracks(report, now)
@@ -212,6 +214,7 @@ fn Tracker.take_estimates(edit self, report: [Estimate], now: Time) -> List<Outc
 
   // This comes after, so that one estimate doesn't make another in its report look like a repeat.
   @remember(report, outcomes)
+  @remember_unnamed(report, outcomes)
   outcomes
 }
 
@@ -252,7 +255,9 @@ fn Tracker.update_tracks(edit self, report: [Estimate], now: Time) -> List<Outco
     }
   }
 
-  pairs = @pair_up(report, now)
+  map_size = @tracks.size
+  cleared = @cleared_since(report)
+  pairs = @pair_up(report, cleared, now)
   only_adds_names = report.map(estimate => @unnamed_source(estimate) is not none)
   prove every i, estimate in report {
     only_adds_names[i] == is_relabeled(estimate, known, self, now)
@@ -301,15 +306,20 @@ fn Tracker.update_tracks(edit self, report: [Estimate], now: Time) -> List<Outco
         )
     }
 
-    outcomes.push(@apply(estimate, pairs[at], only_adds_names[at], now))
+    if pairs[at] is some(position) and position >= map_size {
+      action: Action = if @knows(estimate) { :repeat } else { :gone }
+      outcomes.push(Outcome { action, track: cleared[position - map_size].id })
+    } else {
+      outcomes.push(@apply(estimate, pairs[at], only_adds_names[at], now))
+    }
   }
 
   outcomes
 }
 
 // Repeats take part too. If a report has an echo of a track and a new ball beside it, the echo
-// keeps the new ball out of that track.
-fn Tracker.pair_up(self, report: [Estimate], now: Time) -> List<Size?> {
+// keeps the new ball out of that track. The positions are in `@tracks + cleared`.
+fn Tracker.pair_up(self, report: [Estimate], cleared: [Track], now: Time) -> List<Size?> {
   claim result.size == report.size and matching.is_one_to_one(result)
   claim every i, pair in result {
     if pair is some(k) {
@@ -330,19 +340,26 @@ fn Tracker.pair_up(self, report: [Estimate], now: Time) -> List<Size?> {
     }
   }
 
+  tracks = @tracks + cleared
+  last_seen = report.map(estimate => estimate.history.newest())
   is_expired = report.map(estimate => estimate.is_expired(now, @tuning))
   shared_ids = report.map(estimate => @shared_ids(estimate))
   hinted_ids = report.map(estimate => @hinted_ids(estimate))
-  barred_ids = List.filled_by(report.size, at => @barred_ids(report[at], shared_ids[at], now))
+  barred_ids =
+    List.filled_by(report.size, at => @barred_ids(report[at], shared_ids[at], tracks, now))
   matching.pair_up(
     report,
-    @tracks,
+    tracks,
     @tuning,
     (row, column) => {
-      id = @tracks[column].id
+      id = tracks[column].id
       shared_ids[row].has(id) or hinted_ids[row].has(id)
     },
-    (row, column) => is_expired[row] or barred_ids[row].has(@tracks[column].id),
+    (row, column) => {
+      is_expired[row]
+        or barred_ids[row].has(tracks[column].id)
+        or (column >= @tracks.size and not tracks[column].is_missed_only_after(last_seen[row]))
+    },
   )
 }
 
@@ -372,10 +389,16 @@ fn Tracker.hinted_ids(self, estimate: Estimate) -> Set<Int> {
 }
 
 // Returns the tracks that an estimate can't join, since they hold another ball from its frames.
-fn Tracker.barred_ids(self, estimate: Estimate, shared_ids: Set<Int>, now: Time) -> Set<Int> {
+fn Tracker.barred_ids(
+  self,
+  estimate: Estimate,
+  shared_ids: Set<Int>,
+  tracks: [Track],
+  now: Time,
+) -> Set<Int> {
   claim if not is_heard(estimate, @heard)
       and every id in shared_ids { shares_sighting(estimate, id, @heard) } {
-    every track in @tracks {
+    every track in tracks {
       if is_near(estimate, track, @tuning) and would_mix(estimate, track.id, self, now) {
         result.has(track.id)
       }
@@ -390,7 +413,7 @@ fn Tracker.barred_ids(self, estimate: Estimate, shared_ids: Set<Int>, now: Time)
 
   // Sightings that were heard before don't bar a shared track. A friend who matched them another
   // way has already mixed the balls, and each such disagreement would start a phantom one.
-  is_near_unshared = @tracks.any(track => {
+  is_near_unshared = tracks.any(track => {
     estimate.is_near(track.estimate, @tuning) and not shared_ids.has(track.id)
   })
 
@@ -418,9 +441,12 @@ fn Tracker.unnamed_source(self, estimate: Estimate) -> Int? {
   fingerprint = estimate.fingerprint()
   if @heard.has_forgotten(fingerprint) { return none }
   id = try @heard.track_of(fingerprint)
-  @tracks.first_where(track => {
-    track.id == id and not estimate.history.listed.any(sighting => track.lacks(sighting, @heard))
-  })?.id
+  for tracks in [@tracks[..], @cleared.value[..]] {
+    source = tracks.first_where(track => track.id == id) else continue
+    if not estimate.history.listed.any(sighting => source.lacks(sighting, @heard)) { return id }
+  }
+
+  none
 }
 
 fn Tracker.has_shown(self, estimate: Estimate) -> Bool {
@@ -466,6 +492,7 @@ fn Tracker.apply(
     match result.action {
       :expired => identical(@tracks, tracks) and result.track is none
       :repeat => identical(@tracks, tracks) and result.track == pair.map(k => tracks[k].id)
+      :gone => false
       :started => pair is none
         and @tracks.last() is some(new)
         and identical(@tracks, tracks + [new])

@@ -189,6 +189,12 @@ spec fn is_near(estimate: Estimate, track: Track, tuning: Tuning) -> Bool {
   estimate.is_near(track.estimate, tuning)
 }
 
+// It's near this cleared track, and all its sightings are earlier than all the track's misses.
+spec fn is_late_for(estimate: Estimate, track: Track, tuning: Tuning) -> Bool {
+  is_near(estimate, track, tuning)
+    and every miss in track.misses { estimate.history.newest() < miss }
+}
+
 // The estimate went into this track. A repeat only matches one.
 spec fn Outcome.went_into(self, id: Int) -> Bool {
   @action is :started | :fused | :intersected and @track == id
@@ -205,6 +211,9 @@ spec fn is_right(
   match outcome.action {
     :expired => estimate.is_expired(now, before.tuning) and outcome.track is none
     :repeat => not estimate.is_expired(now, before.tuning) and is_repeat(estimate, before, now)
+    :gone => is_news(estimate, before, now) and any track in before.cleared.value {
+      outcome.track == track.id and is_late_for(estimate, track, before.tuning)
+    }
     :started =>
       is_news(estimate, before, now) and outcome.track is some(id) and id >= before.next_id
     :fused | :intersected => is_news(estimate, before, now) and any track in known {
@@ -227,7 +236,7 @@ spec fn is_carried_out(
   now: Time,
 ) -> Bool {
   match outcome.action {
-    :expired | :repeat => true
+    :expired | :repeat | :gone => true
     :started => any k in known.size..after.size {
       outcome.track == after[k].id and is_start(after[k], estimate)
     }
