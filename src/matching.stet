@@ -103,7 +103,24 @@ fn find_candidates(
 
   var candidates = List<Candidate>()
   for row, estimate in estimates {
+    invariant every done in 0..row {
+      every column, track in tracks {
+        if estimates[done].is_near(track.estimate, tuning) and not is_barred(done, column) {
+          any pair in candidates { pair.row == done and pair.column == column }
+        }
+      }
+    }
+
+    spec earlier = candidates
     for column, track in tracks {
+      invariant candidates.size >= earlier.size
+        and every at, pair in earlier { identical(candidates[at], pair) }
+      invariant every done in 0..column {
+        if estimate.is_near(tracks[done].estimate, tuning) and not is_barred(row, done) {
+          any pair in candidates { pair.row == row and pair.column == done }
+        }
+      }
+
       if not estimate.is_near(track.estimate, tuning) or is_barred(row, column) { continue }
       gap = estimate.minus(track.estimate, tuning)
       candidates.push(Candidate {

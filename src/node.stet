@@ -4,7 +4,7 @@ part of tracker
 
 pub data Reply { time: Time, outcomes: List<Outcome>, view: ViewOutcome?, map: List<Track> }
 
-spec data Exchange { report: List<Estimate>, reply: Reply }
+spec data Exchange { report: List<Estimate>, view: View?, reply: Reply }
 
 pub type Node {
   tracker: Tracker,
@@ -36,7 +36,7 @@ pub fn Node.answer(edit self, report: [Estimate], now: Time, view: View? = none)
   spec tuning = old @tracker.tuning
 
   claim if succeeds {
-    @is_whole == old @is_whole and identical(@log, log + [Exchange { report, reply: result }])
+    @is_whole == old @is_whole and identical(@log, log + [Exchange { report, view, reply: result }])
   }
 
   claim if succeeds {
@@ -106,7 +106,7 @@ pub fn Node.answer(edit self, report: [Estimate], now: Time, view: View? = none)
   // track.
   claim if succeeds and @is_whole {
     every i, outcome in result.outcomes {
-      if outcome.track is some(id) and outcome.went_into(id) {
+      if outcome.track is some(id) and outcome.went_to(id) {
         keeps_balls_apart(report[i], id, log, now, tuning)
       }
     }
@@ -127,7 +127,7 @@ pub fn Node.answer(edit self, report: [Estimate], now: Time, view: View? = none)
   @is_whole = proof_only(false)
   Receipt { outcomes, view: seen } = @tracker.absorb(report, now, view)
   reply = Reply { time: now, outcomes, view: seen, map: @tracker.map_at(now) }
-  spec latest = Exchange { report, reply }
+  spec latest = Exchange { report, view, reply }
   proof if was_whole { keeps_step(log, latest, before, @tracker) }
   prove every estimate in report {
     if was_whole and (has_no_new_sighting(estimate, log) or is_echo(estimate, log)) {
@@ -139,7 +139,7 @@ pub fn Node.answer(edit self, report: [Estimate], now: Time, view: View? = none)
 
   prove every i, outcome in reply.outcomes {
     every id: Int {
-      if was_whole and outcome.went_into(id) { keeps_balls_apart(report[i], id, log, now, tuning) }
+      if was_whole and outcome.went_to(id) { keeps_balls_apart(report[i], id, log, now, tuning) }
     }
   } by {
     does_not_mix(report[i], id, log, before, now)

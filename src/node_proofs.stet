@@ -5,7 +5,7 @@ part of tracker
 // Nothing that matters about this exchange has been lost.
 spec fn Tracker.remembers(self, past: Exchange) -> Bool {
   (every outcome in past.reply.outcomes {
-    if outcome.track is some(id) and outcome.went_into(id) { id < @next_id }
+    if outcome.track is some(id) and outcome.went_to(id) { id < @next_id }
   })
     and every sighting: Sighting {
       every id: Int {
@@ -55,6 +55,9 @@ spec fn Tracker.knows_only(self, log: [Exchange]) -> Bool {
           went_in_named(sighting, id, log)
         }
       }
+      and (every track in @cleared.value {
+        if track.may_hold_unnamed(sighting) { went_in_unnamed(sighting, track.id, log) }
+      })
       and every track in @tracks {
         (if track.may_hold_unnamed(sighting) { went_in_unnamed(sighting, track.id, log) })
           and if track.estimate.history.listed.has(sighting) {
@@ -74,36 +77,12 @@ spec fn Tracker.is_shown_by(self, reply: Reply) -> Bool {
 // What `absorb` claims, as far as these proofs need it.
 spec fn is_step(latest: Exchange, before: Tracker, after: Tracker) -> Bool {
   (report, outcomes, now) = (latest.report, latest.reply.outcomes, latest.reply.time)
-  identical(after.tuning, before.tuning)
-    and after.next_id >= before.next_id
-    and outcomes.size == report.size
+  is_heard_step(report, outcomes, before, after, now)
+    and is_map_step(report, latest.view, latest.reply.receipt(), before, after)
     and is_recorded(after.tracks, now, before.sent, after.sent)
-    and every sighting: Sighting {
-      if after.heard.has(sighting) {
-        has_heard(sighting, before, now) or is_named_in(report, sighting)
-      } else {
-        not before.heard.has(sighting)
-      }
-    }
-    and every i, outcome in outcomes {
-      if outcome.track is some(id) and outcome.went_into(id) {
-        id < after.next_id and is_heard(report[i], after.heard)
-      }
-    }
-    and tracks_differ(outcomes)
-    and are_intakes_noted(report, outcomes, before.heard, after.heard)
-    and every sighting: Sighting {
-      if after.heard.has_forgotten(sighting) {
-        before.heard.has_forgotten(sighting) or not sighting.is_recent(now, before.tuning)
-      }
-    }
-    and every i, estimate in report {
-      is_remembered(estimate, outcomes[i], after.heard, before.sent)
-    }
     and every shown in latest.reply.map {
       any track in after.tracks { is_shown_as(track, shown, now, after.tuning) }
     }
-    and every track in after.tracks { has_source(track, report, outcomes, before) }
 }
 
 proof fn keeps_step(log: [Exchange], latest: Exchange, before: Tracker, after: Tracker) {
@@ -135,6 +114,10 @@ proof fn remembers_latest(latest: Exchange, before: Tracker, after: Tracker) {
 
   prove every track in after.tracks { is_heard(track.estimate, after.heard) }
 
+  prove every track in after.tracks { covers(track, latest) } by {
+    covers_latest(track, latest, before, after)
+  }
+
   now = latest.reply.time
   prove every shown in latest.reply.map {
     every belief: Belief {
@@ -142,6 +125,18 @@ proof fn remembers_latest(latest: Exchange, before: Tracker, after: Tracker) {
         after.sent.has(Showing { id: shown.id, time: now, belief })
       }
     }
+  }
+}
+
+proof fn covers_latest(track: Track, latest: Exchange, before: Tracker, after: Tracker) {
+  require is_step(latest, before, after)
+  require is_result(track, latest.report, latest.view, latest.reply.receipt(), before)
+
+  claim covers(track, latest)
+
+  prove not has_id(before.cleared.value, track.id)
+  prove every outcome in latest.reply.outcomes {
+    outcome.went_to(track.id) == outcome.went_into(track.id)
   }
 }
 

@@ -11,11 +11,7 @@ spec fn went_in_unnamed(sighting: Sighting, id: Int, log: [Exchange]) -> Bool {
 }
 
 spec fn Exchange.put_unnamed(self, sighting: Sighting, id: Int) -> Bool {
-  any i, estimate in @report {
-    @reply.outcomes.get(i) is some(outcome)
-      and outcome.went_into(id)
-      and estimate.history.may_hold_unnamed(sighting)
-  }
+  is_put_unnamed(sighting, id, @report, @reply.outcomes)
 }
 
 spec fn was_named(sighting: Sighting, log: [Exchange]) -> Bool {
@@ -133,3 +129,5 @@ spec fn unseen_balls_fade(previous: Reply, reply: Reply) -> Bool {
     }
   }
 }
+
+spec fn Reply.receipt(self) -> Receipt { Receipt { outcomes: @outcomes, view: @view } }

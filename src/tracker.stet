@@ -1,12 +1,12 @@
 // The shared map, and what a report does to it.
-part clearing, tracker_rules, tracker_proofs, node, node_rules, node_proofs
+part clearing, clearing_rules, tracker_rules, tracker_proofs, node, node_rules, node_proofs
 
 import json { Json }
 import shared_state { Visitor }
 import ./belief { Belief }
 import ./estimate { Estimate, only_fades }
 import ./heard { Heard }
-import ./history { Sighting }
+import ./history { Frame, Sighting }
 import ./matching
 import ./node_clock { Time }
 import ./sent { Sent, Showing }
@@ -47,6 +47,11 @@ pub type Tracker {
     if @heard.has_left(id) { id < @next_id }
   }
   claim every track in @tracks { not @heard.has_left(track.id) }
+  // A cleared track keeps its id, and its frames still know it.
+  claim every track in @cleared.value {
+    track.id < @next_id and not @heard.has_left(track.id) and not has_id(@tracks, track.id)
+  }
+  claim ids_differ(@cleared.value)
 
 pub fn Tracker.new(tuning: Tuning, limits: Limits = Limits {}) -> Tracker {
   Tracker { tuning, limits, sent: Sent(tuning) }
@@ -85,6 +90,47 @@ pub fn Tracker.map_at(self, now: Time) -> List<Track> {
 // It panics if `now` goes back. After a refusal, discard the tracker, since it may hold part of the
 // report.
 pub fn Tracker.absorb(edit self, report: [Estimate], now: Time, view: View? = none) -> Receipt {
+  claim (fails :view_from_the_future) == (view is some(given) and given.frame.time > now)
+
+  // The estimates are taken once, and then the view, and only they can refuse the report.
+  claim before Tracker.take_estimates(_, given, time) {
+    identical(given, report) and time == now and not Tracker.take_estimates called
+  }
+
+  claim before Tracker.take_view(_, given, time) {
+    identical(some(given), view)
+      and time == now
+      and Tracker.take_estimates returned _
+      and not Tracker.take_view called
+  }
+
+  claim if fails {
+    fails :view_from_the_future or Tracker.take_estimates failed _ or Tracker.take_view failed _
+  }
+
+  claim if succeeds {
+    (last Tracker.take_estimates returned outcomes and outcomes == result.outcomes)
+      and if view is none {
+        result.view is none
+      } else {
+        last Tracker.take_view returned seen and result.view == seen
+      }
+  }
+
+  claim if succeeds { is_heard_step(report, result.outcomes, old self, self, now) }
+  claim if succeeds { is_map_step(report, view, result, old self, self) }
+
+  // A track only leaves by expiring, or by being cleared.
+  claim if succeeds {
+    every id: Int {
+      if any track in old @tracks {
+        track.id == id and not track.estimate.is_expired(now, @tuning)
+      } or any outcome in result.outcomes { outcome.went_into(id) } {
+        has_id(@tracks, id) or result.has_cleared(id)
+      }
+    }
+  }
+
   // The node knows this reply and its other recent ones, and takes nothing else for a reply.
   claim if succeeds { is_recorded(@tracks, now, old @sent, @sent) }
 
@@ -102,6 +148,7 @@ fn Tracker.take_estimates(edit self, report: [Estimate], now: Time) -> List<Outc
 
   // **Refusals.** A report is taken unless it's from the future, or may not fit.
   claim (fails :from_the_future) == any estimate in report { estimate.time > now }
+  claim never fails :view_from_the_future
   claim if fails :too_many_tracks { known.size + report.size > @limits.tracks }
   claim if fails :too_many_sightings { old @room_used() + most_room(report) > @limits.sightings }
 
@@ -152,6 +199,10 @@ fn Tracker.take_estimates(edit self, report: [Estimate], now: Time) -> List<Outc
     every track in @tracks { has_source(track, report, result, old self) }
   }
 
+  claim if succeeds {
+    only_notes_unnamed(report, result, old @cleared.value, @cleared.value)
+  }
+
   claim @next_id >= old @next_id
 
   // **Repeats.** A report of repeats leaves the tracks as silence would have.
@@ -164,7 +215,7 @@ fn Tracker.take_estimates(edit self, report: [Estimate], now: Time) -> List<Outc
   claim if succeeds { are_intakes_noted(report, result, old @heard, @heard) }
   claim if succeeds {
     every i, estimate in report {
-      if result[i].track is some(id) and result[i].action is :fused | :intersected {
+      if result[i].track is some(id) and result[i].action is :fused | :intersected | :gone {
         not would_mix(estimate, id, old self, now)
       }
     }
@@ -174,7 +225,8 @@ fn Tracker.take_estimates(edit self, report: [Estimate], now: Time) -> List<Outc
   claim if succeeds {
     every i, estimate in report {
       if is_news(estimate, old self, now)
-          and every track in known { not is_near(estimate, track, old @tuning) } {
+          and every track in known { not is_near(estimate, track, old @tuning) }
+          and every track in old @cleared.value { not is_late_for(estimate, track, old @tuning) } {
         result[i].action is :started
       }
     }
@@ -206,11 +258,20 @@ fn Tracker.take_estimates(edit self, report: [Estimate], now: Time) -> List<Outc
   @heard.forget_tracks_except(Set.of(ids), @next_id)
   proof forgetting_changes_no_method(report, known, old self, self, now)
   prove identical(@tracks, known)
+  spec tidied = self
   outcomes = @update_tracks(report, now)
   prove every i, estimate in report { is_right(outcomes[i], estimate, known, old self, now) }
   prove every i, estimate in report {
     is_carried_out(outcomes[i], estimate, known, @tracks, old self, now)
   }
+
+  prove every i, estimate in report {
+    if outcomes[i].action is :started { has_nowhere_to_go(estimate, outcomes, known, old self) }
+  } by {
+    forgetting_adds_no_bar(estimate, outcomes, known, old self, tidied)
+  }
+
+  prove every track in @tracks { has_source(track, report, outcomes, old self) }
 
   // This comes after, so that one estimate doesn't make another in its report look like a repeat.
   @remember(report, outcomes)
@@ -223,7 +284,8 @@ fn Tracker.update_tracks(edit self, report: [Estimate], now: Time) -> List<Outco
 
   spec known = old @tracks
 
-  claim identical(@heard, old @heard) and identical(@sent, old @sent) and @next_id >= old @next_id
+  claim identical(self, Tracker { ..old self, tracks: @tracks, next_id: @next_id })
+  claim @next_id >= old @next_id
   claim if fails {
     fails :too_many_tracks and known.size + report.size > @limits.tracks
   }
@@ -243,7 +305,7 @@ fn Tracker.update_tracks(edit self, report: [Estimate], now: Time) -> List<Outco
 
   claim if succeeds {
     every i, estimate in report {
-      if result[i].track is some(id) and result[i].action is :fused | :intersected {
+      if result[i].track is some(id) and result[i].action is :fused | :intersected | :gone {
         not would_mix(estimate, id, old self, now)
       }
     }
@@ -257,6 +319,8 @@ fn Tracker.update_tracks(edit self, report: [Estimate], now: Time) -> List<Outco
 
   map_size = @tracks.size
   cleared = @cleared_since(report)
+  spec tracks = known + cleared
+  prove ids_differ(tracks)
   pairs = @pair_up(report, cleared, now)
   only_adds_names = report.map(estimate => @unnamed_source(estimate) is not none)
   prove every i, estimate in report {
@@ -273,13 +337,14 @@ fn Tracker.update_tracks(edit self, report: [Estimate], now: Time) -> List<Outco
     }
 
     invariant changes_only_as(outcomes, known, @tracks)
+    invariant tracks_differ(outcomes)
     invariant every i, outcome in outcomes {
-      if pairs[i] is some(k) { outcome.track == known[k].id }
+      if pairs[i] is some(k) { outcome.track == tracks[k].id }
     }
 
     invariant every i, outcome in outcomes {
       if outcome.track is some(id) {
-        if pairs[i] is some(k) { id == known[k].id } else { old @next_id <= id < @next_id }
+        if pairs[i] is some(k) { id == tracks[k].id } else { old @next_id <= id < @next_id }
       }
     }
 
@@ -292,10 +357,10 @@ fn Tracker.update_tracks(edit self, report: [Estimate], now: Time) -> List<Outco
 
     // That's because no earlier one had its track.
     prove if pairs[at] is some(k) {
-      every outcome in outcomes { outcome.track != known[k].id }
+      every outcome in outcomes { outcome.track != tracks[k].id }
     }
 
-    prove if pairs[at] is some(k) {
+    prove if pairs[at] is some(k) and k < map_size {
       identical(@tracks[k], known[k])
         and right_method(estimate, known[k], only_adds_names[at], self, now) == right_method(
           estimate,
@@ -314,27 +379,45 @@ fn Tracker.update_tracks(edit self, report: [Estimate], now: Time) -> List<Outco
     }
   }
 
+  prove every i, estimate in report {
+    every k, track in tracks {
+      if outcomes[i].action is :started and may_match(estimate, track, k < map_size, @tuning) {
+        is_taken(track.id, estimate, outcomes, old self)
+      }
+    }
+  }
+
+  prove every i, estimate in report {
+    if outcomes[i].action is :started { has_nowhere_to_go(estimate, outcomes, known, old self) }
+  } by {
+    all_are_taken(estimate, outcomes, known, cleared, old self)
+  }
+
   outcomes
 }
 
 // Repeats take part too. If a report has an echo of a track and a new ball beside it, the echo
 // keeps the new ball out of that track. The positions are in `@tracks + cleared`.
 fn Tracker.pair_up(self, report: [Estimate], cleared: [Track], now: Time) -> List<Size?> {
+  proved require every track in cleared { not @heard.has_left(track.id) }
+
+  spec all = @tracks + cleared
+
   claim result.size == report.size and matching.is_one_to_one(result)
   claim every i, pair in result {
     if pair is some(k) {
-      k < @tracks.size
+      k < all.size
         and not report[i].is_expired(now, @tuning)
-        and is_near(report[i], @tracks[k], @tuning)
-        and (is_heard(report[i], @heard) or not would_mix(report[i], @tracks[k].id, self, now))
+        and may_match(report[i], all[k], k < @tracks.size, @tuning)
+        and (is_heard(report[i], @heard) or not would_mix(report[i], all[k].id, self, now))
     }
   }
 
   claim every i, pair in result {
-    every k, track in @tracks {
+    every k, track in all {
       if pair is none
           and not report[i].is_expired(now, @tuning)
-          and is_near(report[i], track, @tuning) {
+          and may_match(report[i], track, k < @tracks.size, @tuning) {
         result.has(k) or shares_frame(report[i], track.id, @heard)
       }
     }
@@ -396,6 +479,8 @@ fn Tracker.barred_ids(
   tracks: [Track],
   now: Time,
 ) -> Set<Int> {
+  proved require every track in tracks { not @heard.has_left(track.id) }
+
   claim if not is_heard(estimate, @heard)
       and every id in shared_ids { shares_sighting(estimate, id, @heard) } {
     every track in tracks {

@@ -1,7 +1,8 @@
-// `take_estimates` drops old sightings before it applies a report, but its claims speak of the
-// tracker as the report found it. This is why that makes no difference.
+// Lemmas for the claims in tracker.stet.
 part of tracker
 
+// `take_estimates` drops old sightings before it applies a report, but its claims speak of the
+// tracker as the report found it. This is why that makes no difference.
 proof fn forgetting_changes_no_method(
   report: [Estimate],
   known: [Track],
@@ -9,7 +10,7 @@ proof fn forgetting_changes_no_method(
   after: Tracker,
   now: Time,
 ) {
-  require identical(after.tuning, before.tuning)
+  require identical(after.tuning, before.tuning), identical(after.cleared, before.cleared)
   require every sighting: Sighting {
     if sighting.is_recent(now, before.tuning) {
       after.heard.has(sighting) == before.heard.has(sighting)
@@ -36,5 +37,55 @@ proof fn forgetting_changes_no_method(
 
   prove every estimate in report {
     if is_relabeled(estimate, known, after, now) { is_relabeled(estimate, known, before, now) }
+  }
+}
+
+// The matching only sees some of the cleared tracks, but those are all that it could use.
+proof fn all_are_taken(
+  estimate: Estimate,
+  outcomes: [Outcome],
+  known: [Track],
+  cleared: [Track],
+  before: Tracker,
+) {
+  require every k, track in known + cleared {
+    if may_match(estimate, track, k < known.size, before.tuning) {
+      is_taken(track.id, estimate, outcomes, before)
+    }
+  }
+
+  require every kept in before.cleared.value {
+    if is_late_for(estimate, kept, before.tuning) {
+      any track in cleared { identical(track, kept) }
+    }
+  }
+
+  claim has_nowhere_to_go(estimate, outcomes, known, before)
+
+  all = known + cleared
+  prove every k, track in known { identical(all[k], track) }
+  prove every k, track in cleared { identical(all[known.size + k], track) }
+}
+
+proof fn forgetting_adds_no_bar(
+  estimate: Estimate,
+  outcomes: [Outcome],
+  known: [Track],
+  before: Tracker,
+  after: Tracker,
+) {
+  require identical(after.tuning, before.tuning), identical(after.cleared, before.cleared)
+  require has_nowhere_to_go(estimate, outcomes, known, after)
+  require every sighting: Sighting {
+    (after.heard.has_forgotten(sighting) or not before.heard.has_forgotten(sighting))
+      and every id: Int {
+        after.heard.went_into(sighting, id) == before.heard.went_into(sighting, id)
+      }
+  }
+
+  claim has_nowhere_to_go(estimate, outcomes, known, before)
+
+  prove every id: Int {
+    if shares_frame(estimate, id, after.heard) { shares_frame(estimate, id, before.heard) }
   }
 }

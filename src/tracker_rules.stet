@@ -105,18 +105,26 @@ spec fn shares_frame(estimate: Estimate, id: Int, heard: Heard) -> Bool {
   any sighting in estimate.history.listed { heard.has_other_ball(sighting, id) }
 }
 
-// Each track that's near is matched to another estimate, or holds another ball from a frame.
+// Each track that it could match, cleared or not, is matched to another estimate, or holds another
+// ball from a frame.
 spec fn has_nowhere_to_go(
   estimate: Estimate,
   outcomes: [Outcome],
   known: [Track],
   before: Tracker,
 ) -> Bool {
-  every track in known {
-    not is_near(estimate, track, before.tuning)
-      or shares_frame(estimate, track.id, before.heard)
-      or any outcome in outcomes { outcome.track == track.id }
-  }
+  opaque
+  (every track in known {
+    not is_near(estimate, track, before.tuning) or is_taken(track.id, estimate, outcomes, before)
+  })
+    and every track in before.cleared.value {
+      not is_late_for(estimate, track, before.tuning)
+        or is_taken(track.id, estimate, outcomes, before)
+    }
+}
+
+spec fn is_taken(id: Int, estimate: Estimate, outcomes: [Outcome], before: Tracker) -> Bool {
+  shares_frame(estimate, id, before.heard) or any outcome in outcomes { outcome.track == id }
 }
 
 spec fn shares_sighting(estimate: Estimate, id: Int, heard: Heard) -> Bool {
@@ -127,7 +135,18 @@ spec fn shares_sighting(estimate: Estimate, id: Int, heard: Heard) -> Bool {
 
 spec fn is_put_into(sighting: Sighting, id: Int, report: [Estimate], outcomes: [Outcome]) -> Bool {
   any i, estimate in report {
-    i < outcomes.size and outcomes[i].went_into(id) and estimate.history.listed.has(sighting)
+    i < outcomes.size and outcomes[i].went_to(id) and estimate.history.listed.has(sighting)
+  }
+}
+
+spec fn is_put_unnamed(
+  sighting: Sighting,
+  id: Int,
+  report: [Estimate],
+  outcomes: [Outcome],
+) -> Bool {
+  any i, estimate in report {
+    i < outcomes.size and outcomes[i].went_to(id) and estimate.history.may_hold_unnamed(sighting)
   }
 }
 
@@ -162,7 +181,7 @@ spec fn is_relabeled(estimate: Estimate, known: [Track], before: Tracker, now: T
   fingerprint = estimate.fingerprint()
   fingerprint.is_recent(now, before.tuning)
     and not before.heard.has_forgotten(fingerprint)
-    and any track in known {
+    and any track in known + before.cleared.value {
       before.heard.track_of(fingerprint) == track.id and every sighting in estimate.history.listed {
         has_heard(sighting, before, now) or track.may_hold_unnamed(sighting)
       }
@@ -195,9 +214,18 @@ spec fn is_late_for(estimate: Estimate, track: Track, tuning: Tuning) -> Bool {
     and every miss in track.misses { estimate.history.newest() < miss }
 }
 
+spec fn may_match(estimate: Estimate, track: Track, is_on_map: Bool, tuning: Tuning) -> Bool {
+  if is_on_map { is_near(estimate, track, tuning) } else { is_late_for(estimate, track, tuning) }
+}
+
 // The estimate went into this track. A repeat only matches one.
 spec fn Outcome.went_into(self, id: Int) -> Bool {
   @action is :started | :fused | :intersected and @track == id
+}
+
+// Its sightings count as this track's, though the track may have been cleared.
+spec fn Outcome.went_to(self, id: Int) -> Bool {
+  @went_into(id) or (@action is :gone and @track == id)
 }
 
 // `known` is the tracks that hadn't expired.
@@ -303,6 +331,10 @@ spec fn tracks_differ(outcomes: [Outcome]) -> Bool {
   }
 }
 
+spec fn has_id(tracks: [Track], id: Int) -> Bool {
+  any track in tracks { track.id == id }
+}
+
 spec fn ids_differ(tracks: [Track]) -> Bool {
   every i in 0..tracks.size {
     every j in 0..i { tracks[i].id != tracks[j].id }
@@ -318,4 +350,39 @@ spec fn is_shown_as(track: Track, shown: Track, now: Time, tuning: Tuning) -> Bo
     and identical(shown.estimate.belief, track.estimate.belief_at(now, tuning))
     and shown.estimate.belief.is_in_range()
     and any sighting in shown.estimate.history.listed { sighting.is_recent(now, tuning) }
+}
+
+// What a whole report does to the record of sightings.
+spec fn is_heard_step(
+  report: [Estimate],
+  outcomes: [Outcome],
+  before: Tracker,
+  after: Tracker,
+  now: Time,
+) -> Bool {
+  identical(after.tuning, before.tuning)
+    and after.next_id >= before.next_id
+    and outcomes.size == report.size
+    and every sighting: Sighting {
+      if after.heard.has(sighting) {
+        has_heard(sighting, before, now) or is_named_in(report, sighting)
+      } else {
+        not before.heard.has(sighting)
+      }
+    }
+    and every i, outcome in outcomes {
+      if outcome.track is some(id) and outcome.went_to(id) {
+        id < after.next_id and is_heard(report[i], after.heard)
+      }
+    }
+    and tracks_differ(outcomes)
+    and are_intakes_noted(report, outcomes, before.heard, after.heard)
+    and every sighting: Sighting {
+      if after.heard.has_forgotten(sighting) {
+        before.heard.has_forgotten(sighting) or not sighting.is_recent(now, before.tuning)
+      }
+    }
+    and every i, estimate in report {
+      is_remembered(estimate, outcomes[i], after.heard, before.sent)
+    }
 }
