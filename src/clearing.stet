@@ -31,7 +31,13 @@ fn Tracker.take_view(edit self, view: View, now: Time) -> ViewOutcome {
   }
 
   claim if succeeds {
-    every id in result.cleared { has_id(old @tracks, id) }
+    every id in result.cleared {
+      any track: Track {
+        track.id == id
+          and track.misses.size >= @tuning.misses
+          and any was in old @tracks { only_gains(track, was, miss_for(id, result.missed, view)) }
+      }
+    }
   }
 
   // A miss changes nothing else.
@@ -46,7 +52,7 @@ fn Tracker.take_view(edit self, view: View, now: Time) -> ViewOutcome {
   claim if succeeds {
     every track in @cleared.value {
       (any was in old @cleared.value { identical(track, was) }) or any was in old @tracks {
-        only_gains(track, was, miss_for(was.id, result.missed, view))
+        result.cleared.has(was.id) and only_gains(track, was, miss_for(was.id, result.missed, view))
       }
     }
   }

@@ -18,7 +18,7 @@ spec fn lists_missed(ids: [Int], tracks: [Track], view: View, now: Time, tuning:
 spec fn only_gains(after: Track, before: Track, miss: Time?) -> Bool {
   identical(after, Track { ..before, misses: after.misses })
     and if miss is some(time) {
-      after.misses == before.misses + [time]
+      after.misses == before.misses + [time] and before.estimate.history.newest() < time
     } else {
       after.misses == before.misses
     }
@@ -87,5 +87,54 @@ spec fn is_map_step(
           }
         }
       }
+    }
+}
+
+// What a whole report does to the record of views.
+spec fn is_view_step(
+  view: View?,
+  receipt: Receipt,
+  before: Tracker,
+  after: Tracker,
+  now: Time,
+) -> Bool {
+  opaque
+  (if view is some(given) {
+    receipt.view is some(seen)
+      and seen.action == right_view_action(given, before, now)
+      and (seen.action is :counted or (seen.missed.is_empty() and seen.cleared.is_empty()))
+  } else {
+    receipt.view is none
+  })
+    and every frame: Frame {
+      frame.time < now - before.tuning.forget_after.ms()
+        or after.viewed.has(frame) == (before.viewed.has(frame) or view?.frame == frame)
+    }
+}
+
+// A report clears just the tracks that have enough misses.
+spec fn is_clearing_step(
+  report: [Estimate],
+  view: View?,
+  receipt: Receipt,
+  before: Tracker,
+  after: Tracker,
+) -> Bool {
+  opaque
+  limit = before.tuning.misses
+  (if every track in before.tracks { track.misses.size < limit } {
+    every track in after.tracks { track.misses.size < limit }
+  })
+    and every id: Int {
+      (receipt.miss_for(id, view) is none or id < after.next_id)
+        and if receipt.has_cleared(id) {
+          id < after.next_id and not has_id(after.tracks, id) and any track: Track {
+            track.id == id
+              and track.misses.size >= limit
+              and is_result(track, report, view, receipt, before)
+          }
+        } else {
+          has_id(before.cleared.value, id) or not has_id(after.cleared.value, id)
+        }
     }
 }

@@ -58,6 +58,9 @@ pub spec fn History.names_newest(self) -> Bool {
 }
 
 pub fn History.newest(self) -> Time {
+  claim every sighting in @listed { sighting.time <= result }
+  claim any sighting in @listed { sighting.time == result }
+
   @listed.map(sighting => sighting.time).max() else panic("a history lists its newest sighting")
 }
 

@@ -15,6 +15,7 @@ pub type Node {
     every past in @log { @tracker.remembers(past) }
   }
   claim if @is_whole { @tracker.knows_only(@log) }
+  claim if @is_whole { @tracker.knows_views(@log) and @tracker.knows_misses(@log) }
   claim if @is_whole and @log.last() is some(latest) { @tracker.is_shown_by(latest.reply) }
 
 pub fn Node.new(tuning: Tuning, limits: Limits = Limits {}) -> Node {
@@ -122,6 +123,32 @@ pub fn Node.answer(edit self, report: [Estimate], now: Time, view: View? = none)
     every track in result.map { has_recent_sighting(track, @log, now, tuning) }
   }
 
+  // **A view counts once,** if it's recent. One that doesn't count misses and clears nothing.
+  claim if succeeds and @is_whole { counts_once(view, result, log, tuning) }
+
+  // **Misses.** A track has one for each view that missed it after its newest sighting, so nothing
+  // else cancels one. With enough of them, it's off the map.
+  claim if succeeds and @is_whole {
+    every track in result.map {
+      has_true_misses(track, @log) and track.misses.size < tuning.misses
+    }
+  }
+
+  // **Clearing** takes that many, all later than every sighting of the ball, and is for good.
+  claim if succeeds and @is_whole and result.view is some(seen) {
+    every id in seen.cleared { is_missing(id, @log, tuning) }
+  }
+
+  claim if succeeds and @is_whole {
+    every track in result.map { not was_cleared(track.id, @log) }
+  }
+
+  claim if succeeds and @is_whole {
+    every outcome in result.outcomes {
+      if outcome.action is :gone and outcome.track is some(id) { was_cleared(id, log) }
+    }
+  }
+
   spec was_whole = @is_whole
   spec before = @tracker
   @is_whole = proof_only(false)
@@ -173,6 +200,10 @@ pub fn Node.answer(edit self, report: [Estimate], now: Time, view: View? = none)
   }
 
   proof if was_whole { map_is_honest(reply, log + [latest], @tracker) }
+  proof if was_whole { still_knows_views(log, latest, before, @tracker) }
+  proof if was_whole { still_knows_misses(log, latest, before, @tracker) }
+  proof if was_whole { clears_rightly(log, latest, before, @tracker) }
+  proof if was_whole { map_has_true_misses(reply, log + [latest], @tracker) }
   @log = proof_only(log + [latest])
   @is_whole = proof_only(was_whole)
   reply

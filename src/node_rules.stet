@@ -131,3 +131,49 @@ spec fn unseen_balls_fade(previous: Reply, reply: Reply) -> Bool {
 }
 
 spec fn Reply.receipt(self) -> Receipt { Receipt { outcomes: @outcomes, view: @view } }
+
+spec fn was_viewed(frame: Frame, log: [Exchange]) -> Bool {
+  any past in log { past.view?.frame == frame }
+}
+
+spec fn counts_once(view: View?, reply: Reply, log: [Exchange], tuning: Tuning) -> Bool {
+  opaque
+  frame = view?.frame else return reply.view is none
+  if reply.time - frame.time > tuning.forget_after.ms() {
+    reply.view == ViewOutcome { action: :expired }
+  } else if was_viewed(frame, log) {
+    reply.view == ViewOutcome { action: :repeat }
+  } else {
+    reply.view is some(seen) and seen.action is :counted
+  }
+}
+
+spec fn Exchange.miss_for(self, id: Int) -> Time? { @reply.receipt().miss_for(id, @view) }
+
+// The time of each view whose reply said that it missed this track.
+spec fn miss_times(id: Int, log: [Exchange]) -> [Time] {
+  latest = log.last() else return []
+  earlier = miss_times(id, log[..log.size - 1])
+  if latest.miss_for(id) is some(time) { earlier + [time] } else { earlier }
+}
+
+spec fn later_than(times: [Time], time: Time) -> [Time] { times.filter(each => each > time) }
+
+spec fn has_true_misses(track: Track, log: [Exchange]) -> Bool {
+  opaque
+  track.misses == later_than(miss_times(track.id, log), track.estimate.history.newest())
+}
+
+// Enough views have missed the track after any sighting that went into it.
+spec fn is_missing(id: Int, log: [Exchange], tuning: Tuning) -> Bool {
+  opaque
+  every sighting: Sighting {
+    if went_in_named(sighting, id, log) or went_in_unnamed(sighting, id, log) {
+      later_than(miss_times(id, log), sighting.time).size >= tuning.misses
+    }
+  }
+}
+
+spec fn was_cleared(id: Int, log: [Exchange]) -> Bool {
+  any past in log { past.reply.receipt().has_cleared(id) }
+}

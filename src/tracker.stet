@@ -1,5 +1,12 @@
 // The shared map, and what a report does to it.
-part clearing, clearing_rules, tracker_rules, tracker_proofs, node, node_rules, node_proofs
+part clearing
+part clearing_rules
+part clearing_proofs
+part tracker_rules
+part tracker_proofs
+part node
+part node_rules
+part node_proofs
 
 import json { Json }
 import shared_state { Visitor }
@@ -119,6 +126,8 @@ pub fn Tracker.absorb(edit self, report: [Estimate], now: Time, view: View? = no
 
   claim if succeeds { is_heard_step(report, result.outcomes, old self, self, now) }
   claim if succeeds { is_map_step(report, view, result, old self, self) }
+  claim if succeeds { is_view_step(view, result, old self, self, now) }
+  claim if succeeds { is_clearing_step(report, view, result, old self, self) }
 
   // A track only leaves by expiring, or by being cleared.
   claim if succeeds {
@@ -172,6 +181,11 @@ fn Tracker.take_estimates(edit self, report: [Estimate], now: Time) -> List<Outc
     if @heard.has_forgotten(sighting) {
       (old @heard).has_forgotten(sighting) or not sighting.is_recent(now, @tuning)
     }
+  }
+
+  // Only old views are forgotten.
+  claim every frame: Frame {
+    frame.time < now - @tuning.forget_after.ms() or @viewed.has(frame) == (old @viewed).has(frame)
   }
 
   // A recent sighting stays with the track that it first went to.

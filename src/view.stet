@@ -16,6 +16,10 @@ pub data View { frame: Frame, corners: Outline }
 
 // Whether the frame should have shown this ball, and nobody has seen it since.
 pub fn View.misses(self, ball: Estimate, tuning: Tuning) -> Bool {
+  claim if result {
+    every sighting in ball.history.listed { sighting.time < @frame.time }
+  }
+
   ball.history.newest() < @frame.time
     and @surrounds(ball.belief_at(max(ball.time, @frame.time), tuning))
 }

@@ -8,7 +8,11 @@ pub type Viewed {
   oldest_first: PriorityQueue<Frame> = PriorityQueue(),
 }
 
-pub fn Viewed.new() -> Viewed { Viewed {} }
+pub fn Viewed.new() -> Viewed {
+  claim every frame: Frame { not result.has(frame) }
+
+  Viewed {}
+}
 
 pub fn Viewed.visit_tables(edit self, edit visitor: Visitor) {
   claim every frame: Frame { @has(frame) == (old self).has(frame) }
