@@ -41,29 +41,12 @@ proof fn still_knows_views(log: [Exchange], latest: Exchange, before: Tracker, a
 
   claim after.knows_views(log + [latest])
   claim counts_once(latest.view, latest.reply, log, before.tuning)
-
-  prove every frame: Frame {
-    was_viewed(frame, log + [latest]) == (was_viewed(frame, log) or latest.view?.frame == frame)
-  }
 }
 
 proof fn still_knows_misses(log: [Exchange], latest: Exchange, before: Tracker, after: Tracker) {
   require is_full_step(latest, before, after), before.knows_misses(log)
 
   claim after.knows_misses(log + [latest])
-
-  prove every id: Int {
-    was_cleared(id, log + [latest])
-      == (was_cleared(id, log) or latest.reply.receipt().has_cleared(id))
-  }
-
-  prove every id: Int {
-    id < after.next_id or miss_times(id, log + [latest]).is_empty()
-  }
-
-  prove every track in after.tracks {
-    track.id >= before.next_id or has_id(before.tracks, track.id)
-  }
 
   prove every track in after.tracks { has_true_misses(track, log + [latest]) } by {
     misses_stay_true(track, log, latest, before)
@@ -83,20 +66,6 @@ proof fn misses_stay_true(track: Track, log: [Exchange], latest: Exchange, befor
   } by {
     estimates_keep_misses_true(taken, log, latest, before)
   }
-
-  prove every taken: Track {
-    if has_true_misses(taken, log) and only_gains(track, taken, latest.miss_for(track.id)) {
-      has_true_misses(track, log + [latest])
-    }
-  } by {
-    view_keeps_misses_true(track, taken, log, latest)
-  }
-}
-
-proof fn view_keeps_misses_true(track: Track, taken: Track, log: [Exchange], latest: Exchange) {
-  require has_true_misses(taken, log), only_gains(track, taken, latest.miss_for(track.id))
-
-  claim has_true_misses(track, log + [latest])
 }
 
 proof fn estimates_keep_misses_true(

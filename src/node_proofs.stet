@@ -133,11 +133,6 @@ proof fn covers_latest(track: Track, latest: Exchange, before: Tracker, after: T
   require is_result(track, latest.report, latest.view, latest.reply.receipt(), before)
 
   claim covers(track, latest)
-
-  prove not has_id(before.cleared.value, track.id)
-  prove every outcome in latest.reply.outcomes {
-    outcome.went_to(track.id) == outcome.went_into(track.id)
-  }
 }
 
 proof fn still_knows_only(log: [Exchange], latest: Exchange, before: Tracker, after: Tracker) {

@@ -61,10 +61,6 @@ proof fn all_are_taken(
   }
 
   claim has_nowhere_to_go(estimate, outcomes, known, before)
-
-  all = known + cleared
-  prove every k, track in known { identical(all[k], track) }
-  prove every k, track in cleared { identical(all[known.size + k], track) }
 }
 
 proof fn forgetting_adds_no_bar(
@@ -84,8 +80,4 @@ proof fn forgetting_adds_no_bar(
   }
 
   claim has_nowhere_to_go(estimate, outcomes, known, before)
-
-  prove every id: Int {
-    if shares_frame(estimate, id, after.heard) { shares_frame(estimate, id, before.heard) }
-  }
 }
