@@ -1,6 +1,7 @@
 // Tries the built node over real sockets, with many robots and the largest reports that it takes.
 import exec
 import json
+import math
 import net
 import settings
 import tasks
@@ -15,6 +16,7 @@ fn main() {
   bad_misses()
   with_node(many_robots)
   with_node(largest_map)
+  with_node(most_cleared)
   with_node(most_sightings)
   with_node(all_expire_together)
 }
@@ -80,6 +82,47 @@ fn largest_map(port: net.Port) {
   expect_error(ask(port, report(List.filled(501, estimate(now, "ada", 0, 1)))), "bad_request")
 }
 
+// A full map is cleared, and late reports are matched among its tracks and a second full map's.
+fn most_cleared(port: net.Port) {
+  start = ask(port, report([])).at("time_ms").int() - 1000
+  expect_all(ask(port, full_frame(start)), "started")
+  clear_all(port, start + 100, 500)
+  expect_all(ask(port, full_frame(start + 1)), "gone")
+
+  // One more pushes out the first.
+  _ = ask(port, report([estimate(start + 200, "ada", 0, 1)]))
+  clear_all(port, start + 300, 1)
+  reply = ask(port, full_frame(start + 2))
+  ids = reply.at("outcomes").items().map(outcome => outcome.at("track").int())
+  if ids.sorted() != List.filled_by(500, i => i + 2) { panic("the last 500 should be kept") }
+
+  expect_all(ask(port, full_frame(start + 400)), "started")
+  expect_all(ask(port, full_frame(start + 2)), "repeat")
+  _ = ask(port, full_frame(start + 3)).at("time_ms").int()
+}
+
+fn full_frame(time: Int) -> Text {
+  report(List.filled_by(500, i => estimate(time, longest_name, i * 22, 22)))
+}
+
+fn clear_all(port: net.Port, time: Int, count: Int) {
+  for i in 1..=5 {
+    cleared = ask(port, view_report(time + i)).at("view").at("cleared").items().count()
+    if cleared != if i == 5 { count } else { 0 } { panic("view {i} cleared {cleared} tracks") }
+  }
+}
+
+// It has the most corners, on a circle around the origin.
+fn view_report(time: Int) -> Text {
+  corners = List.filled_by(32, i => {
+    angle = math.tau * F64(i) / 32.0
+    "\{\"x\":{10_000.0 * angle.cos()},\"y\":{10_000.0 * angle.sin()}}"
+  })
+
+  view = "\"robot\":\"{longest_name}\",\"time_ms\":{time},\"corners\":[{corners.join(",")}]"
+  `{"estimates":[],"view":{` + view + "}}"
+}
+
 // Each report takes 40,000 places, counting the estimate's fingerprint.
 fn most_sightings(port: net.Port) {
   now = ask(port, report([])).at("time_ms").int()
@@ -88,6 +131,7 @@ fn most_sightings(port: net.Port) {
   }
 
   expect_error(ask(port, report([estimate(now, "b", 0, 1)])), "too_many_sightings")
+  expect_error(ask(port, view_report(now)), "too_many_sightings")
   map = ask(port, report([]))
   if map.at("tracks").items().count() != 1 { panic("the map should still be there") }
   if ask(port, without_histories(map)).at("outcomes").item(0).at("action").text() != "repeat" {
