@@ -1,6 +1,6 @@
 # Robot Sighting Fusion
 
-A teammate node that combines robots' estimates of where the balls are, without growing falsely confident when its own information comes back through a friend. A robot sends a report over TCP, as one line of JSON, and gets the shared map back.
+A teammate node that combines robots' estimates of where the balls are, without growing falsely confident when its own information comes back through a friend. A robot sends a report over TCP, as one line of JSON, and gets the shared map back. It can also say where it looked, so that the node clears balls that are no longer there.
 
 ## Running it
 
@@ -12,18 +12,19 @@ A teammate node that combines robots' estimates of where the balls are, without 
 | `--drift` | 0.1 | How far a ball may roll in a second: a standard deviation, in meters. Each second adds its square to a track's variance. |
 | `--gate` | 5 | An estimate more than this many standard deviations from a track is too far from it. Both uncertainties count, as of the later of their two times. |
 | `--forget-after` | 60s | How long a ball stays on the map after its newest sighting. |
+| `--misses` | 5 | How many views have to miss a ball to clear it, from 1 to 100. |
 
 There's no sign-in, so listen only on the club's own network. The map is in memory, and a restart empties it.
 
 This Python sends Ada's sighting, then Bo's, and then the node's own map:
 
 ```python
-import json, socket
+import json, socket, time
 
 node = socket.create_connection(("127.0.0.1", 5800)).makefile("rw")
 
-def call(estimates):
-    print(json.dumps({"estimates": estimates}), file=node, flush=True)
+def call(estimates, **more):
+    print(json.dumps({"estimates": estimates, **more}), file=node, flush=True)
     return json.loads(node.readline())
 
 def show(reply):
@@ -45,9 +46,26 @@ show(call([ball]))
     [{'action': 'fused', 'track': 1}] 2.1 0.02
     [{'action': 'repeat', 'track': 1}] 2.1 0.02
 
+Then someone picks the ball up, and five of Bo's frames show that ground empty:
+
+```python
+corners = [{"x": x, "y": y} for x, y in [(0, 0), (4, 0), (4, 4), (0, 4)]]
+for frame in range(5):
+    time.sleep(0.05)
+    view = {"robot": "bo", "time_ms": call([])["time_ms"], "corners": corners}
+    reply = call([], view=view)
+    print(reply["view"], [track["misses"] for track in reply["tracks"]])
+```
+
+    {'action': 'counted', 'missed': [1], 'cleared': []} [1]
+    {'action': 'counted', 'missed': [1], 'cleared': []} [2]
+    {'action': 'counted', 'missed': [1], 'cleared': []} [3]
+    {'action': 'counted', 'missed': [1], 'cleared': []} [4]
+    {'action': 'counted', 'missed': [1], 'cleared': [1]} []
+
 ## The protocol
 
-A report is `{"estimates": [...]}`, with one estimate for each ball. An empty one just fetches the map.
+A report is `{"estimates": [...]}`, with one estimate for each ball, and may have a `view` too. An empty one just fetches the map.
 
 | An estimate's field | Meaning |
 |-|-|
@@ -59,13 +77,14 @@ A report is `{"estimates": [...]}`, with one estimate for each ball. An empty on
 
 **Times are on the node's clock,** which starts at the Unix time. Take `time_ms` from your last reply, and add the time since it arrived.
 
-The reply has `time_ms`, `tracks` and `outcomes`. Each track has an `id` and an `estimate` in the form above, aged to the present, which names its 16 newest sightings. If you build on a track, pass on its `sightings` and `unlisted_until_ms` along with your own sightings. Each outcome, in the report's order, has the `track` that the estimate matched, if any, and an `action`:
+The reply has `time_ms`, `tracks` and `outcomes`. Each track has an `id`, a count of `misses` and an `estimate` in the form above, aged to the present, which names its 16 newest sightings. If you build on a track, pass on its `sightings` and `unlisted_until_ms` along with your own sightings. Each outcome, in the report's order, has the `track` that the estimate matched, if any, and an `action`:
 
 | Action | Meaning |
 |-|-|
 | `started` | No free track that it could join was near, so it has a new one. |
 | `fused` | It was independent of its track, and was combined fully. |
 | `intersected` | The histories overlap or are unknown, so it got covariance intersection. |
+| `gone` | It's late news of a track that has been cleared. It changed no track, but its sightings count as heard, and as having gone to that one. |
 | `repeat` | The node had heard all the sightings that it names, or it's an exact copy that names no new one. It changed nothing, even if it's far from every track. |
 | `expired` | It's too old or too vague to be on the map. It changed no track, but its sightings count as heard. |
 
@@ -77,8 +96,33 @@ The reply has `time_ms`, `tracks` and `outcomes`. Each track has an `id` and an 
 
 A refused report changes nothing, and gets `{"error": ..., "message": ...}`. The errors are `from_the_future`, `too_many_tracks`, `too_many_sightings`, `bad_request` and `busy`. The last two close the connection, as does a minute of silence. NOTES.md has the limits.
 
+### Views
+
+A `view` is `{"robot", "time_ms", "corners": [{"x", "y"}, ...]}`. It names a camera frame, and outlines the ground that the frame showed, with 3 to 32 corners, in either direction, convex or not. The robot can't be `?`. Send it in the same report as that frame's estimates, which are taken first.
+
+The reply then has `"view": {"action", "missed", "cleared"}`. The last two are track ids, ascending, and `missed` includes those cleared.
+
+| A view's action | Meaning |
+|-|-|
+| `expired` | It's older than `--forget-after`, and changed nothing. |
+| `repeat` | An accepted report had a view with that robot and time, whatever its corners. It changed nothing. |
+| `counted` | It's new, and takes one sighting's room until it's too old. |
+
+**A counted view gives a miss,** at its own time, to each track on the map for which all these hold:
+- Its newest sighting, counting those from `?`, is earlier than the view.
+- Its position is inside the outline, by the even-odd rule.
+- No point of an edge is under two standard deviations from it, by its covariance as of the later of its own time and the view's.
+
+A miss changes no position or covariance. An estimate that goes into a track cancels the misses at or before its newest sighting, and later ones stay.
+
+**A track with `--misses` misses is cleared,** and leaves the map at once, for good. The node keeps the last 500 cleared tracks, however old, and one view clears in order of id. They take no room on the map. They take part in matching under the usual rules, but only for estimates whose newest sighting is earlier than all that track's misses. News that matches one is `gone`, and a repeat is a `repeat`, with that track's id.
+
 ## What it can't do
 
+- **A ball that's hidden inside an outline gets cleared,** as when it's behind a robot. So outline only the ground that the camera really saw. When the ball is seen again, it gets a new track.
+- **A view doesn't apply to tracks started after it came.** A late report of a ball that the node never had starts a track, even if five views have shown that spot empty since.
+- **A view can't clear a ball that may be outside it.** An unseen ball grows vaguer, so it needs an ever wider outline, or else stays until `--forget-after`.
+- **A cleared track stands for only one ball.** If a late report or frame has two beside it, even if one is a repeat, the other goes to another track or starts one.
 - **It can't split an estimate in which a friend has already mixed two balls.** That stays one estimate, and isn't refused, so the map may show a ball at an empty spot between the two.
 - **It can't tell any other estimate whose history was dropped from news,** such as a rounded or restamped copy of the map. That gets covariance intersection, which counts nothing twice, but can still move a track and make it surer in some direction, though nobody saw anything. It also counts as a sighting made at its `time_ms`, so it can keep a ball on the map after it was picked up, or bring back one that had left. So pass histories on.
 - **It can't tell that a named sighting was already part of some other estimate that didn't name it.** That gets covariance intersection too, with the same risk of a surer track.
@@ -95,23 +139,27 @@ A refused report changes nothing, and gets `{"error": ..., "message": ...}`. The
 - Nor does an estimate go into a track if it has exactly the numbers of an earlier estimate, or of a track in an earlier reply, unless it names a new sighting that isn't from `?`.
 - A `fused` estimate shares no sighting, named or not, with any that went into its track before. One is only `intersected` if its history is incomplete, or has a sighting that isn't recent, was heard before, or may have reached that track unnamed, or any track if its exact numbers were heard before.
 - A track's history covers every sighting that went into it, even after it's shortened.
-- No estimate brings a track a second ball from a recent frame, unless that ball was heard before and one of the estimate's sightings, not from `?`, is in the track already. This covers only the sightings that histories name, and not two balls in one estimate.
+- No estimate brings a track, even a cleared one, a second ball from a recent frame, unless that ball was heard before and one of the estimate's sightings, not from `?`, is in the track already. This covers only the sightings that histories name, and not two balls in one estimate.
 - A track that's in two replies in a row, and took nothing in, is in the same place in the second, and no surer in any direction. A track is only on the map while a recent sighting has gone into it, counting those from `?`.
+- A view is `counted` exactly when it's recent and no earlier one had its robot and time. Any other misses and clears nothing.
+- A track's `misses` is the number of views that missed it and are later than its newest sighting. So a track that took nothing in loses none, whatever repeats or `gone` news came. No track on the map has `--misses` of them.
+- A track is only cleared when `--misses` views have missed it, all later than every sighting that went into it. It's never on the map again, and an estimate is only `gone` with a track that an earlier reply cleared.
 
-**For each report** (src/tracker.stet):
-- Two estimates never get the same track.
-- Each outcome says what happened. An estimate that hasn't expired is a `repeat` exactly when each of its recent sightings was heard before, leaving aside those from `?` if the node has heard or shown its exact numbers. Any other starts a track with exactly its position and uncertainty, or goes into one that it's near, by the method that the outcome names. Apart from expiring, nothing else adds, changes or removes a track.
-- Such news starts a track if it's far from every one. Otherwise it does so only if each near track was matched to another estimate, or holds another ball from one of its frames.
+**For each report** (src/tracker.stet and src/clearing.stet):
+- Two estimates never get the same track, even a cleared one.
+- Each outcome says what happened. An estimate that hasn't expired is a `repeat` exactly when each of its recent sightings was heard before, leaving aside those from `?` if the node has heard or shown its exact numbers. Any other starts a track with exactly its position and uncertainty, goes into one that it's near, by the method that the outcome names, or is `gone`, with a near cleared track whose misses are all later than its sightings. Apart from expiring and the view, nothing else adds, changes or removes a track.
+- Such news starts a track if it's far from every one, counting the cleared ones that it's old enough for. Otherwise it does so only if each near track was matched to another estimate, or holds another ball from one of its frames.
+- A counted view comes after the estimates, and misses just the tracks on the map that it should have shown. It changes nothing else about them, and clears just those that then have enough misses.
 - The map shows each track that hasn't expired, once, aged to the present, and nothing else.
-- A report is refused if it's from the future. Otherwise it's refused only if it would pass a limit, were all its estimates and sightings new.
+- A report is refused if it's from the future. Otherwise it's refused only if it would pass a limit, were all its estimates and sightings new, or if it leaves no room for its counted view.
 
 **On the wire** (src/protocol.stet), a reply's JSON has exactly the node's outcomes and map. A report is read as it was sent, except that a missing history becomes an unknown one, and a newest sighting with no name gets a made-up one.
 
 ### Where the proofs stop
 - They're about calls that return. A panic closes that robot's connection, and so does a report that needs over 64 MiB, such as one whose 38,000 sightings have each gone into 60 other tracks.
 - **A refused report changes nothing because std's `shared_state` drops its draft.** It's proved that a refusal always fails the change, and the compiler checks that reports reach the tracker by no other route. That the draft leaves no trace is only tested, for each kind of refusal, and the rules over a whole practice rest on it.
-- They take the formulas for nearness, drift, fusion and the ranges as they are. So "`fused`" and "`intersected`" above say which method was chosen, and not that its numbers are right, or still in range for the map.
-- A report's room is measured by the node's own count of its sightings.
+- They take the formulas for nearness, what a view should have shown, drift, fusion and the ranges as they are. So "`fused`" and "`intersected`" above say which method was chosen, and not that its numbers are right, or still in range for the map.
+- A report's room is measured by the node's own count of its sightings and views.
 - A made-up name is a 32-bit hash. If two from the same millisecond collide, the later estimate counts as heard.
 
 ## What's checked on every call
@@ -122,8 +170,10 @@ A refused report changes nothing, and gets `{"error": ..., "message": ...}`. The
 ## What's only tested
 
 - The arithmetic: what counts as near or in range, how fast a track ages, and both kinds of fusion, which are compared with the textbook formulas.
+- Which balls a view should have shown, which is compared with a walk along the outline.
+- That a reply's ids are ascending, and that late reports find the last 500 cleared tracks. Drawn practices of sightings, views and echoes are compared with a plain model.
 - That matching finds the likeliest pairs, and prefers a track that an estimate's history points to.
 - That a report's delay doesn't change its matching, and that a sighting whose name comes after its numbers changes no ball.
-- That the limits are exact, that echoes of the map take no room, and that old sightings and replies free theirs.
+- That the limits are exact, that echoes of the map take no room, and that old sightings, views and replies free theirs.
 - That the map is about as sure as its true errors allow, in simulated practices with late reports and with nodes that pass their maps around.
 - The server: its options and clock, which lines are bad, that it sends each reply, robots that call at once, and the largest reports. Of `busy`, only the text is tested.
