@@ -97,6 +97,8 @@ pub fn Tracker.map_at(self, now: Time) -> List<Track> {
 // It panics if `now` goes back. After a refusal, discard the tracker, since it may hold part of the
 // report.
 pub fn Tracker.absorb(edit self, report: [Estimate], now: Time, view: View? = none) -> Receipt {
+  spec known = (old @tracks).filter(track => not track.estimate.is_expired(now, old @tuning))
+
   claim (fails :view_from_the_future) == (view is some(given) and given.frame.time > now)
 
   // The estimates are taken once, and then the view, and only they can refuse the report.
@@ -128,6 +130,13 @@ pub fn Tracker.absorb(edit self, report: [Estimate], now: Time, view: View? = no
   claim if succeeds { is_map_step(report, view, result, old self, self) }
   claim if succeeds { is_view_step(view, result, old self, self, now) }
   claim if succeeds { is_clearing_step(report, view, result, old self, self) }
+
+  // Without a view, the tracks are just as the outcomes say.
+  claim if succeeds and view is none {
+    changes_only_as(result.outcomes, known, @tracks) and every i, estimate in report {
+      is_carried_out(result.outcomes[i], estimate, known, @tracks, old self, now)
+    }
+  }
 
   // A track only leaves by expiring, or by being cleared.
   claim if succeeds {
