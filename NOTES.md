@@ -14,9 +14,12 @@ None.
 8. A ball is cleared only when `--misses` different frames, all later than its newest sighting, had it in view. Hearing a view again, by any route, never counts twice.
 9. Repeats, the node's own map included, never save a ball from being cleared or bring one back. Nor does news that matches a cleared track.
 10. Two balls of one report or frame are never taken for one, even a cleared one.
+11. Rounding never builds up. Each reply is rounded once, from the node's full numbers.
+12. A position that's shown is within half a unit, in its last place, of the node's own. Neither `xx` nor `yy` is ever shown as smaller than the node's own.
 
 ## Other rules
 - Matching takes a whole report at once. Within the gate, an estimate prefers a track that its sightings went to before, and then the likeliest one. An exact copy prefers the track that had its numbers, if it or the original has an incomplete history.
+- With `--decimals`, a copy of the map is one with the rounded numbers that a reply showed. The full numbers behind them were never sent, so they don't count as a reply's.
 - A frame bars every track that another of its balls went into. News is barred by its older sightings too, except from a track that one of its sightings first went to, leaving aside those from `?`.
 - A repeat never splits a track.
 - The first copy of a sighting counts, however vague.
@@ -31,6 +34,6 @@ None.
 - A `view` that's `null` is a `bad_request`. An outline may cross itself, repeat a corner or have no area.
 - The unnamed sightings in a `gone` estimate count as having gone to the cleared track too. So the same numbers prefer that track when they come with their names, and make no other surer.
 - An id is never used again until the node restarts.
-- A coordinate is within 10,000 m of the origin. A variance is at least 1e-8 m² in every direction, and fusion never goes below that. `xx` and `yy` are at most 10,000 m². A track or an estimate that moves, ages or is rounded out of these ranges expires.
+- A coordinate is within 10,000 m of the origin. A variance is at least 1e-8 m² in every direction, and fusion never goes below that. `xx` and `yy` are at most 10,000 m². A track or an estimate that leaves these ranges by moving, aging or floating-point error expires. `--decimals` takes none out of them.
 - A line is at most 2 MiB. A report has at most 500 estimates, and the map at most 500 tracks. A robot's name is 1 to 64 bytes with no control characters, and an index fits in 32 bits, unsigned. An unknown field is refused.
 - The node remembers up to a million sightings at once, and each estimate counts as one more, unless it has exactly the numbers of a track in one of its replies. So does each counted view. Those older than `--forget-after` are dropped, and any sighting that old counts as heard.
