@@ -3,8 +3,8 @@ import json { Json }
 
 // These are far beyond any real field or camera. They keep the arithmetic accurate.
 const max_coordinate = 10_000.0
-const min_variance = 1e-8      // a standard deviation of 0.1 mm
-const max_variance = 10_000.0  // a standard deviation of 100 m
+const min_variance = 1e-8          // a standard deviation of 0.1 mm
+pub const max_variance = 10_000.0  // a standard deviation of 100 m
 
 pub type Coordinate = F64 where -max_coordinate <= it <= max_coordinate
 
@@ -33,6 +33,25 @@ pub fn Belief.is_in_range(self) -> Bool {
     and @covariance.xx <= max_variance
     and @covariance.yy <= max_variance
     and @covariance.is_at_least(min_variance)
+}
+
+pub proof fn vaguer_stays_in_range(belief: Belief, vaguer: Belief) {
+  spec (p, q) = (belief.covariance, vaguer.covariance)
+
+  require belief.is_in_range(), vaguer.x.abs() <= max_coordinate, vaguer.y.abs() <= max_coordinate
+  require p.xx <= q.xx <= max_variance, p.yy <= q.yy <= max_variance, q.xy.abs() <= p.xy.abs()
+
+  claim vaguer.is_in_range()
+
+  (a, b) = (p.xx - min_variance, p.yy - min_variance)
+  (c, d) = (q.xx - min_variance, q.yy - min_variance)
+  prove 0.0 <= a <= c and 0.0 <= b <= d
+  prove a * b <= c * b <= c * d
+  (less, more) = (q.xy.abs(), p.xy.abs())
+  prove more <= 2.0 * max_variance
+  prove less * less <= more * less <= more * more
+  prove less * less == q.xy * q.xy
+  prove more * more == p.xy * p.xy
 }
 
 // It's in the same place as `earlier`, and no surer in any direction.
