@@ -3,6 +3,7 @@ import fnv
 import ./belief { Belief, widening_fades }
 import ./history { History, Sighting, unknown_robot }
 import ./node_clock { Time }
+import ./rounding { rounded }
 import ./tuning { Tuning, drift_grows }
 
 // The belief says where the ball was at `time`.
@@ -109,6 +110,13 @@ pub proof fn only_fades(estimate: Estimate, first: Time, second: Time, tuning: T
 
 pub fn Estimate.aged(self, later: Time, tuning: Tuning) -> Estimate {
   Estimate { time: later, belief: @belief_at(later, tuning), history: @history }
+}
+
+// The estimate as a reply at `now` gives it.
+pub fn Estimate.shown_at(self, now: Time, tuning: Tuning) -> Estimate {
+  var shown = @aged(now, tuning)
+  shown.belief = rounded(shown.belief, tuning.decimals)
+  shown
 }
 
 // Whether it's too old, or has grown too vague, to be on the map. Its age is that of its newest

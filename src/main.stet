@@ -6,6 +6,7 @@ import shared_state
 import tasks
 import server/listener
 import ./node_clock { NodeClock }
+import ./rounding { Decimals }
 import ./talk { Shared }
 import ./tracker { Node }
 import ./tuning { Drift, Gate, Lifetime, Misses, Tuning, defaults }
@@ -21,13 +22,15 @@ data Options is cli.Cli {
   gate: Gate = defaults.gate,  // how many standard deviations is too far to match
   forget_after: Lifetime = defaults.forget_after,  // how long an unseen ball stays on the map
   misses: Misses = defaults.misses,  // how many views have to miss a ball to clear it
+  decimals: Decimals? = none,  // how many decimal places to round a reply's positions to
 }
 
 // The exit code is 2 for a bad option, and 1 for any other failure.
 fn main() {
-  Options { listen: address, drift, gate, forget_after, misses } = cli.read<Options>("fusion")
+  Options { listen: address, drift, gate, forget_after, misses, decimals } =
+    cli.read<Options>("fusion")
   clock = NodeClock.start()
-  node = Node(Tuning { drift, gate, forget_after, misses })
+  node = Node(Tuning { drift, gate, forget_after, misses, decimals })
   with Shared = shared_state.new(node, Node.visit_tables) {
     has_listened = listener.serve(
       address.host,

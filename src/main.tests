@@ -2,9 +2,9 @@
 import json
 import tasks
 import server/scenarios { checkpoint, move_clock, send_sigterm, wait, write_bytes }
-import ./belief { Covariance }
+import ./belief { Belief, Covariance }
 import ./history { Sighting }
-import ./samples { sighting }
+import ./samples { circle, sighting }
 import ./view { Corner }
 
 fn with_server(scenario: fn()) {
@@ -235,4 +235,127 @@ test "views that arrive at once each count once, however many relay them" with s
     expect send("ada", []).contains(`{"id":1,"misses":2,`)
     expect send("ada", [], view_at("ada", now)).contains(`"missed":[1],"cleared":[1]},"tracks":[]`)
   })
+}
+
+// The scenario gets a time 10 s before the node's.
+fn with_decimals(decimals: Int?, scenario: fn(Int), drift: Str = "0") {
+  var settings: List<Text> = ["--listen", "127.0.0.1:8090", "--drift", drift]
+  if decimals is some(places) { settings.append(["--decimals", "{places}"]) }
+  scenarios.run(main, settings: settings, () => scenario(node_time() - 10_000))
+}
+
+// Sends the balls of one camera frame, and returns the reply.
+fn send_frame(robot: Str, time: Int, balls: [Belief]) -> Text {
+  send(robot, List.filled_by(balls.size, index => {
+    json.object()
+      .put("time_ms", time)
+      .put("x", balls[index].x)
+      .put("y", balls[index].y)
+      .put("covariance", balls[index].covariance)
+      .put("sightings", [sighting(robot, time, u32(index))])
+      .finish()
+  }))
+}
+
+// Returns each track's x, y, xx, xy and yy, just as the reply spells them.
+fn numbers_in(reply: Str) -> List<Text> {
+  reply.split_text(`"estimate":`).list()[1..].map(track => {
+    ["x", "y", "xx", "xy", "yy"]
+      .map(name => {
+        rest = track.cut_text("\"{name}\":").1 else panic("a track has {name}")
+        "{rest.cut(',').0.trim_suffix("}")}"
+      })
+      .join(" ")
+  })
+}
+
+test "the decimals option rounds a position, and its covariance to twice the places"
+    with scenarios {
+  (decimals, shown) = each(
+    (some(1), "1.2 -7.9 0.02 0 0.04"),
+    (some(2), "1.23 -7.9 0.0124 -0.0045 0.04"),
+    (some(4), "1.2346 -7.8951 0.012341 -0.004567 0.04"),
+    (none, "1.23456 -7.8951 0.012341 -0.004567 0.04"),
+  )
+
+  with_decimals(decimals, time => {
+    covariance = Covariance { xx: 0.012341, xy: -0.004567, yy: 0.04 }
+    expect numbers_in(send_frame("ada", time, [Belief { x: 1.23456, y: -7.8951, covariance }]))
+      == [shown]
+  })
+}
+
+test "a half goes away from zero, and a zero has no minus sign" with scenarios {
+  with_decimals(2, time => {
+    places = [(1.005, -1.005), (0.125, -0.004), (9999.996, 2.994999)]
+    expect numbers_in(send_frame("ada", time, places.map(((x, y)) => circle(x, y, 0.07))))
+      == ["1.01 -1.01 0.07 0 0.07", "0.13 0 0.07 0 0.07", "10000 2.99 0.07 0 0.07"]
+  })
+}
+
+test "a thin or small ellipse doesn't collapse, so it can be sent back" with scenarios {
+  (decimals, thin_shown, small_shown) = each(
+    (1, "1 1 0.02 0.01 0.02", "5 5 0.01 0 0.01"),
+    (4, "1 1 0.0101 0.01 0.0101", "5 5 1e-8 0 1e-8"),
+  )
+
+  with_decimals(decimals, time => {
+    thin = Belief { x: 1.0, y: 1.0, covariance: Covariance { xx: 0.0101, xy: 0.01, yy: 0.0101 } }
+    reply = send_frame("ada", time, [thin, circle(5.0, 5.0, 1e-8)])
+    expect numbers_in(reply) == [thin_shown, small_shown]
+    expect actions(send("bo", estimates_in(reply))) == ["repeat", "repeat"]
+  })
+}
+
+test "rounding doesn't build up as a track is fused" with scenarios {
+  with_decimals(1, time => {
+    for (robot, x, action, shown) in [
+      ("ada", 2.04, "started", "2 2 0.04 0 0.04"),
+      ("bo", 2.08, "fused", "2.1 2 0.02 0 0.02"),
+      ("cy", 2.02, "fused", "2 2 0.02 0 0.02"),
+    ] {
+      reply = send_frame(robot, time, [circle(x, 2.0, 0.031)])
+      expect actions(reply) == [action] and numbers_in(reply) == [shown]
+    }
+  })
+}
+
+test "nor as it ages, however many replies are fetched" with scenarios {
+  with_decimals(1, time => {
+    var reply = send_frame("ada", time, [circle(2.0, 2.0, 0.031)]), early = 0, late = 0
+    loop {
+      age_ms = json.parse(reply).at("time_ms").int() - time
+      if age_ms > 11_800 { break }
+      if age_ms <= 10_800 {
+        expect numbers_in(reply) == ["2 2 0.14 0 0.14"]
+        early += 1
+      } else if age_ms >= 11_000 {
+        expect numbers_in(reply) == ["2 2 0.15 0 0.15"]
+        late += 1
+      }
+
+      wait(20ms)
+      reply = send("ada", [])
+    }
+
+    expect early > 3 and late > 3
+  }, drift: "0.1")
+}
+
+test "a view goes by a track's full position" with scenarios {
+  with_decimals(1, time => {
+    reply = send_frame("ada", time, [circle(3.64, 1.0, 0.04), circle(3.56, 3.0, 0.04)])
+    expect numbers_in(reply) == ["3.6 1 0.04 0 0.04", "3.6 3 0.04 0 0.04"]
+    corners = samples.square_view("bo", time + 100).corners
+    view = json.object().put("robot", "bo").put("time_ms", time + 100).put("corners", corners)
+    expect send("bo", [], view.finish()).contains(`"missed":[2]`)
+  })
+}
+
+test "a rounded track that comes back without its history is a repeat" with scenarios {
+  with_decimals(1, time => {
+    reply = send_frame("ada", time, [circle(2.04, 0.0, 0.031)])
+    wait(2s)
+    expect send("bo", [bare_copy(reply)]).contains(`"outcomes":[{"action":"repeat","track":1}]`)
+  }, drift: each("0", "0.1"))
 }

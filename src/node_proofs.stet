@@ -197,11 +197,19 @@ proof fn map_fades(previous: Reply, latest: Exchange, before: Tracker, after: Tr
 
   (then, now, tuning) = (previous.time, latest.reply.time, before.tuning)
   prove every track in before.tracks {
-    if track.estimate.time <= then and track.estimate.belief_at(then, tuning).is_in_range() {
-      track.estimate.belief_at(now, tuning).is_faded_from(track.estimate.belief_at(then, tuning))
+    if track.estimate.time <= then
+        and track.estimate.belief_at(then, tuning).is_in_range()
+        and track.estimate.belief_at(now, tuning).is_in_range() {
+      rounded(track.estimate.belief_at(now, tuning), tuning.decimals)
+        .is_faded_from(rounded(track.estimate.belief_at(then, tuning), tuning.decimals))
     }
   } by {
     only_fades(track.estimate, then, now, tuning)
+    rounding_keeps_fading(
+      track.estimate.belief_at(then, tuning),
+      track.estimate.belief_at(now, tuning),
+      tuning.decimals,
+    )
   }
 }
 

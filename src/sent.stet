@@ -1,11 +1,13 @@
 // The maps that the node has sent, so that it knows a track that comes back without its history.
 //
 // A track ages, so every reply has different numbers. Instead of those, this keeps the time of each
-// reply and each version of a track, and ages the version again to compare it with an estimate.
+// reply and each version of a track, and ages and rounds the version again to compare it with an
+// estimate.
 import shared_state { Table, Visitor }
 import ./belief { Belief }
 import ./estimate { Estimate }
 import ./node_clock { Time }
+import ./rounding { round_alike, rounded }
 import ./track { Track }
 import ./tuning { Tuning }
 
@@ -19,7 +21,7 @@ pub spec fn Showing.is_of(self, track: Track, now: Time, tuning: Tuning) -> Bool
   @id == track.id
     and @time == now
     and track.estimate.time <= now
-    and track.estimate.belief_at(now, tuning) == @belief
+    and rounded(track.estimate.belief_at(now, tuning), tuning.decimals) == @belief
 }
 
 // A track between two changes. It was in every reply from `first_sent` to `last_sent`.
@@ -236,12 +238,12 @@ fn Page.add_track(edit self, track: Track, previous: Size?) -> Size {
     prove every tuning: Tuning {
       every other: Belief {
         if time <= now {
-          drift = tuning.drift_variance(now - time)
-          (@versions[at].belief.widened(drift) == other) == (belief.widened(drift) == other)
+          (shown_after(@versions[at].belief, now - time, tuning) == other)
+            == (shown_after(belief, now - time, tuning) == other)
         }
       }
     } by {
-      widen_alike(@versions[at].belief, belief, tuning.drift_variance(now - time), other)
+      show_alike(@versions[at].belief, belief, now - time, tuning, other)
     }
 
     @versions[at].last_sent = now
@@ -263,17 +265,24 @@ spec fn Version.has(self, showing: Showing, tuning: Tuning) -> Bool {
   @id == showing.id
     and @time <= showing.time
     and @first_sent <= showing.time <= @last_sent
-    and @belief.widened(tuning.drift_variance(showing.time - @time)) == showing.belief
+    and shown_after(@belief, showing.time - @time, tuning) == showing.belief
 }
 
 fn Version.showed(self, time: Time, belief: Belief, tuning: Tuning) -> Bool {
-  @first_sent <= time <= @last_sent
-    and @belief.widened(tuning.drift_variance(time - @time)) == belief
+  @first_sent <= time <= @last_sent and shown_after(@belief, time - @time, tuning) == belief
+}
+
+fn shown_after(belief: Belief, elapsed_ms: Int, tuning: Tuning) -> Belief {
+  rounded(belief.widened(tuning.drift_variance(elapsed_ms)), tuning.decimals)
 }
 
 // Two equal beliefs may differ in the sign of a zero.
-proof fn widen_alike(a: Belief, b: Belief, variance: F64, other: Belief) {
-  require a == b
+proof fn show_alike(a: Belief, b: Belief, elapsed_ms: Int, tuning: Tuning, other: Belief) {
+  require a == b, elapsed_ms >= 0
 
-  claim (a.widened(variance) == other) == (b.widened(variance) == other)
+  claim (shown_after(a, elapsed_ms, tuning) == other)
+    == (shown_after(b, elapsed_ms, tuning) == other)
+
+  drift = tuning.drift_variance(elapsed_ms)
+  round_alike(a.widened(drift), b.widened(drift), tuning.decimals, other)
 }

@@ -16,6 +16,7 @@ import ./heard { Heard }
 import ./history { Frame, Sighting }
 import ./matching
 import ./node_clock { Time }
+import ./rounding { rounded, rounding_keeps_fading }
 import ./sent { Sent, Showing }
 import ./track { Method, Track }
 import ./tuning { Tuning }
@@ -72,7 +73,7 @@ pub fn Tracker.visit_tables(edit self, edit visitor: Visitor) {
 
 fn Tracker.room_used(self) -> Int { @heard.size() + @viewed.size() }
 
-// Returns the tracks that haven't expired, with their uncertainty grown to `now`.
+// Returns the tracks that haven't expired, aged to `now` and rounded for a reply.
 pub fn Tracker.map_at(self, now: Time) -> List<Track> {
   // It shows each track that hasn't expired, once, and nothing else.
   claim every track in @tracks {
@@ -90,7 +91,7 @@ pub fn Tracker.map_at(self, now: Time) -> List<Track> {
 
   @tracks
     .filter(track => not track.estimate.is_expired(now, @tuning))
-    .map(track => Track { ..track, estimate: track.estimate.aged(now, @tuning) })
+    .map(track => Track { ..track, estimate: track.estimate.shown_at(now, @tuning) })
 }
 
 // Takes a report's estimates and then its view, and records that `map_at(now)` is sent in reply.

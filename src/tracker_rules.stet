@@ -347,7 +347,11 @@ spec fn is_shown_as(track: Track, shown: Track, now: Time, tuning: Tuning) -> Bo
     and track.estimate.time <= now
     and shown.estimate.time == now
     and shown.estimate.history == track.estimate.history
-    and identical(shown.estimate.belief, track.estimate.belief_at(now, tuning))
+    and identical(
+      shown.estimate.belief,
+      rounded(track.estimate.belief_at(now, tuning), tuning.decimals),
+    )
+    and track.estimate.belief_at(now, tuning).is_in_range()
     and shown.estimate.belief.is_in_range()
     and any sighting in shown.estimate.history.listed { sighting.is_recent(now, tuning) }
 }

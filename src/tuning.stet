@@ -1,5 +1,6 @@
 // What the club can adjust to suit its field and its cameras.
 import ./node_clock { Time }
+import ./rounding { Decimals }
 
 pub type Drift = F64 where 0.0 <= it <= 100.0
 pub type Gate = F64 where 1.0 <= it <= 100.0
@@ -11,6 +12,7 @@ pub data Tuning {
   gate: Gate = 5.0,              // how many standard deviations from a track is too far
   forget_after: Lifetime = 60s,  // how long a track outlives its newest sighting
   misses: Misses = 5,            // how many views have to miss a ball to clear it
+  decimals: Decimals? = none,    // how many decimal places a reply's positions are rounded to
 }
 
 pub const defaults = Tuning {}

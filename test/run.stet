@@ -13,7 +13,8 @@ const max_line_size = 2 << 20
 const longest_name: Text = `\"`.repeat(64)
 
 fn main() {
-  bad_misses()
+  expect_refused("--misses", ["0", "101"])
+  expect_refused("--decimals", ["0", "5", "2.5", "-1", "two", ""])
   with_node(many_robots)
   with_node(largest_map)
   with_node(most_cleared)
@@ -36,12 +37,12 @@ fn with_node<E>(scenario: fn(net.Port) fails E) {
   if exec.stop(node, :term, 10s) is not :exited(0) { panic("the node didn't stop cleanly") }
 }
 
-fn bad_misses() {
+fn expect_refused(option: Str, values: [Str]) {
   program = Env.get("PROGRAM") else panic("PROGRAM isn't set")
-  for misses in ["0", "101"] {
-    command = exec.any_program(program, ["--listen", "127.0.0.1:0", "--misses", misses])
+  for value in values {
+    command = exec.any_program(program, ["--listen", "127.0.0.1:0", option, value])
     if exec.run(command, timeout: 30s).status is not :exited(2) {
-      panic("--misses {misses} should be refused")
+      panic("{option} {value} should be refused")
     }
   }
 }
