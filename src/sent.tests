@@ -1,4 +1,5 @@
 import ./history { History }
+import ./rounding { Decimals }
 import ./samples { circle }
 import ./tuning { defaults }
 
@@ -14,14 +15,15 @@ test "it knows just what a plain list of the replies would" (
   steps: List<Step>,
   page_choice: Choice,
   has_drift: Bool,
+  decimals: Decimals?,
 ) {
-  tuning = Tuning { drift: if has_drift { 0.1 } else { 0.0 } }
+  tuning = Tuning { drift: if has_drift { 0.1 } else { 0.0 }, decimals }
   var sent = Sent(tuning, [1, 4, 1024][page_choice]), now = 10
   var tracks = Map<Int, Track>(), shown = List<Showing>()
   for step in steps {
     now += step.wait_ms
     match step.change {
-      :put(id, x) => tracks[id] = track_at(id, now, F64(x))
+      :put(id, x) => tracks[id] = track_at(id, now, [0.0, -0.004, 1.005][x])
       :remove(id) => { tracks.swap_remove(id) }
       :keep => {}
     }
@@ -30,7 +32,11 @@ test "it knows just what a plain list of the replies would" (
     sent.forget_before(now - 10)
     shown.retain(each => each.time >= now - 10)
     for id, track in tracks {
-      shown.push_unique(Showing { id, time: now, belief: track.estimate.belief_at(now, tuning) })
+      shown.push_unique(Showing {
+        id,
+        time: now,
+        belief: track.estimate.shown_at(now, tuning).belief,
+      })
     }
 
     // This also stamps each belief with the times of other replies, and of none.

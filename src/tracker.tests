@@ -1,5 +1,6 @@
 import ./belief { Belief }
 import ./history { History, Sighting }
+import ./rounding { Decimals }
 import ./samples { circle, ellipse, is_close, sighting, without_history }
 
 // An estimate from exactly these sightings, as of the newest.
@@ -388,6 +389,13 @@ test "a copy of the map that's restamped, rounded or has a new sighting is news"
   expect tracker.answer([each(restamped, unknown(10, 2.0))], 20) == "intersected 1"
 }
 
+test "a rounded reply is known by what it showed, and not by the numbers behind it" {
+  var tracker = Tracker(Tuning { drift: 0.0, decimals: 1 })
+  _ = tracker.absorb([seen([ada(0)], 2.04, 0.031)], 10)
+  expect tracker.answer([unknown(10, 2.0, 0.04)], 20) == "repeat 1"
+  expect tracker.answer([unknown(10, 2.04, 0.031)], 20) == "intersected 1"
+}
+
 // These turn a track that was sure of x into one that's sure of y, so a copy of the old track would
 // make it surer of x again.
 fn Tracker.turn_track(edit self, now: Time) {
@@ -486,8 +494,9 @@ fn Echo.of(self, shown: Estimate) -> Estimate {
 test "any earlier reply can come back, with any part of its history, and changes nothing" (
   steps: List<Step>,
   has_drift: Bool,
+  decimals: Decimals?,
 ) {
-  tuning = Tuning { drift: if has_drift { 0.1 } else { 0.0 }, forget_after: 1s }
+  tuning = Tuning { drift: if has_drift { 0.1 } else { 0.0 }, forget_after: 1s, decimals }
   var quiet = Tracker(tuning), noisy = Tracker(tuning), now = 1000
   var replies: List<List<Estimate>> = [[]]
   for at, step in steps {
@@ -537,6 +546,29 @@ test "the time that reports take to arrive changes no outcome and no ball" (
 
     expect delayed.absorb(report, now + delay_ms) == prompt.absorb(report, now)
     expect delayed.map_at(now + delay_ms) == prompt.map_at(now + delay_ms)
+  }
+}
+
+// No estimate is stamped with a reply's time, so none is a copy of just one node's map.
+test "rounding the replies changes no outcome and no ball" (
+  reports: List<(Glimpses, Bool)>,
+  decimals: Decimals,
+) {
+  var full = Tracker(Tuning { misses: 2 }), short = Tracker(Tuning { misses: 2, decimals })
+  for at, (glimpses, has_view) in reports {
+    now = 1000 + 100 * at
+    report = List.filled_by(glimpses.size, i => {
+      sent = glimpses[i].look.estimate(3 * at + i, now - 1)
+      Estimate(sent.time, Belief { ..sent.belief, y: 0.345 * F64(glimpses[i].step) }, sent.history)
+    })
+
+    view = if has_view { some(samples.square_view("ada", now)) } else { none }
+    expect short.absorb(report, now, view) == full.absorb(report, now, view)
+    expect short.tracks == full.tracks
+    expect short.map_at(now) == full.map_at(now).map(track => {
+      Estimate { time, belief, history } = track.estimate
+      Track { ..track, estimate: Estimate(time, rounded(belief, decimals), history) }
+    })
   }
 }
 
