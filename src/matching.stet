@@ -22,20 +22,22 @@ pub spec fn is_one_to_one(pairs: [Size?]) -> Bool {
 
 // Returns the position of each estimate's track, if it has one. It solves the whole report at once,
 // for the likeliest pairs in which no track is used twice. A pair that `is_related` by its history
-// comes before one that's only near. A pair that `is_barred` is left out.
+// comes before one that's only near. A pair that `is_barred` is left out. One that `skips_gate`
+// counts as no further than the gate's edge.
 pub fn pair_up(
   estimates: [Estimate],
   tracks: [Track],
   tuning: Tuning,
   is_related: fn(Size, Size) -> Bool,
   is_barred: pure fn(Size, Size) -> Bool,
+  skips_gate: pure fn(Size, Size) -> Bool,
 ) -> List<Size?> {
   claim result.size == estimates.size
   claim is_one_to_one(result)
   claim every row, pair in result {
     if pair is some(column) {
       column < tracks.size
-        and estimates[row].is_near(tracks[column].estimate, tuning)
+        and (estimates[row].is_near(tracks[column].estimate, tuning) or skips_gate(row, column))
         and not is_barred(row, column)
     }
   }
@@ -44,14 +46,14 @@ pub fn pair_up(
   claim every row, pair in result {
     every column in 0..tracks.size {
       if pair is none
-          and estimates[row].is_near(tracks[column].estimate, tuning)
+          and (estimates[row].is_near(tracks[column].estimate, tuning) or skips_gate(row, column))
           and not is_barred(row, column) {
         result.has(column)
       }
     }
   }
 
-  candidates = find_candidates(estimates, tracks, tuning, is_barred)
+  candidates = find_candidates(estimates, tracks, tuning, is_barred, skips_gate)
   unpaired: List<Size?> = List.filled(estimates.size, none)
   best = candidates.map(pair => pair.vagueness).min() else return unpaired
   worst =
@@ -70,7 +72,7 @@ pub fn pair_up(
   var pairs = List<Size?>()
   for row, proposed in graph.min_cost_assignment(estimates.size, tracks.size, costs) {
     if proposed is some(column)
-        and estimates[row].is_near(tracks[column].estimate, tuning)
+        and (estimates[row].is_near(tracks[column].estimate, tuning) or skips_gate(row, column))
         and not is_barred(row, column) {
       if pairs.has(Int(column)) { panic("the solver uses each column once") }
       pairs.push(Int(column))
@@ -92,10 +94,12 @@ fn find_candidates(
   tracks: [Track],
   tuning: Tuning,
   is_barred: pure fn(Size, Size) -> Bool,
+  skips_gate: pure fn(Size, Size) -> Bool,
 ) -> List<Candidate> {
   claim every row, estimate in estimates {
     every column, track in tracks {
-      if estimate.is_near(track.estimate, tuning) and not is_barred(row, column) {
+      if (estimate.is_near(track.estimate, tuning) or skips_gate(row, column))
+          and not is_barred(row, column) {
         any pair in result { pair.row == row and pair.column == column }
       }
     }
@@ -105,7 +109,8 @@ fn find_candidates(
   for row, estimate in estimates {
     invariant every done in 0..row {
       every column, track in tracks {
-        if estimates[done].is_near(track.estimate, tuning) and not is_barred(done, column) {
+        if (estimates[done].is_near(track.estimate, tuning) or skips_gate(done, column))
+            and not is_barred(done, column) {
           any pair in candidates { pair.row == done and pair.column == column }
         }
       }
@@ -116,17 +121,19 @@ fn find_candidates(
       invariant candidates.size >= earlier.size
         and every at, pair in earlier { identical(candidates[at], pair) }
       invariant every done in 0..column {
-        if estimate.is_near(tracks[done].estimate, tuning) and not is_barred(row, done) {
+        if (estimate.is_near(tracks[done].estimate, tuning) or skips_gate(row, done))
+            and not is_barred(row, done) {
           any pair in candidates { pair.row == row and pair.column == done }
         }
       }
 
-      if not estimate.is_near(track.estimate, tuning) or is_barred(row, column) { continue }
+      is_in_reach = estimate.is_near(track.estimate, tuning) or skips_gate(row, column)
+      if not is_in_reach or is_barred(row, column) { continue }
       gap = estimate.minus(track.estimate, tuning)
       candidates.push(Candidate {
         row,
         column,
-        squared_distance: gap.squared_deviations(),
+        squared_distance: min(gap.squared_deviations(), tuning.gate * tuning.gate),
         vagueness: gap.covariance.determinant().ln(),
       })
     }

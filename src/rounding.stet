@@ -54,6 +54,11 @@ pub fn rounded(belief: Belief, decimals: Decimals?) -> Belief {
   shown
 }
 
+// Whether two positions differ by at most a unit of the last place, in both coordinates.
+pub fn are_within_unit(a: Belief, b: Belief, decimals: Decimals) -> Bool {
+  max((a.x - b.x).abs(), (a.y - b.y).abs()) * units_per_meter(decimals) <= 1.0
+}
+
 // A half goes away from zero.
 fn nearest(number: F64, scale: F64) -> F64 {
   var units = (number.abs() * scale).floor()

@@ -16,7 +16,7 @@ import ./heard { Heard }
 import ./history { Frame, Sighting }
 import ./matching
 import ./node_clock { Time }
-import ./rounding { rounded, rounding_keeps_fading }
+import ./rounding { are_within_unit, rounded, rounding_keeps_fading }
 import ./sent { Sent, Showing }
 import ./track { Method, Track }
 import ./tuning { Tuning }
@@ -432,8 +432,9 @@ fn Tracker.pair_up(self, report: [Estimate], cleared: [Track], now: Time) -> Lis
     if pair is some(k) {
       k < all.size
         and not report[i].is_expired(now, @tuning)
-        and may_match(report[i], all[k], k < @tracks.size, @tuning)
-        and (is_heard(report[i], @heard) or not would_mix(report[i], all[k].id, self, now))
+        and (@may_be_rounded_echo(report[i])
+          or (may_match(report[i], all[k], k < @tracks.size, @tuning)
+            and (is_heard(report[i], @heard) or not would_mix(report[i], all[k].id, self, now))))
     }
   }
 
@@ -454,6 +455,7 @@ fn Tracker.pair_up(self, report: [Estimate], cleared: [Track], now: Time) -> Lis
   hinted_ids = report.map(estimate => @hinted_ids(estimate))
   barred_ids =
     List.filled_by(report.size, at => @barred_ids(report[at], shared_ids[at], tracks, now))
+  echoed_ids = report.map(estimate => @echoed_ids(estimate))
   matching.pair_up(
     report,
     tracks,
@@ -467,7 +469,25 @@ fn Tracker.pair_up(self, report: [Estimate], cleared: [Track], now: Time) -> Lis
         or barred_ids[row].has(tracks[column].id)
         or (column >= @tracks.size and not tracks[column].is_missed_only_after(last_seen[row]))
     },
+    // Rounding alone can put an echo of a thin ellipse outside its own track's gate.
+    (row, column) => {
+      @tuning.decimals is some(decimals)
+        and are_within_unit(report[row].belief, tracks[column].estimate.belief, decimals)
+        and echoed_ids[row].has(tracks[column].id)
+    },
   )
+}
+
+fn Tracker.may_be_rounded_echo(self, estimate: Estimate) -> Bool {
+  @tuning.decimals is not none and @knows(estimate)
+}
+
+// Returns the tracks that a rounded reply showed with a repeat's numbers.
+fn Tracker.echoed_ids(self, estimate: Estimate) -> Set<Int> {
+  claim every _id in result { @may_be_rounded_echo(estimate) }
+
+  if not @may_be_rounded_echo(estimate) { return Set() }
+  Set.of(@sent.ids_of(estimate.time, estimate.belief))
 }
 
 // Returns the tracks that the robots' sightings in an estimate first went to.

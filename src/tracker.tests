@@ -1,4 +1,4 @@
-import ./belief { Belief }
+import ./belief { Belief, Covariance }
 import ./history { History, Sighting }
 import ./rounding { Decimals }
 import ./samples { circle, ellipse, is_close, sighting, without_history }
@@ -389,11 +389,41 @@ test "a copy of the map that's restamped, rounded or has a new sighting is news"
   expect tracker.answer([each(restamped, unknown(10, 2.0))], 20) == "intersected 1"
 }
 
+const one_decimal = Tuning { drift: 0.0, decimals: 1 }
+
 test "a rounded reply is known by what it showed, and not by the numbers behind it" {
-  var tracker = Tracker(Tuning { drift: 0.0, decimals: 1 })
+  var tracker = Tracker(one_decimal)
   _ = tracker.absorb([seen([ada(0)], 2.04, 0.031)], 10)
   expect tracker.answer([unknown(10, 2.0, 0.04)], 20) == "repeat 1"
   expect tracker.answer([unknown(10, 2.04, 0.031)], 20) == "intersected 1"
+}
+
+test "a copy that's rounded out of the gate still keeps a new ball out of its track" {
+  var tracker = Tracker(one_decimal)
+  thin = Belief { x: 2.049, y: -0.049, covariance: Covariance { xx: 0.89, xy: 0.55, yy: 0.34 } }
+  original = Estimate(0, thin, History { listed: [ada(0)] })
+  _ = tracker.absorb([original], 10)
+  shown = tracker.map_at(10)[0].estimate
+  expect not shown.is_near(original, one_decimal)
+
+  other_ball = Estimate(10, Belief { ..thin, x: 2.05 }, History { listed: [sighting("bo", 10)] })
+  expect tracker.answer([other_ball, each(shown, without_history(shown))], 10)
+    == "started 2, repeat 1"
+
+  // With a new sighting it's news, which has to be within the gate.
+  news = Estimate(10, shown.belief, History { listed: [ada(0), sighting("cy", 10)] })
+  expect tracker.answer([news], 10) == "started 3"
+}
+
+test "a rounded copy doesn't match a track that has moved away" {
+  var tracker = Tracker(one_decimal)
+  _ = tracker.absorb([seen([ada(0)], 2.04)], 0)
+  map = tracker.fetch_bare(10)
+  for step in 1..=10 {
+    expect tracker.answer([unknown(0, 2.0 + 0.3 * F64(step))], 10) == "intersected 1"
+  }
+
+  expect tracker.answer(map, 10) == "repeat"
 }
 
 // These turn a track that was sure of x into one that's sure of y, so a copy of the old track would
