@@ -555,7 +555,11 @@ fn Tracker.barred_ids(
 fn Tracker.copied_ids(self, estimate: Estimate) -> Set<Int> {
   var ids = Set.of(@sent.ids_of(estimate.time, estimate.belief))
   if @heard.track_of(estimate.fingerprint()) is some(id) { ids.add(id) }
-  ids
+  if @tuning.decimals is none or ids.size <= 1 { return ids }
+
+  // Rounding can show two balls alike, so the history tells them apart if it can.
+  named = Set.of(estimate.history.listed.filter_map(sighting => @heard.track_of(sighting)))
+  if ids.has_any(named) { named.intersection(ids) } else { ids }
 }
 
 // If an estimate only puts names to numbers that came without them, this returns the track that

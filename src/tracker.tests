@@ -426,6 +426,28 @@ test "a rounded copy doesn't match a track that has moved away" {
   expect tracker.answer(map, 10) == "repeat"
 }
 
+test "of two tracks that are shown alike, a copy prefers the one that its history names" {
+  var tracker = Tracker(one_decimal)
+  is_named = each(false, true)
+  _ = tracker.absorb(
+    List.filled_by(2, index => {
+      long_history = List.filled_by(20, time => sighting("ada", time, u32(index)))
+      ball = seen(long_history, [1.96, 2.03][index], 0.0001)
+      if is_named { ball } else { without_history(ball) }
+    }),
+    30,
+  )
+
+  map = tracker.map_at(30).map(track => track.estimate)
+  expect map[0].belief == map[1].belief
+  expect tracker.answer([map[0]], 30) == "repeat 1"
+  expect tracker.answer(map.reversed(), 30) == "repeat 2, repeat 1"
+
+  // Two bare copies are the same estimate, so no rule says which gets which track.
+  expect tracker.answer(map.map(without_history), 30).split_text(", ").list().sorted()
+    == ["repeat 1", "repeat 2"]
+}
+
 // These turn a track that was sure of x into one that's sure of y, so a copy of the old track would
 // make it surer of x again.
 fn Tracker.turn_track(edit self, now: Time) {

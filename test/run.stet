@@ -17,16 +17,17 @@ fn main() {
   expect_refused("--decimals", ["0", "5", "2.5", "-1", "two", ""])
   with_node(many_robots)
   with_node(largest_map)
+  with_node(largest_map, ["--decimals", "1"])
   with_node(most_cleared)
   with_node(most_sightings)
   with_node(all_expire_together)
 }
 
-fn with_node<E>(scenario: fn(net.Port) fails E) {
+fn with_node<E>(scenario: fn(net.Port) fails E, more: [Text] = []) {
   program = Env.get("PROGRAM") else panic("PROGRAM isn't set")
   port = settings.port("PORT") else panic("PORT isn't set")
   options = ["--listen", "127.0.0.1:{port}", "--drift", "0", "--forget-after", "1h"]
-  :started(node) = exec.start(exec.any_program(program, options), exec.Start {
+  :started(node) = exec.start(exec.any_program(program, options[..] + more), exec.Start {
     output: :pipe,
     error: :inherit,
   }) else panic("the node didn't start")
