@@ -284,5 +284,6 @@ proof fn show_alike(a: Belief, b: Belief, elapsed_ms: Int, tuning: Tuning, other
     == (shown_after(b, elapsed_ms, tuning) == other)
 
   drift = tuning.drift_variance(elapsed_ms)
+  prove drift.is_finite()
   round_alike(a.widened(drift), b.widened(drift), tuning.decimals, other)
 }
