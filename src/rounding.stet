@@ -132,8 +132,6 @@ proof fn up_alike(a: F64, b: F64, scale: SquareScale, other: F64) {
 
   claim (up(a, scale) == other) == (up(b, scale) == other)
 
-  prove identical(a, b) or a == 0.0
-
   if a == 0.0 {
     up_keeps_order(a, b, scale)
     up_keeps_order(b, a, scale)
