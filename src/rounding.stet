@@ -39,8 +39,8 @@ pub fn rounded(belief: Belief, decimals: Decimals?) -> Belief {
   square = scale * scale
   Covariance { xx, xy, yy } = belief.covariance
   shown = Belief {
-    x: nearest(belief.x, scale),
-    y: nearest(belief.y, scale),
+    x: rounded_coordinate(belief.x, decimals),
+    y: rounded_coordinate(belief.y, decimals),
     covariance: Covariance { xx: up(xx, square), xy: toward_zero(xy, square), yy: up(yy, square) },
   }
 
@@ -52,6 +52,10 @@ pub fn rounded(belief: Belief, decimals: Decimals?) -> Belief {
   }
 
   shown
+}
+
+pub fn rounded_coordinate(coordinate: F64, decimals: Decimals?) -> F64 {
+  nearest(coordinate, units_per_meter(decimals else return coordinate))
 }
 
 // Whether two positions differ by at most a unit of the last place, in both coordinates.

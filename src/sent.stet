@@ -7,7 +7,7 @@ import shared_state { Table, Visitor }
 import ./belief { Belief }
 import ./estimate { Estimate }
 import ./node_clock { Time }
-import ./rounding { round_alike, rounded }
+import ./rounding { round_alike, rounded, rounded_coordinate }
 import ./track { Track }
 import ./tuning { Tuning }
 
@@ -268,8 +268,11 @@ spec fn Version.has(self, showing: Showing, tuning: Tuning) -> Bool {
     and shown_after(@belief, showing.time - @time, tuning) == showing.belief
 }
 
+// Comparing x first saves aging and rounding most versions.
 fn Version.showed(self, time: Time, belief: Belief, tuning: Tuning) -> Bool {
-  @first_sent <= time <= @last_sent and shown_after(@belief, time - @time, tuning) == belief
+  @first_sent <= time <= @last_sent
+    and rounded_coordinate(@belief.x, tuning.decimals) == belief.x
+    and shown_after(@belief, time - @time, tuning) == belief
 }
 
 fn shown_after(belief: Belief, elapsed_ms: Int, tuning: Tuning) -> Belief {
