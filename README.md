@@ -13,6 +13,7 @@ A teammate node that combines robots' estimates of where the balls are, without 
 | `--gate` | 5 | An estimate more than this many standard deviations from a track is too far from it. Both uncertainties count, as of the later of their two times. |
 | `--forget-after` | 60s | How long a ball stays on the map after its newest sighting. |
 | `--misses` | 5 | How many views have to miss a ball to clear it, from 1 to 100. |
+| `--decimals` | none | How many decimal places a reply's positions are [rounded](#rounding) to, from 1 to 4. |
 
 There's no sign-in, so listen only on the club's own network. The map is in memory, and a restart empties it.
 
@@ -96,6 +97,16 @@ The reply has `time_ms`, `tracks` and `outcomes`. Each track has an `id`, a coun
 
 A refused report changes nothing, and gets `{"error": ..., "message": ...}`. The errors are `from_the_future`, `too_many_tracks`, `too_many_sightings`, `bad_request` and `busy`. The last two close the connection, as does a minute of silence. NOTES.md has the limits.
 
+### Rounding
+
+With `--decimals N`, each track in every reply is rounded:
+- `x` and `y` go to the nearest number with N decimal places, and a half goes away from zero.
+- The covariance gets twice as many places. `xx` and `yy` are rounded up and `xy` toward zero, so an ellipse never collapses.
+
+It goes by the digits that the reply would have had. So with `--decimals 2`, a position of 1.005 becomes 1.01, and a variance of 0.07 stays 0.07. A number has no more digits than it needs, and may have an exponent, as in `1e-8`. Zero has no minus sign.
+
+Reports are read in full, and the node keeps its tracks at full precision as it matches, fuses, ages and clears them. It knows its own map by the rounded numbers that it sent.
+
 ### Views
 
 A `view` is `{"robot", "time_ms", "corners": [{"x", "y"}, ...]}`. It names a camera frame, and outlines the ground that the frame showed, with 3 to 32 corners, in either direction, convex or not. The robot can't be `?`. Send it in the same report as that frame's estimates, which are taken first.
@@ -124,10 +135,12 @@ A miss changes no position or covariance. An estimate that goes into a track can
 - **A view can't clear a ball that may be outside it.** An unseen ball grows vaguer, so it needs an ever wider outline, or else stays until `--forget-after`.
 - **A cleared track stands for only one ball.** If a late report or frame has two beside it, even if one is a repeat, the other goes to another track or starts one.
 - **It can't split an estimate in which a friend has already mixed two balls.** That stays one estimate, and isn't refused, so the map may show a ball at an empty spot between the two.
-- **It can't tell any other estimate whose history was dropped from news,** such as a rounded or restamped copy of the map. That gets covariance intersection, which counts nothing twice, but can still move a track and make it surer in some direction, though nobody saw anything. It also counts as a sighting made at its `time_ms`, so it can keep a ball on the map after it was picked up, or bring back one that had left. So pass histories on.
+- **It can't tell any other estimate whose history was dropped from news,** such as a copy of the map that a robot has rounded or restamped. That gets covariance intersection, which counts nothing twice, but can still move a track and make it surer in some direction, though nobody saw anything. It also counts as a sighting made at its `time_ms`, so it can keep a ball on the map after it was picked up, or bring back one that had left. So pass histories on.
 - **It can't tell that a named sighting was already part of some other estimate that didn't name it.** That gets covariance intersection too, with the same risk of a surer track.
 - **A frame can't keep apart balls that a friend has mixed.** It bars every track that another of its balls went into, and news is barred by its older sightings too. But those don't bar a track that one of the estimate's sightings first went to, leaving aside those from `?`, since each such disagreement would start a phantom ball.
 - **A repeat never splits a track.** Ada's ball at x = 2 and Bo's at x = 3, each with variance 0.04, are within the default gate, so they're fused at 2.5 if they arrive apart. A friend who then lists them as two gets two repeats, and the map keeps one ball. A smaller `--gate` makes that rarer.
+- **A rounded ellipse may be a little shorter than the node's own,** if it's slanted, since `xy` shrinks. Its variance in that direction is too small by less than a unit of the covariance's last place.
+- **Rounding can show two close balls alike.** A copy of one with no history is still a `repeat`, but may be matched to either track.
 - **The first copy of a sighting counts, however vague.** If a friend passes it on first, with variance 9,000, Ada's own sharp estimate is a repeat. With 10,000 the relay has expired, and that frame's ball never shows.
 - **The allowance for shared drift is approximate,** and errs both ways. At the default `--drift`, two independent estimates with variance 0.04, whose histories both go back 4 s, are `fused` to 0.04 and not 0.02. And two crossing ellipses of 20 by 5 cm, which robots have aged by a second, can leave a variance 20% too small in one direction, or nearly 50% if they're very thin.
 - **The node doesn't assume how robots age their estimates,** so drift that a robot has added widens the gate. Two balls seen 3 m apart, to within 10 cm, are fused if a friend ages one by 30 s first.
@@ -136,7 +149,7 @@ A miss changes no position or covariance. An estimate that goes into a track can
 
 **Over a whole practice,** for any run of accepted reports (src/node.stet). A sighting is *recent* if it's no older than `--forget-after`.
 - An estimate goes into no track if all its sightings were in histories that robots sent or the map showed. The names from `?` in a repeat don't count as sent.
-- Nor does an estimate go into a track if it has exactly the numbers of an earlier estimate, or of a track in an earlier reply, unless it names a new sighting that isn't from `?`.
+- Nor does an estimate go into a track if it has exactly the numbers of an earlier estimate, or of a track in an earlier reply, rounded as it was there, unless it names a new sighting that isn't from `?`.
 - A `fused` estimate shares no sighting, named or not, with any that went into its track before. One is only `intersected` if its history is incomplete, or has a sighting that isn't recent, was heard before, or may have reached that track unnamed, or any track if its exact numbers were heard before.
 - A track's history covers every sighting that went into it, even after it's shortened.
 - No estimate brings a track, even a cleared one, a second ball from a recent frame, unless that ball was heard before and one of the estimate's sightings, not from `?`, is in the track already. This covers only the sightings that histories name, and not two balls in one estimate.
@@ -150,8 +163,10 @@ A miss changes no position or covariance. An estimate that goes into a track can
 - Each outcome says what happened. An estimate that hasn't expired is a `repeat` exactly when each of its recent sightings was heard before, leaving aside those from `?` if the node has heard or shown its exact numbers. Any other starts a track with exactly its position and uncertainty, goes into one that it's near, by the method that the outcome names, or is `gone`, with a near cleared track whose misses are all later than its sightings. Apart from expiring and the view, nothing else adds, changes or removes a track.
 - Such news starts a track if it's far from every one, counting the cleared ones that it's old enough for. Otherwise it does so only if each near track was matched to another estimate, or holds another ball from one of its frames.
 - A counted view comes after the estimates, and misses just the tracks on the map that it should have shown. It changes nothing else about them, and clears just those that then have enough misses.
-- The map shows each track that hasn't expired, once, aged to the present, and nothing else.
+- The map shows each track that hasn't expired, once, aged to the present, and nothing else. With `--decimals`, it's rounded once, from the track's full numbers.
 - A report is refused if it's from the future. Otherwise it's refused only if it would pass a limit, were all its estimates and sightings new, or if it leaves no room for its counted view.
+
+**Of rounding** (src/rounding.stet), a position that's shown is within half a unit of the node's own, give or take 1e-10 m for floating point. `xx` and `yy` are never smaller than the node's own, `xy` is no further from zero, and the numbers stay in the range that a report may have.
 
 **On the wire** (src/protocol.stet), a reply's JSON has exactly the node's outcomes and map. A report is read as it was sent, except that a missing history becomes an unknown one, and a newest sighting with no name gets a made-up one.
 
@@ -170,6 +185,7 @@ A miss changes no position or covariance. An estimate that goes into a track can
 ## What's only tested
 
 - The arithmetic: what counts as near or in range, how fast a track ages, and both kinds of fusion, which are compared with the textbook formulas.
+- The exact digits of a rounded number, which are compared with rounding by whole numbers, and which track a rounded copy is matched to.
 - Which balls a view should have shown, which is compared with a walk along the outline.
 - That a reply's ids are ascending, and that late reports find the last 500 cleared tracks. Drawn practices of sightings, views and echoes are compared with a plain model.
 - That matching finds the likeliest pairs, and prefers a track that an estimate's history points to.
