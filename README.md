@@ -147,33 +147,37 @@ A miss changes no position or covariance. An estimate that goes into a track can
 
 ## What's proved
 
-**Over a whole practice,** for any run of accepted reports (src/node.stet). A sighting is *recent* if it's no older than `--forget-after`.
-- An estimate goes into no track if all its sightings were in histories that robots sent or the map showed. The names from `?` in a repeat don't count as sent.
-- Nor does an estimate go into a track if it has exactly the numbers of an earlier estimate, or of a track in an earlier reply, rounded as it was there, unless it names a new sighting that isn't from `?`.
-- A `fused` estimate shares no sighting, named or not, with any that went into its track before. One is only `intersected` if its history is incomplete, or has a sighting that isn't recent, was heard before, or may have reached that track unnamed, or any track if its exact numbers were heard before.
+**Over a whole practice,** for any run of accepted reports (src/node.stet). A sighting is *recent* if it's no older than `--forget-after`. An estimate that doesn't name its newest sighting gets a made-up name for it, from the robot `?`.
+- An estimate goes into no track if earlier reports or replies named all the sightings that it names. The names from `?` in a repeat don't count as named.
+- Nor does an estimate go into a track if it has exactly the numbers that an earlier report sent or an earlier reply showed, unless it names a new sighting that isn't from `?`.
+- A `fused` estimate shares no sighting, named or not, with any that went into its track before.
+- An estimate is only `intersected` if its history is incomplete, or one of its sightings isn't recent, was heard before, or may have gone into that track unnamed. If its exact numbers were heard before, the sighting may instead have gone into some other track unnamed.
 - A track's history covers every sighting that went into it, even after it's shortened.
 - No estimate brings a track, even a cleared one, a second ball from a recent frame, unless that ball was heard before and one of the estimate's sightings, not from `?`, is in the track already. This covers only the sightings that histories name, and not two balls in one estimate.
 - A track that's in two replies in a row, and took nothing in, is in the same place in the second, and no surer in any direction. A track is only on the map while a recent sighting has gone into it, counting those from `?`.
 - A view is `counted` exactly when it's recent and no earlier one had its robot and time. Any other misses and clears nothing.
-- A track's `misses` is the number of views that missed it and are later than its newest sighting. So a track that took nothing in loses none, whatever repeats or `gone` news came. No track on the map has `--misses` of them.
-- A track is only cleared when `--misses` views have missed it, all later than every sighting that went into it. It's never on the map again, and an estimate is only `gone` with a track that an earlier reply cleared.
+- A track's `misses` is the number of views that missed it and are later than its newest sighting. So a track that took nothing in loses none. No track on the map has `--misses` of them.
+- A track is only cleared when `--misses` views have missed it, all later than every sighting that went into it. That track is never on the map again, though its ball may start a new one. An estimate is only `gone` with a track that an earlier reply cleared.
 
 **For each report** (src/tracker.stet and src/clearing.stet):
-- Two estimates never get the same track, even a cleared one.
-- Each outcome says what happened. An estimate that hasn't expired is a `repeat` exactly when each of its recent sightings was heard before, leaving aside those from `?` if the node has heard or shown its exact numbers. Any other starts a track with exactly its position and uncertainty, goes into one that it's near, by the method that the outcome names, or is `gone`, with a near cleared track whose misses are all later than its sightings. Apart from expiring and the view, nothing else adds, changes or removes a track.
-- Such news starts a track if it's far from every one, counting the cleared ones that it's old enough for. Otherwise it does so only if each near track was matched to another estimate, or holds another ball from one of its frames.
+- Two estimates never get the same track, even a cleared one. That's only part of the rule that a report's balls are never merged, since [a repeat may get the wrong track](#where-the-proofs-stop).
+- An estimate that hasn't expired is a `repeat` exactly when each of its recent sightings was heard before, leaving aside those from `?` if the node has heard or shown its exact numbers. Otherwise it's *news*.
+- News does what its outcome says. It starts a track with exactly its position and uncertainty, or goes into a near one by the method named, or is `gone`, with a near cleared track whose misses are all later than its sightings. Apart from expiring and the view, nothing else adds, changes or removes a track.
+- News starts a track if it's far from every one, counting the cleared ones that it's old enough for. Otherwise it does so only if each near track was matched to another estimate, or holds another ball from one of its frames.
 - A counted view comes after the estimates, and misses just the tracks on the map that it should have shown. It changes nothing else about them, and clears just those that then have enough misses.
 - The map shows each track that hasn't expired, once, aged to the present, and nothing else. With `--decimals`, it's rounded once, from the track's full numbers.
-- A report is refused if it's from the future. Otherwise it's refused only if it would pass a limit, were all its estimates and sightings new, or if it leaves no room for its counted view.
+- A well-formed report is refused if it's from the future. Otherwise it's refused only if it would pass a limit, were all its estimates and sightings new, or if it leaves no room for its counted view.
 
 **Of rounding** (src/rounding.stet), a position that's shown is within half a unit of the node's own, give or take 1e-10 m for floating point. `xx` and `yy` are never smaller than the node's own, `xy` is no further from zero, and the numbers stay in the range that a report may have.
 
 **On the wire** (src/protocol.stet), a reply's JSON has exactly the node's outcomes and map. A report is read as it was sent, except that a missing history becomes an unknown one, and a newest sighting with no name gets a made-up one.
 
 ### Where the proofs stop
-- They're about calls that return. A panic closes that robot's connection, and so does a report that needs over 64 MiB, such as one whose 38,000 sightings have each gone into 60 other tracks.
+- **Which track a repeat is matched to isn't proved, nor that news goes into the likeliest track.** A repeat goes into no track itself, but it can change where the rest of its report goes. So a ball that's listed beside a copy of a track can still be fused into that track, and a repeat can change which balls move or are cleared. REVIEWS.md has an example of each.
+- **The rules on hearing a sighting again cover only earlier reports.** An estimate that's listed twice in one report is taken for two balls, and can make two tracks surer.
+- The proofs are about calls that return. A panic closes that robot's connection, and so does a report that needs over 64 MiB, such as one whose 38,000 sightings have each gone into 60 other tracks.
 - **A refused report changes nothing because std's `shared_state` drops its draft.** It's proved that a refusal always fails the change, and the compiler checks that reports reach the tracker by no other route. That the draft leaves no trace is only tested, for each kind of refusal, and the rules over a whole practice rest on it.
-- They take the formulas for nearness, what a view should have shown, drift, fusion and the ranges as they are. So "`fused`" and "`intersected`" above say which method was chosen, and not that its numbers are right, or still in range for the map.
+- The proofs take the formulas for nearness, what a view should have shown, drift, fusion and the ranges as they are. So "`fused`" and "`intersected`" above say which method was chosen, and not that its numbers are right, or still in range for the map.
 - A report's room is measured by the node's own count of its sightings and views.
 - A made-up name is a 32-bit hash. If two from the same millisecond collide, the later estimate counts as heard.
 
@@ -188,8 +192,8 @@ A miss changes no position or covariance. An estimate that goes into a track can
 - The exact digits of a rounded number, which are compared with rounding by whole numbers, and which track a rounded copy is matched to.
 - Which balls a view should have shown, which is compared with a walk along the outline.
 - That a reply's ids are ascending, and that late reports find the last 500 cleared tracks. Drawn practices of sightings, views and echoes are compared with a plain model.
-- That matching finds the likeliest pairs, and prefers a track that an estimate's history points to.
+- That matching finds the likeliest pairs among equally sure balls, and prefers a track that an estimate's history points to.
 - That a report's delay doesn't change its matching, and that a sighting whose name comes after its numbers changes no ball.
 - That the limits are exact, that echoes of the map take no room, and that old sightings, views and replies free theirs.
 - That the map is about as sure as its true errors allow, in simulated practices with late reports and with nodes that pass their maps around.
-- The server: its options and clock, which lines are bad, that it sends each reply, robots that call at once, and the largest reports. Of `busy`, only the text is tested.
+- The server: its options and clock, which lines are bad, that it passes each report to the node and sends the reply, robots that call at once, and the largest reports. Of `busy`, only the text is tested.
