@@ -49,3 +49,43 @@ These limits in README.md are as it says, and each can lose a ball or show a fal
 - Balls 3 m apart are fused if a friend has aged one by 30 s.
 - Of two independent estimates with 4 s histories, one can win outright: x = 2 with variance 0.04 and 2.4 with 0.039 are `fused` at 2.4.
 - A rounded, slanted ellipse is shown too short, and a report that needs over 64 MiB gets no reply.
+
+## 2027-01-08, a second review, at 9b1e8d0
+
+I found two more bugs, both with robots that follow each ball and pass its history on. The code hasn't changed, so the two above are still open. These went well on the built node:
+- Simulated practices of 400 frames, with three noisy robots that each miss a fifth of the balls, with views and without. The robots sent single sightings, ran filters of their own, built on the map, or had a node each and swapped maps. With balls 0.5 m or more apart, seen to 5 cm, the map showed each once and wasn't too sure. At 0.2 m, six balls got up to eleven tracks, which led to the bugs.
+- Filling the node with 500 balls' sightings, with no histories or with 64-byte names, and letting them all expire. It took up to 520 MB, and still answered every fetch.
+- 200 reports sent without waiting, a bad line among good ones, a line cut short, CRLF, a byte order mark, and 900 connections.
+
+T, "ada@100" and the balls' `y` and covariances are as above. The options are the defaults.
+
+### Bugs
+
+**1. Two balls that both robots list apart are shown at one empty spot, and stay there.** Send four reports. The balls of a frame have the indexes 0 and 1, in the order given.
+1. ada@0 at x = 2, with variance 0.04.
+2. bo@0 at 2.5, with variance 0.04. It's the other ball, but is `fused` with the first, which is fair so far.
+3. Ada sees both: ada@0 and ada@100 at 2 with variance 0.02, and ada@100 at 2.5 with 0.04.
+4. So does Bo: bo@100 at 2 with variance 0.04, and bo@0 and bo@100 at 2.5 with 0.02.
+
+The right map has balls at 2 and 2.5. It has just those after the third report, and Bo's two lie exactly on them. No estimate is a repeat, and no robot has mixed two balls, so neither of those limits in README.md applies. The node does answer so if the histories are dropped.
+
+With them, Bo's ball at 2 goes into the track at 2.5, and his ball at 2.5 into the track at 2. Both tracks are then at 2.25, so the two objects of his report are shown as one spot.
+
+It doesn't mend. I went on for 90 s, with both robots sending both exact positions every 100 ms, with whole histories, and views with the corners (0, 0), (4, 0), (4, 4), (0, 4). Each sighting after a ball's first took its variance v to 1 / (1 / (v + 0.001) + 25), as a Kalman filter would. Both tracks ended at 2.25 with variance 0.006, over three standard deviations from either ball. If Bo's frames are 10 ms after Ada's, the two tracks instead swap places at every report.
+
+**2. Two balls get four tracks, which never leave.** Run the same 90 s, with the second ball at 2.8. Bo's frames may be at Ada's times or 10 ms after.
+
+The right map has two balls, since every report after the first two lists the same two positions, and every view covers them. The node does end with two if the histories are dropped, if each sighting is sent alone, or if the first frames have both balls.
+
+It starts a third track in the frames of T + 300, and a fourth in those of T + 400. After 90 s it shows two balls at 2 and two at 2.8, each with variance 0.006, and none has been cleared or has expired. NOTES.md says that two tracks are never joined, but here the node makes the spares itself, from exact reports, after it had the right map. With noise of 0.2 m added to each sighting, 34 of 50 runs of 10 s ended with three or four tracks. With the histories dropped, none did.
+
+### For the owner to decide
+
+I saw each of these. They follow from a rule or from a limit in README.md, but could hurt a user.
+
+- **A late sighting can be `gone` on ground where nobody looked.** ada@0 at x = 3.4, with variance 0.04, is cleared by five views with the corners above, from T + 1000 to T + 1004. Then bo@900 at 4.6, with variance 0.01, is `gone`, though it's six of its standard deviations outside them, and the map is empty. If it arrives before the views, the ball stays, at 4.4.
+- **Vague sightings of a far ball keep a picked-up one on the map.** Ada's ball at x = 2, with variance 0.0025, is missed by twenty views, 33 ms apart. Before each, Bo sees a ball at 8 with variance 2. The map ends with one ball, at 2.34 with variance 0.1, and none near 8.
+- **A copy with no history brings back a cleared ball, once it has been through a second node.** Send a reply's track, without its history, to both nodes, and clear it on the first. That copy is still a `repeat` there. But the second node's map of 100 ms later, sent unchanged with its history, starts a track.
+- **A partial history that's passed on unchanged can be news again.** An estimate at T + 100 has variance 0.04, the sighting ada@0 and `unlisted_until_ms` T + 100. A friend ages it to T + 9000 and 0.05. That's `intersected`, and the map's variance falls from 0.139 to 0.06. By README.md's table of actions it's a `repeat`, as it is if `unlisted_until_ms` is T.
+- **A far estimate can settle a tie.** With equally sure tracks at x = 2 and 3, a ball at 2.5 moves the second. If its report first lists a ball at 50, which starts a track, it moves the first. Either is as likely, but SPEC.md says that a far estimate moves none.
+- **Forgetting counts toward a report's 64 MiB.** After 885,000 sightings and 60,000 views with 64-byte names expired together, a report of 38,000 new sightings got no reply, twice. One of 20,000 was answered.
