@@ -1,52 +1,11 @@
-// Views, misses and clearing, as robots see them. Times are in milliseconds after `start`, and the
-// reports arrive 10 s after it.
-import ./belief { Belief }
+// Views, misses and clearing, as robots see them.
 import ./estimate { Estimate }
-import ./history { History, RobotName }
-import ./samples { circle, ellipse, is_close, sighting, square_view, without_history }
-import ./track { Track }
-import ./tracker { Limits, Node }
+import ./field { Field, balls, start, view_by }
+import ./history { History }
+import ./samples { circle, ellipse, is_close, sighting, without_history }
+import ./tracker { Limits }
 import ./tuning { Tuning }
 import ./view { Corner, View }
-
-const start = 100_000
-
-type Field { node: Node, now: Int = 10_000, map: List<Track> = [] }
-
-fn Field.new(tuning: Tuning = Tuning {}, limits: Limits = Limits {}) -> Field {
-  Field { node: Node(Tuning { ..tuning, drift: 0.0 }, limits) }
-}
-
-// Returns the outcomes in the form "fused 1, repeat, counted, missed [2]".
-fn Field.send(edit self, report: [Estimate], view: View? = none) -> Text {
-  reply = @node.answer(report, start + @now, view)
-  var parts = reply.outcomes.map(each => each.action.name + (each.track.map(id => " {id}") else ""))
-  if reply.view is some(seen) {
-    parts.push("{seen.action.name}")
-    if not seen.missed.is_empty() { parts.push("missed {seen.missed}") }
-    if not seen.cleared.is_empty() { parts.push("cleared {seen.cleared}") }
-  }
-
-  @map = reply.map
-  parts.join(", ")
-}
-
-fn Field.look(edit self, robot: RobotName, time: Int) -> Text { @send([], view_by(robot, time)) }
-
-fn Field.misses(self) -> List<Int> { @map.map(track => track.misses.size) }
-fn Field.beliefs(self) -> List<Belief> { @map.map(track => track.estimate.belief) }
-
-fn view_by(robot: RobotName, time: Int, side: F64 = 4.0) -> View {
-  square_view(robot, start + time, side)
-}
-
-// The balls of one camera frame, along y = 2.
-fn balls(robot: RobotName, time: Int, places: [F64] = [2.0]) -> List<Estimate> {
-  List.filled_by(places.size, index => {
-    history = History { listed: [sighting(robot, start + time, u32(index))] }
-    Estimate(start + time, circle(places[index], 2.0, 0.04), history)
-  })
-}
 
 test "a view counts once, whatever its corners, until it's too old" {
   var field = Field()
