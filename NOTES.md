@@ -18,7 +18,7 @@ None.
 12. A position that's shown is within half a unit, in its last place, of the node's own. Neither `xx` nor `yy` is ever shown as smaller than the node's own.
 
 ## Other rules
-- Matching takes a whole report at once. Within the gate, an estimate prefers a track that its sightings went to before, and then the likeliest one. An exact copy prefers the track that had its numbers, if it or the original has an incomplete history.
+- An estimate with exactly an earlier one's numbers prefers the track that had them, if either has an incomplete history.
 - With `--decimals`, a copy of the map is one with the rounded numbers that a reply showed. The full numbers behind them were never sent, so they don't count as a reply's.
 - A repeat that's a rounded copy of a track may match it even outside the gate, while their positions are within a unit of the last place. So another ball in its report still stays out.
 - If rounding shows several tracks alike, a copy prefers those of them that its sightings first went to.

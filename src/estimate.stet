@@ -96,6 +96,12 @@ pub fn Estimate.is_near(self, other: Estimate, tuning: Tuning) -> Bool {
   @minus(other, tuning).is_within(tuning.gate)
 }
 
+// Twice the negative log likelihood that the two are the same ball, give or take a constant.
+pub fn Estimate.misfit(self, other: Estimate, tuning: Tuning) -> F64 {
+  gap = @minus(other, tuning)
+  gap.squared_deviations() + gap.covariance.determinant().ln()
+}
+
 // A ball that nobody sees only gets less certain, whatever the rounding.
 pub proof fn only_fades(estimate: Estimate, first: Time, second: Time, tuning: Tuning) {
   require estimate.time <= first <= second, estimate.belief_at(first, tuning).is_in_range()

@@ -452,7 +452,7 @@ fn Tracker.pair_up(self, report: [Estimate], cleared: [Track], now: Time) -> Lis
   last_seen = report.map(estimate => estimate.history.newest())
   is_expired = report.map(estimate => estimate.is_expired(now, @tuning))
   shared_ids = report.map(estimate => @shared_ids(estimate))
-  hinted_ids = report.map(estimate => @hinted_ids(estimate))
+  preferences = report.map(estimate => @preference(estimate, tracks))
   barred_ids =
     List.filled_by(report.size, at => @barred_ids(report[at], shared_ids[at], tracks, now))
   echoed_ids = report.map(estimate => @echoed_ids(estimate))
@@ -461,8 +461,9 @@ fn Tracker.pair_up(self, report: [Estimate], cleared: [Track], now: Time) -> Lis
     tracks,
     @tuning,
     (row, column) => {
-      id = tracks[column].id
-      shared_ids[row].has(id) or hinted_ids[row].has(id)
+      preferences[row].ids.has(tracks[column].id)
+        or (preferences[row].max_misfit is some(limit)
+          and report[row].misfit(tracks[column].estimate, @tuning) <= limit)
     },
     (row, column) => {
       is_expired[row]
@@ -502,16 +503,40 @@ fn Tracker.shared_ids(self, estimate: Estimate) -> Set<Int> {
   ids
 }
 
-// Returns the tracks that its made-up names point to, and its numbers too if they came with an
-// incomplete history, now or before. The node may have matched those to the wrong ball, since they
-// have no frame, so they only guide the matching and lift no bar.
+// An estimate prefers these tracks, and any that it fits this well, to one that's only near.
+data Preference { ids: Set<Int>, max_misfit: F64? = none }
+
+// A track that lists a sighting which the estimate lacks rests on the node's own matching. That may
+// have fused two balls, and the track followed the other one, so there the position decides. But a
+// repeat can't start a track, so it still prefers that one or a likelier one to none.
+fn Tracker.preference(self, estimate: Estimate, tracks: [Track]) -> Preference {
+  var preference = Preference { ids: @hinted_ids(estimate) }
+  traced_ids = @first_ids(estimate).union(preference.ids)
+  (names, is_repeat) = (Set.of(estimate.history.listed), @knows(estimate))
+  for Track { id, estimate: known, .. } in tracks {
+    if not traced_ids.has(id) { continue }
+    names_all = known.history.listed.all(sighting => names.has(sighting))
+    if names_all or is_repeat { preference.ids.add(id) }
+    if is_repeat and not names_all and estimate.is_near(known, @tuning) {
+      misfit = estimate.misfit(known, @tuning)
+      preference.max_misfit = max(preference.max_misfit else misfit, misfit)
+    }
+  }
+
+  preference
+}
+
+// Returns the tracks that its names first went to. The node may have matched a made-up one to the
+// wrong ball, since it has no frame, so these only guide the matching and lift no bar.
+fn Tracker.first_ids(self, estimate: Estimate) -> Set<Int> {
+  Set.of(estimate.history.listed.filter_map(sighting => @heard.track_of(sighting)))
+}
+
+// Returns the tracks that its numbers point to, if they came with an incomplete history, now or
+// before.
 fn Tracker.hinted_ids(self, estimate: Estimate) -> Set<Int> {
   var ids = if estimate.history.unlisted_until is none { Set<Int>() } else { @copied_ids(estimate) }
   if @unnamed_source(estimate) is some(id) { ids.add(id) }
-  for sighting in estimate.history.listed {
-    if sighting.is_made_up() and @heard.track_of(sighting) is some(id) { ids.add(id) }
-  }
-
   ids
 }
 
@@ -558,7 +583,7 @@ fn Tracker.copied_ids(self, estimate: Estimate) -> Set<Int> {
   if @tuning.decimals is none or ids.size <= 1 { return ids }
 
   // Rounding can show two balls alike, so the history tells them apart if it can.
-  named = Set.of(estimate.history.listed.filter_map(sighting => @heard.track_of(sighting)))
+  named = @first_ids(estimate)
   if ids.has_any(named) { named.intersection(ids) } else { ids }
 }
 

@@ -255,6 +255,26 @@ test "a repeat keeps nothing out of the track that it only matched" {
   expect tracker.answer([seen([ada(1)], 9.0)], 0) == "fused 2"
 }
 
+test "news prefers a track to a likelier one only if it names all that the track lists" {
+  var tracker = Tracker(no_drift)
+  _ = tracker.absorb([seen([ada(0)], 2.0), seen([sighting("bo", 0)], 2.5)], 0)
+  is_mixed = each(false, true)
+  if is_mixed {
+    expect tracker.answer([seen([sighting("cy", 0)], 2.0)], 0) == "fused 1"
+  }
+
+  expect tracker.answer([seen([ada(0), sighting("ada", 1)], 2.5)], 1)
+    == if is_mixed { "intersected 2" } else { "intersected 1" }
+}
+
+test "a repeat keeps a likelier ball out of a track that others have gone into" {
+  var tracker = Tracker(no_drift)
+  _ = tracker.absorb([seen([ada(0)], 2.0), seen([ada(1)], 3.2)], 0)
+  expect tracker.answer([seen([sighting("bo", 0)], 2.1)], 0) == "fused 1"
+  report = [seen([ada(0)], 2.0), seen([sighting("cy", 0)], 2.0, 0.0001)]
+  expect tracker.answer(report, 0) == "repeat 1, started 3"
+}
+
 test "an estimate prefers the track that its made-up name went to" {
   var tracker = Tracker(no_drift)
   bare = unknown(0, 2.0)
