@@ -210,6 +210,9 @@ fn Tracker.take_estimates(edit self, report: [Estimate], now: Time) -> List<Outc
   // **Two balls.** Two estimates never get the same track.
   claim if succeeds { result.size == report.size and tracks_differ(result) }
 
+  // Nor does anything go into a track beside a copy of it.
+  claim if succeeds { are_copies_heeded(report, result, known, old self, now) }
+
   // **Outcomes.** Each says just what became of its estimate, and nothing else changes the tracks.
   claim if succeeds {
     every i, estimate in report {

@@ -19,8 +19,34 @@ spec fn is_remembered(estimate: Estimate, outcome: Outcome, heard: Heard, sent: 
 
 // A reply had a track with exactly these numbers.
 spec fn was_shown(estimate: Estimate, sent: Sent) -> Bool {
-  any id: Int {
-    sent.has(Showing { id, time: estimate.time, belief: estimate.belief })
+  any id: Int { has_numbers_of(estimate, id, sent) }
+}
+
+spec fn has_numbers_of(estimate: Estimate, id: Int, sent: Sent) -> Bool {
+  sent.has(Showing { id, time: estimate.time, belief: estimate.belief })
+}
+
+// Nothing goes into a track while a repeat has its numbers from a reply, within its gate, unless
+// that copy stands for another track that was shown alike.
+spec fn are_copies_heeded(
+  report: [Estimate],
+  outcomes: [Outcome],
+  known: [Track],
+  before: Tracker,
+  now: Time,
+) -> Bool {
+  outcomes.size == report.size and every i, estimate in report {
+    every track in known {
+      if not estimate.is_expired(now, before.tuning)
+          and is_repeat(estimate, before, now)
+          and has_numbers_of(estimate, track.id, before.sent)
+          and is_near(estimate, track, before.tuning)
+          and any outcome in outcomes { outcome.went_into(track.id) } {
+        outcomes[i].track is some(other)
+          and other != track.id
+          and has_numbers_of(estimate, other, before.sent)
+      }
+    }
   }
 }
 
