@@ -16,9 +16,11 @@ None.
 10. Two balls of one report or frame are never taken for one, even a cleared one.
 11. Rounding never builds up. Each reply is rounded once, from the node's full numbers.
 12. A position that's shown is within half a unit, in its last place, of the node's own. Neither `xx` nor `yy` is ever shown as smaller than the node's own.
+13. Nothing goes into a track on the map while its report also repeats that track's numbers from a reply, within its gate. Of tracks that are shown alike, a copy stands for one.
 
 ## Other rules
 - An estimate with exactly an earlier one's numbers prefers the track that had them, if either has an incomplete history.
+- A copy that has expired matches no track, so it keeps nothing out of one.
 - With `--decimals`, a copy of the map is one with the rounded numbers that a reply showed. The full numbers behind them were never sent, so they don't count as a reply's.
 - A repeat that's a rounded copy of a track may match it even outside the gate, while their positions are within a unit of the last place. So another ball in its report still stays out.
 - If rounding shows several tracks alike, a copy prefers those of them that its sightings first went to.

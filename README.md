@@ -93,7 +93,7 @@ The reply has `time_ms`, `tracks` and `outcomes`. Each track has an `id`, a coun
 
 **Sightings with the same `robot` and `time_ms` and a different `index` are different balls,** in whatever reports they arrive. An estimate with a new sighting never joins a track that took in another ball of that frame, even if the track no longer names it. It's matched among the other tracks, or starts one. The names from the robot `?` aren't frames, and keep nothing apart.
 
-**The node knows its own map, even without the history.** An estimate with none of its history, or just part of it, changes nothing if its `time_ms`, `x`, `y` and `covariance` are exactly those of a track in any earlier reply, or of an estimate that the node was sent. That holds on any connection, and after the track has changed or left the map. It's `expired` if it's too old, and otherwise a `repeat`. The node keeps its replies for about `--forget-after`, and they count toward no limit, so fetch the map as often as you like.
+**The node knows its own map, even without the history.** An estimate with none of its history, or just part of it, changes nothing if its `time_ms`, `x`, `y` and `covariance` are exactly those of a track in any earlier reply, or of an estimate that the node was sent. That holds on any connection, and after the track has changed or left the map. It's `expired` if it's too old, and otherwise a `repeat`. The node keeps its replies for about `--forget-after`, and they count toward no limit, so fetch the map as often as you like. A repeat with a reply's numbers is matched to that track before anything else is, if it's still within the gate, so the rest of its report stays out.
 
 **A sighting's name may come after its numbers.** If an estimate came without its history, and then comes with it, it's `intersected` with all the weight on the track, which only gains the names. If no free track that it could join is near, it starts one.
 
@@ -163,7 +163,8 @@ A miss changes no position or covariance. An estimate that goes into a track can
 - A track is only cleared when `--misses` views have missed it, all later than every sighting that went into it. That track is never on the map again, though its ball may start a new one. An estimate is only `gone` with a track that an earlier reply cleared.
 
 **For each report** (src/tracker.stet and src/clearing.stet):
-- Two estimates never get the same track, even a cleared one. That's only part of the rule that a report's balls are never merged, since [a repeat may get the wrong track](#where-the-proofs-stop).
+- Two estimates never get the same track, even a cleared one.
+- Nothing goes into a track on the map while a repeat in its report has that track's numbers from a reply, within its gate, unless that copy is matched to another track that was shown alike.
 - An estimate that hasn't expired is a `repeat` exactly when each of its recent sightings was heard before, leaving aside those from `?` if the node has heard or shown its exact numbers. Otherwise it's *news*.
 - News does what its outcome says. It starts a track with exactly its position and uncertainty, or goes into a near one by the method named, or is `gone`, with a near cleared track whose misses are all later than its sightings. Apart from expiring and the view, nothing else adds, changes or removes a track.
 - News starts a track if it's far from every one, counting the cleared ones that it's old enough for. Otherwise it does so only if each near track was matched to another estimate, or holds another ball from one of its frames.
@@ -176,7 +177,7 @@ A miss changes no position or covariance. An estimate that goes into a track can
 **On the wire** (src/protocol.stet), a reply's JSON has exactly the node's outcomes and map. A report is read as it was sent, except that a missing history becomes an unknown one, and a newest sighting with no name gets a made-up one.
 
 ### Where the proofs stop
-- **Which track a repeat is matched to isn't proved, nor that news goes into the likeliest track.** A repeat goes into no track itself, but it can change where the rest of its report goes. So a ball that's listed beside a copy of a track can still be fused into that track, and a repeat can change which balls move or are cleared. REVIEWS.md has an example of each.
+- **Which track any other repeat is matched to isn't proved, nor that news goes into the likeliest track.** A repeat goes into no track itself, but it can change where the rest of its report goes, and so which balls move or are cleared.
 - **The rules on hearing a sighting again cover only earlier reports.** An estimate that's listed twice in one report is taken for two balls, and can make two tracks surer.
 - The proofs are about calls that return. A panic closes that robot's connection, and so does a report that needs over 64 MiB, such as one whose 38,000 sightings have each gone into 60 other tracks.
 - **A refused report changes nothing because std's `shared_state` drops its draft.** It's proved that a refusal always fails the change, and the compiler checks that reports reach the tracker by no other route. That the draft leaves no trace is only tested, for each kind of refusal, and the rules over a whole practice rest on it.
@@ -186,7 +187,7 @@ A miss changes no position or covariance. An estimate that goes into a track can
 
 ## What's checked on every call
 
-- That the matching library uses each track once, and leaves no estimate out beside a track that it could have. The rules on two estimates, and on when near news starts a track, rest on those checks.
+- That the matching library uses each track once, leaves no estimate out beside a track that it could have, and serves copies of the map first. The rules on two estimates, on copies, and on when near news starts a track, rest on those checks.
 - That the node's time never goes back.
 
 ## What's only tested

@@ -10,9 +10,13 @@ const unpaired_cost = 1_000_000
 // This outweighs all the other costs of a report together.
 const unrelated_cost = 1000 * unpaired_cost
 
-// An estimate and a track within the gate. The sum of the two numbers is twice the pair's negative
-// log likelihood. Without `vagueness`, a stale track would seem nearest to everything.
-data Candidate { row: Size, column: Size, squared_distance: F64, vagueness: F64 }
+// Pairs are made in rounds, each among the estimates and tracks that the earlier ones left.
+pub type Round = first | main
+
+// An estimate and a track within the gate, by their places in a group. The sum of the two numbers
+// is twice the pair's negative log likelihood. Without `vagueness`, a stale track would seem
+// nearest to everything.
+data Candidate { i: Size, j: Size, squared_distance: F64, vagueness: F64 }
 
 pub spec fn is_one_to_one(pairs: [Size?]) -> Bool {
   every i in 0..pairs.size {
@@ -20,8 +24,8 @@ pub spec fn is_one_to_one(pairs: [Size?]) -> Bool {
   }
 }
 
-// Returns the position of each estimate's track, if it has one. It solves the whole report at once,
-// for the likeliest pairs in which no track is used twice. A pair that `is_related` by its history
+// Returns the position of each estimate's track, if it has one. It solves each round at once, for
+// the likeliest pairs in which no track is used twice. A pair that `is_related` by its history
 // comes before one that's only near. A pair that `is_barred` is left out. One that `skips_gate`
 // counts as no further than the gate's edge.
 pub fn pair_up(
@@ -31,6 +35,7 @@ pub fn pair_up(
   is_related: fn(Size, Size) -> Bool,
   is_barred: pure fn(Size, Size) -> Bool,
   skips_gate: pure fn(Size, Size) -> Bool,
+  round_of: pure fn(Size, Size) -> Round,
 ) -> List<Size?> {
   claim result.size == estimates.size
   claim is_one_to_one(result)
@@ -53,91 +58,143 @@ pub fn pair_up(
     }
   }
 
-  candidates = find_candidates(estimates, tracks, tuning, is_barred, skips_gate)
-  unpaired: List<Size?> = List.filled(estimates.size, none)
-  best = candidates.map(pair => pair.vagueness).min() else return unpaired
-  worst =
-    candidates.map(pair => pair.vagueness + tuning.gate * tuning.gate).max() else return unpaired
-
-  var costs = List.filled(estimates.size * tracks.size, u32(unpaired_cost + unrelated_cost))
-  for Candidate { row, column, squared_distance, vagueness } in candidates {
-    share = (squared_distance + vagueness - best) / (worst - best)
-    cost =
-      (share * F64(unpaired_cost - 1)).to_int() else panic("beliefs in range have finite costs")
-    costs[row * tracks.size + column] =
-      u32(if is_related(row, column) { cost } else { cost + unrelated_cost })
-  }
-
-  // The solver pairs all that it can, so drop its pairs that are barred or outside the gate.
-  var pairs = List<Size?>()
-  for row, proposed in graph.min_cost_assignment(estimates.size, tracks.size, costs) {
-    if proposed is some(column)
-        and (estimates[row].is_near(tracks[column].estimate, tuning) or skips_gate(row, column))
-        and not is_barred(row, column) {
-      if pairs.has(Int(column)) { panic("the solver uses each column once") }
-      pairs.push(Int(column))
-    } else {
-      pairs.push(none)
+  // A pair of the first round only gives way to another of that round.
+  claim every row, pair in result {
+    every column in 0..tracks.size {
+      if round_of(row, column) is :first
+          and (estimates[row].is_near(tracks[column].estimate, tuning) or skips_gate(row, column))
+          and not is_barred(row, column) {
+        (pair is some(own) and round_of(row, own) is :first)
+          or any other, taken in result { taken == column and round_of(other, column) is :first }
+      }
     }
   }
 
-  taken = Set.of(pairs)
-  if candidates.any(pair => pairs[pair.row] is none and not taken.has(pair.column)) {
-    panic("the solver pairs all that it can")
+  // The round of each pair that may be made.
+  rounds = List.filled_by(estimates.size, row => List.filled_by(tracks.size, column => {
+    is_in_reach = estimates[row].is_near(tracks[column].estimate, tuning) or skips_gate(row, column)
+    if is_in_reach and not is_barred(row, column) { some(round_of(row, column)) } else { none }
+  }))
+
+  var pairs: List<Size?> = List.filled(estimates.size, none)
+  for round in Round.all {
+    taken = Set.of(pairs)
+    is_open = List.filled_by(estimates.size, row => List.filled_by(tracks.size, column => {
+      rounds[row][column] == round and pairs[row] is none and not taken.has(column)
+    }))
+
+    group = Group {
+      rows: List.filled_by(estimates.size, row => row),
+      columns: List.filled_by(tracks.size, column => column),
+    }
+
+    for (row, column) in group.likeliest_pairs(is_open, estimates, tracks, tuning, is_related) {
+      pairs[row] = column
+    }
   }
 
+  check_pairs(pairs, rounds, tracks.size)
   pairs
 }
 
-fn find_candidates(
+// Some estimates and tracks, by their positions.
+data Group { rows: List<Size>, columns: List<Size> }
+
+fn Group.likeliest_pairs(
+  self,
+  is_open: [List<Bool>],
   estimates: [Estimate],
   tracks: [Track],
   tuning: Tuning,
-  is_barred: pure fn(Size, Size) -> Bool,
-  skips_gate: pure fn(Size, Size) -> Bool,
-) -> List<Candidate> {
-  claim every row, estimate in estimates {
-    every column, track in tracks {
-      if (estimate.is_near(track.estimate, tuning) or skips_gate(row, column))
-          and not is_barred(row, column) {
-        any pair in result { pair.row == row and pair.column == column }
-      }
-    }
-  }
-
+  is_related: fn(Size, Size) -> Bool,
+) -> List<(Size, Size)> {
   var candidates = List<Candidate>()
-  for row, estimate in estimates {
-    invariant every done in 0..row {
-      every column, track in tracks {
-        if (estimates[done].is_near(track.estimate, tuning) or skips_gate(done, column))
-            and not is_barred(done, column) {
-          any pair in candidates { pair.row == done and pair.column == column }
-        }
-      }
-    }
-
-    spec earlier = candidates
-    for column, track in tracks {
-      invariant candidates.size >= earlier.size
-        and every at, pair in earlier { identical(candidates[at], pair) }
-      invariant every done in 0..column {
-        if (estimate.is_near(tracks[done].estimate, tuning) or skips_gate(row, done))
-            and not is_barred(row, done) {
-          any pair in candidates { pair.row == row and pair.column == done }
-        }
-      }
-
-      is_in_reach = estimate.is_near(track.estimate, tuning) or skips_gate(row, column)
-      if not is_in_reach or is_barred(row, column) { continue }
-      gap = estimate.minus(track.estimate, tuning)
+  for i, row in @rows {
+    for j, column in @columns {
+      if not is_open[row][column] { continue }
+      gap = estimates[row].minus(tracks[column].estimate, tuning)
       candidates.push(Candidate {
-        row,
-        column,
+        i,
+        j,
         squared_distance: min(gap.squared_deviations(), tuning.gate * tuning.gate),
         vagueness: gap.covariance.determinant().ln(),
       })
     }
   }
 
-  candidates
+  best = candidates.map(pair => pair.vagueness).min() else return []
+  worst = candidates.map(pair => pair.vagueness + tuning.gate * tuning.gate).max() else return []
+
+  var costs = List.filled(@rows.size * @columns.size, u32(unpaired_cost + unrelated_cost))
+  for Candidate { i, j, squared_distance, vagueness } in candidates {
+    share = (squared_distance + vagueness - best) / (worst - best)
+    cost =
+      (share * F64(unpaired_cost - 1)).to_int() else panic("beliefs in range have finite costs")
+    costs[i * @columns.size + j] =
+      u32(if is_related(@rows[i], @columns[j]) { cost } else { cost + unrelated_cost })
+  }
+
+  // The solver pairs all that it can, so drop its pairs that aren't open.
+  var pairs = List<(Size, Size)>()
+  for i, proposed in graph.min_cost_assignment(@rows.size, @columns.size, costs) {
+    if proposed is some(j) and is_open[@rows[i]][@columns[j]] {
+      pairs.push((@rows[i], @columns[j]))
+    }
+  }
+
+  pairs
+}
+
+// The solver makes no claims about its answer, so this panics unless it's sound.
+fn check_pairs(pairs: [Size?], rounds: [List<Round?>], track_count: Size) {
+  proved require rounds.size == pairs.size and every row in rounds { row.size == track_count }
+
+  claim is_one_to_one(pairs)
+  claim every row, pair in pairs {
+    if pair is some(column) { column < track_count and rounds[row][column] is not none }
+  }
+
+  claim every row, pair in pairs {
+    every column, round in rounds[row] {
+      round is none
+        or (pair is some(own) and is_made_by(rounds[row][own], round))
+        or any other, taken in pairs {
+          taken == column and is_made_by(rounds[other][column], round)
+        }
+    }
+  }
+
+  var takers: List<Size?> = List.filled(track_count, none)
+  for row, pair in pairs {
+    invariant takers.size == track_count
+    invariant every done in 0..row {
+      if pairs[done] is some(column) {
+        column < track_count and takers[column] == done and rounds[done][column] is not none
+      }
+    }
+
+    invariant every column, taker in takers {
+      if taker is some(done) { done < row and pairs[done] == column }
+    }
+
+    column = pair else continue
+    if takers[column] is not none { panic("the solver uses each column once") }
+    if rounds[row][column] is none { panic("only open pairs are kept") }
+    takers[column] = row
+  }
+
+  is_complete = every row, pair in pairs {
+    every column, round in rounds[row] {
+      round is none
+        or (pair is some(own) and is_made_by(rounds[row][own], round))
+        or (takers[column] is some(other) and is_made_by(rounds[other][column], round))
+    }
+  }
+
+  if not is_complete { panic("the solver pairs all that it can") }
+}
+
+// Whether a pair of this round is made by the end of `last`.
+fn is_made_by(round: Round?, last: Round?) -> Bool {
+  round is some(own) and last is some(due) and Int(own) <= Int(due)
 }

@@ -13,7 +13,15 @@ fn pair_beliefs(
   is_barred: pure fn(Size, Size) -> Bool,
 ) -> List<Size?> {
   map = List.filled_by(tracks.size, id => Track.start(id, at_start(tracks[id])))
-  pair_up(estimates.map(at_start), map, Tuning { gate }, is_related, is_barred, (_, _) => false)
+  pair_up(
+    estimates.map(at_start),
+    map,
+    Tuning { gate },
+    is_related,
+    is_barred,
+    (_, _) => false,
+    (_, _) => :main,
+  )
 }
 
 // Balls along a line, with a meter between two of them as one standard deviation.

@@ -1,6 +1,6 @@
 // How the estimates of one report affect each other's matches.
 import ./estimate { Estimate }
-import ./field { Field, start }
+import ./field { Field, balls, start }
 import ./history { History, RobotName, Sighting }
 import ./samples { circle, sighting, without_history }
 
@@ -29,4 +29,43 @@ test "a copy of a track that shares a sighting with another keeps a second ball 
   }
 
   expect field.places() == [2.0, 3.0, 4.0]
+}
+
+test "so does a copy beside a likelier estimate that builds on the same track" {
+  var field = Field()
+  _ = field.send([seen([at("ada", 0)], 2.0)])
+  report = [seen([at("ada", 0), at("bo", 100)], 2.0, 0.001), field.map[0].estimate]
+  expect field.send(report) == "started 2, repeat 1"
+}
+
+test "and one that only names a ball whose frame bars its track" {
+  var field = Field()
+  (first, second) = (at("ada", 0, 0), at("ada", 0, 1))
+  _ = field.send([seen([first], 2.0), seen([second], 9.0)])
+  expect field.send([seen([first, second, at("bo", 0)], 2.0)]) == "intersected 1"
+  Estimate { time, belief, .. } = field.map[0].estimate
+  echo = Estimate(time, belief, History { listed: [second], unlisted_until: time })
+  expect field.send([echo, seen([at("cy", 100)], 2.1)]) == "repeat 1, started 3"
+}
+
+test "of two tracks that are shown alike, a copy stands for one" {
+  var field = Field()
+  _ = field.send(balls("ada", 0, [2.0, 2.0]))
+  (echoes, other) = (field.map.map(track => track.estimate), seen([at("cy", 100)], 2.1))
+  (report, answer) = each(
+    ([echoes[0], other][..], "repeat 1, fused 2"),
+    ([echoes[1], other][..], "repeat 2, fused 1"),
+    ([echoes[1], other, echoes[0]][..], "repeat 2, started 3, repeat 1"),
+  )
+
+  expect field.send(report) == answer
+}
+
+test "and it goes by its history, even if both have taken in more since" {
+  var field = Field()
+  _ = field.send(balls("ada", 0, [2.0, 2.0]))
+  echoes = field.map.map(track => track.estimate)
+  _ = field.send(balls("bo", 100, [2.0, 2.0]))
+  ball = each(0, 1)
+  expect field.send([echoes[ball]]) == "repeat {ball + 1}"
 }

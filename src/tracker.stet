@@ -318,6 +318,7 @@ fn Tracker.update_tracks(edit self, report: [Estimate], now: Time) -> List<Outco
   }
 
   claim if succeeds { result.size == report.size and tracks_differ(result) }
+  claim if succeeds { are_copies_heeded(report, result, known, old self, now) }
   claim if succeeds {
     every i, estimate in report {
       is_right(result[i], estimate, known, old self, now)
@@ -420,12 +421,15 @@ fn Tracker.update_tracks(edit self, report: [Estimate], now: Time) -> List<Outco
     all_are_taken(estimate, outcomes, known, cleared, old self)
   }
 
+  proof copies_keep_news_out(report, pairs, outcomes, cleared, old self, now)
   outcomes
 }
 
 // Repeats take part too. If a report has an echo of a track and a new ball beside it, the echo
-// keeps the new ball out of that track. The positions are in `@tracks + cleared`.
+// keeps the new ball out of that track, and an exact copy is matched before all else. The positions
+// are in `@tracks + cleared`.
 fn Tracker.pair_up(self, report: [Estimate], cleared: [Track], now: Time) -> List<Size?> {
+  proved require @has_forgotten_old(now)
   proved require every track in cleared { not @heard.has_left(track.id) }
 
   spec all = @tracks + cleared
@@ -437,7 +441,7 @@ fn Tracker.pair_up(self, report: [Estimate], cleared: [Track], now: Time) -> Lis
         and not report[i].is_expired(now, @tuning)
         and (@may_be_rounded_echo(report[i])
           or (may_match(report[i], all[k], k < @tracks.size, @tuning)
-            and (is_heard(report[i], @heard) or not would_mix(report[i], all[k].id, self, now))))
+            and (@knows(report[i]) or not would_mix(report[i], all[k].id, self, now))))
     }
   }
 
@@ -450,6 +454,8 @@ fn Tracker.pair_up(self, report: [Estimate], cleared: [Track], now: Time) -> Lis
       }
     }
   }
+
+  claim are_copies_first(report, result, cleared, self, now)
 
   tracks = @tracks + cleared
   last_seen = report.map(estimate => estimate.history.newest())
@@ -470,7 +476,7 @@ fn Tracker.pair_up(self, report: [Estimate], cleared: [Track], now: Time) -> Lis
     },
     (row, column) => {
       is_expired[row]
-        or barred_ids[row].has(tracks[column].id)
+        or (barred_ids[row].has(tracks[column].id) and not echoed_ids[row].has(tracks[column].id))
         or (column >= @tracks.size and not tracks[column].is_missed_only_after(last_seen[row]))
     },
     // Rounding alone can put an echo of a thin ellipse outside its own track's gate.
@@ -479,6 +485,7 @@ fn Tracker.pair_up(self, report: [Estimate], cleared: [Track], now: Time) -> Lis
         and are_within_unit(report[row].belief, tracks[column].estimate.belief, decimals)
         and echoed_ids[row].has(tracks[column].id)
     },
+    (row, column) => if echoed_ids[row].has(tracks[column].id) { :first } else { :main },
   )
 }
 
@@ -486,11 +493,13 @@ fn Tracker.may_be_rounded_echo(self, estimate: Estimate) -> Bool {
   @tuning.decimals is not none and @knows(estimate)
 }
 
-// Returns the tracks that a rounded reply showed with a repeat's numbers.
+// Returns the tracks that a reply showed with a repeat's numbers.
 fn Tracker.echoed_ids(self, estimate: Estimate) -> Set<Int> {
-  claim every _id in result { @may_be_rounded_echo(estimate) }
+  claim every id: Int {
+    result.has(id) == (@knows(estimate) and has_numbers_of(estimate, id, @sent))
+  }
 
-  if not @may_be_rounded_echo(estimate) { return Set() }
+  if not @knows(estimate) { return Set() }
   Set.of(@sent.ids_of(estimate.time, estimate.belief))
 }
 
@@ -516,11 +525,12 @@ fn Tracker.preference(self, estimate: Estimate, tracks: [Track]) -> Preference {
   var preference = Preference { ids: @hinted_ids(estimate) }
   traced_ids = @first_ids(estimate).union(preference.ids)
   (names, is_repeat) = (Set.of(estimate.history.listed), @knows(estimate))
+  is_copy = @has_shown(estimate)  // Its numbers say which track it's of.
   for Track { id, estimate: known, .. } in tracks {
     if not traced_ids.has(id) { continue }
     names_all = known.history.listed.all(sighting => names.has(sighting))
     if names_all or is_repeat { preference.ids.add(id) }
-    if is_repeat and not names_all and estimate.is_near(known, @tuning) {
+    if is_repeat and not is_copy and not names_all and estimate.is_near(known, @tuning) {
       misfit = estimate.misfit(known, @tuning)
       preference.max_misfit = max(preference.max_misfit else misfit, misfit)
     }

@@ -81,3 +81,45 @@ proof fn forgetting_adds_no_bar(
 
   claim has_nowhere_to_go(estimate, outcomes, known, before)
 }
+
+// A copy gets a track that had its numbers, unless other repeats have each of those.
+spec fn are_copies_first(
+  report: [Estimate],
+  pairs: [Size?],
+  cleared: [Track],
+  before: Tracker,
+  now: Time,
+) -> Bool {
+  opaque
+  all = before.tracks + cleared
+  pairs.size == report.size and every i, estimate in report {
+    every k, track in before.tracks {
+      if is_copy_of(estimate, track, before, now) {
+        (pairs[i] is some(own)
+            and own < all.size
+            and has_numbers_of(estimate, all[own].id, before.sent))
+          or any other, taken in pairs { taken == k and is_repeat(report[other], before, now) }
+      }
+    }
+  }
+}
+
+proof fn copies_keep_news_out(
+  report: [Estimate],
+  pairs: [Size?],
+  outcomes: [Outcome],
+  cleared: [Track],
+  before: Tracker,
+  now: Time,
+) {
+  spec all = before.tracks + cleared
+
+  require pairs.size == report.size, outcomes.size == report.size
+  require are_copies_first(report, pairs, cleared, before, now), tracks_differ(outcomes)
+  require every i, outcome in outcomes {
+    (if pairs[i] is some(k) { k < all.size and outcome.track == all[k].id })
+      and if is_repeat(report[i], before, now) { outcome.action is :repeat | :expired }
+  }
+
+  claim are_copies_heeded(report, outcomes, before.tracks, before, now)
+}

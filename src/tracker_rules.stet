@@ -26,8 +26,16 @@ spec fn has_numbers_of(estimate: Estimate, id: Int, sent: Sent) -> Bool {
   sent.has(Showing { id, time: estimate.time, belief: estimate.belief })
 }
 
-// Nothing goes into a track while a repeat has its numbers from a reply, within its gate, unless
-// that copy stands for another track that was shown alike.
+// It repeats the track's numbers from a reply, within its gate.
+spec fn is_copy_of(estimate: Estimate, track: Track, before: Tracker, now: Time) -> Bool {
+  not estimate.is_expired(now, before.tuning)
+    and is_repeat(estimate, before, now)
+    and has_numbers_of(estimate, track.id, before.sent)
+    and is_near(estimate, track, before.tuning)
+}
+
+// Nothing goes into a track beside a copy of it, unless that stands for another that was shown
+// alike.
 spec fn are_copies_heeded(
   report: [Estimate],
   outcomes: [Outcome],
@@ -37,10 +45,7 @@ spec fn are_copies_heeded(
 ) -> Bool {
   outcomes.size == report.size and every i, estimate in report {
     every track in known {
-      if not estimate.is_expired(now, before.tuning)
-          and is_repeat(estimate, before, now)
-          and has_numbers_of(estimate, track.id, before.sent)
-          and is_near(estimate, track, before.tuning)
+      if is_copy_of(estimate, track, before, now)
           and any outcome in outcomes { outcome.went_into(track.id) } {
         outcomes[i].track is some(other)
           and other != track.id
