@@ -1,6 +1,6 @@
 // How the estimates of one report affect each other's matches.
 import ./estimate { Estimate }
-import ./field { Field, balls, start }
+import ./field { Field, balls, start, view_by }
 import ./history { History, RobotName, Sighting }
 import ./samples { circle, sighting, without_history }
 
@@ -68,4 +68,32 @@ test "and it goes by its history, even if both have taken in more since" {
   _ = field.send(balls("bo", 100, [2.0, 2.0]))
   ball = each(0, 1)
   expect field.send([echoes[ball]]) == "repeat {ball + 1}"
+}
+
+test "a far ball changes no match, whether it's a repeat or news" {
+  var field = Field()
+  adas = [(2.0, 0.0025), (2.27, 0.0025), (12.0, 0.5)]
+  _ = field.send(List.filled_by(3, i => seen([at("ada", 0, u32(i))], adas[i].0, adas[i].1)))
+  for time in 10..=13 { _ = field.look("cy", time) }
+  shown = field.map[2].estimate
+  (far, outcome) = each(
+    (List<Estimate>()[..], ""),
+    ([shown][..], "repeat 3, "),
+    ([without_history(shown)][..], "repeat 3, "),
+    ([seen([at("bo", 100, 2)], 12.0, 0.5)][..], "fused 3, "),
+  )
+
+  near = [seen([at("bo", 100, 0)], 2.0, 0.0025), seen([at("bo", 100, 1)], 1.73, 0.0025)]
+  expect field.send(near[..] + far, view_by("bo", 100))
+    == "fused 1, started 4, {outcome}counted, missed [2], cleared [2]"
+  expect field.places() == [2.0, 12.0, 1.73]
+}
+
+test "nor does it settle a tie" {
+  var alone = Field()
+  _ = alone.send(balls("ada", 0, [2.0, 3.0]))
+  var beside = copy alone
+  _ = alone.send(balls("bo", 100, [2.5]))
+  _ = beside.send(balls("bo", 100, each([50.0, 2.5], [2.5, 50.0])))
+  expect beside.places() == alone.places() + [50.0]
 }
