@@ -126,3 +126,33 @@ test "no estimate is left out beside a free track, however unequal their uncerta
     }
   }
 }
+
+// Whether two balls are related or barred goes by their places, so it doesn't depend on the list.
+fn Ball.link_to(self, track: Ball) -> Int { (Int(@place) + track.place) % 5 }
+
+fn pair_balls(reported: [Ball], known: [Ball], gate: Gate) -> List<Size?> {
+  pair_beliefs(
+    reported.map(ball => ball.belief()),
+    known.map(ball => ball.belief()),
+    gate,
+    (row, column) => reported[row].link_to(known[column]) == 1,
+    (row, column) => reported[row].link_to(known[column]) > 2,
+  )
+}
+
+test "an estimate that has no track in common with the others changes none of their pairs" (
+  reported: Balls,
+  known: Balls,
+  gate: Gate,
+) {
+  reach = reported.map(ball => Set.of(known.filter(track => {
+    ball.belief().minus(track.belief()).is_within(gate) and ball.link_to(track) <= 2
+  })))
+
+  pairs = pair_balls(reported, known, gate)
+  for row, own in reach {
+    if (reach[..row] + reach[row + 1..]).any(other => other.has_any(own)) { continue }
+    expect pair_balls(reported[..row] + reported[row + 1..], known, gate)
+      == pairs[..row] + pairs[row + 1..]
+  }
+}

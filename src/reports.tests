@@ -3,6 +3,7 @@ import ./estimate { Estimate }
 import ./field { Field, balls, start, view_by }
 import ./history { History, RobotName, Sighting }
 import ./samples { circle, sighting, without_history }
+import ./tuning { Tuning }
 
 fn at(robot: RobotName, time: Int, index: u32 = 0) -> Sighting {
   sighting(robot, start + time, index)
@@ -96,4 +97,42 @@ test "nor does it settle a tie" {
   _ = alone.send(balls("bo", 100, [2.5]))
   _ = beside.send(balls("bo", 100, each([50.0, 2.5], [2.5, 50.0])))
   expect beside.places() == alone.places() + [50.0]
+}
+
+type Choice = u8 where it < 3
+type Place = u8 where it < 8
+data Ball { is_far: Bool, place: Place, vagueness: Choice, is_echo: Bool }
+type Balls = List<Ball> where it.size <= 6
+
+// An echo is of some track in the ball's own half of the field, if that has any.
+fn Field.estimates(self, drawn: [Ball], time: Int) -> List<Estimate> {
+  List.filled_by(drawn.size, index => {
+    Ball { is_far, place, vagueness, is_echo } = drawn[index]
+    shown = @map.filter(track => (track.estimate.belief.x > 50.0) == is_far)
+    if is_echo and not shown.is_empty() { return shown[Int(place) % shown.size].estimate }
+    x = 0.25 * F64(place) + if is_far { 100.0 } else { 1.0 }
+    seen([at("ada", time, u32(index))], x, [0.0025, 0.04, 0.5][vagueness])
+  })
+}
+
+// The outcomes for the near half of the field. A new track's id is left out.
+fn Field.near_outcomes(take self, report: [Estimate]) -> List<Text> {
+  outcomes = @send(report).split_text(", ").list().map(outcome => Text(outcome))
+  List
+    .filled_by(report.size, i => i)
+    .filter(i => report[i].belief.x < 50.0)
+    .map(i => if outcomes[i].starts_with("started") { "started" } else { outcomes[i] })
+}
+
+test "whatever a report says of one half of the field, the other half is matched alike" (
+  earlier: Balls,
+  is_cleared: Bool,
+  later: Balls,
+) {
+  var field = Field(Tuning { misses: 1 })
+  _ = field.send(field.estimates(earlier, 0))
+  report = field.estimates(later, 100)
+  if is_cleared { _ = field.look("bo", 200) }
+  expect field.near_outcomes(report)
+    == field.near_outcomes(report.filter(estimate => estimate.belief.x < 50.0))
 }
