@@ -17,6 +17,7 @@ None.
 11. Rounding never builds up. Each reply is rounded once, from the node's full numbers.
 12. A position that's shown is within half a unit, in its last place, of the node's own. Neither `xx` nor `yy` is ever shown as smaller than the node's own.
 13. Nothing goes into a track on the map while its report also repeats that track's numbers from a reply, within its gate. Of tracks that are shown alike, a copy stands for one.
+14. An estimate that could match none of the tracks that its report's other estimates could match changes none of their matches.
 
 ## Other rules
 - An estimate with exactly an earlier one's numbers prefers the track that had them, if either has an incomplete history.

@@ -24,10 +24,10 @@ pub spec fn is_one_to_one(pairs: [Size?]) -> Bool {
   }
 }
 
-// Returns the position of each estimate's track, if it has one. It solves each round at once, for
-// the likeliest pairs in which no track is used twice. A pair that `is_related` by its history
-// comes before one that's only near. A pair that `is_barred` is left out. One that `skips_gate`
-// counts as no further than the gate's edge.
+// Returns the position of each estimate's track, if it has one. Each round makes the likeliest
+// pairs in which no track is used twice. A pair that `is_related` by its history comes before one
+// that's only near. A pair that `is_barred` is left out. One that `skips_gate` counts as no further
+// than the gate's edge.
 pub fn pair_up(
   estimates: [Estimate],
   tracks: [Track],
@@ -83,13 +83,10 @@ pub fn pair_up(
       rounds[row][column] == round and pairs[row] is none and not taken.has(column)
     }))
 
-    group = Group {
-      rows: List.filled_by(estimates.size, row => row),
-      columns: List.filled_by(tracks.size, column => column),
-    }
-
-    for (row, column) in group.likeliest_pairs(is_open, estimates, tracks, tuning, is_related) {
-      pairs[row] = column
+    for group in linked_groups(is_open, tracks.size) {
+      for (row, column) in group.likeliest_pairs(is_open, estimates, tracks, tuning, is_related) {
+        pairs[row] = column
+      }
     }
   }
 
@@ -98,7 +95,26 @@ pub fn pair_up(
 }
 
 // Some estimates and tracks, by their positions.
-data Group { rows: List<Size>, columns: List<Size> }
+data Group { rows: List<Size> = [], columns: List<Size> = [] }
+
+// Splits them wherever no open pair links them. Each group is solved alone, since whatever the
+// solver is given sets its scale of costs and settles its ties.
+fn linked_groups(is_open: [List<Bool>], track_count: Size) -> List<Group> {
+  var links = graph.UnionFind()  // The tracks come first, and then the estimates.
+  for row, columns in is_open {
+    for column, is_linked in columns {
+      if is_linked { _ = links.union(column, track_count + row) }
+    }
+  }
+
+  var groups = Map<Size, Group>()
+  for at, label in links.labels(track_count + is_open.size) {
+    edit group = groups.get_or_insert(label, Group {})
+    if at < track_count { group.columns.push(at) } else { group.rows.push(at - track_count) }
+  }
+
+  groups.values()
+}
 
 fn Group.likeliest_pairs(
   self,
