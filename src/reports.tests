@@ -2,7 +2,7 @@
 import ./estimate { Estimate }
 import ./field { Field, balls, start, view_by }
 import ./history { History, RobotName, Sighting }
-import ./samples { circle, sighting, without_history }
+import ./samples { circle, is_close, sighting, without_history }
 import ./tuning { Tuning }
 
 fn at(robot: RobotName, time: Int, index: u32 = 0) -> Sighting {
@@ -135,4 +135,45 @@ test "whatever a report says of one half of the field, the other half is matched
   if is_cleared { _ = field.look("bo", 200) }
   expect field.near_outcomes(report)
     == field.near_outcomes(report.filter(estimate => estimate.belief.x < 50.0))
+}
+
+test "one sighting that's listed twice counts once" {
+  var field = Field(), empty = Field()
+  _ = field.send(balls("ada", 0, [2.0, 3.0]))
+  first = seen([at("bo", 100)], 2.0)
+  report = [first, each(first, Estimate(start + 200, circle(2.0, 2.0, 0.05), first.history))]
+  expect field.send(report) == "fused 1, repeat"
+  expect is_close(field.beliefs()[0], circle(2.0, 2.0, 0.02))
+  expect field.beliefs()[1..] == [circle(3.0, 2.0, 0.04)]
+  expect empty.send(report) == "started 1, repeat" and empty.map.size == 1
+
+  // Nor is either news when it comes again, without its history.
+  expect field.send([without_history(report[each(0, 1)])]).starts_with("repeat")
+}
+
+test "any other two estimates are two balls" {
+  var field = Field()
+  first = seen([at("bo", 100)], 2.0)
+  report = each(
+    [first, seen([at("bo", 100)], 2.01)][..],
+    [first, Estimate(first.time, circle(2.0, 2.01, 0.04), first.history)][..],
+    [first, seen([at("bo", 100), at("cy", 100)], 2.0)][..],
+    balls("bo", 100, [2.0, 2.0])[..],
+    [first, first].map(without_history)[..],
+  )
+
+  expect field.send(report) == "started 1, started 2"
+}
+
+test "a listing that has expired stands for nothing" {
+  var field = Field(drift: 0.1)
+  (sharp, vague) = (seen([at("bo", 100)], 2.0), seen([at("bo", 100)], 2.0, 10_000.0))
+  expect field.send([vague, sharp, vague, sharp]) == "expired, started 1, expired, repeat"
+}
+
+test "a repeat that's listed twice keeps another ball out of just one track" {
+  var field = Field()
+  _ = field.send(balls("ada", 0, [2.0, 2.5]))
+  (original, other) = (seen([at("ada", 0)], 2.0), seen([at("cy", 100)], 3.2))
+  expect field.send([original, original, other]) == "repeat 1, repeat, fused 2"
 }
