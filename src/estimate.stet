@@ -65,6 +65,16 @@ pub spec fn Estimate.has_no_history(self) -> Bool {
   @history.unlisted_until == @time and @history.listed == [@fingerprint()]
 }
 
+// In one report, the two are one ball that's listed twice.
+pub spec fn Estimate.is_same_ball(self, other: Estimate) -> Bool {
+  @belief.x == other.belief.x
+    and @belief.y == other.belief.y
+    and (any sighting in @history.listed { sighting.robot != "?" })
+    and every sighting: Sighting {
+      sighting.robot == "?" or @history.listed.has(sighting) == other.history.listed.has(sighting)
+    }
+}
+
 // If two hashes from the same millisecond collide, one estimate is taken for a repeat, which is
 // safe.
 fn made_up_sighting(time: Time, belief: Belief) -> Sighting {

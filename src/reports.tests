@@ -177,3 +177,37 @@ test "a repeat that's listed twice keeps another ball out of just one track" {
   (original, other) = (seen([at("ada", 0)], 2.0), seen([at("cy", 100)], 3.2))
   expect field.send([original, original, other]) == "repeat 1, repeat, fused 2"
 }
+
+// Where the second listing goes, and how it differs from the first.
+data Relay { gap: u8, vagueness: Choice, delay: Choice, is_reversed: Bool, is_partial: Bool }
+
+fn Relay.of(self, first: Estimate) -> Estimate {
+  (time, listed) = (first.time + @delay, first.history.listed)
+  Estimate(time, circle(first.belief.x, 2.0, [0.0025, 0.04, 0.5][@vagueness]), History {
+    listed: if @is_reversed { listed.reversed() + listed } else { listed },
+    unlisted_until: if @is_partial { some(time) } else { none },
+  })
+}
+
+test "a report that lists some news again is answered as one that doesn't" (
+  earlier: Balls,
+  later: Balls,
+  chosen: u8,
+  relay: Relay,
+) {
+  var once = Field(Tuning { misses: 1 })
+  _ = once.send(once.estimates(earlier, 0))
+  var report = once.estimates(later, 100)
+  position = Int(chosen) % (report.size + 1)
+  news = seen([at("ada", 0), at("bo", 100)], 1.0 + 0.25 * F64(chosen % 8))
+  report.insert(position, news)
+  if each(false, true) { _ = once.look("cy", 200) }
+
+  var twice = copy once
+  var outcomes = once.send(report).split_text(", ").list().map(outcome => Text(outcome))
+  again = position + 1 + Int(relay.gap) % (report.size - position)
+  report.insert(again, relay.of(news))
+  outcomes.insert(again, "repeat")
+  expect twice.send(report) == outcomes.join(", ")
+  expect twice.map == once.map
+}

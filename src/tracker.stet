@@ -213,6 +213,17 @@ fn Tracker.take_estimates(edit self, report: [Estimate], now: Time) -> List<Outc
   // Nor does anything go into a track beside a copy of it.
   claim if succeeds { are_copies_heeded(report, result, known, old self, now) }
 
+  // **One ball** that's listed twice counts once.
+  claim if succeeds {
+    every j, later in report {
+      every i in 0..j {
+        if report[i].is_same_ball(later) and result[i].is_news() {
+          result[j].action is :repeat | :expired and result[j].track is none
+        }
+      }
+    }
+  }
+
   // **Outcomes.** Each says just what became of its estimate, and nothing else changes the tracks.
   claim if succeeds {
     every i, estimate in report {

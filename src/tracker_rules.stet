@@ -249,6 +249,8 @@ spec fn may_match(estimate: Estimate, track: Track, is_on_map: Bool, tuning: Tun
   if is_on_map { is_near(estimate, track, tuning) } else { is_late_for(estimate, track, tuning) }
 }
 
+spec fn Outcome.is_news(self) -> Bool { @action is :started | :fused | :intersected | :gone }
+
 // The estimate went into this track. A repeat only matches one.
 spec fn Outcome.went_into(self, id: Int) -> Bool {
   @action is :started | :fused | :intersected and @track == id
