@@ -1,11 +1,11 @@
 # Notes
 
 ## Open questions
-None.
+- Should rule 13 or rule 15 win, when a report lists one ball both as a copy of its track and as news? That takes an incomplete history, which gives the news a new name from `?`. For now the order decides. If the news is first, the copy is left aside, and the news may go into the track. If the copy is first, it keeps the news out, which may start a spare track.
 
 ## Rules that must always hold
 1. Hearing the same sightings again, by any route, never makes the node more certain.
-2. Two objects in one robot's report are never merged into one.
+2. Two objects in one robot's report are never merged into one. One ball that's listed twice isn't two objects.
 3. An estimate too far from every known object starts a new track and moves none of the others, unless it's a repeat. A cleared track that it may match counts as known.
 4. Independent estimates are combined fully. If their histories overlap or are unknown, they're combined cautiously.
 5. A ball that nobody sees only gets less certain.
@@ -18,6 +18,7 @@ None.
 12. A position that's shown is within half a unit, in its last place, of the node's own. Neither `xx` nor `yy` is ever shown as smaller than the node's own.
 13. Nothing goes into a track on the map while its report also repeats that track's numbers from a reply, within its gate. Of tracks that are shown alike, a copy stands for one.
 14. An estimate that could match none of the tracks that its report's other estimates could match changes none of their matches.
+15. One ball listed twice in a report counts once.
 
 ## Other rules
 - An estimate with exactly an earlier one's numbers prefers the track that had them, if either has an incomplete history.
@@ -26,6 +27,8 @@ None.
 - A repeat that's a rounded copy of a track may match it even outside the gate, while their positions are within a unit of the last place. So another ball in its report still stays out.
 - If rounding shows several tracks alike, a copy prefers those of them that its sightings first went to.
 - A frame bars every track that another of its balls went into. News is barred by its older sightings too, except from a track that one of its sightings first went to, leaving aside those from `?`.
+- A repeat whose ball is listed again in its report gives way to news of that ball, to a copy of the map, and then to an earlier repeat. It gets only a track that had its numbers in a reply, or that no other estimate wants.
+- A listing that has expired doesn't make a later one a repeat. One that follows news of its ball still takes room for its numbers, so that the node knows them if they come again.
 - A repeat never splits a track.
 - The first copy of a sighting counts, however vague.
 - The node doesn't assume how robots age their estimates, so drift that a robot has added widens the gate.

@@ -86,12 +86,14 @@ The reply has `time_ms`, `tracks` and `outcomes`. Each track has an `id`, a coun
 | `fused` | It was independent of its track, and was combined fully. |
 | `intersected` | The histories overlap or are unknown, so it got covariance intersection. |
 | `gone` | It's late news of a track that has been cleared. It changed no track, but its sightings count as heard, and as having gone to that one. |
-| `repeat` | The node had heard all the sightings that it names, or it's an exact copy that names no new one. It changed nothing, even if it's far from every track. |
+| `repeat` | The node had heard all the sightings that it names, or it's an exact copy that names no new one, or its report has already listed it as news. It changed nothing, even if it's far from every track. |
 | `expired` | It's too old or too vague to be on the map. It changed no track, but its sightings count as heard. |
 
 **A report is matched as a whole,** for the likeliest pairs within the gate. An estimate that could match none of the same tracks as the others makes no difference to them. History comes before likelihood only if the estimate names every sighting that the track lists, and one of its sightings first went there. Once other sightings have gone in, the track may have followed another ball, so the position decides. A repeat can't start a track, so it still comes first for one that its sightings first went to, or for any likelier one.
 
 **Sightings with the same `robot` and `time_ms` and a different `index` are different balls,** in whatever reports they arrive. An estimate with a new sighting never joins a track that took in another ball of that frame, even if the track no longer names it. It's matched among the other tracks, or starts one. The names from the robot `?` aren't frames, and keep nothing apart.
+
+**One ball that's listed twice counts once.** Two estimates of a report are one ball if they have exactly the same `x` and `y`, and name the same sightings, in any order. Names from `?` are left aside, and at least one other must remain. Their times and covariances may differ. If the earlier is news, the later is a `repeat` with no track, unless it has expired, and the rest of the report is answered as if it weren't there. Any other two estimates are two balls.
 
 **The node knows its own map, even without the history.** An estimate with none of its history, or just part of it, changes nothing if its `time_ms`, `x`, `y` and `covariance` are exactly those of a track in any earlier reply, or of an estimate that the node was sent. That holds on any connection, and after the track has changed or left the map. It's `expired` if it's too old, and otherwise a `repeat`. The node keeps its replies for about `--forget-after`, and they count toward no limit, so fetch the map as often as you like. A repeat with a reply's numbers is matched to that track before anything else is, if it's still within the gate, so the rest of its report stays out.
 
@@ -165,8 +167,9 @@ A miss changes no position or covariance. An estimate that goes into a track can
 
 **For each report** (src/tracker.stet and src/clearing.stet):
 - Two estimates never get the same track, even a cleared one.
-- Nothing goes into a track on the map while a repeat in its report has that track's numbers from a reply, within its gate, unless that copy is matched to another track that was shown alike.
-- An estimate that hasn't expired is a `repeat` exactly when each of its recent sightings was heard before, leaving aside those from `?` if the node has heard or shown its exact numbers. Otherwise it's *news*.
+- Nothing goes into a track on the map while a repeat in its report has that track's numbers from a reply, within its gate, unless that copy is matched to another track that was shown alike, or follows news of the same ball.
+- An estimate that follows news of the same ball in its report is a `repeat` with no track, unless it has expired.
+- Any other that hasn't expired is a `repeat` exactly when each of its recent sightings was heard before, leaving aside those from `?` if the node has heard or shown its exact numbers. Otherwise it's *news*.
 - News does what its outcome says. It starts a track with exactly its position and uncertainty, or goes into a near one by the method named, or is `gone`, with a near cleared track whose misses are all later than its sightings. Apart from expiring and the view, nothing else adds, changes or removes a track.
 - News starts a track if it's far from every one, counting the cleared ones that it's old enough for. Otherwise it does so only if each near track was matched to another estimate, or holds another ball from one of its frames.
 - A counted view comes after the estimates, and misses just the tracks on the map that it should have shown. It changes nothing else about them, and clears just those that then have enough misses.
@@ -179,7 +182,7 @@ A miss changes no position or covariance. An estimate that goes into a track can
 
 ### Where the proofs stop
 - **Which track any other repeat is matched to isn't proved, nor that news goes into the likeliest track.** A repeat goes into no track itself, but it can change where the rest of its report goes, and so which balls move or are cleared.
-- **The rules on hearing a sighting again cover only earlier reports.** An estimate that's listed twice in one report is taken for two balls, and can make two tracks surer.
+- **Within one report, a sighting only counts once if its estimates are one ball listed twice.** If their positions or other sightings differ at all, they're two balls, and can make two tracks surer.
 - The proofs are about calls that return. A panic closes that robot's connection, and so does a report that needs over 64 MiB, such as one whose 38,000 sightings have each gone into 60 other tracks.
 - **A refused report changes nothing because std's `shared_state` drops its draft.** It's proved that a refusal always fails the change, and the compiler checks that reports reach the tracker by no other route. That the draft leaves no trace is only tested, for each kind of refusal, and the rules over a whole practice rest on it.
 - The proofs take the formulas for nearness, what a view should have shown, drift, fusion and the ranges as they are. So "`fused`" and "`intersected`" above say which method was chosen, and not that its numbers are right, or still in range for the map.
@@ -198,7 +201,7 @@ A miss changes no position or covariance. An estimate that goes into a track can
 - Which balls a view should have shown, which is compared with a walk along the outline.
 - That a reply's ids are ascending, and that late reports find the last 500 cleared tracks. Drawn practices of sightings, views and echoes are compared with a plain model.
 - That matching finds the likeliest pairs among equally sure balls, and when it prefers a track that an estimate's history points to. Practices in which two robots follow two close balls end with one track for each.
-- That an estimate with no track in common with the rest of its report changes none of their matches.
+- That an estimate with no track in common with the rest of its report changes none of their matches, and nor does a second listing of some news.
 - That a report's delay doesn't change its matching, and that a sighting whose name comes after its numbers changes no ball.
 - That the limits are exact, that echoes of the map take no room, and that old sightings, views and replies free theirs.
 - That the map is about as sure as its true errors allow, in simulated practices with late reports and with nodes that pass their maps around.

@@ -11,7 +11,7 @@ const unpaired_cost = 1_000_000
 const unrelated_cost = 1000 * unpaired_cost
 
 // Pairs are made in rounds, each among the estimates and tracks that the earlier ones left.
-pub type Round = first | main
+pub type Round = first | main | last
 
 // An estimate and a track within the gate, by their places in a group. The sum of the two numbers
 // is twice the pair's negative log likelihood. Without `vagueness`, a stale track would seem
@@ -210,7 +210,7 @@ fn check_pairs(pairs: [Size?], rounds: [List<Round?>], track_count: Size) {
   if not is_complete { panic("the solver pairs all that it can") }
 }
 
-// Whether a pair of this round is made by the end of `last`.
-fn is_made_by(round: Round?, last: Round?) -> Bool {
-  round is some(own) and last is some(due) and Int(own) <= Int(due)
+// Whether a pair of this round is made by the end of `latest`.
+fn is_made_by(round: Round?, latest: Round?) -> Bool {
+  round is some(own) and latest is some(due) and Int(own) <= Int(due)
 }

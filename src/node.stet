@@ -69,10 +69,10 @@ pub fn Node.answer(edit self, report: [Estimate], now: Time, view: View? = none)
     }
   }
 
-  // A repeat has no new, recent sighting of a robot's.
+  // A repeat has no new, recent sighting of a robot's, unless its report has listed it already.
   claim if succeeds and @is_whole {
     every i, estimate in report {
-      if result.outcomes[i].action is :repeat {
+      if result.outcomes[i].action is :repeat and not is_listed_earlier(report, i) {
         every sighting in estimate.history.listed {
           sighting.robot == "?" or was_named(sighting, log) or not sighting.is_recent(now, tuning)
         }

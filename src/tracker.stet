@@ -2,6 +2,7 @@
 part clearing
 part clearing_rules
 part clearing_proofs
+part listing
 part tracker_rules
 part tracker_proofs
 part node
@@ -214,20 +215,12 @@ fn Tracker.take_estimates(edit self, report: [Estimate], now: Time) -> List<Outc
   claim if succeeds { are_copies_heeded(report, result, known, old self, now) }
 
   // **One ball** that's listed twice counts once.
-  claim if succeeds {
-    every j, later in report {
-      every i in 0..j {
-        if report[i].is_same_ball(later) and result[i].is_news() {
-          result[j].action is :repeat | :expired and result[j].track is none
-        }
-      }
-    }
-  }
+  claim if succeeds { counts_each_ball_once(report, result) }
 
   // **Outcomes.** Each says just what became of its estimate, and nothing else changes the tracks.
   claim if succeeds {
     every i, estimate in report {
-      is_right(result[i], estimate, known, old self, now)
+      is_right(result[i], report, i, known, old self, now)
         and is_carried_out(result[i], estimate, known, @tracks, old self, now)
     }
   }
@@ -263,6 +256,7 @@ fn Tracker.take_estimates(edit self, report: [Estimate], now: Time) -> List<Outc
   claim if succeeds {
     every i, estimate in report {
       if is_news(estimate, old self, now)
+          and not is_after_news(report, i, old self, now)
           and every track in known { not is_near(estimate, track, old @tuning) }
           and every track in old @cleared.value { not is_late_for(estimate, track, old @tuning) } {
         result[i].action is :started
@@ -298,7 +292,7 @@ fn Tracker.take_estimates(edit self, report: [Estimate], now: Time) -> List<Outc
   prove identical(@tracks, known)
   spec tidied = self
   outcomes = @update_tracks(report, now)
-  prove every i, estimate in report { is_right(outcomes[i], estimate, known, old self, now) }
+  prove every i in 0..report.size { is_right(outcomes[i], report, i, known, old self, now) }
   prove every i, estimate in report {
     is_carried_out(outcomes[i], estimate, known, @tracks, old self, now)
   }
@@ -310,6 +304,8 @@ fn Tracker.take_estimates(edit self, report: [Estimate], now: Time) -> List<Outc
   }
 
   prove every track in @tracks { has_source(track, report, outcomes, old self) }
+  proof later_listings_are_repeats(report, outcomes, known, old self, now)
+  proof only_near_news_goes_in(report, outcomes, known, old self, now)
 
   // This comes after, so that one estimate doesn't make another in its report look like a repeat.
   @remember(report, outcomes)
@@ -332,7 +328,7 @@ fn Tracker.update_tracks(edit self, report: [Estimate], now: Time) -> List<Outco
   claim if succeeds { are_copies_heeded(report, result, known, old self, now) }
   claim if succeeds {
     every i, estimate in report {
-      is_right(result[i], estimate, known, old self, now)
+      is_right(result[i], report, i, known, old self, now)
         and is_carried_out(result[i], estimate, known, @tracks, old self, now)
     }
   }
@@ -360,7 +356,8 @@ fn Tracker.update_tracks(edit self, report: [Estimate], now: Time) -> List<Outco
   cleared = @cleared_since(report)
   spec tracks = known + cleared
   prove ids_differ(tracks)
-  pairs = @pair_up(report, cleared, now)
+  listings = @listings(report, now)
+  pairs = @pair_up(report, listings, cleared, now)
   only_adds_names = report.map(estimate => @unnamed_source(estimate) is not none)
   prove every i, estimate in report {
     only_adds_names[i] == is_relabeled(estimate, known, self, now)
@@ -387,7 +384,7 @@ fn Tracker.update_tracks(edit self, report: [Estimate], now: Time) -> List<Outco
       }
     }
 
-    invariant every i, outcome in outcomes { is_right(outcome, report[i], known, old self, now) }
+    invariant every i, outcome in outcomes { is_right(outcome, report, i, known, old self, now) }
 
     // A later estimate undoes nothing.
     invariant every i, outcome in outcomes {
@@ -410,7 +407,9 @@ fn Tracker.update_tracks(edit self, report: [Estimate], now: Time) -> List<Outco
         )
     }
 
-    if pairs[at] is some(position) and position >= map_size {
+    if listings[at] is :after_news and not estimate.is_expired(now, @tuning) {
+      outcomes.push(Outcome { action: :repeat, track: none })
+    } else if pairs[at] is some(position) and position >= map_size {
       action: Action = if @knows(estimate) { :repeat } else { :gone }
       outcomes.push(Outcome { action, track: cleared[position - map_size].id })
     } else {
@@ -439,8 +438,18 @@ fn Tracker.update_tracks(edit self, report: [Estimate], now: Time) -> List<Outco
 // Repeats take part too. If a report has an echo of a track and a new ball beside it, the echo
 // keeps the new ball out of that track, and an exact copy is matched before all else. The positions
 // are in `@tracks + cleared`.
-fn Tracker.pair_up(self, report: [Estimate], cleared: [Track], now: Time) -> List<Size?> {
-  proved require @has_forgotten_old(now)
+fn Tracker.pair_up(
+  self,
+  report: [Estimate],
+  listings: [Listing],
+  cleared: [Track],
+  now: Time,
+) -> List<Size?> {
+  proved require @has_forgotten_old(now), listings.size == report.size
+  proved require every i, listing in listings {
+    (listing is :after_news) == is_after_news(report, i, self, now)
+  }
+
   proved require every track in cleared { not @heard.has_left(track.id) }
 
   spec all = @tracks + cleared
@@ -450,6 +459,7 @@ fn Tracker.pair_up(self, report: [Estimate], cleared: [Track], now: Time) -> Lis
     if pair is some(k) {
       k < all.size
         and not report[i].is_expired(now, @tuning)
+        and listings[i] is not :after_news
         and (@may_be_rounded_echo(report[i])
           or (may_match(report[i], all[k], k < @tracks.size, @tuning)
             and (@knows(report[i]) or not would_mix(report[i], all[k].id, self, now))))
@@ -460,6 +470,7 @@ fn Tracker.pair_up(self, report: [Estimate], cleared: [Track], now: Time) -> Lis
     every k, track in all {
       if pair is none
           and not report[i].is_expired(now, @tuning)
+          and listings[i] is not :after_news
           and may_match(report[i], track, k < @tracks.size, @tuning) {
         result.has(k) or shares_frame(report[i], track.id, @heard)
       }
@@ -487,6 +498,7 @@ fn Tracker.pair_up(self, report: [Estimate], cleared: [Track], now: Time) -> Lis
     },
     (row, column) => {
       is_expired[row]
+        or listings[row] is :after_news
         or (barred_ids[row].has(tracks[column].id) and not echoed_ids[row].has(tracks[column].id))
         or (column >= @tracks.size and not tracks[column].is_missed_only_after(last_seen[row]))
     },
@@ -496,7 +508,10 @@ fn Tracker.pair_up(self, report: [Estimate], cleared: [Track], now: Time) -> Lis
         and are_within_unit(report[row].belief, tracks[column].estimate.belief, decimals)
         and echoed_ids[row].has(tracks[column].id)
     },
-    (row, column) => if echoed_ids[row].has(tracks[column].id) { :first } else { :main },
+    (row, column) => {
+      if echoed_ids[row].has(tracks[column].id) { return :first }
+      if listings[row] is :spare { :last } else { :main }
+    },
   )
 }
 
@@ -724,7 +739,9 @@ fn Tracker.remember(edit self, report: [Estimate], outcomes: [Outcome]) {
   }
 
   proved require every i, outcome in outcomes {
-    if outcome.action is :repeat { names_nothing_new(report[i], @heard) }
+    if outcome.action is :repeat {
+      names_nothing_new(report[i], @heard) or is_listed_earlier(report, i)
+    }
   }
 
   claim identical(@tracks, old @tracks)
@@ -755,6 +772,7 @@ fn Tracker.remember(edit self, report: [Estimate], outcomes: [Outcome]) {
     }
 
     invariant every i in 0..at { outcomes[i].action is :repeat or is_heard(report[i], @heard) }
+    invariant every i in 0..at { names_nothing_new(report[i], @heard) }
     invariant every done in report[..at] {
       @heard.has(done.fingerprint()) or was_shown(done, old @sent)
     }

@@ -128,12 +128,11 @@ test "a track with a long history still tells late news from a repeat" {
   expect tracker.actions([seen([sighting("bo", 3)], 2.0)], 40) == [:fused]
 }
 
-test "two balls in one report stay two, even in the same spot with the same history" {
+test "two balls in one report stay two, even in the same spot" {
   var tracker = Tracker(Tuning {})
   if each(false, true) { _ = tracker.absorb([seen([sighting("bo", 0)], 2.1)], 0) }
-  twin = each(seen([sighting("ada", 0)], 2.0), unknown(0, 2.0))
-  expect tracker.absorb([twin, twin], 0).outcomes.filter_map(outcome => outcome.track).sorted()
-    == [1, 2]
+  twins = each([seen([ada(0)], 2.0), seen([ada(1)], 2.0)], [unknown(0, 2.0), unknown(0, 2.0)])
+  expect tracker.absorb(twins, 0).outcomes.filter_map(outcome => outcome.track).sorted() == [1, 2]
 }
 
 test "a new ball beside an echo isn't merged into the echo's track" {

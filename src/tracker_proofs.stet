@@ -11,6 +11,7 @@ proof fn forgetting_changes_no_method(
   now: Time,
 ) {
   require identical(after.tuning, before.tuning), identical(after.cleared, before.cleared)
+  require identical(after.sent, before.sent)
   require every sighting: Sighting {
     if sighting.is_recent(now, before.tuning) {
       after.heard.has(sighting) == before.heard.has(sighting)
@@ -18,6 +19,10 @@ proof fn forgetting_changes_no_method(
         and (before.heard.has_forgotten(sighting)
           or after.heard.track_of(sighting) == before.heard.track_of(sighting))
     }
+  }
+
+  claim every i in 0..report.size {
+    is_after_news(report, i, after, now) == is_after_news(report, i, before, now)
   }
 
   claim every estimate in report {
@@ -94,7 +99,7 @@ spec fn are_copies_first(
   all = before.tracks + cleared
   pairs.size == report.size and every i, estimate in report {
     every k, track in before.tracks {
-      if is_copy_of(estimate, track, before, now) {
+      if is_copy_of(estimate, track, before, now) and not is_after_news(report, i, before, now) {
         (pairs[i] is some(own)
             and own < all.size
             and has_numbers_of(estimate, all[own].id, before.sent))
@@ -122,4 +127,45 @@ proof fn copies_keep_news_out(
   }
 
   claim are_copies_heeded(report, outcomes, before.tracks, before, now)
+}
+
+proof fn later_listings_are_repeats(
+  report: [Estimate],
+  outcomes: [Outcome],
+  known: [Track],
+  before: Tracker,
+  now: Time,
+) {
+  require outcomes.size == report.size
+  require every i, outcome in outcomes { is_right(outcome, report, i, known, before, now) }
+
+  claim counts_each_ball_once(report, outcomes)
+
+  prove every j, later in report {
+    every i in 0..j {
+      if report[i].is_same_ball(later) and is_news(report[i], before, now) {
+        is_after_news(report, j, before, now)
+      }
+    }
+  }
+}
+
+proof fn only_near_news_goes_in(
+  report: [Estimate],
+  outcomes: [Outcome],
+  known: [Track],
+  before: Tracker,
+  now: Time,
+) {
+  require outcomes.size == report.size, ids_differ(known)
+  require every track in known { track.id < before.next_id }
+  require every i, outcome in outcomes { is_right(outcome, report, i, known, before, now) }
+
+  claim every track in known {
+    if any outcome in outcomes { outcome.went_into(track.id) } {
+      any estimate in report {
+        not is_repeat(estimate, before, now) and is_near(estimate, track, before.tuning)
+      }
+    }
+  }
 }

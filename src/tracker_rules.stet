@@ -35,7 +35,7 @@ spec fn is_copy_of(estimate: Estimate, track: Track, before: Tracker, now: Time)
 }
 
 // Nothing goes into a track beside a copy of it, unless that stands for another that was shown
-// alike.
+// alike, or news of the same ball is listed before it.
 spec fn are_copies_heeded(
   report: [Estimate],
   outcomes: [Outcome],
@@ -46,6 +46,7 @@ spec fn are_copies_heeded(
   outcomes.size == report.size and every i, estimate in report {
     every track in known {
       if is_copy_of(estimate, track, before, now)
+          and not is_after_news(report, i, before, now)
           and any outcome in outcomes { outcome.went_into(track.id) } {
         outcomes[i].track is some(other)
           and other != track.id
@@ -249,6 +250,17 @@ spec fn may_match(estimate: Estimate, track: Track, is_on_map: Bool, tuning: Tun
   if is_on_map { is_near(estimate, track, tuning) } else { is_late_for(estimate, track, tuning) }
 }
 
+// After news of a ball, another listing of it changes nothing and gets no track.
+spec fn counts_each_ball_once(report: [Estimate], outcomes: [Outcome]) -> Bool {
+  outcomes.size == report.size and every j, later in report {
+    every i in 0..j {
+      if report[i].is_same_ball(later) and outcomes[i].is_news() {
+        outcomes[j].action is :repeat | :expired and outcomes[j].track is none
+      }
+    }
+  }
+}
+
 spec fn Outcome.is_news(self) -> Bool { @action is :started | :fused | :intersected | :gone }
 
 // The estimate went into this track. A repeat only matches one.
@@ -264,11 +276,17 @@ spec fn Outcome.went_to(self, id: Int) -> Bool {
 // `known` is the tracks that hadn't expired.
 spec fn is_right(
   outcome: Outcome,
-  estimate: Estimate,
+  report: [Estimate],
+  at: Int,
   known: [Track],
   before: Tracker,
   now: Time,
 ) -> Bool {
+  estimate = report.get(at) else return false
+  if is_after_news(report, at, before, now) and not estimate.is_expired(now, before.tuning) {
+    return outcome.action is :repeat and outcome.track is none
+  }
+
   match outcome.action {
     :expired => estimate.is_expired(now, before.tuning) and outcome.track is none
     :repeat => not estimate.is_expired(now, before.tuning) and is_repeat(estimate, before, now)
