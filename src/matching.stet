@@ -78,6 +78,7 @@ pub fn pair_up(
 
   var pairs: List<Size?> = List.filled(estimates.size, none)
   for round in Round.all {
+    if not rounds.any(row => row.has(round)) { continue }  // Most reports need just one.
     taken = Set.of(pairs)
     is_open = List.filled_by(estimates.size, row => List.filled_by(tracks.size, column => {
       rounds[row][column] == round and pairs[row] is none and not taken.has(column)

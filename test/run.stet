@@ -18,6 +18,7 @@ fn main() {
   with_node(many_robots)
   with_node(largest_map)
   with_node(largest_map, ["--decimals", "1"])
+  with_node(most_listings)
   with_node(most_cleared)
   with_node(most_sightings)
   with_node(all_expire_together)
@@ -82,6 +83,19 @@ fn largest_map(port: net.Port) {
   expect_all(ask(port, echo), "repeat")
   expect_error(ask(port, echo.pad_end(max_line_size + 1)), "bad_request")
   expect_error(ask(port, report(List.filled(501, estimate(now, "ada", 0, 1)))), "bad_request")
+}
+
+// One ball is listed 500 times beside a full map, first as news and then as a repeat.
+fn most_listings(port: net.Port) {
+  now = ask(port, report([])).at("time_ms").int()
+  expect_all(ask(port, full_frame(now - 1)), "started")
+  line = report(List.filled(500, estimate(now, longest_name, 0, 22)))
+  actions = ask(port, line).at("outcomes").items().map(outcome => outcome.at("action").text())
+  if actions[0] != "fused" or actions[1..].any(action => action != "repeat") {
+    panic("only the first listing should count")
+  }
+
+  expect_all(ask(port, line), "repeat")
 }
 
 // A full map is cleared, and late reports are matched among its tracks and a second full map's.
