@@ -89,7 +89,7 @@ The reply has `time_ms`, `tracks` and `outcomes`. Each track has an `id`, a coun
 | `repeat` | The node had heard all the sightings that it names, or it's an exact copy that names no new one, or its report has already listed it as news. It changed nothing, even if it's far from every track. |
 | `expired` | It's too old or too vague to be on the map. It changed no track, but its sightings count as heard. |
 
-**A report is matched as a whole,** for the likeliest pairs within the gate. An estimate that could match none of the same tracks as the others makes no difference to them. History comes before likelihood only if the estimate names every sighting that the track lists, and one of its sightings first went there. Once other sightings have gone in, the track may have followed another ball, so the position decides. A repeat can't start a track, so it still comes first for one that its sightings first went to, or for any likelier one.
+**A report is matched as a whole,** for the likeliest pairs within the gate. An estimate that could match none of the same tracks as the others makes no difference to them. Exact copies aside, history comes before likelihood only if the estimate names every sighting that the track lists, and one of its sightings first went there. Once other sightings have gone in, the track may have followed another ball, so the position decides. A repeat can't start a track, so it still comes first for one that its sightings first went to, or for any likelier one.
 
 **Sightings with the same `robot` and `time_ms` and a different `index` are different balls,** in whatever reports they arrive. An estimate with a new sighting never joins a track that took in another ball of that frame, even if the track no longer names it. It's matched among the other tracks, or starts one. The names from the robot `?` aren't frames, and keep nothing apart.
 
@@ -142,7 +142,7 @@ A miss changes no position or covariance. An estimate that goes into a track can
 - **It can't tell any other estimate whose history was dropped from news,** such as a copy of the map that a robot has rounded or restamped. That gets covariance intersection, which counts nothing twice, but can still move a track and make it surer in some direction, though nobody saw anything. It also counts as a sighting made at its `time_ms`, so it can keep a ball on the map after it was picked up, or bring back one that had left. So pass histories on.
 - **It can't tell that a named sighting was already part of some other estimate that didn't name it.** That gets covariance intersection too, with the same risk of a surer track.
 - **A frame can't keep apart balls that a friend has mixed.** It bars every track that another of its balls went into, and news is barred by its older sightings too. But those don't bar a track that one of the estimate's sightings first went to, leaving aside those from `?`, since each such disagreement would start a phantom ball.
-- **Where noise leaves a match a guess, it can be wrong,** as when two balls are within a few standard deviations of each other. A robot that passes its histories on is then held to that guess by its frames. So the two tracks may be shown between the balls, or swap places, or a ball may get a spare one.
+- **Where noise leaves a match a guess, it can be wrong,** as when two balls are within a few standard deviations of each other. A robot that passes its histories on is then held to that guess by its frames. So the two tracks may be shown between the balls, or swap places, or a ball may get a spare one. With 20 cm of noise on each sighting, that left a spare in 30 of 600 simulated practices with two balls 0.5 m apart, and in none with 0.8 m.
 - **A very vague estimate is near everything,** so it can change its neighbors' matches. The vaguer it is, the more readily they take a poor match and don't start a track.
 - **A repeat never splits a track.** Ada's ball at x = 2 and Bo's at x = 3, each with variance 0.04, are within the default gate, so they're fused at 2.5 if they arrive apart. A friend who then lists them as two gets two repeats, and the map keeps one ball. A smaller `--gate` makes that rarer.
 - **A rounded ellipse may be a little shorter than the node's own,** if it's slanted, since `xy` shrinks. Its variance in that direction is too small by less than a unit of the covariance's last place.
@@ -200,7 +200,7 @@ A miss changes no position or covariance. An estimate that goes into a track can
 - The exact digits of a rounded number, which are compared with rounding by whole numbers, and which track a rounded copy is matched to.
 - Which balls a view should have shown, which is compared with a walk along the outline.
 - That a reply's ids are ascending, and that late reports find the last 500 cleared tracks. Drawn practices of sightings, views and echoes are compared with a plain model.
-- That matching finds the likeliest pairs among equally sure balls, and when it prefers a track that an estimate's history points to. Practices in which two robots follow two close balls end with one track for each.
+- That matching finds the likeliest pairs among equally sure balls, and when it prefers a track that an estimate's history points to. Drawn practices, in which two robots give the exact positions of two close balls, end with one track on each.
 - That an estimate with no track in common with the rest of its report changes none of their matches, and nor does a second listing of some news.
 - That a report's delay doesn't change its matching, and that a sighting whose name comes after its numbers changes no ball.
 - That the limits are exact, that echoes of the map take no room, and that old sightings, views and replies free theirs.

@@ -120,6 +120,8 @@ test "however far apart two balls are, and whoever reports when, each ends with 
   expect was_right
 }
 
+// At 0.5 m some matches are a guess, and about one seed in twenty ends with a spare track. None of
+// these does.
 test "with 20 cm of noise, two balls still end with two tracks" {
   gap = each(0.5, 0.8)
   for seed in 0..30 {
