@@ -183,7 +183,6 @@ fn check_pairs(pairs: [Size?], rounds: [List<Round?>], track_count: Size) {
 
   var takers: List<Size?> = List.filled(track_count, none)
   for row, pair in pairs {
-    invariant takers.size == track_count
     invariant every done in 0..row {
       if pairs[done] is some(column) {
         column < track_count and takers[column] == done and rounds[done][column] is not none

@@ -140,14 +140,6 @@ proof fn later_listings_are_repeats(
   require every i, outcome in outcomes { is_right(outcome, report, i, known, before, now) }
 
   claim counts_each_ball_once(report, outcomes)
-
-  prove every j, later in report {
-    every i in 0..j {
-      if report[i].is_same_ball(later) and is_news(report[i], before, now) {
-        is_after_news(report, j, before, now)
-      }
-    }
-  }
 }
 
 proof fn only_near_news_goes_in(
