@@ -1,8 +1,5 @@
 # Notes
 
-## Open questions
-- Should rule 13 or rule 15 win, when a report lists one ball both as a copy of its track and as news? That takes an incomplete history, which gives the news a new name from `?`. For now the order decides. If the news is first, the copy is left aside, and the news may go into the track. If the copy is first, it keeps the news out, which may start a spare track.
-
 ## Rules that must always hold
 1. Hearing the same sightings again, by any route, never makes the node more certain.
 2. Two objects in one robot's report are never merged into one. One ball that's listed twice isn't two objects.
@@ -16,9 +13,9 @@
 10. Two balls of one report or frame are never taken for one, even a cleared one.
 11. Rounding never builds up. Each reply is rounded once, from the node's full numbers.
 12. A position that's shown is within half a unit, in its last place, of the node's own. Neither `xx` nor `yy` is ever shown as smaller than the node's own.
-13. Nothing goes into a track on the map while its report also repeats that track's numbers from a reply, within its gate. Of tracks that are shown alike, a copy stands for one.
+13. Nothing goes into a track on the map while its report also repeats that track's numbers from a reply, within its gate. Of tracks that are shown alike, a copy stands for one. If the report also lists that ball as news, the order decides: a copy that follows the news keeps nothing out.
 14. An estimate that could match none of the tracks that its report's other estimates could match changes none of their matches.
-15. One ball listed twice in a report counts once.
+15. One ball listed twice in a report counts once. If it's listed both as a copy of its track and as news, the order decides: a copy that comes first keeps the news out, and the news may start a spare track.
 
 ## Other rules
 - An estimate with exactly an earlier one's numbers prefers the track that had them, if either has an incomplete history.
