@@ -3,11 +3,10 @@
 // likeliest.
 import ./estimate { Estimate }
 import ./history { History }
-import ./samples { circle, sighting, square_view, without_history }
+import ./samples { Choice, circle, sighting, square_view, without_history }
 import ./tracker { Limits, Node, Outcome, ViewOutcome }
 import ./tuning { Tuning }
 
-type Choice = u8 where it < 3
 type Age = u8 where it < 6  // in tenths of a second, so that the oldest has just expired
 
 data Seen { spot: Choice, age: Age, is_named: Bool }

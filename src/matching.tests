@@ -1,6 +1,6 @@
 import ./belief { Belief }
 import ./history { History }
-import ./samples { circle }
+import ./samples { Choice, circle }
 import ./tuning { Gate }
 
 fn at_start(belief: Belief) -> Estimate { Estimate(0, belief, History { listed: [] }) }
@@ -97,7 +97,6 @@ test "no other pairing is likelier" (reported: Places, known: Places) {
   expect total == least_cost(estimates, tracks)
 }
 
-type Choice = u8 where it < 3
 data Ball { place: Place, vagueness: Choice }
 type Balls = List<Ball> where it.size <= 6
 

@@ -2,17 +2,11 @@
 import ./estimate { Estimate }
 import ./field { Field, balls, start, view_by }
 import ./history { History, RobotName, Sighting }
-import ./samples { circle, is_close, sighting, without_history }
+import ./samples { Choice, circle, is_close, seen, sighting, without_history }
 import ./tuning { Tuning }
 
 fn at(robot: RobotName, time: Int, index: u32 = 0) -> Sighting {
   sighting(robot, start + time, index)
-}
-
-// An estimate from exactly these sightings, as of the newest.
-fn seen(sightings: [Sighting], x: F64, variance: F64 = 0.04) -> Estimate {
-  history = History { listed: sightings }
-  Estimate(history.newest(), circle(x, 2.0, variance), history)
 }
 
 fn Field.places(self) -> List<F64> { @beliefs().map(belief => belief.x) }
@@ -99,7 +93,6 @@ test "nor does it settle a tie" {
   expect beside.places() == alone.places() + [50.0]
 }
 
-type Choice = u8 where it < 3
 type Place = u8 where it < 8
 data Ball { is_far: Bool, place: Place, vagueness: Choice, is_echo: Bool }
 type Balls = List<Ball> where it.size <= 6

@@ -5,8 +5,23 @@ import ./history { Frame, History, RobotName, Sighting }
 import ./node_clock { Time }
 import ./view { Corner, View }
 
+// One of three. With so few, drawn values often coincide.
+pub type Choice = u8 where it < 3
+
 pub fn sighting(robot: RobotName, time: Time, index: u32 = 0) -> Sighting {
   Sighting { time, robot, index }
+}
+
+// An estimate from exactly these sightings, as of the newest. Like most balls in the tests, it's at
+// y = 2, which is halfway up a `square_view`.
+pub fn seen(sightings: [Sighting], x: F64, variance: F64 = 0.04) -> Estimate {
+  history = History { listed: sightings }
+  Estimate(history.newest(), circle(x, 2.0, variance), history)
+}
+
+// An estimate with no history.
+pub fn unknown(time: Time, x: F64, variance: F64 = 0.04) -> Estimate {
+  Estimate(time, circle(x, 2.0, variance), History { listed: [] })
 }
 
 pub fn without_history(estimate: Estimate) -> Estimate {

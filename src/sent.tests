@@ -1,13 +1,12 @@
 import ./history { History }
 import ./rounding { Decimals }
-import ./samples { circle }
+import ./samples { Choice, circle }
 import ./tuning { defaults }
 
 fn track_at(id: Int, time: Time, x: F64) -> Track {
   Track.start(id, Estimate(time, circle(x, 0.0, 0.04), History { listed: [] }))
 }
 
-type Choice = u8 where it < 3
 type Change = put(Choice, Choice) | remove(Choice) | keep
 data Step { wait_ms: Choice, change: Change }
 

@@ -1,7 +1,6 @@
 // A refused report stops partway through the tracker. These tests see that it leaves no trace, on
 // nodes that have very little room.
-import ./history { History, Sighting }
-import ./samples { circle, sighting, square_view, without_history }
+import ./samples { Choice, circle, seen, sighting, square_view, without_history }
 import ./tracker { Limits }
 import ./tuning { Tuning }
 
@@ -10,11 +9,6 @@ fn small_node() -> Node {
 }
 
 fn shared_node() -> SharedState<Node> { shared_state.new(small_node(), Node.visit_tables) }
-
-fn seen(sightings: [Sighting], x: F64) -> Estimate {
-  history = History { listed: sightings }
-  Estimate(history.newest(), circle(x, 0.0, 0.04), history)
-}
 
 test "a refused report changes nothing, and the part that fits is still news" {
   clock = NodeClock.start()
@@ -90,7 +84,6 @@ test "a robot is told why it's turned away" {
   expect goodbye(:idle) is none
 }
 
-type Choice = u8 where it < 3
 data Ball { is_bo: Bool, index: Choice, place: Choice, is_named: Bool }
 type Balls = List<Ball> where it.size <= 3
 data Call { balls: Balls, viewer: Choice?, waits: Bool }

@@ -1,17 +1,7 @@
 import ./belief { Belief, Covariance }
 import ./history { History, Sighting }
 import ./rounding { Decimals }
-import ./samples { circle, ellipse, is_close, sighting, without_history }
-
-// An estimate from exactly these sightings, as of the newest.
-fn seen(sightings: [Sighting], x: F64, variance: F64 = 0.04) -> Estimate {
-  history = History { listed: sightings }
-  Estimate(history.newest(), circle(x, 0.0, variance), history)
-}
-
-fn unknown(time: Time, x: F64, variance: F64 = 0.04) -> Estimate {
-  Estimate(time, circle(x, 0.0, variance), History { listed: [] })
-}
+import ./samples { Choice, circle, ellipse, is_close, seen, sighting, unknown, without_history }
 
 fn Tracker.actions(edit self, report: [Estimate], now: Time) -> List<Action> {
   @absorb(report, now).outcomes.map(outcome => outcome.action)
@@ -20,8 +10,8 @@ fn Tracker.actions(edit self, report: [Estimate], now: Time) -> List<Action> {
 test "an unseen ball grows uncertain where it is, and leaves the map after a minute" {
   var tracker = Tracker(Tuning {})
   _ = tracker.absorb([unknown(1000, 2.0)], 1000)
-  expect is_close(tracker.map_at(11_000)[0].estimate.belief, circle(2.0, 0.0, 0.14))
-  expect is_close(tracker.map_at(61_000)[0].estimate.belief, circle(2.0, 0.0, 0.64))
+  expect is_close(tracker.map_at(11_000)[0].estimate.belief, circle(2.0, 2.0, 0.14))
+  expect is_close(tracker.map_at(61_000)[0].estimate.belief, circle(2.0, 2.0, 0.64))
   expect tracker.map_at(61_001).is_empty()
 
   // Its id isn't used again.
@@ -77,7 +67,7 @@ test "independent sightings are combined fully" {
   var tracker = Tracker(Tuning {})
   _ = tracker.absorb([seen([sighting("ada", 0)], 2.0, 0.03)], 0)
   expect tracker.actions([seen([sighting("bo", 1000)], 2.2)], 1000) == [:fused]
-  expect tracker.shows(1000, [circle(2.1, 0.0, 0.02)])
+  expect tracker.shows(1000, [circle(2.1, 2.0, 0.02)])
 }
 
 test "two sightings give the same map in either order, however late they arrive" {
@@ -91,19 +81,19 @@ test "two sightings give the same map in either order, however late they arrive"
     )
   }
 
-  expect tracker.shows(11_000, [circle(2.1, 0.0, 0.12)])
+  expect tracker.shows(11_000, [circle(2.1, 2.0, 0.12)])
 }
 
 test "histories that overlap or are unknown are intersected, in either order" {
   var tracker = Tracker(Tuning {})
   (a, b) = (sighting("ada", 10), sighting("bo", 10))
-  partly_known = Estimate(10, circle(2.2, 0.0, 0.04), History { listed: [b], unlisted_until: 10 })
+  partly_known = Estimate(10, circle(2.2, 2.0, 0.04), History { listed: [b], unlisted_until: 10 })
   ours = seen([a, sighting("di", 10)], 2.0)
   both = [ours, each(seen([a, b], 2.2), unknown(10, 2.2), partly_known)]
   first = each(0, 1)
   _ = tracker.absorb([both[first]], 10)
   expect tracker.actions([both[1 - first]], 10) == [:intersected]
-  expect tracker.shows(10, [circle(2.1, 0.0, 0.04)])
+  expect tracker.shows(10, [circle(2.1, 2.0, 0.04)])
 
   // No unknown history can hold a sighting that was made after it.
   expect tracker.actions([seen([sighting("cy", 11)], 2.1)], 11) == [:fused]
@@ -115,7 +105,7 @@ test "an intersection ages the older side first, whichever arrives first" {
   first = each(0, 1)
   _ = tracker.absorb([both[first]], 1000)
   expect tracker.actions([both[1 - first]], 1000) == [:intersected]
-  expect tracker.shows(1000, [circle(2.1, 0.0, 0.04)])
+  expect tracker.shows(1000, [circle(2.1, 2.0, 0.04)])
 }
 
 test "a track with a long history still tells late news from a repeat" {
@@ -146,7 +136,7 @@ test "a far estimate starts a track and moves no other" {
   var tracker = Tracker(Tuning { gate: 3.0 })
   _ = tracker.absorb([seen([sighting("ada", 0)], 2.0, 0.5)], 0)
   expect tracker.actions([seen([sighting("bo", 0)], 5.01, 0.5)], 0) == [:started]
-  expect tracker.shows(0, [circle(2.0, 0.0, 0.5), circle(5.01, 0.0, 0.5)])
+  expect tracker.shows(0, [circle(2.0, 2.0, 0.5), circle(5.01, 2.0, 0.5)])
 }
 
 test "a far estimate is just as far when it arrives late" {
@@ -176,7 +166,7 @@ test "two balls of one frame stay two when they arrive apart" {
   expect tracker.answer([both[0]], 0) == "started 1"
   expect tracker.answer([both[1]], 0) == "started 2"
   expect tracker.answer(both, 0) == "repeat 1, repeat 2"
-  expect tracker.shows(0, [circle(2.0, 0.0, 0.04), circle(3.0, 0.0, 0.04)])
+  expect tracker.shows(0, [circle(2.0, 2.0, 0.04), circle(3.0, 2.0, 0.04)])
 }
 
 test "a frame's second ball is matched among the other tracks" {
@@ -184,7 +174,7 @@ test "a frame's second ball is matched among the other tracks" {
   _ = tracker.absorb([seen([sighting("bo", 0, 0)], 2.0), seen([sighting("bo", 0, 1)], 3.0)], 0)
   expect tracker.answer([seen([ada(0)], 2.0)], 0) == "fused 1"
   expect tracker.answer([seen([ada(1)], 2.2)], 0) == "fused 2"
-  expect tracker.shows(0, [circle(2.0, 0.0, 0.02), circle(2.6, 0.0, 0.02)])
+  expect tracker.shows(0, [circle(2.0, 2.0, 0.02), circle(2.6, 2.0, 0.02)])
 }
 
 test "a track keeps out a frame's second ball, even if it no longer names the first" {
@@ -197,7 +187,7 @@ test "a track keeps out a frame's second ball, even if it no longer names the fi
   expect not tracker.map_at(20)[0].estimate.history.listed.has(ada(0))
   now = each(20, 60_000)
   expect tracker.answer([seen([ada(1)], 2.2)], now) == "started 2"
-  expect tracker.shows(now, [circle(2.0, 0.0, 0.04 / 21.0), circle(2.2, 0.0, 0.04)])
+  expect tracker.shows(now, [circle(2.0, 2.0, 0.04 / 21.0), circle(2.2, 2.0, 0.04)])
 }
 
 test "different frames and made-up names keep nothing apart" {
@@ -206,7 +196,7 @@ test "different frames and made-up names keep nothing apart" {
   expect tracker.answer([seen([sighting("ada", 1, 1)], 2.2)], 1) == "fused 1"
   expect tracker.answer([unknown(0, 20.0)], 1) == "started 2"
   expect tracker.answer([unknown(0, 20.2)], 1) == "intersected 2"
-  expect tracker.shows(1, [circle(2.1, 0.0, 0.02), circle(20.1, 0.0, 0.04)])
+  expect tracker.shows(1, [circle(2.1, 2.0, 0.02), circle(20.1, 2.0, 0.04)])
 }
 
 test "an estimate that mixes two balls stays one, and a friend can build on it" {
@@ -240,7 +230,7 @@ test "a frame doesn't pile up tracks that have left the map" {
   var tracker = Tracker(Tuning {}, Limits { tracks: 2 })
   for now in 0..10 {
     // It's too vague for the map a millisecond later.
-    vague = Estimate(now, circle(2.0, 0.0, 10_000.0), History { listed: [ada(u32(now))] })
+    vague = Estimate(now, circle(2.0, 2.0, 10_000.0), History { listed: [ada(u32(now))] })
     expect tracker.actions([vague], now) == [:started]
   }
 
@@ -279,7 +269,7 @@ test "an estimate prefers the track that its made-up name went to" {
   bare = unknown(0, 2.0)
   _ = tracker.absorb([bare, unknown(0, 2.5)], 0)
   history = bare.history.merged(History { listed: [ada(0)] })
-  expect tracker.answer([Estimate(0, circle(2.4, 0.0, 0.04), history)], 0) == "intersected 1"
+  expect tracker.answer([Estimate(0, circle(2.4, 2.0, 0.04), history)], 0) == "intersected 1"
 }
 
 // A friend heard Ada's second ball both with its name and without, and has mixed nothing.
@@ -291,7 +281,7 @@ test "a made-up name doesn't carry a known ball into the track of another from i
   expect tracker.answer([seen([ada(1)], 2.4)], 0) == "started 2"
 
   history = bare.history.merged(History { listed: [ada(1), sighting("bo", 0)] })
-  expect tracker.answer([Estimate(0, circle(2.25, 0.0, 0.04), history)], 0) == "intersected 2"
+  expect tracker.answer([Estimate(0, circle(2.25, 2.0, 0.04), history)], 0) == "intersected 2"
 }
 
 test "nor does the made-up name of a repeat, which only matched that track" {
@@ -305,7 +295,6 @@ test "nor does the made-up name of a repeat, which only matched that track" {
 }
 
 // With so few names and places, estimates often share a frame, a sighting or a track.
-type Choice = u8 where it < 3
 data Name { is_bo: Bool, is_later: Bool, index: Choice }
 data Relayed { first: Name, second: Name?, place: Choice }
 type Report = List<Relayed> where 1 <= it.size <= 2
@@ -361,7 +350,7 @@ test "however tracks come and go, a frame lists no more of them than the map has
   var tracker = Tracker(Tuning {}), most_tracks = 0
   for at, (relayed, is_vague) in steps {
     (now, sent) = (at + 1, relayed.estimate())
-    belief = if is_vague { circle(sent.belief.x, 0.0, 10_000.0) } else { sent.belief }
+    belief = if is_vague { circle(sent.belief.x, 2.0, 10_000.0) } else { sent.belief }
     _ = tracker.absorb([Estimate(now, belief, sent.history)], now)
     most_tracks = max(most_tracks, tracker.tracks.size)
     for name in sent.history.listed {
@@ -471,7 +460,7 @@ test "of two tracks that are shown alike, a copy prefers the one that its histor
 // make it surer of x again.
 fn Tracker.turn_track(edit self, now: Time) {
   for (xx, yy) in [(1.0, 0.01), (0.04, 0.001)] {
-    bare = Estimate(now, ellipse(2.0, 0.0, xx, yy, 0.0), History { listed: [] })
+    bare = Estimate(now, ellipse(2.0, 2.0, xx, yy, 0.0), History { listed: [] })
     expect @answer([bare], now) == "intersected 1"
   }
 }
@@ -479,7 +468,7 @@ fn Tracker.turn_track(edit self, now: Time) {
 test "a copy that has lost just part of its history is a repeat" {
   var tracker = Tracker(no_drift)
   long_history = History { listed: List.filled_by(20, time => sighting("ada", time)) }
-  original = Estimate(20, ellipse(2.0, 0.0, 0.01, 1.0, 0.0), long_history)
+  original = Estimate(20, ellipse(2.0, 2.0, 0.01, 1.0, 0.0), long_history)
   _ = tracker.absorb([original], 30)
   shown = tracker.map_at(30)[0].estimate
   tracker.turn_track(30)
@@ -497,7 +486,7 @@ test "a copy that has lost just part of its history is a repeat" {
 
 test "a sighting that comes first without its name, and then with it, only adds the name" {
   var tracker = Tracker(no_drift)
-  named = Estimate(0, ellipse(2.0, 0.0, 0.01, 1.0, 0.0), History { listed: [ada(0)] })
+  named = Estimate(0, ellipse(2.0, 2.0, 0.01, 1.0, 0.0), History { listed: [ada(0)] })
   _ = tracker.absorb([without_history(named)], 0)
   tracker.turn_track(0)
 
@@ -513,7 +502,7 @@ test "nor does it make another track surer, if its name shows that it went to th
   _ = tracker.absorb([seen([ada(0)], 2.0), seen([sighting("bo", 0)], 3.0)], 0)
   expect tracker.answer([unknown(0, 2.4)], 0) == "intersected 1"
   expect tracker.answer([seen([ada(1)], 2.4)], 0) == "intersected 2"
-  expect tracker.shows(0, [circle(2.2, 0.0, 0.04), circle(3.0, 0.0, 0.04)])
+  expect tracker.shows(0, [circle(2.2, 2.0, 0.04), circle(3.0, 2.0, 0.04)])
 }
 
 test "a bare copy prefers its own track, and keeps a new ball beside it out" {
