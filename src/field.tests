@@ -1,55 +1,51 @@
-// A node as robots see it, for tests that follow a practice. Times are in milliseconds after
-// `start`, and the reports arrive 10 s after it.
+// A node as robots see it, for tests that follow a practice. Unless a test sets `now`, the reports
+// arrive 10 s after time 0.
 import ./belief { Belief }
 import ./estimate { Estimate }
-import ./history { History, RobotName }
-import ./samples { circle, sighting, square_view }
+import ./history { RobotName }
+import ./node_clock { Time }
+import ./samples { seen, sighting, square_view }
 import ./track { Track }
-import ./tracker { Limits, Node }
+import ./tracker { Limits, Node, Outcome }
 import ./tuning { Drift, Tuning }
 import ./view { View }
 
-pub const start = 100_000
-
-pub data Field { node: Node, now: Int = 10_000, map: List<Track> = [] }
+// `outcomes` and `map` are the last reply's.
+pub data Field { node: Node, now: Time, outcomes: List<Outcome> = [], map: List<Track> = [] }
 
 pub fn Field.new(
   tuning: Tuning = Tuning {},
   limits: Limits = Limits {},
   drift: Drift = 0.0,
+  now: Time = 10_000,
 ) -> Field {
-  Field { node: Node(Tuning { ..tuning, drift }, limits) }
+  Field { node: Node(Tuning { ..tuning, drift }, limits), now }
 }
 
 // Returns the outcomes in the form "fused 1, repeat, counted, missed [2]".
 pub fn Field.send(edit self, report: [Estimate], view: View? = none) -> Text {
-  reply = @node.answer(report, start + @now, view)
+  reply = @node.answer(report, @now, view)
   var parts = reply.outcomes.map(each => each.action.name + (each.track.map(id => " {id}") else ""))
-  if reply.view is some(seen) {
-    parts.push("{seen.action.name}")
-    if not seen.missed.is_empty() { parts.push("missed {seen.missed}") }
-    if not seen.cleared.is_empty() { parts.push("cleared {seen.cleared}") }
+  if reply.view is some(looked) {
+    parts.push("{looked.action.name}")
+    if not looked.missed.is_empty() { parts.push("missed {looked.missed}") }
+    if not looked.cleared.is_empty() { parts.push("cleared {looked.cleared}") }
   }
 
+  @outcomes = reply.outcomes
   @map = reply.map
   parts.join(", ")
 }
 
-pub fn Field.look(edit self, robot: RobotName, time: Int) -> Text {
-  @send([], view_by(robot, time))
+pub fn Field.look(edit self, robot: RobotName, time: Time) -> Text {
+  @send([], square_view(robot, time))
 }
 
 pub fn Field.misses(self) -> List<Int> { @map.map(track => track.misses.size) }
 pub fn Field.beliefs(self) -> List<Belief> { @map.map(track => track.estimate.belief) }
+pub fn Field.places(self) -> List<F64> { @beliefs().map(belief => belief.x) }
 
-pub fn view_by(robot: RobotName, time: Int, side: F64 = 4.0) -> View {
-  square_view(robot, start + time, side)
-}
-
-// The balls of one camera frame, along y = 2.
-pub fn balls(robot: RobotName, time: Int, places: [F64] = [2.0]) -> List<Estimate> {
-  List.filled_by(places.size, index => {
-    history = History { listed: [sighting(robot, start + time, u32(index))] }
-    Estimate(start + time, circle(places[index], 2.0, 0.04), history)
-  })
+// The balls of one camera frame.
+pub fn balls(robot: RobotName, time: Time, places: [F64] = [2.0]) -> List<Estimate> {
+  List.filled_by(places.size, index => seen([sighting(robot, time, u32(index))], places[index]))
 }

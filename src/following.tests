@@ -2,10 +2,10 @@
 // one ball and Bo the other, and the node fairly fuses those.
 import random { Rng }
 import ./estimate { Estimate }
-import ./field { Field, start, view_by }
+import ./field { Field }
 import ./fusion
 import ./history { History, RobotName, Sighting }
-import ./samples { circle, sighting }
+import ./samples { circle, sighting, square_view }
 
 type Robot {
   name: RobotName,
@@ -20,13 +20,13 @@ fn Robot.see(edit self, time: Int, places: [F64?]) -> List<Estimate> {
   for ball, place in places {
     x = place else continue
     var belief = circle(x + @noise * @rng.normal(), 2.0 + @noise * @rng.normal(), 0.04)
-    var listed: List<Sighting> = [sighting(@name, start + time, index)]
+    var listed: List<Sighting> = [sighting(@name, time, index)]
     if @balls[ball] is some(earlier) {
       belief = fusion.combine(earlier.belief.widened(0.001), belief, shared_drift: 0.0)
       listed = earlier.history.listed + listed
     }
 
-    @balls[ball] = Estimate(start + time, belief, History { listed })
+    @balls[ball] = Estimate(time, belief, History { listed })
     index += 1
   }
 
@@ -64,7 +64,7 @@ fn practice(second: F64, bo_lag: Int, noise: F64 = 0.0, seed: u64 = 0) -> List<F
       time = 100 * frame + turn * bo_lag
       var places: List<F64?> = [2.0, second]
       if frame == 0 { places[1 - turn] = none }
-      _ = field.send(robots[turn].see(time, places), view_by(robots[turn].name, time))
+      _ = field.send(robots[turn].see(time, places), square_view(robots[turn].name, time))
       fields.push(field)
     }
   }

@@ -1,8 +1,8 @@
 // Views, misses and clearing, as robots see them.
 import ./estimate { Estimate }
-import ./field { Field, balls, start, view_by }
+import ./field { Field, balls }
 import ./history { History }
-import ./samples { circle, ellipse, is_close, sighting, without_history }
+import ./samples { circle, ellipse, is_close, sighting, square_view, without_history }
 import ./tracker { Limits }
 import ./tuning { Tuning }
 import ./view { Corner, View }
@@ -11,7 +11,7 @@ test "a view counts once, whatever its corners, until it's too old" {
   var field = Field()
   expect field.send(balls("bo", 100)) == "started 1"
   expect field.look("bo", 100) == "counted"
-  expect field.send([], view_by("bo", 100, side: 5.0)) == "repeat"
+  expect field.send([], square_view("bo", 100, side: 5.0)) == "repeat"
   expect field.look("cy", 100) == "counted"
   field.now = 60_100
   expect field.look("bo", 100) == "repeat"
@@ -21,16 +21,16 @@ test "a view counts once, whatever its corners, until it's too old" {
 }
 
 test "a counted view takes one sighting's room until it's too old" {
-  var field = Field(limits: Limits { sightings: 3 })
+  var field = Field(limits: Limits { sightings: 3 }, now: 60_100)
   for time in [300, 100, 200] { expect field.look("bo", time) == "counted" }
   expect field.look("bo", 100) == "repeat"
-  expect field.look("bo", -60_000) == "expired"
+  expect field.look("bo", 99) == "expired"
 
   // An estimate with one sighting takes two places.
   (now, room) = each((60_100, 0), (60_101, 1), (60_201, 2), (60_301, 3))
   needed = each(1, 2, 3)
   report = balls("ada", now).first_items(needed / 2)
-  view = if needed % 2 == 1 { some(view_by("ada", now)) } else { none }
+  view = if needed % 2 == 1 { some(square_view("ada", now)) } else { none }
   field.now = now
   if needed > room {
     expect field.send(report, view) fails :too_many_sightings
@@ -58,15 +58,15 @@ test "a view lists the balls that it missed in order" {
   beliefs = [1.0, 3.0, 1.7, 1.75].map(at => circle(at, at, 0.04))
     + [ellipse(3.0, 0.3, 0.04, 0.01, 0.0), ellipse(3.0, 0.3, 0.01, 0.04, 0.0)]
   frame = balls("ada", 0, [0.0; 6])
-  _ = field.send(List.filled_by(6, i => Estimate(start, beliefs[i], frame[i].history)))
+  _ = field.send(List.filled_by(6, i => Estimate(0, beliefs[i], frame[i].history)))
   corners = [(0, 0), (4, 0), (4, 2), (2, 2), (2, 4), (0, 4)].map(((x, y)) => Corner {
     x: F64(x),
     y: F64(y),
   })
 
   for view in [
-    View { ..view_by("bo", 100), corners },
-    View { ..view_by("bo", 200), corners: corners.reversed() },
+    View { ..square_view("bo", 100), corners },
+    View { ..square_view("bo", 200), corners: corners.reversed() },
   ] {
     expect field.send([], view) == "counted, missed [1, 3, 5]"
   }
@@ -81,14 +81,14 @@ test "a sighting cancels the misses up to its own time" {
   expect is_close(field.beliefs()[0], circle(2.1, 2.0, 0.02)) and field.misses() == [1]
   _ = field.look("bo", 200)
   expect field.misses() == [2]
-  expect field.send(balls("bo", 400, [2.1]), view_by("bo", 400)) == "fused 1, counted"
+  expect field.send(balls("bo", 400, [2.1]), square_view("bo", 400)) == "fused 1, counted"
   expect field.misses() == [0]
 }
 
 test "an old sighting cancels no later miss, however far a robot has aged it" {
   var field = Field()
-  _ = field.send(balls("ada", 0), view_by("bo", 200))
-  expect field.send([balls("cy", 100)[0].aged(start + 300, Tuning {})]) == "fused 1"
+  _ = field.send(balls("ada", 0), square_view("bo", 200))
+  expect field.send([balls("cy", 100)[0].aged(300, Tuning {})]) == "fused 1"
   expect field.misses() == [1]
   expect field.send(balls("cy", 200).map(without_history)) == "intersected 1"
   expect field.misses() == [0]
@@ -96,22 +96,23 @@ test "an old sighting cancels no later miss, however far a robot has aged it" {
 
 test "a view applies to a track that its report starts, and to no later one" {
   var field = Field()
-  expect field.send(balls("ada", 0, [1.0]), view_by("bo", 200)) == "started 1, counted, missed [1]"
-  expect field.send(balls("cy", 0, [3.0]), view_by("bo", 200)) == "started 2, repeat"
+  expect field.send(balls("ada", 0, [1.0]), square_view("bo", 200))
+    == "started 1, counted, missed [1]"
+  expect field.send(balls("cy", 0, [3.0]), square_view("bo", 200)) == "started 2, repeat"
   expect field.misses() == [1, 0]
 }
 
 test "only different frames clear a ball, and its echo doesn't save it or bring it back" {
-  var field = Field(Tuning { misses: 3 })
-  _ = field.send(balls("ada", 0))
+  var field = Field(Tuning { misses: 3 }, now: 60_001)
+  _ = field.send(balls("ada", 50))
   expect field.look("bo", 100) == "counted, missed [1]"
-  expect field.send([], view_by("bo", 100, side: 5.0)) == "repeat"
+  expect field.send([], square_view("bo", 100, side: 5.0)) == "repeat"
   expect field.look("cy", 100) == "counted, missed [1]"
-  expect field.look("cy", 0) == "counted"
-  expect field.look("cy", -60_000) == "expired"
+  expect field.look("cy", 50) == "counted"
+  expect field.look("cy", 0) == "expired"
 
   echo = field.map[0].estimate
-  expect field.send([echo], view_by("bo", 200)) == "repeat 1, counted, missed [1], cleared [1]"
+  expect field.send([echo], square_view("bo", 200)) == "repeat 1, counted, missed [1], cleared [1]"
   expect field.send([echo]) == "repeat 1"
   expect field.send([without_history(echo)]) == "repeat"
   expect field.map.is_empty()
@@ -119,7 +120,7 @@ test "only different frames clear a ball, and its echo doesn't save it or bring 
 
 test "the reply that clears a track doesn't count as having shown it" {
   var field = Field(Tuning { misses: 1 })
-  expect field.send(balls("ada", 0), view_by("bo", 100))
+  expect field.send(balls("ada", 0), square_view("bo", 100))
     == "started 1, counted, missed [1], cleared [1]"
   expect field.send(balls("cy", field.now).map(without_history)) == "started 2"
 }
@@ -128,7 +129,7 @@ test "a cleared track frees its place, but not for its own report" {
   var field = Field(Tuning { misses: 1 }, Limits { tracks: 1 })
   _ = field.send(balls("ada", 0))
   var hasty = copy field
-  expect hasty.send(balls("bo", 100, [9.0]), view_by("bo", 100)) fails :too_many_tracks
+  expect hasty.send(balls("bo", 100, [9.0]), square_view("bo", 100)) fails :too_many_tracks
   _ = field.look("bo", 100)
   expect field.send(balls("bo", 100, [9.0])) == "started 2"
 }
@@ -148,7 +149,7 @@ test "a late report doesn't bring a ball back, unless it's as new as one of the 
   expect field.send(balls("cy", 100, [2.2])) == "gone 1"
   expect field.send(balls("cy", 100, [2.2])) == "repeat 1"
   expect field.send(balls("cy", 150, [2.1]).map(without_history)) == "gone 1"
-  expect field.send([balls("cy", 199)[0].aged(start + 900, Tuning {})]) == "gone 1"
+  expect field.send([balls("cy", 199)[0].aged(900, Tuning {})]) == "gone 1"
   expect field.map.is_empty()
   expect field.send(balls("cy", 200)) == "started 2"
   expect field.beliefs() == [circle(2.0, 2.0, 0.04)] and field.misses() == [0]
@@ -174,8 +175,8 @@ test "two balls of one report or frame aren't both taken for a cleared one" {
 
 test "other news doesn't carry a known ball to the cleared track of another from its frame" {
   var field = after_clearing([2.0, 9.0])
-  history = History { listed: [sighting("ada", start, 1), sighting("cy", start)] }
-  expect field.send([Estimate(start, circle(2.2, 2.0, 0.04), history)]) == "started 3"
+  history = History { listed: [sighting("ada", 0, 1), sighting("cy", 0)] }
+  expect field.send([Estimate(0, circle(2.2, 2.0, 0.04), history)]) == "started 3"
 }
 
 test "a cleared track and one on the map compete for a late estimate" {
@@ -209,6 +210,6 @@ test "a cleared track is kept however old it is" {
 
 test "only the last cleared tracks are kept, and one view clears in order of id" {
   var field = after_clearing([6.0, 1.0, 3.0], Limits { cleared: 2 })
-  expect field.send([], view_by("bo", 300, side: 9.0)) == "counted, missed [1], cleared [1]"
+  expect field.send([], square_view("bo", 300, side: 9.0)) == "counted, missed [1], cleared [1]"
   expect field.send(balls("cy", 100, [6.0, 1.0, 3.0])) == "gone 1, started 4, gone 3"
 }

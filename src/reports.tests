@@ -1,22 +1,18 @@
 // How the estimates of one report affect each other's matches.
 import ./estimate { Estimate }
-import ./field { Field, balls, start, view_by }
+import ./field { Field, balls }
 import ./history { History, RobotName, Sighting }
-import ./samples { Choice, circle, is_close, seen, sighting, without_history }
+import ./samples { Choice, circle, is_close, seen, sighting, square_view, without_history }
+import ./tracker { Outcome }
 import ./tuning { Tuning }
-
-fn at(robot: RobotName, time: Int, index: u32 = 0) -> Sighting {
-  sighting(robot, start + time, index)
-}
-
-fn Field.places(self) -> List<F64> { @beliefs().map(belief => belief.x) }
 
 test "a copy of a track that shares a sighting with another keeps a second ball out" {
   var field = Field(drift: 0.1)
-  expect field.send([seen([at("ada", 0)], 2.0, 0.01)]) == "started 1"
-  expect field.send([seen([at("ada", 0), at("bo", 100)], 3.0, 0.01)]) == "started 2"
+  expect field.send([seen([sighting("ada", 0)], 2.0, 0.01)]) == "started 1"
+  expect field.send([seen([sighting("ada", 0), sighting("bo", 100)], 3.0, 0.01)]) == "started 2"
   shown = field.map[1].estimate
-  (echo, other) = (each(shown, without_history(shown)), seen([at("cy", field.now)], 4.0, 0.01))
+  (echo, other) =
+    (each(shown, without_history(shown)), seen([sighting("cy", field.now)], 4.0, 0.01))
   if each(false, true) {
     expect field.send([other, echo]) == "started 3, repeat 2"
   } else {
@@ -28,25 +24,25 @@ test "a copy of a track that shares a sighting with another keeps a second ball 
 
 test "so does a copy beside a likelier estimate that builds on the same track" {
   var field = Field()
-  _ = field.send([seen([at("ada", 0)], 2.0)])
-  report = [seen([at("ada", 0), at("bo", 100)], 2.0, 0.001), field.map[0].estimate]
+  _ = field.send([seen([sighting("ada", 0)], 2.0)])
+  report = [seen([sighting("ada", 0), sighting("bo", 100)], 2.0, 0.001), field.map[0].estimate]
   expect field.send(report) == "started 2, repeat 1"
 }
 
 test "and one that only names a ball whose frame bars its track" {
   var field = Field()
-  (first, second) = (at("ada", 0, 0), at("ada", 0, 1))
+  (first, second) = (sighting("ada", 0, 0), sighting("ada", 0, 1))
   _ = field.send([seen([first], 2.0), seen([second], 9.0)])
-  expect field.send([seen([first, second, at("bo", 0)], 2.0)]) == "intersected 1"
+  expect field.send([seen([first, second, sighting("bo", 0)], 2.0)]) == "intersected 1"
   Estimate { time, belief, .. } = field.map[0].estimate
   echo = Estimate(time, belief, History { listed: [second], unlisted_until: time })
-  expect field.send([echo, seen([at("cy", 100)], 2.1)]) == "repeat 1, started 3"
+  expect field.send([echo, seen([sighting("cy", 100)], 2.1)]) == "repeat 1, started 3"
 }
 
 test "of two tracks that are shown alike, a copy stands for one" {
   var field = Field()
   _ = field.send(balls("ada", 0, [2.0, 2.0]))
-  (echoes, other) = (field.map.map(track => track.estimate), seen([at("cy", 100)], 2.1))
+  (echoes, other) = (field.map.map(track => track.estimate), seen([sighting("cy", 100)], 2.1))
   (report, answer) = each(
     ([echoes[0], other][..], "repeat 1, fused 2"),
     ([echoes[1], other][..], "repeat 2, fused 1"),
@@ -68,18 +64,18 @@ test "and it goes by its history, even if both have taken in more since" {
 test "a far ball changes no match, whether it's a repeat or news" {
   var field = Field()
   adas = [(2.0, 0.0025), (2.27, 0.0025), (12.0, 0.5)]
-  _ = field.send(List.filled_by(3, i => seen([at("ada", 0, u32(i))], adas[i].0, adas[i].1)))
+  _ = field.send(List.filled_by(3, i => seen([sighting("ada", 0, u32(i))], adas[i].0, adas[i].1)))
   for time in 10..=13 { _ = field.look("cy", time) }
   shown = field.map[2].estimate
   (far, outcome) = each(
     (List<Estimate>()[..], ""),
     ([shown][..], "repeat 3, "),
     ([without_history(shown)][..], "repeat 3, "),
-    ([seen([at("bo", 100, 2)], 12.0, 0.5)][..], "fused 3, "),
+    ([seen([sighting("bo", 100, 2)], 12.0, 0.5)][..], "fused 3, "),
   )
 
-  near = [seen([at("bo", 100, 0)], 2.0, 0.0025), seen([at("bo", 100, 1)], 1.73, 0.0025)]
-  expect field.send(near[..] + far, view_by("bo", 100))
+  near = [seen([sighting("bo", 100, 0)], 2.0, 0.0025), seen([sighting("bo", 100, 1)], 1.73, 0.0025)]
+  expect field.send(near[..] + far, square_view("bo", 100))
     == "fused 1, started 4, {outcome}counted, missed [2], cleared [2]"
   expect field.places() == [2.0, 12.0, 1.73]
 }
@@ -104,17 +100,22 @@ fn Field.estimates(self, drawn: [Ball], time: Int) -> List<Estimate> {
     shown = @map.filter(track => (track.estimate.belief.x > 50.0) == is_far)
     if is_echo and not shown.is_empty() { return shown[Int(place) % shown.size].estimate }
     x = 0.25 * F64(place) + if is_far { 100.0 } else { 1.0 }
-    seen([at("ada", time, u32(index))], x, [0.0025, 0.04, 0.5][vagueness])
+    seen([sighting("ada", time, u32(index))], x, [0.0025, 0.04, 0.5][vagueness])
   })
 }
 
 // The outcomes for the near half of the field. A new track's id is left out.
-fn Field.near_outcomes(take self, report: [Estimate]) -> List<Text> {
-  outcomes = @send(report).split_text(", ").list().map(outcome => Text(outcome))
+fn Field.near_outcomes(take self, report: [Estimate]) -> List<Outcome> {
+  _ = @send(report)
   List
     .filled_by(report.size, i => i)
     .filter(i => report[i].belief.x < 50.0)
-    .map(i => if outcomes[i].starts_with("started") { "started" } else { outcomes[i] })
+    .map(i => @outcomes[i])
+    .map(outcome => if outcome.action is :started {
+      Outcome { ..outcome, track: none }
+    } else {
+      outcome
+    })
 }
 
 test "whatever a report says of one half of the field, the other half is matched alike" (
@@ -133,8 +134,8 @@ test "whatever a report says of one half of the field, the other half is matched
 test "one sighting that's listed twice counts once" {
   var field = Field(), empty = Field()
   _ = field.send(balls("ada", 0, [2.0, 3.0]))
-  first = seen([at("bo", 100)], 2.0)
-  report = [first, each(first, Estimate(start + 200, circle(2.0, 2.0, 0.05), first.history))]
+  first = seen([sighting("bo", 100)], 2.0)
+  report = [first, each(first, Estimate(200, circle(2.0, 2.0, 0.05), first.history))]
   expect field.send(report) == "fused 1, repeat"
   expect is_close(field.beliefs()[0], circle(2.0, 2.0, 0.02))
   expect field.beliefs()[1..] == [circle(3.0, 2.0, 0.04)]
@@ -146,11 +147,11 @@ test "one sighting that's listed twice counts once" {
 
 test "any other two estimates are two balls" {
   var field = Field()
-  first = seen([at("bo", 100)], 2.0)
+  first = seen([sighting("bo", 100)], 2.0)
   report = each(
-    [first, seen([at("bo", 100)], 2.01)][..],
+    [first, seen([sighting("bo", 100)], 2.01)][..],
     [first, Estimate(first.time, circle(2.0, 2.01, 0.04), first.history)][..],
-    [first, seen([at("bo", 100), at("cy", 100)], 2.0)][..],
+    [first, seen([sighting("bo", 100), sighting("cy", 100)], 2.0)][..],
     balls("bo", 100, [2.0, 2.0])[..],
     [first, first].map(without_history)[..],
   )
@@ -160,14 +161,14 @@ test "any other two estimates are two balls" {
 
 test "a listing that has expired stands for nothing" {
   var field = Field(drift: 0.1)
-  (sharp, vague) = (seen([at("bo", 100)], 2.0), seen([at("bo", 100)], 2.0, 10_000.0))
+  (sharp, vague) = (seen([sighting("bo", 100)], 2.0), seen([sighting("bo", 100)], 2.0, 10_000.0))
   expect field.send([vague, sharp, vague, sharp]) == "expired, started 1, expired, repeat"
 }
 
 test "a repeat that's listed twice keeps another ball out of just one track" {
   var field = Field()
   _ = field.send(balls("ada", 0, [2.0, 2.5]))
-  (original, other) = (seen([at("ada", 0)], 2.0), seen([at("cy", 100)], 3.2))
+  (original, other) = (seen([sighting("ada", 0)], 2.0), seen([sighting("cy", 100)], 3.2))
   expect field.send([original, original, other]) == "repeat 1, repeat, fused 2"
 }
 
@@ -192,15 +193,16 @@ test "a report that lists some news again is answered as one that doesn't" (
   _ = once.send(once.estimates(earlier, 0))
   var report = once.estimates(later, 100)
   position = Int(chosen) % (report.size + 1)
-  news = seen([at("ada", 0), at("bo", 100)], 1.0 + 0.25 * F64(chosen % 8))
+  news = seen([sighting("ada", 0), sighting("bo", 100)], 1.0 + 0.25 * F64(chosen % 8))
   report.insert(position, news)
   if each(false, true) { _ = once.look("cy", 200) }
 
   var twice = copy once
-  var outcomes = once.send(report).split_text(", ").list().map(outcome => Text(outcome))
+  _ = once.send(report)
   again = position + 1 + Int(relay.gap) % (report.size - position)
   report.insert(again, relay.of(news))
-  outcomes.insert(again, "repeat")
-  expect twice.send(report) == outcomes.join(", ")
+  _ = twice.send(report)
+  expect twice.outcomes.remove(again) == Outcome { action: :repeat, track: none }
+  expect twice.outcomes == once.outcomes
   expect twice.map == once.map
 }
