@@ -4,9 +4,9 @@ import ./belief { Belief }
 import ./estimate { Estimate }
 import ./history { RobotName }
 import ./node_clock { Time }
-import ./samples { seen, sighting, square_view }
+import ./samples { is_close, seen, sighting, square_view }
 import ./track { Track }
-import ./tracker { Limits, Node, Outcome }
+import ./tracker { Action, Limits, Node, Outcome }
 import ./tuning { Drift, Tuning }
 import ./view { View }
 
@@ -37,13 +37,25 @@ pub fn Field.send(edit self, report: [Estimate], view: View? = none) -> Text {
   parts.join(", ")
 }
 
+// Sets the clock first.
+pub fn Field.send_at(edit self, now: Time, report: [Estimate]) -> Text {
+  @now = now
+  @send(report)
+}
+
 pub fn Field.look(edit self, robot: RobotName, time: Time) -> Text {
   @send([], square_view(robot, time))
 }
 
+pub fn Field.actions(self) -> List<Action> { @outcomes.map(outcome => outcome.action) }
 pub fn Field.misses(self) -> List<Int> { @map.map(track => track.misses.size) }
 pub fn Field.beliefs(self) -> List<Belief> { @map.map(track => track.estimate.belief) }
 pub fn Field.places(self) -> List<F64> { @beliefs().map(belief => belief.x) }
+
+pub fn Field.shows(self, beliefs: [Belief]) -> Bool {
+  @map.size == beliefs.size
+    and every at in 0..beliefs.size { is_close(@map[at].estimate.belief, beliefs[at]) }
+}
 
 // The balls of one camera frame.
 pub fn balls(robot: RobotName, time: Time, places: [F64] = [2.0]) -> List<Estimate> {

@@ -34,7 +34,7 @@ fn Robot.see(edit self, time: Int, places: [F64?]) -> List<Estimate> {
 }
 
 // Whether the map has just these balls, each to within 1 cm.
-fn Field.shows(self, places: [F64]) -> Bool {
+fn Field.shows_near(self, places: [F64]) -> Bool {
   shown = @beliefs().sorted_by(belief => belief.x)
   shown.size == places.size
     and every at in 0..places.size { (shown[at].x - places[at]).hypot(shown[at].y - 2.0) <= 0.01 }
@@ -48,7 +48,7 @@ test "two balls that were fused once are told apart when both robots list both" 
 
   // If Bo misses his first ball this time, he lists it as a repeat.
   _ = field.send(bo.see(100, [2.0, each(some(2.5), none)]))
-  expect field.shows([2.0, 2.5])
+  expect field.shows_near([2.0, 2.5])
 }
 
 // Ada and Bo report 50 frames each, in turn. Returns the field after each report.
@@ -75,7 +75,7 @@ fn practice(second: F64, bo_lag: Int, noise: F64 = 0.0, seed: u64 = 0) -> List<F
 test "each of them then keeps its track" {
   fields = practice(2.5, bo_lag: each(0, 10))
   for field in fields[3..] {
-    expect field.shows([2.0, 2.5])
+    expect field.shows_near([2.0, 2.5])
     expect field.map.sorted_by(track => track.estimate.belief.x).map(track => track.id) == [1, 2]
   }
 }
@@ -83,7 +83,7 @@ test "each of them then keeps its track" {
 test "nor do they get more tracks, if they're further apart" {
   fields = practice(2.8, bo_lag: each(0, 10))
   for field in fields[2..] { expect field.map.size == 2 }
-  expect fields[99].shows([2.0, 2.8])
+  expect fields[99].shows_near([2.0, 2.8])
 }
 
 type Gap = Int where 10 <= it <= 160  // in centimeters, so that the widest is outside the gate
@@ -113,8 +113,8 @@ test "however far apart two balls are, and whoever reports when, each ends with 
     _ = field.send(if is_reversed { report.reversed() } else { report })
 
     // Exact reports never spoil a map that's right.
-    expect field.map.size == 2 and (field.shows(places) or not was_right)
-    was_right = field.shows(places)
+    expect field.map.size == 2 and (field.shows_near(places) or not was_right)
+    was_right = field.shows_near(places)
   }
 
   expect was_right
