@@ -12,6 +12,9 @@ pub fn sighting(robot: RobotName, time: Time, index: u32 = 0) -> Sighting {
   Sighting { time, robot, index }
 }
 
+// A ball in Ada's frame at time 0.
+pub fn ada(index: u32) -> Sighting { sighting("ada", 0, index) }
+
 // An estimate from exactly these sightings, as of the newest. Like most balls in the tests, it's at
 // y = 2, which is halfway up a `square_view`.
 pub fn seen(sightings: [Sighting], x: F64, variance: F64 = 0.04) -> Estimate {
