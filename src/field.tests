@@ -4,7 +4,7 @@ import ./belief { Belief }
 import ./estimate { Estimate }
 import ./history { RobotName }
 import ./node_clock { Time }
-import ./samples { is_close, seen, sighting, square_view }
+import ./samples { is_close, seen, sighting, square_view, without_history }
 import ./track { Track }
 import ./tracker { Action, Limits, Node, Outcome }
 import ./tuning { Drift, Tuning }
@@ -41,6 +41,12 @@ pub fn Field.send(edit self, report: [Estimate], view: View? = none) -> Text {
 pub fn Field.send_at(edit self, now: Time, report: [Estimate]) -> Text {
   @now = now
   @send(report)
+}
+
+// Fetches the map, as a simple robot that keeps no histories does.
+pub fn Field.fetch_bare(edit self, now: Time) -> List<Estimate> {
+  _ = @send_at(now, [])
+  @map.map(track => without_history(track.estimate))
 }
 
 pub fn Field.look(edit self, robot: RobotName, time: Time) -> Text {

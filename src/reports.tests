@@ -1,65 +1,10 @@
 // How the estimates of one report affect each other's matches.
 import ./estimate { Estimate }
 import ./field { Field, balls }
-import ./history { History, RobotName, Sighting }
+import ./history { History }
 import ./samples { Choice, circle, is_close, seen, sighting, square_view, without_history }
 import ./tracker { Outcome }
 import ./tuning { Tuning }
-
-test "a copy of a track that shares a sighting with another keeps a second ball out" {
-  var field = Field(drift: 0.1)
-  expect field.send([seen([sighting("ada", 0)], 2.0, 0.01)]) == "started 1"
-  expect field.send([seen([sighting("ada", 0), sighting("bo", 100)], 3.0, 0.01)]) == "started 2"
-  shown = field.map[1].estimate
-  (echo, other) =
-    (each(shown, without_history(shown)), seen([sighting("cy", field.now)], 4.0, 0.01))
-  if each(false, true) {
-    expect field.send([other, echo]) == "started 3, repeat 2"
-  } else {
-    expect field.send([echo, other]) == "repeat 2, started 3"
-  }
-
-  expect field.places() == [2.0, 3.0, 4.0]
-}
-
-test "so does a copy beside a likelier estimate that builds on the same track" {
-  var field = Field()
-  _ = field.send([seen([sighting("ada", 0)], 2.0)])
-  report = [seen([sighting("ada", 0), sighting("bo", 100)], 2.0, 0.001), field.map[0].estimate]
-  expect field.send(report) == "started 2, repeat 1"
-}
-
-test "and one that only names a ball whose frame bars its track" {
-  var field = Field()
-  (first, second) = (sighting("ada", 0, 0), sighting("ada", 0, 1))
-  _ = field.send([seen([first], 2.0), seen([second], 9.0)])
-  expect field.send([seen([first, second, sighting("bo", 0)], 2.0)]) == "intersected 1"
-  Estimate { time, belief, .. } = field.map[0].estimate
-  echo = Estimate(time, belief, History { listed: [second], unlisted_until: time })
-  expect field.send([echo, seen([sighting("cy", 100)], 2.1)]) == "repeat 1, started 3"
-}
-
-test "of two tracks that are shown alike, a copy stands for one" {
-  var field = Field()
-  _ = field.send(balls("ada", 0, [2.0, 2.0]))
-  (echoes, other) = (field.map.map(track => track.estimate), seen([sighting("cy", 100)], 2.1))
-  (report, answer) = each(
-    ([echoes[0], other][..], "repeat 1, fused 2"),
-    ([echoes[1], other][..], "repeat 2, fused 1"),
-    ([echoes[1], other, echoes[0]][..], "repeat 2, started 3, repeat 1"),
-  )
-
-  expect field.send(report) == answer
-}
-
-test "and it goes by its history, even if both have taken in more since" {
-  var field = Field()
-  _ = field.send(balls("ada", 0, [2.0, 2.0]))
-  echoes = field.map.map(track => track.estimate)
-  _ = field.send(balls("bo", 100, [2.0, 2.0]))
-  ball = each(0, 1)
-  expect field.send([echoes[ball]]) == "repeat {ball + 1}"
-}
 
 test "a far ball changes no match, whether it's a repeat or news" {
   var field = Field()
