@@ -2,9 +2,19 @@
 import ./estimate { Estimate }
 import ./field { Field, balls }
 import ./history { History }
-import ./samples { Choice, circle, is_close, seen, sighting, square_view, without_history }
+import ./samples {
+  Choice, ada, circle, is_close, seen, sighting, square_view, unknown, without_history,
+}
 import ./tracker { Outcome }
 import ./tuning { Tuning }
+
+test "two balls in one report stay two, even in the same spot" {
+  var field = Field(drift: 0.1, now: 0)
+  if each(false, true) { _ = field.send([seen([sighting("bo", 0)], 2.1)]) }
+  twins = each([seen([ada(0)], 2.0), seen([ada(1)], 2.0)], [unknown(0, 2.0), unknown(0, 2.0)])
+  _ = field.send(twins)
+  expect field.outcomes.filter_map(outcome => outcome.track).sorted() == [1, 2]
+}
 
 test "a far ball changes no match, whether it's a repeat or news" {
   var field = Field()

@@ -1,0 +1,48 @@
+// Which tracks an estimate may have, and which it prefers.
+import ./estimate { Estimate }
+import ./field { Field }
+import ./history { History }
+import ./samples { ada, circle, seen, sighting, unknown }
+import ./tuning { Tuning }
+
+test "a far estimate starts a track and moves no other" {
+  var field = Field(Tuning { gate: 3.0 }, drift: 0.1, now: 0)
+  _ = field.send([seen([sighting("ada", 0)], 2.0, 0.5)])
+  expect field.send([seen([sighting("bo", 0)], 5.01, 0.5)]) == "started 2"
+  expect field.shows([circle(2.0, 2.0, 0.5), circle(5.01, 2.0, 0.5)])
+}
+
+test "news prefers a track to a likelier one only if it names all that the track lists" {
+  var field = Field(now: 0)
+  _ = field.send([seen([ada(0)], 2.0), seen([sighting("bo", 0)], 2.5)])
+  is_mixed = each(false, true)
+  if is_mixed {
+    expect field.send([seen([sighting("cy", 0)], 2.0)]) == "fused 1"
+  }
+
+  expect field.send_at(1, [seen([ada(0), sighting("ada", 1)], 2.5)])
+    == if is_mixed { "intersected 2" } else { "intersected 1" }
+}
+
+test "an estimate prefers the track that its made-up name went to" {
+  var field = Field(now: 0)
+  bare = unknown(0, 2.0)
+  _ = field.send([bare, unknown(0, 2.5)])
+  history = bare.history.merged(History { listed: [ada(0)] })
+  expect field.send([Estimate(0, circle(2.4, 2.0, 0.04), history)]) == "intersected 1"
+}
+
+test "a new ball beside an echo isn't merged into the echo's track" {
+  var field = Field(drift: 0.1, now: 0)
+  _ = field.send([seen([sighting("ada", 0)], 2.0)])
+  report = [seen([sighting("bo", 0)], 2.0), seen([sighting("ada", 0)], 2.3)]
+  expect field.send(report) == "started 2, repeat 1"
+}
+
+test "a repeat keeps a likelier ball out of a track that others have gone into" {
+  var field = Field(now: 0)
+  _ = field.send([seen([ada(0)], 2.0), seen([ada(1)], 3.2)])
+  expect field.send([seen([sighting("bo", 0)], 2.1)]) == "fused 1"
+  report = [seen([ada(0)], 2.0), seen([sighting("cy", 0)], 2.0, 0.0001)]
+  expect field.send(report) == "repeat 1, started 3"
+}
