@@ -3,12 +3,20 @@ import json
 import tasks
 import server/scenarios { checkpoint, move_clock, send_sigterm, wait, write_bytes }
 import ./belief { Belief, Covariance }
-import ./history { Sighting }
-import ./samples { circle, sighting }
-import ./view { Corner }
+import ./history { Frame, Sighting }
+import ./samples { circle, ellipse, sighting, square_view }
+import ./view { Corner, View }
 
-fn with_server(scenario: fn()) {
-  scenarios.run(main, settings: ["--listen", "127.0.0.1:8090"], scenario)
+fn with_server(options: [Text], scenario: fn()) {
+  address: List<Text> = ["--listen", "127.0.0.1:8090"]
+  scenarios.run(main, settings: address + options, scenario)
+}
+
+// The scenario gets a time 10 s before the node's.
+fn with_decimals(decimals: Int?, scenario: fn(Int), drift: Str = "0") {
+  var options: List<Text> = ["--drift", drift]
+  if decimals is some(places) { options.append(["--decimals", "{places}"]) }
+  with_server(options, () => scenario(node_time() - 10_000))
 }
 
 // Sends a report on the robot's own connection, and returns the reply.
@@ -17,23 +25,58 @@ fn send(robot: Str, estimates: [Text], view: Text? = none) -> Text {
   write_bytes(robot, `{"estimates":[` + estimates.join(",") + "]{rest}}\n", 1s).bytes().utf8_lossy()
 }
 
+// Sends the balls of one camera frame, and returns the reply.
+fn send_frame(robot: Str, time: Int, balls: [Belief]) -> Text {
+  send(robot, List.filled_by(balls.size, index => {
+    estimate_json(time, balls[index], [sighting(robot, time, u32(index))])
+  }))
+}
+
 fn node_time() -> Int { json.parse(send("clock", [])).at("time_ms").int() }
 
-const half_meter = Covariance { xx: 0.25, xy: 0.0, yy: 0.25 }
-
-fn ball_at(
-  time: Int,
-  x: F64,
-  sightings: [Sighting] = [],
-  covariance: Covariance = half_meter,
-) -> Text {
+fn estimate_json(time: Int, belief: Belief, sightings: [Sighting] = []) -> Text {
   json.object()
     .put("time_ms", time)
-    .put("x", x)
-    .put("y", 0)
-    .put("covariance", covariance)
+    .put("x", belief.x)
+    .put("y", belief.y)
+    .put("covariance", belief.covariance)
     .put("sightings", copy sightings)
     .finish()
+}
+
+fn view_json(view: View) -> Text {
+  json.object()
+    .put("robot", view.frame.robot)
+    .put("time_ms", view.frame.time)
+    .put("corners", view.corners)
+    .finish()
+}
+
+// A ball at y = 0, to within half a meter.
+fn ball_at(time: Int, x: F64, sightings: [Sighting] = []) -> Text {
+  estimate_json(time, circle(x, 0.0, 0.25), sightings)
+}
+
+fn ellipse_at(time: Int, xx: F64, yy: F64, sightings: [Sighting] = []) -> Text {
+  estimate_json(time, ellipse(2.0, 0.0, xx, yy, 0.0), sightings)
+}
+
+// A square around the origin.
+fn view_at(robot: Str, time: Int, reach: Int = 4) -> Text {
+  corners = [(-1, -1), (1, -1), (1, 1), (-1, 1)].map(((x, y)) => Corner {
+    x: F64(x * reach),
+    y: F64(y * reach),
+  })
+
+  view_json(View { frame: Frame { time, robot }, corners })
+}
+
+// Returns the first track without its history, moved along x by `shift`.
+fn bare_copy(reply: Str, shift: F64 = 0.0) -> Text {
+  estimate = json.parse(reply).at("tracks").item(0).at("estimate").tree()
+  covariance = json.decode<Covariance>(estimate.at("covariance").json().text())
+  belief = Belief { x: estimate.at("x").float() + shift, y: estimate.at("y").float(), covariance }
+  estimate_json(estimate.at("time_ms").int(), belief)
 }
 
 // Returns the first track's variance along x.
@@ -51,8 +94,22 @@ fn actions(reply: Str) -> List<Text> {
 
 fn track_count(reply: Str) -> Int { json.parse(reply).at("tracks").items().count() }
 
+// Returns each track's x, y, xx, xy and yy, just as the reply spells them.
+fn numbers_in(reply: Str) -> List<Text> {
+  reply.split_text(`"estimate":`).list()[1..].map(track => {
+    ["x", "y", "xx", "xy", "yy"]
+      .map(name => {
+        rest = track.cut_text("\"{name}\":").1 else panic("a track has {name}")
+        "{rest.cut(',').0.trim_suffix("}")}"
+      })
+      .join(" ")
+  })
+}
+
+// **Sharing the map.**
+
 test "robots share one map" with scenarios {
-  with_server(() => {
+  with_server([], () => {
     now = node_time()
     expect send("ada", [ball_at(now, 1.0)]).contains(`"outcomes":[{"action":"started","track":1}]`)
     expect track_count(send("bo", [])) == 1
@@ -60,7 +117,7 @@ test "robots share one map" with scenarios {
 }
 
 test "the map that comes back through a friend is a repeat" with scenarios {
-  with_server(() => {
+  with_server([], () => {
     now = node_time()
     long_history = List.filled_by(40, i => sighting("ada", now - i))
     first = send("ada", [ball_at(now, 1.0, long_history), ball_at(now, 9.0)])
@@ -70,19 +127,8 @@ test "the map that comes back through a friend is a repeat" with scenarios {
   })
 }
 
-fn ellipse_at(time: Int, xx: F64, yy: F64, sightings: [Sighting] = []) -> Text {
-  ball_at(time, 2.0, sightings, Covariance { xx, xy: 0.0, yy })
-}
-
-// Returns the first track without its history, moved along x by `shift`.
-fn bare_copy(reply: Str, shift: F64 = 0.0) -> Text {
-  estimate = json.parse(reply).at("tracks").item(0).at("estimate").tree()
-  covariance = json.decode<Covariance>(estimate.at("covariance").json().text())
-  ball_at(estimate.at("time_ms").int(), estimate.at("x").float() + shift, [], covariance)
-}
-
 test "a track without its history is a repeat, even after the track has changed" with scenarios {
-  scenarios.run(main, settings: ["--listen", "127.0.0.1:8090", "--drift", "0"], () => {
+  with_server(["--drift", "0"], () => {
     now = node_time()
     _ = send("ada", [ellipse_at(now, 0.01, 1.0, [sighting("ada", now)])])
     wait(10ms)
@@ -100,32 +146,8 @@ test "a track without its history is a repeat, even after the track has changed"
   })
 }
 
-test "robots that report at once are each counted once, however many relay them" with scenarios {
-  scenarios.run(main, settings: ["--listen", "127.0.0.1:8090", "--drift", "0"], () => {
-    now = node_time()
-    replies = simulate(only: [], () => tasks.map_index(4, i => {
-      send("relay-{i}", [ball_at(now, 1.0, [sighting("robot-{i % 2}", now)])])
-    }))
-
-    expect replies.flat_map(actions).sorted() == ["fused", "repeat", "repeat", "started"]
-    map = send("ada", [])
-    expect track_count(map) == 1 and variance(map) == 0.125
-  })
-}
-
-test "robots that send the map back at once, without its history, add nothing" with scenarios {
-  with_server(() => {
-    _ = send("ada", [ball_at(node_time(), 1.0)])
-    replies = simulate(only: [], () => tasks.map_index(3, i => {
-      send("relay-{i}", [bare_copy(send("robot-{i}", []))])
-    }))
-
-    expect replies.flat_map(actions) == ["repeat", "repeat", "repeat"]
-  })
-}
-
 test "the map ages steadily, even if the machine's date jumps" with scenarios {
-  with_server(() => {
+  with_server([], () => {
     seen = node_time()
     _ = send("ada", [ball_at(seen, 1.0)])
     move_clock(each(-1h, 0s, 1h))
@@ -138,8 +160,7 @@ test "the map ages steadily, even if the machine's date jumps" with scenarios {
 }
 
 test "the options set how fast the map ages" with scenarios {
-  settings = ["--listen", "127.0.0.1:8090", "--drift", "0", "--forget-after", "5s"]
-  scenarios.run(main, settings: settings, () => {
+  with_server(["--drift", "0", "--forget-after", "5s"], () => {
     _ = send("ada", [ball_at(node_time(), 1.0)])
     wait(4s)
     expect variance(send("ada", [])) == 0.25
@@ -150,46 +171,15 @@ test "the options set how fast the map ages" with scenarios {
 
 test "the gate option sets how far is too far" with scenarios {
   (gate, action) = each(("2", "started"), ("3", "intersected"))
-  scenarios.run(main, settings: ["--listen", "127.0.0.1:8090", "--gate", gate], () => {
+  with_server(["--gate", gate], () => {
     now = node_time()
     _ = send("ada", [ball_at(now, 1.0)])
     expect actions(send("bo", [ball_at(now, 3.0)])) == [action]
   })
 }
 
-test "a report from the future is refused, and the connection stays open" with scenarios {
-  with_server(() => {
-    now = node_time()
-    reply = send("ada", [ball_at(now, 1.0), ball_at(now + 5000, 9.0)])
-    expect reply.contains(`"error":"from_the_future"`)
-    expect track_count(send("ada", [])) == 0
-  })
-}
-
-test "a bad line is explained, changes nothing, and closes the connection" with scenarios {
-  with_server(() => {
-    now = node_time()
-    line = each("hello", `{}`, `{"estimates":[` + "{ball_at(now, 1.0)},{ball_at(now, 10_001.0)}]}")
-    reply = write_bytes("ada", "{line}\n", 1s)
-    expect json.parse(reply.bytes()).at("error").text() == "bad_request"
-    expect reply.is_closed()
-    expect track_count(send("bo", [])) == 0
-  })
-}
-
-test "a report that doesn't fit in the map is refused whole" with scenarios {
-  with_server(() => {
-    now = node_time()
-    expect track_count(send("ada", List.filled_by(499, i => ball_at(now, F64(i) * 10.0)))) == 499
-    expect send("bo", [ball_at(now, -10.0), ball_at(now, -20.0)])
-      .contains(`"error":"too_many_tracks"`)
-    expect track_count(send("bo", [])) == 499
-    expect track_count(send("bo", [ball_at(now, -10.0)])) == 500
-  })
-}
-
 test "a shutdown doesn't wait for an idle robot" with scenarios {
-  with_server(() => {
+  with_server([], () => {
     _ = send("ada", [])
     since = checkpoint()
     send_sigterm()
@@ -199,30 +189,34 @@ test "a shutdown doesn't wait for an idle robot" with scenarios {
   })
 }
 
-// A square around the origin.
-fn view_at(robot: Str, time: Int, reach: Int = 4) -> Text {
-  corners = [(-1, -1), (1, -1), (1, 1), (-1, 1)].map(((x, y)) => Corner {
-    x: F64(x * reach),
-    y: F64(y * reach),
-  })
+// **Robots that call at once.**
 
-  json.object().put("robot", robot).put("time_ms", time).put("corners", corners).finish()
+test "robots that report at once are each counted once, however many relay them" with scenarios {
+  with_server(["--drift", "0"], () => {
+    now = node_time()
+    replies = simulate(only: [], () => tasks.map_index(4, i => {
+      send("relay-{i}", [ball_at(now, 1.0, [sighting("robot-{i % 2}", now)])])
+    }))
+
+    expect replies.flat_map(actions).sorted() == ["fused", "repeat", "repeat", "started"]
+    map = send("ada", [])
+    expect track_count(map) == 1 and variance(map) == 0.125
+  })
 }
 
-test "a view doesn't count if it, or an estimate beside it, is from the future" with scenarios {
-  with_server(() => {
-    now = node_time()
-    expect not send("ada", [ball_at(now - 100, 1.0)]).contains("view")
-    expect send("bo", [], view_at("bo", now + 60_000)).contains(`"error":"from_the_future"`)
-    expect send("bo", [ball_at(now + 60_000, 1.0)], view_at("bo", now))
-      .contains(`"error":"from_the_future"`)
-    expect send("bo", [], view_at("bo", now))
-      .contains(`"view":{"action":"counted","missed":[1],"cleared":[]}`)
+test "robots that send the map back at once, without its history, add nothing" with scenarios {
+  with_server([], () => {
+    _ = send("ada", [ball_at(node_time(), 1.0)])
+    replies = simulate(only: [], () => tasks.map_index(3, i => {
+      send("relay-{i}", [bare_copy(send("robot-{i}", []))])
+    }))
+
+    expect replies.flat_map(actions) == ["repeat", "repeat", "repeat"]
   })
 }
 
 test "views that arrive at once each count once, however many relay them" with scenarios {
-  scenarios.run(main, settings: ["--listen", "127.0.0.1:8090", "--misses", "3"], () => {
+  with_server(["--misses", "3"], () => {
     now = node_time()
     _ = send("ada", [ball_at(now - 100, 1.0)])
     replies = simulate(only: [], () => tasks.map_index(4, i => {
@@ -237,37 +231,52 @@ test "views that arrive at once each count once, however many relay them" with s
   })
 }
 
-// The scenario gets a time 10 s before the node's.
-fn with_decimals(decimals: Int?, scenario: fn(Int), drift: Str = "0") {
-  var settings: List<Text> = ["--listen", "127.0.0.1:8090", "--drift", drift]
-  if decimals is some(places) { settings.append(["--decimals", "{places}"]) }
-  scenarios.run(main, settings: settings, () => scenario(node_time() - 10_000))
-}
+// **Refusals.**
 
-// Sends the balls of one camera frame, and returns the reply.
-fn send_frame(robot: Str, time: Int, balls: [Belief]) -> Text {
-  send(robot, List.filled_by(balls.size, index => {
-    json.object()
-      .put("time_ms", time)
-      .put("x", balls[index].x)
-      .put("y", balls[index].y)
-      .put("covariance", balls[index].covariance)
-      .put("sightings", [sighting(robot, time, u32(index))])
-      .finish()
-  }))
-}
-
-// Returns each track's x, y, xx, xy and yy, just as the reply spells them.
-fn numbers_in(reply: Str) -> List<Text> {
-  reply.split_text(`"estimate":`).list()[1..].map(track => {
-    ["x", "y", "xx", "xy", "yy"]
-      .map(name => {
-        rest = track.cut_text("\"{name}\":").1 else panic("a track has {name}")
-        "{rest.cut(',').0.trim_suffix("}")}"
-      })
-      .join(" ")
+test "a report from the future is refused, and the connection stays open" with scenarios {
+  with_server([], () => {
+    now = node_time()
+    reply = send("ada", [ball_at(now, 1.0), ball_at(now + 5000, 9.0)])
+    expect reply.contains(`"error":"from_the_future"`)
+    expect track_count(send("ada", [])) == 0
   })
 }
+
+test "a view doesn't count if it, or an estimate beside it, is from the future" with scenarios {
+  with_server([], () => {
+    now = node_time()
+    expect not send("ada", [ball_at(now - 100, 1.0)]).contains("view")
+    expect send("bo", [], view_at("bo", now + 60_000)).contains(`"error":"from_the_future"`)
+    expect send("bo", [ball_at(now + 60_000, 1.0)], view_at("bo", now))
+      .contains(`"error":"from_the_future"`)
+    expect send("bo", [], view_at("bo", now))
+      .contains(`"view":{"action":"counted","missed":[1],"cleared":[]}`)
+  })
+}
+
+test "a bad line is explained, changes nothing, and closes the connection" with scenarios {
+  with_server([], () => {
+    now = node_time()
+    line = each("hello", `{}`, `{"estimates":[` + "{ball_at(now, 1.0)},{ball_at(now, 10_001.0)}]}")
+    reply = write_bytes("ada", "{line}\n", 1s)
+    expect json.parse(reply.bytes()).at("error").text() == "bad_request"
+    expect reply.is_closed()
+    expect track_count(send("bo", [])) == 0
+  })
+}
+
+test "a report that doesn't fit in the map is refused whole" with scenarios {
+  with_server([], () => {
+    now = node_time()
+    expect track_count(send("ada", List.filled_by(499, i => ball_at(now, F64(i) * 10.0)))) == 499
+    expect send("bo", [ball_at(now, -10.0), ball_at(now, -20.0)])
+      .contains(`"error":"too_many_tracks"`)
+    expect track_count(send("bo", [])) == 499
+    expect track_count(send("bo", [ball_at(now, -10.0)])) == 500
+  })
+}
+
+// **Rounding.**
 
 test "the decimals option rounds a position, and its covariance to twice the places"
     with scenarios {
@@ -346,9 +355,7 @@ test "a view goes by a track's full position" with scenarios {
   with_decimals(1, time => {
     reply = send_frame("ada", time, [circle(3.64, 1.0, 0.04), circle(3.56, 3.0, 0.04)])
     expect numbers_in(reply) == ["3.6 1 0.04 0 0.04", "3.6 3 0.04 0 0.04"]
-    corners = samples.square_view("bo", time + 100).corners
-    view = json.object().put("robot", "bo").put("time_ms", time + 100).put("corners", corners)
-    expect send("bo", [], view.finish()).contains(`"missed":[2]`)
+    expect send("bo", [], view_json(square_view("bo", time + 100))).contains(`"missed":[2]`)
   })
 }
 
