@@ -32,7 +32,7 @@ test "an estimate prefers the track that its made-up name went to" {
   expect field.send([Estimate(0, circle(2.4, 2.0, 0.04), history)]) == "intersected 1"
 }
 
-test "a new ball beside an echo isn't merged into the echo's track" {
+test "a new ball beside a repeat isn't merged into the repeat's track" {
   var field = Field(drift: 0.1, now: 0)
   _ = field.send([seen([sighting("ada", 0)], 2.0)])
   report = [seen([sighting("bo", 0)], 2.0), seen([sighting("ada", 0)], 2.3)]

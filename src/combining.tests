@@ -31,8 +31,8 @@ test "a repeat changes nothing, wherever it puts the ball and however sure it is
   (a, b) = (sighting("ada", 0), sighting("bo", 0))
   _ = field.send([seen([a], 2.0), seen([b], 9.0)])
   before = field.map
-  echo = seen(each([a][..], [b][..], [b, a, b][..]), each(2.0, 2.1, 50.0), each(0.04, 0.0001))
-  _ = field.send([echo])
+  again = seen(each([a][..], [b][..], [b, a, b][..]), each(2.0, 2.1, 50.0), each(0.04, 0.0001))
+  _ = field.send([again])
   expect field.actions() == [:repeat] and field.map == before
 }
 

@@ -16,12 +16,12 @@ test "an exact copy is a repeat even without its history" {
   expect field.send_at(500, [unknown(0, 0.0)]) == "repeat 1"
 }
 
-test "echoes of the map don't keep a ball alive, or bring it back" {
+test "copies of the map don't keep a ball alive, or bring it back" {
   var field = Field(drift: 0.1, now: 0)
   _ = field.send([each(unknown(0, 2.0), seen([sighting("ada", 0)], 2.0))])
-  echo = field.map[0].estimate.aged(59_000, Tuning {})
-  expect field.send_at(59_000, [echo]) == "repeat 1"
-  expect field.send_at(70_000, [echo]) == "expired"
+  copied = field.map[0].estimate.aged(59_000, Tuning {})
+  expect field.send_at(59_000, [copied]) == "repeat 1"
+  expect field.send_at(70_000, [copied]) == "expired"
   expect field.map.is_empty() and heard_by(tracker_of(field.node)).size() == 1
 }
 
@@ -97,7 +97,7 @@ test "a sighting that comes first without its name, and then with it, only adds 
   expect field.send([seen([ada(1)], 2.0)]) == "started 2"
 }
 
-test "nor does it make another track surer, if its name shows that it went to the wrong one" {
+test "a late name makes no other track surer, even if its numbers went to the wrong one" {
   var field = Field(now: 0)
   _ = field.send([seen([ada(0)], 2.0), seen([sighting("bo", 0)], 3.0)])
   expect field.send([unknown(0, 2.4)]) == "intersected 1"
@@ -117,61 +117,61 @@ test "a copy of a track that shares a sighting with another keeps a second ball 
   expect field.send([seen([sighting("ada", 0)], 2.0, 0.01)]) == "started 1"
   expect field.send([seen([sighting("ada", 0), sighting("bo", 100)], 3.0, 0.01)]) == "started 2"
   shown = field.map[1].estimate
-  (echo, other) =
+  (copied, other) =
     (each(shown, without_history(shown)), seen([sighting("cy", field.now)], 4.0, 0.01))
   if each(false, true) {
-    expect field.send([other, echo]) == "started 3, repeat 2"
+    expect field.send([other, copied]) == "started 3, repeat 2"
   } else {
-    expect field.send([echo, other]) == "repeat 2, started 3"
+    expect field.send([copied, other]) == "repeat 2, started 3"
   }
 
   expect field.places() == [2.0, 3.0, 4.0]
 }
 
-test "so does a copy beside a likelier estimate that builds on the same track" {
+test "a copy keeps out a likelier estimate that builds on the same track" {
   var field = Field()
   _ = field.send([seen([sighting("ada", 0)], 2.0)])
   report = [seen([sighting("ada", 0), sighting("bo", 100)], 2.0, 0.001), field.map[0].estimate]
   expect field.send(report) == "started 2, repeat 1"
 }
 
-test "and one that only names a ball whose frame bars its track" {
+test "a copy keeps a second ball out, even if it only names a ball whose frame bars its track" {
   var field = Field()
   (first, second) = (sighting("ada", 0, 0), sighting("ada", 0, 1))
   _ = field.send([seen([first], 2.0), seen([second], 9.0)])
   expect field.send([seen([first, second, sighting("bo", 0)], 2.0)]) == "intersected 1"
   Estimate { time, belief, .. } = field.map[0].estimate
-  echo = Estimate(time, belief, History { listed: [second], unlisted_until: time })
-  expect field.send([echo, seen([sighting("cy", 100)], 2.1)]) == "repeat 1, started 3"
+  copied = Estimate(time, belief, History { listed: [second], unlisted_until: time })
+  expect field.send([copied, seen([sighting("cy", 100)], 2.1)]) == "repeat 1, started 3"
 }
 
 test "of two tracks that are shown alike, a copy stands for one" {
   var field = Field()
   _ = field.send(balls("ada", 0, [2.0, 2.0]))
-  (echoes, other) = (field.map.map(track => track.estimate), seen([sighting("cy", 100)], 2.1))
+  (copies, other) = (field.map.map(track => track.estimate), seen([sighting("cy", 100)], 2.1))
   (report, answer) = each(
-    ([echoes[0], other][..], "repeat 1, fused 2"),
-    ([echoes[1], other][..], "repeat 2, fused 1"),
-    ([echoes[1], other, echoes[0]][..], "repeat 2, started 3, repeat 1"),
+    ([copies[0], other][..], "repeat 1, fused 2"),
+    ([copies[1], other][..], "repeat 2, fused 1"),
+    ([copies[1], other, copies[0]][..], "repeat 2, started 3, repeat 1"),
   )
 
   expect field.send(report) == answer
 }
 
-test "and it goes by its history, even if both have taken in more since" {
+test "a copy of two tracks that were shown alike goes by its history, after both have changed" {
   var field = Field()
   _ = field.send(balls("ada", 0, [2.0, 2.0]))
-  echoes = field.map.map(track => track.estimate)
+  copies = field.map.map(track => track.estimate)
   _ = field.send(balls("bo", 100, [2.0, 2.0]))
   ball = each(0, 1)
-  expect field.send([echoes[ball]]) == "repeat {ball + 1}"
+  expect field.send([copies[ball]]) == "repeat {ball + 1}"
 }
 
-data Echo { reply: u8, skipped: Choice, names_kept: Choice, marked_until: Choice }
-type Step = look(Look) | wait(Choice) | echo(Echo)
+data Copied { reply: u8, skipped: Choice, names_kept: Choice, marked_until: Choice }
+type Step = look(Look) | wait(Choice) | send_back(Copied)
 
 // It keeps none, one or all of the names, and drops, keeps or raises `unlisted_until`.
-fn Echo.of(self, shown: Estimate) -> Estimate {
+fn Copied.of(self, shown: Estimate) -> Estimate {
   history = shown.history
   untils: List<Time?> = [none, history.unlisted_until, some(shown.time)]
   Estimate(shown.time, shown.belief, History {
@@ -198,10 +198,10 @@ test "any earlier reply can come back, with any part of its history, and changes
         now += [1, 400, 600][choice]
         continue
       }
-      :echo(echo) => {
-        reply = replies[Int(echo.reply) % replies.size]
-        tracks = reply[min(Int(echo.skipped), reply.size)..]
-        report = tracks.map(shown => echo.of(shown))
+      :send_back(copied) => {
+        reply = replies[Int(copied.reply) % replies.size]
+        tracks = reply[min(Int(copied.skipped), reply.size)..]
+        report = tracks.map(shown => copied.of(shown))
         outcomes = noisy.absorb(report, now).outcomes
         expect outcomes.map(outcome => outcome.action) == report.map(estimate => {
           if now - estimate.history.newest() > 1000 { Action.expired } else { :repeat }

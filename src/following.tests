@@ -72,7 +72,7 @@ fn practice(second: F64, bo_lag: Int, noise: F64 = 0.0, seed: u64 = 0) -> List<F
   fields
 }
 
-test "each of them then keeps its track" {
+test "two balls that were fused once and then told apart each keep their track" {
   fields = practice(2.5, bo_lag: each(0, 10))
   for field in fields[3..] {
     expect field.shows_near([2.0, 2.5])
@@ -80,7 +80,7 @@ test "each of them then keeps its track" {
   }
 }
 
-test "nor do they get more tracks, if they're further apart" {
+test "two balls 0.8 m apart that were fused once never get a spare track" {
   fields = practice(2.8, bo_lag: each(0, 10))
   for field in fields[2..] { expect field.map.size == 2 }
   expect fields[99].shows_near([2.0, 2.8])

@@ -92,7 +92,7 @@ test "a made-up name doesn't carry a known ball into the track of another from i
   expect field.send([Estimate(0, circle(2.25, 2.0, 0.04), history)]) == "intersected 2"
 }
 
-test "nor does the made-up name of a repeat, which only matched that track" {
+test "a repeat's made-up name doesn't carry a known ball into the track that it only matched" {
   var field = Field(now: 0)
   _ = field.send([seen([ada(0)], 2.0), seen([ada(1)], 9.0)])
   stray = seen([ada(1)], 2.2)

@@ -102,7 +102,7 @@ test "a view applies to a track that its report starts, and to no later one" {
   expect field.misses() == [1, 0]
 }
 
-test "only different frames clear a ball, and its echo doesn't save it or bring it back" {
+test "only different frames clear a ball, and its copy doesn't save it or bring it back" {
   var field = Field(Tuning { misses: 3 }, now: 60_001)
   _ = field.send(balls("ada", 50))
   expect field.look("bo", 100) == "counted, missed [1]"
@@ -111,10 +111,11 @@ test "only different frames clear a ball, and its echo doesn't save it or bring 
   expect field.look("cy", 50) == "counted"
   expect field.look("cy", 0) == "expired"
 
-  echo = field.map[0].estimate
-  expect field.send([echo], square_view("bo", 200)) == "repeat 1, counted, missed [1], cleared [1]"
-  expect field.send([echo]) == "repeat 1"
-  expect field.send([without_history(echo)]) == "repeat"
+  copied = field.map[0].estimate
+  expect field.send([copied], square_view("bo", 200))
+    == "repeat 1, counted, missed [1], cleared [1]"
+  expect field.send([copied]) == "repeat 1"
+  expect field.send([without_history(copied)]) == "repeat"
   expect field.map.is_empty()
 }
 

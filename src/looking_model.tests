@@ -11,7 +11,7 @@ type Age = u8 where it < 6  // in tenths of a second, so that the oldest has jus
 
 data Seen { spot: Choice, age: Age, is_named: Bool }
 data Looked { is_bo: Bool, age: Age, last_spot: Choice }
-type Content = news(Seen) | echo(reply: u8, is_named: Bool) | nothing
+type Content = news(Seen) | send_back(reply: u8, is_named: Bool) | nothing
 data Step { content: Content, looked: Looked?, waits: Bool }
 
 // `views` has the time of every counted view that showed its spot while it was on the map.
@@ -74,7 +74,7 @@ fn Seen.estimate(self, robot: Int, time: Int) -> Estimate {
 
 fn ago(now: Int, age: Age) -> Int { now - 100 * Int(age) }
 
-test "in any order of sightings, views and echoes, the node agrees with the model" (
+test "in any order of sightings, views and copies, the node agrees with the model" (
   steps: List<Step>,
   extra_misses: Choice,
 ) {
@@ -85,7 +85,7 @@ test "in any order of sightings, views and echoes, the node agrees with the mode
     if waits { now += 100 }
     report: List<Estimate> = match content {
       :news(seen) => [seen.estimate(at, ago(now, seen.age))]
-      :echo(reply, is_named) => replies[Int(reply) % replies.size].map(shown => if is_named {
+      :send_back(reply, is_named) => replies[Int(reply) % replies.size].map(shown => if is_named {
         shown
       } else {
         without_history(shown)
@@ -101,7 +101,7 @@ test "in any order of sightings, views and echoes, the node agrees with the mode
       )
     }))
 
-    // The model never hears the echoes.
+    // The model never hears the copies.
     model.map.retain(ball => now - ball.last_seen <= 400)
     if content is :news(seen) and seen.age < 5 {
       model.hear(seen.spot, ago(now, seen.age), reply.outcomes[0])

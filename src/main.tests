@@ -329,7 +329,7 @@ test "rounding doesn't build up as a track is fused" with scenarios {
   })
 }
 
-test "nor as it ages, however many replies are fetched" with scenarios {
+test "rounding doesn't build up as a track ages, however many replies are fetched" with scenarios {
   with_decimals(1, time => {
     var reply = send_frame("ada", time, [circle(2.0, 2.0, 0.031)]), early = 0, late = 0
     loop {

@@ -87,7 +87,7 @@ fn least_cost(estimates: [F64], tracks: [F64]) -> F64 {
 type Place = u8 where it < 16
 type Places = List<Place> where it.size <= 5
 
-test "no other pairing is likelier" (reported: Places, known: Places) {
+test "no pairing is likelier than the one that's made" (reported: Places, known: Places) {
   (estimates, tracks) = (reported.map(x => F64(x)), known.map(x => F64(x)))
   var total = 0.0
   for row, pair in pair_along(estimates, tracks) {

@@ -107,7 +107,7 @@ test "a node that also hears old reports and maps has exactly the map of one tha
     report = if rng.chance(0.2) { frame.map(without_history) } else { frame }
     expect noisy.absorb(report, now) == quiet.absorb(report, now)
     said.append([report, noisy.estimates(now)])
-    for echo in rng.sample(said, 2) { _ = noisy.absorb(echo, now) }
+    for again in rng.sample(said, 2) { _ = noisy.absorb(again, now) }
 
     expect noisy.map_at(now) == quiet.map_at(now)
   }

@@ -35,7 +35,7 @@ test "a far ball changes no match, whether it's a repeat or news" {
   expect field.places() == [2.0, 12.0, 1.73]
 }
 
-test "nor does it settle a tie" {
+test "a far ball doesn't settle a tie between two tracks" {
   var alone = Field()
   _ = alone.send(balls("ada", 0, [2.0, 3.0]))
   var beside = copy alone
@@ -45,15 +45,15 @@ test "nor does it settle a tie" {
 }
 
 type Place = u8 where it < 8
-data Ball { is_far: Bool, place: Place, vagueness: Choice, is_echo: Bool }
+data Ball { is_far: Bool, place: Place, vagueness: Choice, is_copy: Bool }
 type Balls = List<Ball> where it.size <= 6
 
-// An echo is of some track in the ball's own half of the field, if that has any.
+// A copy is of some track in the ball's own half of the field, if that has any.
 fn Field.estimates(self, drawn: [Ball], time: Int) -> List<Estimate> {
   List.filled_by(drawn.size, index => {
-    Ball { is_far, place, vagueness, is_echo } = drawn[index]
+    Ball { is_far, place, vagueness, is_copy } = drawn[index]
     shown = @map.filter(track => (track.estimate.belief.x > 50.0) == is_far)
-    if is_echo and not shown.is_empty() { return shown[Int(place) % shown.size].estimate }
+    if is_copy and not shown.is_empty() { return shown[Int(place) % shown.size].estimate }
     x = 0.25 * F64(place) + if is_far { 100.0 } else { 1.0 }
     seen([sighting("ada", time, u32(index))], x, [0.0025, 0.04, 0.5][vagueness])
   })
@@ -100,7 +100,7 @@ test "one sighting that's listed twice counts once" {
   expect field.send([without_history(report[each(0, 1)])]).starts_with("repeat")
 }
 
-test "any other two estimates are two balls" {
+test "two estimates are two balls if their places or sightings differ, or they name none" {
   var field = Field()
   first = seen([sighting("bo", 100)], 2.0)
   report = each(

@@ -6,7 +6,7 @@ fn numbers(belief: Belief) -> Text {
   "{x} {y} {xx} {xy} {yy}"
 }
 
-test "it goes by the digits, where a product would mislead" {
+test "rounding goes by the digits, where a product would mislead" {
   expect numbers(rounded(circle(1.005, -1.005, 0.07), 2)) == "1.01 -1.01 0.07 0 0.07"
 }
 
@@ -48,7 +48,7 @@ test "any number rounds as its digits do" (number: belief.Coordinate, decimals: 
   expect_as_by_digits(number, decimals)
 }
 
-test "so do short numbers, halves, and the floats on either side of them" {
+test "short numbers, halves, and the floats on either side of them round as their digits do" {
   (decimals, places) = (each(1..5), each(0..9))
   var rng = random.new(1)
   for size in 0..=places + 4 {

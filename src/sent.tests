@@ -10,7 +10,7 @@ fn track_at(id: Int, time: Time, x: F64) -> Track {
 type Change = put(Choice, Choice) | remove(Choice) | keep
 data Step { wait_ms: Choice, change: Change }
 
-test "it knows just what a plain list of the replies would" (
+test "the record of replies knows just what a plain list of them would" (
   steps: List<Step>,
   page_choice: Choice,
   has_drift: Bool,

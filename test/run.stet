@@ -78,10 +78,10 @@ fn largest_map(port: net.Port) {
   expect_error(ask(port, report([estimate(now, longest_name, 500 * 22, 1)])), "too_many_tracks")
 
   map = ask(port, report([]))
-  echo = report(map.at("tracks").items().map(track => "{track.at("estimate").json().text()}"))
+  copies = report(map.at("tracks").items().map(track => "{track.at("estimate").json().text()}"))
   expect_all(ask(port, without_histories(map)), "repeat")
-  expect_all(ask(port, echo), "repeat")
-  expect_error(ask(port, echo.pad_end(max_line_size + 1)), "bad_request")
+  expect_all(ask(port, copies), "repeat")
+  expect_error(ask(port, copies.pad_end(max_line_size + 1)), "bad_request")
   expect_error(ask(port, report(List.filled(501, estimate(now, "ada", 0, 1)))), "bad_request")
 }
 
