@@ -1,6 +1,6 @@
 // Which tracks an estimate may have, and which it prefers.
 import ./estimate { Estimate }
-import ./field { Field }
+import ./field { Field, balls }
 import ./history { History }
 import ./samples { ada, circle, seen, sighting, unknown }
 import ./tuning { Tuning }
@@ -45,4 +45,12 @@ test "a repeat keeps a likelier ball out of a track that others have gone into" 
   expect field.send([seen([sighting("bo", 0)], 2.1)]) == "fused 1"
   report = [seen([ada(0)], 2.0), seen([sighting("cy", 0)], 2.0, 0.0001)]
   expect field.send(report) == "repeat 1, started 3"
+}
+
+test "a repeat prefers its own track to a likelier one, until another sighting has gone in" {
+  var field = Field()
+  _ = field.send(balls("ada", 0, [2.0, 3.0]))
+  is_mixed = each(false, true)
+  if is_mixed { expect field.send(balls("bo", 100)) == "fused 1" }
+  expect field.send([seen([ada(0)], 2.9)]) == if is_mixed { "repeat 2" } else { "repeat 1" }
 }

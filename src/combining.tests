@@ -2,7 +2,7 @@
 import ./estimate { Estimate }
 import ./field { Field }
 import ./history { History }
-import ./samples { circle, seen, sighting, unknown }
+import ./samples { ada, circle, seen, sighting, unknown }
 
 test "independent sightings are combined fully" {
   var field = Field(drift: 0.1, now: 0)
@@ -44,4 +44,13 @@ test "a track with a long history still tells late news from a repeat" {
 
   expect field.send_at(40, [seen([sighting("ada", 3)], 2.0)]) == "repeat 1"
   expect field.send([seen([sighting("bo", 3)], 2.0)]) == "fused 1"
+}
+
+test "an estimate that a friend has aged is news again if that gives it a new made-up name" {
+  var field = Field()
+  (unlisted_until, answer) = each((100, "intersected 1"), (0, "repeat 1"))
+  history = History { listed: [ada(0)], unlisted_until }
+  expect field.send([Estimate(100, circle(2.0, 2.0, 0.04), history)]) == "started 1"
+  expect field.send([Estimate(9000, circle(2.0, 2.0, 0.05), history)]) == answer
+  expect field.shows([circle(2.0, 2.0, 0.04)])
 }

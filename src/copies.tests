@@ -167,6 +167,25 @@ test "a copy of two tracks that were shown alike goes by its history, after both
   expect field.send([copies[ball]]) == "repeat {ball + 1}"
 }
 
+test "a copy keeps a second ball out of its track only until the copy expires" {
+  var field = Field(Tuning { forget_after: 12s })
+  expect field.send(balls("ada", 0)) == "started 1"
+  copied = field.map[0].estimate
+  expect field.send(balls("bo", 5000)) == "fused 1"
+  (now, answer) = each((11_999, "repeat 1, started 2"), (12_100, "expired, fused 1"))
+  expect field.send_at(now, [copied] + balls("cy", 6000, [2.1])) == answer
+}
+
+test "a copy of a cleared track keeps a second ball out of it only if it has its history" {
+  var field = Field(Tuning { misses: 1 })
+  expect field.send(balls("ada", 0)) == "started 1"
+  shown = field.map[0].estimate
+  expect field.look("bo", 200) == "counted, missed [1], cleared [1]"
+  (copied, answer) =
+    each((shown, "repeat 1, started 2"), (without_history(shown), "repeat, gone 1"))
+  expect field.send([copied] + balls("cy", 100, [2.5])) == answer
+}
+
 data Copied { reply: u8, skipped: Choice, names_kept: Choice, marked_until: Choice }
 type Step = look(Look) | wait(Choice) | send_back(Copied)
 

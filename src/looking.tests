@@ -2,7 +2,7 @@
 import ./estimate { Estimate }
 import ./field { Field, balls }
 import ./history { History }
-import ./samples { circle, ellipse, is_close, sighting, square_view, without_history }
+import ./samples { circle, ellipse, is_close, seen, sighting, square_view, without_history }
 import ./tracker { Limits }
 import ./tuning { Tuning }
 import ./view { Corner, View }
@@ -154,6 +154,14 @@ test "a late report doesn't bring a ball back, unless it's as new as one of the 
   expect field.map.is_empty()
   expect field.send(balls("cy", 200)) == "started 2"
   expect field.beliefs() == [circle(2.0, 2.0, 0.04)] and field.misses() == [0]
+}
+
+test "a late sighting near a cleared track is gone, even outside the view that cleared it" {
+  var field = Field(Tuning { misses: 1 })
+  expect field.send(balls("ada", 0, [3.4])) == "started 1"
+  expect field.look("cy", 1000) == "counted, missed [1], cleared [1]"
+  expect field.send([seen([sighting("bo", 900)], 4.5, 0.01)]) == "gone 1"
+  expect field.send([seen([sighting("bo", 1000)], 4.5, 0.01)]) == "started 2"
 }
 
 test "each estimate in a report has to be old enough to match a cleared track" {

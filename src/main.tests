@@ -254,6 +254,17 @@ test "a view doesn't count if it, or an estimate beside it, is from the future" 
   })
 }
 
+test "a report from the future blames its view if it can, and else an estimate" with scenarios {
+  (view_ms, blamed) = each((100, "an estimate's time_ms"), (70_000, "the view's time_ms"))
+  with_server(["--drift", "0"], () => {
+    time = node_time() - 10_000
+    ball = estimate_json(time + 70_000, circle(2.0, 2.0, 0.04), [sighting("ada", time + 70_000)])
+    reply = json.parse(send("ada", [ball], view_json(square_view("bo", time + view_ms))))
+    expect reply.at("error").text() == "from_the_future"
+    expect reply.at("message").text().starts_with(blamed)
+  })
+}
+
 test "a bad line is explained, changes nothing, and closes the connection" with scenarios {
   with_server([], () => {
     now = node_time()

@@ -127,6 +127,27 @@ test "a repeat that's listed twice keeps another ball out of just one track" {
   expect field.send([original, original, other]) == "repeat 1, repeat, fused 2"
 }
 
+test "if one ball is listed both as a copy of its track and as news, the order decides" {
+  var field = Field()
+  expect field.send(balls("ada", 0)) == "started 1"
+  copied = field.map[0].estimate
+  news = Estimate(100, circle(2.0, 2.0, 0.02), History { listed: [ada(0)], unlisted_until: 100 })
+  if each(false, true) {
+    expect field.send([news, copied]) == "intersected 1, repeat"
+    expect field.shows([circle(2.0, 2.0, 0.02)])
+  } else {
+    expect field.send([copied, news]) == "repeat 1, started 2"
+    expect field.shows([circle(2.0, 2.0, 0.04), circle(2.0, 2.0, 0.02)])
+  }
+}
+
+test "a repeat's second listing gets a track that no other estimate wants" {
+  var field = Field()
+  frame = balls("ada", 0, [2.0, 2.5])
+  _ = field.send(frame)
+  expect field.send([frame[0], frame[0]]) == "repeat 1, repeat 2"
+}
+
 // Where the second listing goes, and how it differs from the first.
 data Relay { gap: u8, vagueness: Choice, delay: Choice, is_reversed: Bool, is_partial: Bool }
 
