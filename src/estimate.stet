@@ -106,10 +106,16 @@ pub fn Estimate.is_near(self, other: Estimate, tuning: Tuning) -> Bool {
   @minus(other, tuning).is_within(tuning.gate)
 }
 
-// Twice the negative log likelihood that the two are the same ball, give or take a constant.
-pub fn Estimate.misfit(self, other: Estimate, tuning: Tuning) -> F64 {
+// `total` is twice the negative log likelihood that two estimates are the same ball, give or take a
+// constant. `vagueness` is the part of it that they'd have even in the same place. Without that, a
+// stale track would seem nearest to everything.
+pub data Misfit { total: F64, vagueness: F64 }
+
+// Two that are outside the gate count as being at its edge.
+pub fn Estimate.misfit(self, other: Estimate, tuning: Tuning) -> Misfit {
   gap = @minus(other, tuning)
-  gap.squared_deviations() + gap.covariance.determinant().ln()
+  vagueness = gap.covariance.determinant().ln()
+  Misfit { total: min(gap.squared_deviations(), tuning.gate * tuning.gate) + vagueness, vagueness }
 }
 
 // A ball that nobody sees only gets less certain, whatever the rounding.

@@ -1,6 +1,6 @@
 // Decides which track each estimate in a report is about.
 import graph
-import ./estimate { Estimate }
+import ./estimate { Estimate, Misfit }
 import ./track { Track }
 import ./tuning { Tuning }
 
@@ -11,12 +11,13 @@ const unpaired_cost = 1_000_000
 const unrelated_cost = 1000 * unpaired_cost
 
 // Pairs are made in rounds, each among the estimates and tracks that the earlier ones left.
-pub type Round = first | main | last
+pub type Round =
+  | copies    // a copy of the map, and a track that it's a copy of
+  | ordinary  // any pair that isn't in another round
+  | spares    // a repeat whose ball is listed more than once, and a track that's left over
 
-// An estimate and a track within the gate, by their places in a group. The sum of the two numbers
-// is twice the pair's negative log likelihood. Without `vagueness`, a stale track would seem
-// nearest to everything.
-data Candidate { i: Size, j: Size, squared_distance: F64, vagueness: F64 }
+// An estimate and a track that may be paired, by their places in a group.
+data Candidate { i: Size, j: Size, misfit: Misfit }
 
 pub spec fn is_one_to_one(pairs: [Size?]) -> Bool {
   every i in 0..pairs.size {
@@ -58,14 +59,14 @@ pub fn pair_up(
     }
   }
 
-  // A pair of the first round only gives way to another of that round.
+  // A copy only gives way to another copy.
   claim every row, pair in result {
     every column in 0..tracks.size {
-      if round_of(row, column) is :first
+      if round_of(row, column) is :copies
           and (estimates[row].is_near(tracks[column].estimate, tuning) or skips_gate(row, column))
           and not is_barred(row, column) {
-        (pair is some(own) and round_of(row, own) is :first)
-          or any other, taken in result { taken == column and round_of(other, column) is :first }
+        (pair is some(own) and round_of(row, own) is :copies)
+          or any other, taken in result { taken == column and round_of(other, column) is :copies }
       }
     }
   }
@@ -129,22 +130,19 @@ fn Group.likeliest_pairs(
   for i, row in @rows {
     for j, column in @columns {
       if not is_open[row][column] { continue }
-      gap = estimates[row].minus(tracks[column].estimate, tuning)
-      candidates.push(Candidate {
-        i,
-        j,
-        squared_distance: min(gap.squared_deviations(), tuning.gate * tuning.gate),
-        vagueness: gap.covariance.determinant().ln(),
-      })
+      misfit = estimates[row].misfit(tracks[column].estimate, tuning)
+      candidates.push(Candidate { i, j, misfit })
     }
   }
 
-  best = candidates.map(pair => pair.vagueness).min() else return []
-  worst = candidates.map(pair => pair.vagueness + tuning.gate * tuning.gate).max() else return []
+  // The costs run from the sharpest pair in one spot to the vaguest at the gate's edge.
+  vagueness = candidates.map(pair => pair.misfit.vagueness)
+  best = vagueness.min() else return []
+  worst = (vagueness.max() else return []) + tuning.gate * tuning.gate
 
   var costs = List.filled(@rows.size * @columns.size, u32(unpaired_cost + unrelated_cost))
-  for Candidate { i, j, squared_distance, vagueness } in candidates {
-    share = (squared_distance + vagueness - best) / (worst - best)
+  for Candidate { i, j, misfit } in candidates {
+    share = (misfit.total - best) / (worst - best)
     cost =
       (share * F64(unpaired_cost - 1)).to_int() else panic("beliefs in range have finite costs")
     costs[i * @columns.size + j] =

@@ -20,7 +20,7 @@ fn pair_beliefs(
     is_related,
     is_barred,
     (_, _) => false,
-    (_, _) => :main,
+    (_, _) => :ordinary,
   )
 }
 

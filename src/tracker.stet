@@ -494,7 +494,7 @@ fn Tracker.pair_up(
     (row, column) => {
       preferences[row].ids.has(tracks[column].id)
         or (preferences[row].max_misfit is some(limit)
-          and report[row].misfit(tracks[column].estimate, @tuning) <= limit)
+          and report[row].misfit(tracks[column].estimate, @tuning).total <= limit)
     },
     (row, column) => {
       is_expired[row]
@@ -509,8 +509,8 @@ fn Tracker.pair_up(
         and echoed_ids[row].has(tracks[column].id)
     },
     (row, column) => {
-      if echoed_ids[row].has(tracks[column].id) { return :first }
-      if listings[row] is :spare { :last } else { :main }
+      if echoed_ids[row].has(tracks[column].id) { return :copies }
+      if listings[row] is :spare { :spares } else { :ordinary }
     },
   )
 }
@@ -557,7 +557,7 @@ fn Tracker.preference(self, estimate: Estimate, tracks: [Track]) -> Preference {
     names_all = known.history.listed.all(sighting => names.has(sighting))
     if names_all or is_repeat { preference.ids.add(id) }
     if is_repeat and not is_copy and not names_all and estimate.is_near(known, @tuning) {
-      misfit = estimate.misfit(known, @tuning)
+      misfit = estimate.misfit(known, @tuning).total
       preference.max_misfit = max(preference.max_misfit else misfit, misfit)
     }
   }
