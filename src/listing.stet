@@ -1,21 +1,45 @@
-// A report may list one ball more than once, as when a relay hears a sighting by two routes.
+// What each estimate of a report is to the node. This is worked out once, before anything changes.
 part of tracker
 
-// One listing of each ball is its `main` one. One that comes `after_news` of that ball is a repeat
-// with no track. Any other is a `spare`, which only gets a track that nothing else wants.
-type Listing = main | after_news | spare
+// One estimate of a report. A report may list a ball more than once, as when a relay hears a
+// sighting by two routes.
+data Listing {
+  standing: Standing,
 
-spec fn is_listed_earlier(report: [Estimate], at: Int) -> Bool {
-  at < report.size and any i in 0..at { report[i].is_same_ball(report[at]) }
+  // Another listing of its ball outranks it. So it only gets a track that no other estimate wants,
+  // or, if it's a copy of the map, one that it's a copy of.
+  is_spare: Bool,
+
+  // The track that its numbers went to without their names, if it only adds those.
+  unnamed_source: Int?,
 }
 
-spec fn is_after_news(report: [Estimate], at: Int, before: Tracker, now: Time) -> Bool {
-  opaque
+// A listing outranks those of its ball that come after it here, and then those later in the report.
+type Standing =
+  | news
+  | map_copy    // a repeat with exactly the numbers that a reply gave some track
+  | repeat      // any other estimate that the node knew already
+  | after_news  // the report has already listed its ball as news
+  | expired
 
-  claim if result { is_listed_earlier(report, at) }
+spec fn Listing.is_of(self, report: [Estimate], at: Int, before: Tracker, now: Time) -> Bool {
+  estimate = report.get(at) else return false
+  is_expired = estimate.is_expired(now, before.tuning)
+  (@unnamed_source is not none) == is_relabeled(estimate, before.tracks, before, now)
+    and (@standing is :expired) == is_expired
+    and (@standing is :after_news) == (not is_expired and is_after_news(report, at, before, now))
+    and if @standing is :news | :map_copy | :repeat { @standing.is_of(estimate, before, now) }
+}
 
-  at < report.size and any i in 0..at {
-    report[i].is_same_ball(report[at]) and is_news(report[i], before, now)
+// It's the estimate's standing, were it alone in its report.
+spec fn Standing.is_of(self, estimate: Estimate, before: Tracker, now: Time) -> Bool {
+  match self {
+    :news => is_news(estimate, before, now)
+    :map_copy | :repeat => not estimate.is_expired(now, before.tuning)
+      and is_repeat(estimate, before, now)
+      and (self is :map_copy) == was_shown(estimate, before.sent)
+    :after_news => false
+    :expired => estimate.is_expired(now, before.tuning)
   }
 }
 
@@ -23,40 +47,76 @@ fn Tracker.listings(self, report: [Estimate], now: Time) -> List<Listing> {
   proved require @has_forgotten_old(now)
 
   claim result.size == report.size
-  claim every at, listing in result {
-    (listing is :after_news) == is_after_news(report, at, self, now)
-  }
+  claim every at, listing in result { listing.is_of(report, at, self, now) }
 
   marks = report.map(Mark.of)
-  standings = report.map(estimate => @standing(estimate, now))
-  List.filled_by(report.size, at => listing_at(at, marks, standings))
+  standings = report.map(estimate => @standing_alone(estimate, now))
+  List.filled_by(report.size, at => {
+    is_after = standings[at] is not :expired and follows_news(at, marks, standings)
+    Listing {
+      standing: if is_after { :after_news } else { standings[at] },
+      is_spare: standings[at] is :map_copy | :repeat and is_outranked(at, marks, standings),
+      unnamed_source: @unnamed_source(report[at]),
+    }
+  })
 }
 
-fn listing_at(at: Size, marks: [Mark], standings: [Standing]) -> Listing {
-  proved require at < marks.size == standings.size
-
-  claim (result is :after_news)
-    == any i in 0..at { standings[i] is :news and marks[i].is_same(marks[at]) }
-
-  if any i in 0..at { standings[i] is :news and marks[i].is_same(marks[at]) } { return :after_news }
-  is_outranked = standings[at] is not :news and any i, mark in marks {
-    (Int(standings[i]), i) < (Int(standings[at]), at) and mark.is_same(marks[at])
-  }
-
-  if is_outranked { :spare } else { :main }
-}
-
-// Of a ball's listings, the main one is the first of those that stand highest here.
-type Standing = news | map_copy | repeat | expired
-
-fn Tracker.standing(self, estimate: Estimate, now: Time) -> Standing {
+fn Tracker.standing_alone(self, estimate: Estimate, now: Time) -> Standing {
   proved require @has_forgotten_old(now)
 
-  claim (result is :news) == is_news(estimate, self, now)
+  claim result.is_of(estimate, self, now)
 
   if estimate.is_expired(now, @tuning) { return :expired }
-  if not @knows(estimate) { return :news }
-  if @has_shown(estimate) { :map_copy } else { :repeat }
+  is_shown = @has_shown(estimate)
+
+  // A made-up name only stands for some numbers, so it isn't news if they aren't.
+  knows_numbers = is_shown or @heard.has(estimate.fingerprint())
+  is_known = estimate.history.listed.all(sighting => {
+    @heard.has(sighting) or (knows_numbers and sighting.is_made_up())
+  })
+
+  if not is_known { return :news }
+  if is_shown { :map_copy } else { :repeat }
+}
+
+fn Tracker.has_shown(self, estimate: Estimate) -> Bool {
+  claim result == was_shown(estimate, @sent)
+
+  not @sent.ids_of(estimate.time, estimate.belief).is_empty()
+}
+
+// If an estimate only puts names to numbers that came without them, this returns the track that
+// those were matched with.
+fn Tracker.unnamed_source(self, estimate: Estimate) -> Int? {
+  claim every now: Time {
+    if @has_forgotten_old(now) {
+      (result is not none) == is_relabeled(estimate, @tracks, self, now)
+    }
+  }
+
+  fingerprint = estimate.fingerprint()
+  if @heard.has_forgotten(fingerprint) { return none }
+  id = try @heard.track_of(fingerprint)
+  for tracks in [@tracks[..], @cleared.value[..]] {
+    source = tracks.first_where(track => track.id == id) else continue
+    if not estimate.history.listed.any(sighting => source.lacks(sighting, @heard)) { return id }
+  }
+
+  none
+}
+
+fn follows_news(at: Size, marks: [Mark], standings: [Standing]) -> Bool {
+  proved require at < marks.size == standings.size
+
+  any i in 0..at { standings[i] is :news and marks[i].is_same(marks[at]) }
+}
+
+fn is_outranked(at: Size, marks: [Mark], standings: [Standing]) -> Bool {
+  proved require at < marks.size == standings.size
+
+  any i, mark in marks {
+    (Int(standings[i]), i) < (Int(standings[at]), at) and mark.is_same(marks[at])
+  }
 }
 
 // What the listings of one ball have in common.

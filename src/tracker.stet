@@ -358,11 +358,6 @@ fn Tracker.update_tracks(edit self, report: [Estimate], now: Time) -> List<Outco
   prove ids_differ(tracks)
   listings = @listings(report, now)
   pairs = @pair_up(report, listings, cleared, now)
-  only_adds_names = report.map(estimate => @unnamed_source(estimate) is not none)
-  prove every i, estimate in report {
-    only_adds_names[i] == is_relabeled(estimate, known, self, now)
-  }
-
   var outcomes = List<Outcome>()
   for at, estimate in report {
     invariant outcomes.size == at
@@ -397,24 +392,14 @@ fn Tracker.update_tracks(edit self, report: [Estimate], now: Time) -> List<Outco
     }
 
     prove if pairs[at] is some(k) and k < map_size {
+      only_adds_names = is_relabeled(estimate, known, old self, now)
       identical(@tracks[k], known[k])
-        and right_method(estimate, known[k], only_adds_names[at], self, now) == right_method(
-          estimate,
-          known[k],
-          is_relabeled(estimate, known, old self, now),
-          old self,
-          now,
-        )
+        and right_method(estimate, known[k], only_adds_names, self, now)
+          == right_method(estimate, known[k], only_adds_names, old self, now)
     }
 
-    if listings[at] is :after_news and not estimate.is_expired(now, @tuning) {
-      outcomes.push(Outcome { action: :repeat, track: none })
-    } else if pairs[at] is some(position) and position >= map_size {
-      action: Action = if @knows(estimate) { :repeat } else { :gone }
-      outcomes.push(Outcome { action, track: cleared[position - map_size].id })
-    } else {
-      outcomes.push(@apply(estimate, pairs[at], only_adds_names[at], now))
-    }
+    matched = Match.at(pairs[at], map_size, cleared)
+    outcomes.push(@apply(estimate, listings[at], matched, now))
   }
 
   prove every i, estimate in report {
@@ -446,10 +431,7 @@ fn Tracker.pair_up(
   now: Time,
 ) -> List<Size?> {
   proved require @has_forgotten_old(now), listings.size == report.size
-  proved require every i, listing in listings {
-    (listing is :after_news) == is_after_news(report, i, self, now)
-  }
-
+  proved require every i, listing in listings { listing.is_of(report, i, self, now) }
   proved require every track in cleared { not @heard.has_left(track.id) }
 
   spec all = @tracks + cleared
@@ -459,10 +441,11 @@ fn Tracker.pair_up(
     if pair is some(k) {
       k < all.size
         and not report[i].is_expired(now, @tuning)
-        and listings[i] is not :after_news
-        and (@may_be_rounded_echo(report[i])
+        and not is_after_news(report, i, self, now)
+        and (may_be_rounded_copy(report[i], self, now)
           or (may_match(report[i], all[k], k < @tracks.size, @tuning)
-            and (@knows(report[i]) or not would_mix(report[i], all[k].id, self, now))))
+            and (is_repeat(report[i], self, now)
+              or not would_mix(report[i], all[k].id, self, now))))
     }
   }
 
@@ -470,7 +453,7 @@ fn Tracker.pair_up(
     every k, track in all {
       if pair is none
           and not report[i].is_expired(now, @tuning)
-          and listings[i] is not :after_news
+          and not is_after_news(report, i, self, now)
           and may_match(report[i], track, k < @tracks.size, @tuning) {
         result.has(k) or shares_frame(report[i], track.id, @heard)
       }
@@ -481,12 +464,11 @@ fn Tracker.pair_up(
 
   tracks = @tracks + cleared
   last_seen = report.map(estimate => estimate.history.newest())
-  is_expired = report.map(estimate => estimate.is_expired(now, @tuning))
   shared_ids = report.map(estimate => @shared_ids(estimate))
-  preferences = report.map(estimate => @preference(estimate, tracks))
+  preferences = List.filled_by(report.size, at => @preference(report[at], listings[at], tracks))
   barred_ids =
     List.filled_by(report.size, at => @barred_ids(report[at], shared_ids[at], tracks, now))
-  echoed_ids = report.map(estimate => @echoed_ids(estimate))
+  echoed_ids = List.filled_by(report.size, at => @echoed_ids(report[at], listings[at]))
   matching.pair_up(
     report,
     tracks,
@@ -497,8 +479,7 @@ fn Tracker.pair_up(
           and report[row].misfit(tracks[column].estimate, @tuning).total <= limit)
     },
     (row, column) => {
-      is_expired[row]
-        or listings[row] is :after_news
+      listings[row].standing is :expired | :after_news
         or (barred_ids[row].has(tracks[column].id) and not echoed_ids[row].has(tracks[column].id))
         or (column >= @tracks.size and not tracks[column].is_missed_only_after(last_seen[row]))
     },
@@ -510,22 +491,22 @@ fn Tracker.pair_up(
     },
     (row, column) => {
       if echoed_ids[row].has(tracks[column].id) { return :copies }
-      if listings[row] is :spare { :spares } else { :ordinary }
+      if listings[row].is_spare { :spares } else { :ordinary }
     },
   )
 }
 
-fn Tracker.may_be_rounded_echo(self, estimate: Estimate) -> Bool {
-  @tuning.decimals is not none and @knows(estimate)
+spec fn may_be_rounded_copy(estimate: Estimate, before: Tracker, now: Time) -> Bool {
+  before.tuning.decimals is not none and is_repeat(estimate, before, now)
 }
 
 // Returns the tracks that a reply showed with a repeat's numbers.
-fn Tracker.echoed_ids(self, estimate: Estimate) -> Set<Int> {
+fn Tracker.echoed_ids(self, estimate: Estimate, listing: Listing) -> Set<Int> {
   claim every id: Int {
-    result.has(id) == (@knows(estimate) and has_numbers_of(estimate, id, @sent))
+    result.has(id) == (listing.standing is :map_copy and has_numbers_of(estimate, id, @sent))
   }
 
-  if not @knows(estimate) { return Set() }
+  if listing.standing is not :map_copy { return Set() }
   Set.of(@sent.ids_of(estimate.time, estimate.belief))
 }
 
@@ -547,16 +528,15 @@ data Preference { ids: Set<Int>, max_misfit: F64? = none }
 // A track that lists a sighting which the estimate lacks rests on the node's own matching. That may
 // have fused two balls, and the track followed the other one, so there the position decides. But a
 // repeat can't start a track, so it still prefers that one or a likelier one to none.
-fn Tracker.preference(self, estimate: Estimate, tracks: [Track]) -> Preference {
-  var preference = Preference { ids: @hinted_ids(estimate) }
+fn Tracker.preference(self, estimate: Estimate, listing: Listing, tracks: [Track]) -> Preference {
+  var preference = Preference { ids: @hinted_ids(estimate, listing) }
   traced_ids = @first_ids(estimate).union(preference.ids)
-  (names, is_repeat) = (Set.of(estimate.history.listed), @knows(estimate))
-  is_copy = @has_shown(estimate)  // Its numbers say which track it's of.
+  (names, is_repeat) = (Set.of(estimate.history.listed), listing.standing is :map_copy | :repeat)
   for Track { id, estimate: known, .. } in tracks {
     if not traced_ids.has(id) { continue }
     names_all = known.history.listed.all(sighting => names.has(sighting))
     if names_all or is_repeat { preference.ids.add(id) }
-    if is_repeat and not is_copy and not names_all and estimate.is_near(known, @tuning) {
+    if listing.standing is :repeat and not names_all and estimate.is_near(known, @tuning) {
       misfit = estimate.misfit(known, @tuning).total
       preference.max_misfit = max(preference.max_misfit else misfit, misfit)
     }
@@ -573,9 +553,9 @@ fn Tracker.first_ids(self, estimate: Estimate) -> Set<Int> {
 
 // Returns the tracks that its numbers point to, if they came with an incomplete history, now or
 // before.
-fn Tracker.hinted_ids(self, estimate: Estimate) -> Set<Int> {
+fn Tracker.hinted_ids(self, estimate: Estimate, listing: Listing) -> Set<Int> {
   var ids = if estimate.history.unlisted_until is none { Set<Int>() } else { @copied_ids(estimate) }
-  if @unnamed_source(estimate) is some(id) { ids.add(id) }
+  if listing.unnamed_source is some(id) { ids.add(id) }
   ids
 }
 
@@ -626,109 +606,95 @@ fn Tracker.copied_ids(self, estimate: Estimate) -> Set<Int> {
   if ids.has_any(named) { named.intersection(ids) } else { ids }
 }
 
-// If an estimate only puts names to numbers that came without them, this returns the track that
-// those were matched with.
-fn Tracker.unnamed_source(self, estimate: Estimate) -> Int? {
-  claim every now: Time {
-    if @has_forgotten_old(now) {
-      (result is not none) == is_relabeled(estimate, @tracks, self, now)
-    }
+// The track that an estimate is matched to.
+type Match = nothing | on_map(position: Size) | cleared(id: Int)
+
+// Reads a position among the tracks on the map, followed by these cleared ones.
+fn Match.at(pair: Size?, map_size: Size, cleared: [Track]) -> Match {
+  proved require if pair is some(k) { k < map_size + cleared.size }
+
+  position = pair else return :nothing
+  if position < map_size { :on_map(position) } else { :cleared(cleared[position - map_size].id) }
+}
+
+fn Match.id(self, tracks: [Track]) -> Int? {
+  match self {
+    :nothing => none
+    :on_map(position) => tracks[position].id
+    :cleared(id) => id
   }
-
-  fingerprint = estimate.fingerprint()
-  if @heard.has_forgotten(fingerprint) { return none }
-  id = try @heard.track_of(fingerprint)
-  for tracks in [@tracks[..], @cleared.value[..]] {
-    source = tracks.first_where(track => track.id == id) else continue
-    if not estimate.history.listed.any(sighting => source.lacks(sighting, @heard)) { return id }
-  }
-
-  none
 }
 
-fn Tracker.has_shown(self, estimate: Estimate) -> Bool {
-  claim result == was_shown(estimate, @sent)
-
-  not @sent.ids_of(estimate.time, estimate.belief).is_empty()
-}
-
-fn Tracker.knows_numbers(self, estimate: Estimate) -> Bool {
-  @heard.has(estimate.fingerprint()) or @has_shown(estimate)
-}
-
-// A made-up name only stands for some numbers, so it isn't news if they aren't.
-fn Tracker.knows(self, estimate: Estimate) -> Bool {
-  is_copy = @knows_numbers(estimate)
-  estimate.history.listed.all(sighting => {
-    @heard.has(sighting) or (is_copy and sighting.is_made_up())
-  })
-}
-
+// Every outcome is made here. Only the claims need the time.
 fn Tracker.apply(
   edit self,
   estimate: Estimate,
-  pair: Size?,
-  only_adds_names: Bool,
-  now: Time,
+  listing: Listing,
+  matched: Match,
+  _now: Time,
 ) -> Outcome {
-  proved require @has_forgotten_old(now)
-  proved require if pair is some(k) { k < @tracks.size }
+  proved require @has_forgotten_old(_now)
+  proved require if matched is :on_map(k) { k < @tracks.size }
 
   spec tracks = old @tracks
+  spec only_adds_names = listing.unnamed_source is not none
 
   claim identical(self, Tracker { ..old self, tracks: @tracks, next_id: @next_id })
   claim @next_id >= old @next_id
   claim if fails { fails :too_many_tracks and tracks.size >= @limits.tracks }
   claim if succeeds {
-    (result.action is :expired) == estimate.is_expired(now, @tuning)
-      and (result.action is :expired
-        or (result.action is :repeat) == is_repeat(estimate, old self, now))
+    (result.action is :expired) == (listing.standing is :expired)
+      and result.is_news() == (listing.standing is :news)
   }
 
   claim if succeeds {
     match result.action {
       :expired => identical(@tracks, tracks) and result.track is none
-      :repeat => identical(@tracks, tracks) and result.track == pair.map(k => tracks[k].id)
-      :gone => false
-      :started => pair is none
+      :repeat => identical(@tracks, tracks)
+        and result.track == if listing.standing is :after_news { none } else { matched.id(tracks) }
+      :gone => identical(@tracks, tracks) and matched is :cleared(id) and result.track == id
+      :started => matched is :nothing
         and @tracks.last() is some(new)
         and identical(@tracks, tracks + [new])
         and result.track == new.id
         and old @next_id <= new.id
         and is_start(new, estimate)
-      :fused | :intersected => pair is some(k)
+      :fused | :intersected => matched is :on_map(k)
         and @tracks.get(k) is some(new)
         and identical(@tracks, tracks.with_item_at(k, new))
         and result.track == new.id
         and new.id == tracks[k].id
         and (result.action is :fused)
-          == (right_method(estimate, tracks[k], only_adds_names, old self, now) is :full)
+          == (right_method(estimate, tracks[k], only_adds_names, old self, _now) is :full)
         and is_update(
           new,
           tracks[k],
           estimate,
-          right_method(estimate, tracks[k], only_adds_names, old self, now),
+          right_method(estimate, tracks[k], only_adds_names, old self, _now),
           @tuning,
         )
     }
   }
 
-  if estimate.is_expired(now, @tuning) { return Outcome { action: :expired, track: none } }
-  if @knows(estimate) {
-    return Outcome { action: :repeat, track: pair.map(position => @tracks[position].id) }
-  }
+  match (listing.standing, matched) {
+    (:expired, _) => Outcome { action: :expired, track: none }
+    (:after_news, _) => Outcome { action: :repeat, track: none }
+    (:map_copy | :repeat, _) => Outcome { action: :repeat, track: matched.id(@tracks) }
+    (:news, :nothing) => Outcome { action: :started, track: @start_track(estimate) }
+    (:news, :cleared(id)) => Outcome { action: :gone, track: id }
+    (:news, :on_map(position)) => {
+      method: Method = if listing.unnamed_source is not none {
+        :names_only
+      } else {
+        @tracks[position].method_for(estimate, @heard)
+      }
 
-  position = pair else return Outcome { action: :started, track: @start_track(estimate) }
-  method: Method = if only_adds_names {
-    :names_only
-  } else {
-    @tracks[position].method_for(estimate, @heard)
-  }
-
-  @tracks[position] = @tracks[position].updated(estimate, method, @tuning)
-  Outcome {
-    action: if method is :full { :fused } else { :intersected },
-    track: @tracks[position].id,
+      @tracks[position] = @tracks[position].updated(estimate, method, @tuning)
+      Outcome {
+        action: if method is :full { :fused } else { :intersected },
+        track: @tracks[position].id,
+      }
+    }
   }
 }
 

@@ -201,6 +201,20 @@ spec fn is_news(estimate: Estimate, before: Tracker, now: Time) -> Bool {
   not estimate.is_expired(now, before.tuning) and not is_repeat(estimate, before, now)
 }
 
+spec fn is_listed_earlier(report: [Estimate], at: Int) -> Bool {
+  at < report.size and any i in 0..at { report[i].is_same_ball(report[at]) }
+}
+
+spec fn is_after_news(report: [Estimate], at: Int, before: Tracker, now: Time) -> Bool {
+  opaque
+
+  claim if result { is_listed_earlier(report, at) }
+
+  at < report.size and any i in 0..at {
+    report[i].is_same_ball(report[at]) and is_news(report[i], before, now)
+  }
+}
+
 spec fn is_independent(estimate: Estimate, track: Track, before: Tracker, now: Time) -> Bool {
   estimate.history.unlisted_until is none and every sighting in estimate.history.listed {
     not has_heard(sighting, before, now) and not track.may_hold_unnamed(sighting)
