@@ -1,9 +1,7 @@
 // Which tracks an estimate may have, and which it prefers.
-import ./estimate { Estimate }
 import ./field { Field, balls }
 import ./history { History }
 import ./samples { ada, circle, seen, sighting, unknown }
-import ./tuning { Tuning }
 
 test "a far estimate starts a track and moves no other" {
   var field = Field(Tuning { gate: 3.0 }, drift: 0.1, now: 0)
@@ -53,4 +51,13 @@ test "a repeat prefers its own track to a likelier one, until another sighting h
   is_mixed = each(false, true)
   if is_mixed { expect field.send(balls("bo", 100)) == "fused 1" }
   expect field.send([seen([ada(0)], 2.9)]) == if is_mixed { "repeat 2" } else { "repeat 1" }
+}
+
+test "an estimate may have a track up to the edge of the gate, even one that it prefers" {
+  var field = Field()
+  _ = field.send([seen([ada(0)], 0.0, 0.5)])
+  names = each([sighting("bo", 0)][..], [ada(0), sighting("bo", 0)][..])
+  (x, track) = each((5.0, 1), (5.001, 2), (9.0, 2))
+  _ = field.send([seen(names, x, 0.5)])
+  expect field.outcomes[0].track == track
 }

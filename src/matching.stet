@@ -1,4 +1,4 @@
-// Decides which track each estimate in a report is about.
+// Finds the likeliest pairs of estimates and tracks, among those that choices.stet allows.
 import graph
 import ./estimate { Estimate, Misfit }
 import ./track { Track }
@@ -8,7 +8,7 @@ import ./tuning { Tuning }
 const unpaired_cost = 1_000_000
 
 // This outweighs all the other costs of a report together.
-const unrelated_cost = 1000 * unpaired_cost
+const unpreferred_cost = 1000 * unpaired_cost
 
 // Pairs are made in rounds, each among the estimates and tracks that the earlier ones left.
 pub type Round =
@@ -25,57 +25,41 @@ pub spec fn is_one_to_one(pairs: [Size?]) -> Bool {
   }
 }
 
-// Returns the position of each estimate's track, if it has one. Each round makes the likeliest
-// pairs in which no track is used twice. A pair that `is_related` by its history comes before one
-// that's only near. A pair that `is_barred` is left out. One that `skips_gate` counts as no further
-// than the gate's edge.
+// Returns the position of each estimate's track, if it has one. `rounds` has a row for each
+// estimate and a column for each track, with the round in which that pair may be made, if any. Each
+// round makes the likeliest pairs in which no track is used twice, but a pair that `is_preferred`
+// comes before a likelier one that isn't.
 pub fn pair_up(
   estimates: [Estimate],
   tracks: [Track],
   tuning: Tuning,
-  is_related: fn(Size, Size) -> Bool,
-  is_barred: pure fn(Size, Size) -> Bool,
-  skips_gate: pure fn(Size, Size) -> Bool,
-  round_of: pure fn(Size, Size) -> Round,
+  rounds: [List<Round?>],
+  is_preferred: fn(Size, Size) -> Bool,
 ) -> List<Size?> {
+  proved require rounds.size == estimates.size and every row in rounds { row.size == tracks.size }
+
   claim result.size == estimates.size
   claim is_one_to_one(result)
   claim every row, pair in result {
-    if pair is some(column) {
-      column < tracks.size
-        and (estimates[row].is_near(tracks[column].estimate, tuning) or skips_gate(row, column))
-        and not is_barred(row, column)
-    }
+    if pair is some(column) { column < tracks.size and rounds[row][column] is not none }
   }
 
   // An estimate isn't left out while a track that it could have is free.
   claim every row, pair in result {
-    every column in 0..tracks.size {
-      if pair is none
-          and (estimates[row].is_near(tracks[column].estimate, tuning) or skips_gate(row, column))
-          and not is_barred(row, column) {
-        result.has(column)
-      }
+    every column, round in rounds[row] {
+      if pair is none and round is not none { result.has(column) }
     }
   }
 
   // A copy only gives way to another copy.
   claim every row, pair in result {
-    every column in 0..tracks.size {
-      if round_of(row, column) is :copies
-          and (estimates[row].is_near(tracks[column].estimate, tuning) or skips_gate(row, column))
-          and not is_barred(row, column) {
-        (pair is some(own) and round_of(row, own) is :copies)
-          or any other, taken in result { taken == column and round_of(other, column) is :copies }
+    every column, round in rounds[row] {
+      if round == :copies {
+        (pair is some(own) and rounds[row][own] == :copies)
+          or any other, taken in result { taken == column and rounds[other][column] == :copies }
       }
     }
   }
-
-  // The round of each pair that may be made.
-  rounds = List.filled_by(estimates.size, row => List.filled_by(tracks.size, column => {
-    is_in_reach = estimates[row].is_near(tracks[column].estimate, tuning) or skips_gate(row, column)
-    if is_in_reach and not is_barred(row, column) { some(round_of(row, column)) } else { none }
-  }))
 
   var pairs: List<Size?> = List.filled(estimates.size, none)
   for round in Round.all {
@@ -86,7 +70,7 @@ pub fn pair_up(
     }))
 
     for group in linked_groups(is_open, tracks.size) {
-      for (row, column) in group.likeliest_pairs(is_open, estimates, tracks, tuning, is_related) {
+      for (row, column) in group.likeliest_pairs(is_open, estimates, tracks, tuning, is_preferred) {
         pairs[row] = column
       }
     }
@@ -124,7 +108,7 @@ fn Group.likeliest_pairs(
   estimates: [Estimate],
   tracks: [Track],
   tuning: Tuning,
-  is_related: fn(Size, Size) -> Bool,
+  is_preferred: fn(Size, Size) -> Bool,
 ) -> List<(Size, Size)> {
   var candidates = List<Candidate>()
   for i, row in @rows {
@@ -140,13 +124,13 @@ fn Group.likeliest_pairs(
   best = vagueness.min() else return []
   worst = (vagueness.max() else return []) + tuning.gate * tuning.gate
 
-  var costs = List.filled(@rows.size * @columns.size, u32(unpaired_cost + unrelated_cost))
+  var costs = List.filled(@rows.size * @columns.size, u32(unpaired_cost + unpreferred_cost))
   for Candidate { i, j, misfit } in candidates {
     share = (misfit.total - best) / (worst - best)
     cost =
       (share * F64(unpaired_cost - 1)).to_int() else panic("beliefs in range have finite costs")
     costs[i * @columns.size + j] =
-      u32(if is_related(@rows[i], @columns[j]) { cost } else { cost + unrelated_cost })
+      u32(if is_preferred(@rows[i], @columns[j]) { cost } else { cost + unpreferred_cost })
   }
 
   // The solver pairs all that it can, so drop its pairs that aren't open.

@@ -5,37 +5,35 @@ import ./tuning { Gate }
 
 fn at_start(belief: Belief) -> Estimate { Estimate(0, belief, History { listed: [] }) }
 
+// Each pair within the gate may be made, unless it's barred.
 fn pair_beliefs(
   estimates: [Belief],
   tracks: [Belief],
   gate: Gate,
-  is_related: fn(Size, Size) -> Bool,
+  is_preferred: fn(Size, Size) -> Bool,
   is_barred: pure fn(Size, Size) -> Bool,
 ) -> List<Size?> {
   map = List.filled_by(tracks.size, id => Track.start(id, at_start(tracks[id])))
-  pair_up(
-    estimates.map(at_start),
-    map,
-    Tuning { gate },
-    is_related,
-    is_barred,
-    (_, _) => false,
-    (_, _) => :ordinary,
-  )
+  rounds = List.filled_by(estimates.size, row => List.filled_by(tracks.size, column => {
+    is_near = estimates[row].minus(tracks[column]).is_within(gate)
+    if is_near and not is_barred(row, column) { some(Round.ordinary) } else { none }
+  }))
+
+  pair_up(estimates.map(at_start), map, Tuning { gate }, rounds, is_preferred)
 }
 
 // Balls along a line, with a meter between two of them as one standard deviation.
 fn pair_along(
   estimates: [F64],
   tracks: [F64],
-  related: [(Int, Int)] = [],
+  preferred: [(Int, Int)] = [],
   barred: [(Int, Int)] = [],
 ) -> List<Size?> {
   pair_beliefs(
     estimates.map(x => circle(x, 0.0, 0.5)),
     tracks.map(x => circle(x, 0.0, 0.5)),
     5.0,
-    (row, column) => related.has((row, column)),
+    (row, column) => preferred.has((row, column)),
     (row, column) => barred.has((row, column)),
   )
 }
@@ -62,13 +60,13 @@ test "a stale track doesn't take an estimate from a sharp one" {
   expect pair_beliefs([estimate], tracks, 5.0, (_, _) => false, (_, _) => false) == [some(1)]
 }
 
-test "a shared history counts for more than nearness, but only within the gate" {
-  expect pair_along([4.0, 0.0], [0.0, 6.0], related: [(0, 0)]) == [some(0), none]
-  expect pair_along([9.0], [0.0], related: [(0, 0)]) == [none]
+test "a preference counts for more than nearness, but makes no pair that isn't allowed" {
+  expect pair_along([4.0, 0.0], [0.0, 6.0], preferred: [(0, 0)]) == [some(0), none]
+  expect pair_along([9.0], [0.0], preferred: [(0, 0)]) == [none]
 }
 
 test "a barred pair is never made, and leaves its track to another estimate" {
-  expect pair_along([0.0], [0.0], related: [(0, 0)], barred: [(0, 0)]) == [none]
+  expect pair_along([0.0], [0.0], preferred: [(0, 0)], barred: [(0, 0)]) == [none]
   expect pair_along([0.0, 4.0], [0.0], barred: [(0, 0)]) == [none, some(0)]
 }
 
@@ -126,7 +124,7 @@ test "no estimate is left out beside a free track, however unequal their uncerta
   }
 }
 
-// Whether two balls are related or barred goes by their places, so it doesn't depend on the list.
+// Whether two balls are preferred or barred goes by their places, so it doesn't depend on the list.
 fn Ball.link_to(self, track: Ball) -> Int { (Int(@place) + track.place) % 5 }
 
 fn pair_balls(reported: [Ball], known: [Ball], gate: Gate) -> List<Size?> {

@@ -1,4 +1,5 @@
 // The shared map, and what a report does to it.
+part choices
 part clearing
 part clearing_rules
 part clearing_proofs
@@ -15,7 +16,7 @@ import ./belief { Belief }
 import ./estimate { Estimate, only_fades }
 import ./heard { Heard }
 import ./history { Frame, Sighting }
-import ./matching
+import ./matching { Round }
 import ./node_clock { Time }
 import ./rounding { are_within_unit, rounded, rounding_keeps_fading }
 import ./sent { Sent, Showing }
@@ -418,192 +419,6 @@ fn Tracker.update_tracks(edit self, report: [Estimate], now: Time) -> List<Outco
 
   proof copies_keep_news_out(report, pairs, outcomes, cleared, old self, now)
   outcomes
-}
-
-// Repeats take part too. If a report has an echo of a track and a new ball beside it, the echo
-// keeps the new ball out of that track, and an exact copy is matched before all else. The positions
-// are in `@tracks + cleared`.
-fn Tracker.pair_up(
-  self,
-  report: [Estimate],
-  listings: [Listing],
-  cleared: [Track],
-  now: Time,
-) -> List<Size?> {
-  proved require @has_forgotten_old(now), listings.size == report.size
-  proved require every i, listing in listings { listing.is_of(report, i, self, now) }
-  proved require every track in cleared { not @heard.has_left(track.id) }
-
-  spec all = @tracks + cleared
-
-  claim result.size == report.size and matching.is_one_to_one(result)
-  claim every i, pair in result {
-    if pair is some(k) {
-      k < all.size
-        and not report[i].is_expired(now, @tuning)
-        and not is_after_news(report, i, self, now)
-        and (may_be_rounded_copy(report[i], self, now)
-          or (may_match(report[i], all[k], k < @tracks.size, @tuning)
-            and (is_repeat(report[i], self, now)
-              or not would_mix(report[i], all[k].id, self, now))))
-    }
-  }
-
-  claim every i, pair in result {
-    every k, track in all {
-      if pair is none
-          and not report[i].is_expired(now, @tuning)
-          and not is_after_news(report, i, self, now)
-          and may_match(report[i], track, k < @tracks.size, @tuning) {
-        result.has(k) or shares_frame(report[i], track.id, @heard)
-      }
-    }
-  }
-
-  claim are_copies_first(report, result, cleared, self, now)
-
-  tracks = @tracks + cleared
-  last_seen = report.map(estimate => estimate.history.newest())
-  shared_ids = report.map(estimate => @shared_ids(estimate))
-  preferences = List.filled_by(report.size, at => @preference(report[at], listings[at], tracks))
-  barred_ids =
-    List.filled_by(report.size, at => @barred_ids(report[at], shared_ids[at], tracks, now))
-  echoed_ids = List.filled_by(report.size, at => @echoed_ids(report[at], listings[at]))
-  matching.pair_up(
-    report,
-    tracks,
-    @tuning,
-    (row, column) => {
-      preferences[row].ids.has(tracks[column].id)
-        or (preferences[row].max_misfit is some(limit)
-          and report[row].misfit(tracks[column].estimate, @tuning).total <= limit)
-    },
-    (row, column) => {
-      listings[row].standing is :expired | :after_news
-        or (barred_ids[row].has(tracks[column].id) and not echoed_ids[row].has(tracks[column].id))
-        or (column >= @tracks.size and not tracks[column].is_missed_only_after(last_seen[row]))
-    },
-    // Rounding alone can put an echo of a thin ellipse outside its own track's gate.
-    (row, column) => {
-      @tuning.decimals is some(decimals)
-        and are_within_unit(report[row].belief, tracks[column].estimate.belief, decimals)
-        and echoed_ids[row].has(tracks[column].id)
-    },
-    (row, column) => {
-      if echoed_ids[row].has(tracks[column].id) { return :copies }
-      if listings[row].is_spare { :spares } else { :ordinary }
-    },
-  )
-}
-
-spec fn may_be_rounded_copy(estimate: Estimate, before: Tracker, now: Time) -> Bool {
-  before.tuning.decimals is not none and is_repeat(estimate, before, now)
-}
-
-// Returns the tracks that a reply showed with a repeat's numbers.
-fn Tracker.echoed_ids(self, estimate: Estimate, listing: Listing) -> Set<Int> {
-  claim every id: Int {
-    result.has(id) == (listing.standing is :map_copy and has_numbers_of(estimate, id, @sent))
-  }
-
-  if listing.standing is not :map_copy { return Set() }
-  Set.of(@sent.ids_of(estimate.time, estimate.belief))
-}
-
-// Returns the tracks that the robots' sightings in an estimate first went to.
-fn Tracker.shared_ids(self, estimate: Estimate) -> Set<Int> {
-  claim every id in result { shares_sighting(estimate, id, @heard) }
-
-  var ids = Set<Int>()
-  for sighting in estimate.history.listed {
-    if not sighting.is_made_up() and @heard.track_of(sighting) is some(id) { ids.add(id) }
-  }
-
-  ids
-}
-
-// An estimate prefers these tracks, and any that it fits this well, to one that's only near.
-data Preference { ids: Set<Int>, max_misfit: F64? = none }
-
-// A track that lists a sighting which the estimate lacks rests on the node's own matching. That may
-// have fused two balls, and the track followed the other one, so there the position decides. But a
-// repeat can't start a track, so it still prefers that one or a likelier one to none.
-fn Tracker.preference(self, estimate: Estimate, listing: Listing, tracks: [Track]) -> Preference {
-  var preference = Preference { ids: @hinted_ids(estimate, listing) }
-  traced_ids = @first_ids(estimate).union(preference.ids)
-  (names, is_repeat) = (Set.of(estimate.history.listed), listing.standing is :map_copy | :repeat)
-  for Track { id, estimate: known, .. } in tracks {
-    if not traced_ids.has(id) { continue }
-    names_all = known.history.listed.all(sighting => names.has(sighting))
-    if names_all or is_repeat { preference.ids.add(id) }
-    if listing.standing is :repeat and not names_all and estimate.is_near(known, @tuning) {
-      misfit = estimate.misfit(known, @tuning).total
-      preference.max_misfit = max(preference.max_misfit else misfit, misfit)
-    }
-  }
-
-  preference
-}
-
-// Returns the tracks that its names first went to. The node may have matched a made-up one to the
-// wrong ball, since it has no frame, so these only guide the matching and lift no bar.
-fn Tracker.first_ids(self, estimate: Estimate) -> Set<Int> {
-  Set.of(estimate.history.listed.filter_map(sighting => @heard.track_of(sighting)))
-}
-
-// Returns the tracks that its numbers point to, if they came with an incomplete history, now or
-// before.
-fn Tracker.hinted_ids(self, estimate: Estimate, listing: Listing) -> Set<Int> {
-  var ids = if estimate.history.unlisted_until is none { Set<Int>() } else { @copied_ids(estimate) }
-  if listing.unnamed_source is some(id) { ids.add(id) }
-  ids
-}
-
-// Returns the tracks that an estimate can't join, since they hold another ball from its frames.
-fn Tracker.barred_ids(
-  self,
-  estimate: Estimate,
-  shared_ids: Set<Int>,
-  tracks: [Track],
-  now: Time,
-) -> Set<Int> {
-  proved require every track in tracks { not @heard.has_left(track.id) }
-
-  claim if not is_heard(estimate, @heard)
-      and every id in shared_ids { shares_sighting(estimate, id, @heard) } {
-    every track in tracks {
-      if is_near(estimate, track, @tuning) and would_mix(estimate, track.id, self, now) {
-        result.has(track.id)
-      }
-    }
-  }
-
-  claim every id in result { shares_frame(estimate, id, @heard) }
-
-  unheard = estimate.history.listed.filter(sighting => not @heard.has(sighting))
-  barred = @heard.tracks_of_other_balls(unheard)
-  if unheard.is_empty() or unheard.size == estimate.history.listed.size { return barred }
-
-  // Sightings that were heard before don't bar a shared track. A friend who matched them another
-  // way has already mixed the balls, and each such disagreement would start a phantom one.
-  is_near_unshared = tracks.any(track => {
-    estimate.is_near(track.estimate, @tuning) and not shared_ids.has(track.id)
-  })
-
-  if not is_near_unshared { return barred }  // This saves searching a long history.
-  barred.union(@heard.tracks_of_other_balls(estimate.history.listed).difference(shared_ids))
-}
-
-// Returns the tracks that had exactly this estimate's numbers in a reply, or were matched with
-// them.
-fn Tracker.copied_ids(self, estimate: Estimate) -> Set<Int> {
-  var ids = Set.of(@sent.ids_of(estimate.time, estimate.belief))
-  if @heard.track_of(estimate.fingerprint()) is some(id) { ids.add(id) }
-  if @tuning.decimals is none or ids.size <= 1 { return ids }
-
-  // Rounding can show two balls alike, so the history tells them apart if it can.
-  named = @first_ids(estimate)
-  if ids.has_any(named) { named.intersection(ids) } else { ids }
 }
 
 // The track that an estimate is matched to.

@@ -34,6 +34,10 @@ spec fn is_copy_of(estimate: Estimate, track: Track, before: Tracker, now: Time)
     and is_near(estimate, track, before.tuning)
 }
 
+spec fn may_be_rounded_copy(estimate: Estimate, before: Tracker, now: Time) -> Bool {
+  before.tuning.decimals is not none and is_repeat(estimate, before, now)
+}
+
 // Nothing goes into a track beside a copy of it, unless that stands for another that was shown
 // alike, or news of the same ball is listed before it.
 spec fn are_copies_heeded(
