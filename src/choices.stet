@@ -109,7 +109,7 @@ fn Tracker.choices(
     estimate,
     listing,
     last_seen: estimate.history.newest(),
-    copy_of: if is_copy { @tracks_shown_with_numbers(estimate) } else { Set() },
+    copy_of: if is_copy { @tracks_copied_by(estimate) } else { Set() },
     barred: @tracks_barred_by_frames(estimate, tracks, now),
     preference: @preference(estimate, listing, tracks),
   }
@@ -147,7 +147,7 @@ fn Tracker.tracks_traced_by_names(self, estimate: Estimate) -> Set<Int> {
 fn Tracker.tracks_traced_by_numbers(self, estimate: Estimate, listing: Listing) -> Set<Int> {
   var ids = Set<Int>()
   if estimate.history.unlisted_until is not none {
-    ids = @tracks_shown_with_numbers(estimate)
+    ids = @tracks_copied_by(estimate)
     if @heard.track_of(estimate.fingerprint()) is some(id) { ids.add(id) }
 
     // Rounding can show two balls alike, so the history tells them apart if it can.
@@ -161,8 +161,10 @@ fn Tracker.tracks_traced_by_numbers(self, estimate: Estimate, listing: Listing) 
   ids
 }
 
-fn Tracker.tracks_shown_with_numbers(self, estimate: Estimate) -> Set<Int> {
-  claim every id: Int { result.has(id) == has_numbers_of(estimate, id, @sent) }
+fn Tracker.tracks_copied_by(self, estimate: Estimate) -> Set<Int> {
+  claim every id: Int {
+    result.has(id) == has_numbers_copied_from(estimate, id, @sent)
+  }
 
   Set.of(@sent.ids_of(estimate.time, estimate.belief))
 }
@@ -176,7 +178,7 @@ fn Tracker.tracks_barred_by_frames(
 ) -> Set<Int> {
   proved require every track in tracks { not @heard.has_left(track.id) }
 
-  claim if not is_heard(estimate, @heard) {
+  claim if not are_all_names_heard(estimate, @heard) {
     every track in tracks {
       if is_near(estimate, track, @tuning) and would_mix(estimate, track.id, self, now) {
         result.has(track.id)

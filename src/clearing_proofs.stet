@@ -25,7 +25,8 @@ spec fn Tracker.knows_misses(self, log: [Exchange]) -> Bool {
     }
 }
 
-spec fn is_full_step(latest: Exchange, before: Tracker, after: Tracker) -> Bool {
+// What `absorb` claims about views and misses. `absorbs_sightings` has its claims about sightings.
+spec fn absorbs_view(latest: Exchange, before: Tracker, after: Tracker) -> Bool {
   receipt = latest.reply.receipt()
   identical(after.tuning, before.tuning)
     and after.next_id >= before.next_id
@@ -37,14 +38,14 @@ spec fn is_full_step(latest: Exchange, before: Tracker, after: Tracker) -> Bool 
 }
 
 proof fn still_knows_views(log: [Exchange], latest: Exchange, before: Tracker, after: Tracker) {
-  require is_full_step(latest, before, after), before.knows_views(log)
+  require absorbs_view(latest, before, after), before.knows_views(log)
 
   claim after.knows_views(log + [latest])
   claim counts_once(latest.view, latest.reply, log, before.tuning)
 }
 
 proof fn still_knows_misses(log: [Exchange], latest: Exchange, before: Tracker, after: Tracker) {
-  require is_full_step(latest, before, after), before.knows_misses(log)
+  require absorbs_view(latest, before, after), before.knows_misses(log)
 
   claim after.knows_misses(log + [latest])
 
@@ -106,7 +107,7 @@ proof fn more_are_later(times: [Time], a: Time, b: Time) {
 }
 
 proof fn clears_rightly(log: [Exchange], latest: Exchange, before: Tracker, after: Tracker) {
-  require is_step(latest, before, after), is_full_step(latest, before, after)
+  require absorbs_sightings(latest, before, after), absorbs_view(latest, before, after)
   require every past in log { before.remembers(past) }, before.knows_misses(log)
 
   claim every id: Int {

@@ -68,6 +68,7 @@ pub fn Heard.size(self) -> Size { @tracks.size() }
 
 pub fn Heard.has_forgotten(self, sighting: Sighting) -> Bool { sighting.time < @forgotten_before }
 
+// A forgotten sighting counts as heard, whether or not it ever came.
 pub fn Heard.has(self, sighting: Sighting) -> Bool {
   @has_forgotten(sighting) or @tracks.has(sighting)
 }

@@ -37,7 +37,7 @@ spec fn Standing.is_of(self, estimate: Estimate, before: Tracker, now: Time) -> 
     :news => is_news(estimate, before, now)
     :map_copy | :repeat => not estimate.is_expired(now, before.tuning)
       and is_repeat(estimate, before, now)
-      and (self is :map_copy) == was_shown(estimate, before.sent)
+      and (self is :map_copy) == has_copied_numbers(estimate, before.sent)
     :after_news => false
     :expired => estimate.is_expired(now, before.tuning)
   }
@@ -67,20 +67,21 @@ fn Tracker.standing_alone(self, estimate: Estimate, now: Time) -> Standing {
   claim result.is_of(estimate, self, now)
 
   if estimate.is_expired(now, @tuning) { return :expired }
-  is_shown = @has_shown(estimate)
+  has_copied = @is_copied_by(estimate)
 
   // A made-up name only stands for some numbers, so it isn't news if they aren't.
-  knows_numbers = is_shown or @heard.has(estimate.fingerprint())
+  knows_numbers = has_copied or @heard.has(estimate.fingerprint())
   is_known = estimate.history.listed.all(sighting => {
     @heard.has(sighting) or (knows_numbers and sighting.is_made_up())
   })
 
   if not is_known { return :news }
-  if is_shown { :map_copy } else { :repeat }
+  if has_copied { :map_copy } else { :repeat }
 }
 
-fn Tracker.has_shown(self, estimate: Estimate) -> Bool {
-  claim result == was_shown(estimate, @sent)
+// Whether a reply gave some track exactly its numbers.
+fn Tracker.is_copied_by(self, estimate: Estimate) -> Bool {
+  claim result == has_copied_numbers(estimate, @sent)
 
   not @sent.ids_of(estimate.time, estimate.belief).is_empty()
 }

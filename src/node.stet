@@ -60,10 +60,10 @@ pub fn Node.answer(edit self, report: [Estimate], now: Time, view: View? = none)
       and identical(result.map, @tracker.map_at(now))
   }
 
-  // **Echoes.** Nothing that the node has heard or said before goes into a track.
+  // **Repeats.** Nothing that the node has heard or said before goes into a track.
   claim if succeeds and @is_whole {
     every i, estimate in report {
-      if has_no_new_sighting(estimate, log) or is_echo(estimate, log) {
+      if has_no_new_sighting(estimate, log) or is_resent(estimate, log) {
         result.outcomes[i].action is :repeat | :expired
       }
     }
@@ -157,7 +157,7 @@ pub fn Node.answer(edit self, report: [Estimate], now: Time, view: View? = none)
   spec latest = Exchange { report, view, reply }
   proof if was_whole { keeps_step(log, latest, before, @tracker) }
   prove every estimate in report {
-    if was_whole and (has_no_new_sighting(estimate, log) or is_echo(estimate, log)) {
+    if was_whole and (has_no_new_sighting(estimate, log) or is_resent(estimate, log)) {
       is_repeat(estimate, before, now)
     }
   } by {

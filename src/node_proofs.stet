@@ -16,12 +16,12 @@ spec fn Tracker.remembers(self, past: Exchange) -> Bool {
     }
     and every track in @tracks { covers(track, past) }
     and every i, sent in past.report {
-      names_nothing_new(sent, @heard)
-        and (past.was_repeat(i) or is_heard(sent, @heard))
+      are_real_names_heard(sent, @heard)
+        and (past.was_repeat(i) or are_all_names_heard(sent, @heard))
         and (@heard.has(sent.fingerprint()) or @would_know(sent.time, sent.belief))
     }
     and every shown in past.reply.map {
-      is_heard(shown.estimate, @heard) and every belief: Belief {
+      are_all_names_heard(shown.estimate, @heard) and every belief: Belief {
         if shown.estimate.belief == belief { @would_know(shown.estimate.time, belief) }
       }
     }
@@ -74,8 +74,8 @@ spec fn Tracker.is_shown_by(self, reply: Reply) -> Bool {
   }
 }
 
-// What `absorb` claims, as far as these proofs need it.
-spec fn is_step(latest: Exchange, before: Tracker, after: Tracker) -> Bool {
+// What `absorb` claims about sightings and replies. `absorbs_view` has its claims about views.
+spec fn absorbs_sightings(latest: Exchange, before: Tracker, after: Tracker) -> Bool {
   (report, outcomes, now) = (latest.report, latest.reply.outcomes, latest.reply.time)
   is_heard_step(report, outcomes, before, after, now)
     and is_map_step(report, latest.view, latest.reply.receipt(), before, after)
@@ -86,7 +86,7 @@ spec fn is_step(latest: Exchange, before: Tracker, after: Tracker) -> Bool {
 }
 
 proof fn keeps_step(log: [Exchange], latest: Exchange, before: Tracker, after: Tracker) {
-  require is_step(latest, before, after)
+  require absorbs_sightings(latest, before, after)
   require every past in log { before.remembers(past) }, before.knows_only(log)
 
   claim every past in log + [latest] { after.remembers(past) }
@@ -101,18 +101,18 @@ proof fn keeps_step(log: [Exchange], latest: Exchange, before: Tracker, after: T
 }
 
 proof fn still_remembers(past: Exchange, latest: Exchange, before: Tracker, after: Tracker) {
-  require is_step(latest, before, after), before.remembers(past)
+  require absorbs_sightings(latest, before, after), before.remembers(past)
 
   claim after.remembers(past)
 }
 
 proof fn remembers_latest(latest: Exchange, before: Tracker, after: Tracker) {
-  require is_step(latest, before, after)
-  require every track in before.tracks { is_heard(track.estimate, before.heard) }
+  require absorbs_sightings(latest, before, after)
+  require every track in before.tracks { are_all_names_heard(track.estimate, before.heard) }
 
   claim after.remembers(latest)
 
-  prove every track in after.tracks { is_heard(track.estimate, after.heard) }
+  prove every track in after.tracks { are_all_names_heard(track.estimate, after.heard) }
 
   prove every track in after.tracks { covers(track, latest) } by {
     covers_latest(track, latest, before, after)
@@ -129,21 +129,21 @@ proof fn remembers_latest(latest: Exchange, before: Tracker, after: Tracker) {
 }
 
 proof fn covers_latest(track: Track, latest: Exchange, before: Tracker, after: Tracker) {
-  require is_step(latest, before, after)
+  require absorbs_sightings(latest, before, after)
   require is_result(track, latest.report, latest.view, latest.reply.receipt(), before)
 
   claim covers(track, latest)
 }
 
 proof fn still_knows_only(log: [Exchange], latest: Exchange, before: Tracker, after: Tracker) {
-  require is_step(latest, before, after), before.knows_only(log)
+  require absorbs_sightings(latest, before, after), before.knows_only(log)
 
   claim after.knows_only(log + [latest])
 }
 
 proof fn is_old_news(estimate: Estimate, log: [Exchange], before: Tracker, now: Time) {
   require every past in log { before.remembers(past) }, before.sent.latest() <= now
-  require has_no_new_sighting(estimate, log) or is_echo(estimate, log)
+  require has_no_new_sighting(estimate, log) or is_resent(estimate, log)
 
   claim is_repeat(estimate, before, now)
 }
@@ -191,7 +191,9 @@ proof fn does_not_mix(estimate: Estimate, id: Int, log: [Exchange], before: Trac
 }
 
 proof fn map_fades(previous: Reply, latest: Exchange, before: Tracker, after: Tracker) {
-  require is_step(latest, before, after), before.is_shown_by(previous), ids_differ(before.tracks)
+  require absorbs_sightings(latest, before, after),
+    before.is_shown_by(previous),
+    ids_differ(before.tracks)
 
   claim unseen_balls_fade(previous, latest.reply)
 

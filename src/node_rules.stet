@@ -68,7 +68,7 @@ spec fn Exchange.lists(self, sighting: Sighting) -> Bool {
 
 // It has numbers that the node has heard or said, and whatever is left of its history names no
 // robot's sighting that's new.
-spec fn is_echo(estimate: Estimate, log: [Exchange]) -> Bool {
+spec fn is_resent(estimate: Estimate, log: [Exchange]) -> Bool {
   (any past in log { past.has_numbers_of(estimate) })
     and every sighting in estimate.history.listed {
       sighting.robot == "?" or any past in log { past.lists(sighting) }

@@ -184,7 +184,7 @@ fn Tracker.take_estimates(edit self, report: [Estimate], now: Time) -> List<Outc
   // No other recent sighting counts as heard.
   claim every sighting: Sighting {
     if @heard.has(sighting) {
-      has_heard(sighting, old self, now) or is_named_in(report, sighting)
+      is_heard_or_old(sighting, old self, now) or is_named_in(report, sighting)
     }
   }
 
@@ -321,7 +321,7 @@ fn Tracker.remember(edit self, report: [Estimate], outcomes: [Outcome]) {
 
   proved require every i, outcome in outcomes {
     if outcome.action is :repeat {
-      names_nothing_new(report[i], @heard) or is_listed_earlier(report, i)
+      are_real_names_heard(report[i], @heard) or is_listed_earlier(report, i)
     }
   }
 
@@ -352,10 +352,13 @@ fn Tracker.remember(edit self, report: [Estimate], outcomes: [Outcome]) {
       if (old @heard).has(sighting) { @heard.has(sighting) }
     }
 
-    invariant every i in 0..at { outcomes[i].action is :repeat or is_heard(report[i], @heard) }
-    invariant every i in 0..at { names_nothing_new(report[i], @heard) }
+    invariant every i in 0..at {
+      outcomes[i].action is :repeat or are_all_names_heard(report[i], @heard)
+    }
+
+    invariant every i in 0..at { are_real_names_heard(report[i], @heard) }
     invariant every done in report[..at] {
-      @heard.has(done.fingerprint()) or was_shown(done, old @sent)
+      @heard.has(done.fingerprint()) or has_copied_numbers(done, old @sent)
     }
 
     // A repeat may match a track, but doesn't go into it.
@@ -363,7 +366,7 @@ fn Tracker.remember(edit self, report: [Estimate], outcomes: [Outcome]) {
     if action is not :repeat { @heard.add(estimate.history.listed, track) }
 
     // A reply's numbers are known already, and a robot that sends back each would fill the memory.
-    if not @has_shown(estimate) { @heard.add([estimate.fingerprint()], track) }
+    if not @is_copied_by(estimate) { @heard.add([estimate.fingerprint()], track) }
   }
 
   if @room_used() > @limits.sightings { fail Refusal.too_many_sightings }

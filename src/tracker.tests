@@ -51,5 +51,5 @@ test "fetching the map and sending it back bare doesn't fill the node's memory" 
   // A reply is kept for as long as a copy of it could count.
   expect field.send_at(60_001, first) == "repeat"
   expect field.send_at(70_000, first) == "expired"
-  expect not field.node.tracker.has_shown(first[0])
+  expect not field.node.tracker.is_copied_by(first[0])
 }

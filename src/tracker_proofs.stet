@@ -37,7 +37,7 @@ proof fn forgetting_changes_no_method(
   }
 
   prove every sighting: Sighting {
-    has_heard(sighting, after, now) == has_heard(sighting, before, now)
+    is_heard_or_old(sighting, after, now) == is_heard_or_old(sighting, before, now)
   }
 
   prove every estimate in report {
@@ -102,7 +102,7 @@ spec fn are_copies_first(
       if is_copy_of(estimate, track, before, now) and not is_after_news(report, i, before, now) {
         (pairs[i] is some(own)
             and own < all.size
-            and has_numbers_of(estimate, all[own].id, before.sent))
+            and has_numbers_copied_from(estimate, all[own].id, before.sent))
           or any other, taken in pairs { taken == k and is_repeat(report[other], before, now) }
       }
     }

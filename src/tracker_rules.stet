@@ -1,28 +1,29 @@
-// The terms that the claims in tracker.stet use. `before` is the tracker as a report found it.
+// The terms that the claims on a report's estimates use. `before` is the tracker as the report
+// found it.
 part of tracker
 
-spec fn is_heard(estimate: Estimate, heard: Heard) -> Bool {
+spec fn are_all_names_heard(estimate: Estimate, heard: Heard) -> Bool {
   every sighting in estimate.history.listed { heard.has(sighting) }
 }
 
 // It may still have a made-up name that's new.
-spec fn names_nothing_new(estimate: Estimate, heard: Heard) -> Bool {
+spec fn are_real_names_heard(estimate: Estimate, heard: Heard) -> Bool {
   every sighting in estimate.history.listed { sighting.robot == "?" or heard.has(sighting) }
 }
 
 // The node would know its sightings again, and its numbers.
 spec fn is_remembered(estimate: Estimate, outcome: Outcome, heard: Heard, sent: Sent) -> Bool {
-  names_nothing_new(estimate, heard)
-    and (outcome.action is :repeat or is_heard(estimate, heard))
-    and (heard.has(estimate.fingerprint()) or was_shown(estimate, sent))
+  are_real_names_heard(estimate, heard)
+    and (outcome.action is :repeat or are_all_names_heard(estimate, heard))
+    and (heard.has(estimate.fingerprint()) or has_copied_numbers(estimate, sent))
 }
 
 // A reply had a track with exactly these numbers.
-spec fn was_shown(estimate: Estimate, sent: Sent) -> Bool {
-  any id: Int { has_numbers_of(estimate, id, sent) }
+spec fn has_copied_numbers(estimate: Estimate, sent: Sent) -> Bool {
+  any id: Int { has_numbers_copied_from(estimate, id, sent) }
 }
 
-spec fn has_numbers_of(estimate: Estimate, id: Int, sent: Sent) -> Bool {
+spec fn has_numbers_copied_from(estimate: Estimate, id: Int, sent: Sent) -> Bool {
   sent.has(Showing { id, time: estimate.time, belief: estimate.belief })
 }
 
@@ -30,10 +31,11 @@ spec fn has_numbers_of(estimate: Estimate, id: Int, sent: Sent) -> Bool {
 spec fn is_copy_of(estimate: Estimate, track: Track, before: Tracker, now: Time) -> Bool {
   not estimate.is_expired(now, before.tuning)
     and is_repeat(estimate, before, now)
-    and has_numbers_of(estimate, track.id, before.sent)
+    and has_numbers_copied_from(estimate, track.id, before.sent)
     and is_near(estimate, track, before.tuning)
 }
 
+// Only such an estimate can be matched outside the gate.
 spec fn may_be_rounded_copy(estimate: Estimate, before: Tracker, now: Time) -> Bool {
   before.tuning.decimals is not none and is_repeat(estimate, before, now)
 }
@@ -54,7 +56,7 @@ spec fn are_copies_heeded(
           and any outcome in outcomes { outcome.went_into(track.id) } {
         outcomes[i].track is some(other)
           and other != track.id
-          and has_numbers_of(estimate, other, before.sent)
+          and has_numbers_copied_from(estimate, other, before.sent)
       }
     }
   }
@@ -83,8 +85,8 @@ spec fn most_room(report: [Estimate]) -> Int {
   report.sum(estimate => estimate.history.listed.size + 1)
 }
 
-// A sighting that's too old to be remembered counts as heard.
-spec fn has_heard(sighting: Sighting, before: Tracker, now: Time) -> Bool {
+// This is what `Heard.has` will say once the tracker has forgotten what's too old at `now`.
+spec fn is_heard_or_old(sighting: Sighting, before: Tracker, now: Time) -> Bool {
   before.heard.has(sighting) or not sighting.is_recent(now, before.tuning)
 }
 
@@ -95,12 +97,12 @@ spec fn Tracker.has_forgotten_old(self, now: Time) -> Bool {
 }
 
 spec fn has_known_numbers(estimate: Estimate, before: Tracker, now: Time) -> Bool {
-  has_heard(estimate.fingerprint(), before, now) or was_shown(estimate, before.sent)
+  is_heard_or_old(estimate.fingerprint(), before, now) or has_copied_numbers(estimate, before.sent)
 }
 
 spec fn is_repeat(estimate: Estimate, before: Tracker, now: Time) -> Bool {
   every sighting in estimate.history.listed {
-    has_heard(sighting, before, now)
+    is_heard_or_old(sighting, before, now)
       or (sighting.robot == "?" and has_known_numbers(estimate, before, now))
   }
 }
@@ -221,7 +223,7 @@ spec fn is_after_news(report: [Estimate], at: Int, before: Tracker, now: Time) -
 
 spec fn is_independent(estimate: Estimate, track: Track, before: Tracker, now: Time) -> Bool {
   estimate.history.unlisted_until is none and every sighting in estimate.history.listed {
-    not has_heard(sighting, before, now) and not track.may_hold_unnamed(sighting)
+    not is_heard_or_old(sighting, before, now) and not track.may_hold_unnamed(sighting)
   }
 }
 
@@ -233,7 +235,7 @@ spec fn is_relabeled(estimate: Estimate, known: [Track], before: Tracker, now: T
     and not before.heard.has_forgotten(fingerprint)
     and any track in known + before.cleared.value {
       before.heard.track_of(fingerprint) == track.id and every sighting in estimate.history.listed {
-        has_heard(sighting, before, now) or track.may_hold_unnamed(sighting)
+        is_heard_or_old(sighting, before, now) or track.may_hold_unnamed(sighting)
       }
     }
 }
@@ -364,7 +366,7 @@ spec fn is_update(
     and identical(after, track.updated(estimate, method, tuning))
 }
 
-// The same, as seen from a track that the report left.
+// The report either left this track as it was, or started or updated it with one of its estimates.
 spec fn has_source(track: Track, report: [Estimate], outcomes: [Outcome], before: Tracker) -> Bool {
   is_kept = any was in before.tracks { identical(track, was) }
     and every outcome in outcomes { not outcome.went_into(track.id) }
@@ -438,14 +440,14 @@ spec fn is_heard_step(
     and outcomes.size == report.size
     and every sighting: Sighting {
       if after.heard.has(sighting) {
-        has_heard(sighting, before, now) or is_named_in(report, sighting)
+        is_heard_or_old(sighting, before, now) or is_named_in(report, sighting)
       } else {
         not before.heard.has(sighting)
       }
     }
     and every i, outcome in outcomes {
       if outcome.track is some(id) and outcome.went_to(id) {
-        id < after.next_id and is_heard(report[i], after.heard)
+        id < after.next_id and are_all_names_heard(report[i], after.heard)
       }
     }
     and tracks_differ(outcomes)
