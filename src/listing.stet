@@ -51,8 +51,16 @@ fn Tracker.listings(self, report: [Estimate], now: Time) -> List<Listing> {
 
   marks = report.map(Mark.of)
   standings = report.map(estimate => @standing_alone(estimate, now))
+  prove every i in 0..report.size { (standings[i] is :news) == is_news(report[i], self, now) }
+  prove every at in 0..report.size {
+    every i in 0..at {
+      marks[i].is_same(marks[at]) == report[i].is_same_ball(report[at])
+    }
+  }
+
   List.filled_by(report.size, at => {
     is_after = standings[at] is not :expired and follows_news(at, marks, standings)
+    prove is_after == (standings[at] is not :expired and is_after_news(report, at, self, now))
     Listing {
       standing: if is_after { :after_news } else { standings[at] },
       is_spare: standings[at] is :map_copy | :repeat and is_outranked(at, marks, standings),
@@ -108,6 +116,8 @@ fn Tracker.unnamed_source(self, estimate: Estimate) -> Int? {
 
 fn follows_news(at: Size, marks: [Mark], standings: [Standing]) -> Bool {
   proved require at < marks.size == standings.size
+
+  claim result == any i in 0..at { standings[i] is :news and marks[i].is_same(marks[at]) }
 
   any i in 0..at { standings[i] is :news and marks[i].is_same(marks[at]) }
 }
