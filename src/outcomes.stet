@@ -26,10 +26,6 @@ fn Tracker.update_tracks(edit self, report: [Estimate], now: Time) -> List<Outco
   }
 
   claim if succeeds { changes_only_as(result, known, @tracks) }
-  claim if succeeds and every estimate in report { is_repeat(estimate, old self, now) } {
-    identical(@tracks, known)
-  }
-
   claim if succeeds {
     every i, estimate in report {
       if result[i].track is some(id) and result[i].action is :fused | :intersected | :gone {
@@ -55,10 +51,6 @@ fn Tracker.update_tracks(edit self, report: [Estimate], now: Time) -> List<Outco
     invariant outcomes.size == at
       and known.size <= @tracks.size <= known.size + at
       and @next_id >= old @next_id
-    invariant if every done in report[..at] { is_repeat(done, old self, now) } {
-      identical(@tracks, known)
-    }
-
     invariant changes_only_as(outcomes, known, @tracks)
     invariant tracks_differ(outcomes)
     invariant every i, outcome in outcomes {

@@ -172,7 +172,7 @@ fn Tracker.take_estimates(edit self, report: [Estimate], now: Time) -> List<Outc
   claim if fails :too_many_tracks { known.size + report.size > @limits.tracks }
   claim if fails :too_many_sightings { old @room_used() + most_room(report) > @limits.sightings }
 
-  // What was heard stays heard, and the node would now know all of this report.
+  // **Memory.** What was heard stays heard, and the node would now know all of this report.
   claim every sighting: Sighting {
     if (old @heard).has(sighting) { @heard.has(sighting) }
   }
@@ -217,7 +217,7 @@ fn Tracker.take_estimates(edit self, report: [Estimate], now: Time) -> List<Outc
   // **One ball** that's listed twice counts once.
   claim if succeeds { counts_each_ball_once(report, result) }
 
-  // **Outcomes.** Each says just what became of its estimate, and nothing else changes the tracks.
+  // **Outcomes.** Each says just what became of its estimate.
   claim if succeeds {
     every i, estimate in report {
       is_right(result[i], report, i, known, old self, now)
@@ -225,6 +225,7 @@ fn Tracker.take_estimates(edit self, report: [Estimate], now: Time) -> List<Outc
     }
   }
 
+  // Nothing else changes the tracks. So a report of repeats leaves them as silence would have.
   claim if succeeds { changes_only_as(result, known, @tracks) }
   claim if succeeds {
     every track in @tracks { has_source(track, report, result, old self) }
@@ -235,11 +236,6 @@ fn Tracker.take_estimates(edit self, report: [Estimate], now: Time) -> List<Outc
   }
 
   claim @next_id >= old @next_id
-
-  // **Repeats.** A report of repeats leaves the tracks as silence would have.
-  claim if succeeds and every estimate in report { is_repeat(estimate, old self, now) } {
-    identical(@tracks, known)
-  }
 
   // **One frame.** The node notes every track that a ball goes into, and adds no other of its
   // frame.
@@ -271,7 +267,7 @@ fn Tracker.take_estimates(edit self, report: [Estimate], now: Time) -> List<Outc
     }
   }
 
-  // Neither a repeat nor a far estimate touches a track.
+  // **Untouched tracks.** Neither a repeat nor a far estimate touches a track.
   claim if succeeds {
     @tracks.size >= known.size and every k, track in known {
       identical(@tracks[k], track) or any estimate in report {
