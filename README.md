@@ -144,6 +144,16 @@ A miss changes no position or covariance. An estimate that goes into a track can
 - **A frame can't keep apart balls that a friend has mixed.** It bars every track that another of its balls went into, and news is barred by its older sightings too. But those don't bar a track that one of the estimate's sightings first went to, leaving aside those from `?`, since each such disagreement would start a phantom ball.
 - **Where noise leaves a match a guess, it can be wrong,** as when two balls are within a few standard deviations of each other. A robot that passes its histories on is then held to that guess by its frames. So the two tracks may be shown between the balls, or swap places, or a ball may get a spare one. With 20 cm of noise on each sighting, that left a spare in 30 of 600 simulated practices with two balls 0.5 m apart, and in none with 0.8 m.
 - **A ball that's listed as a copy of its track, and then as news, may get a spare track.** That takes an incomplete history, which gives the news a new name from `?`. The copy keeps the news out of its track. If the news is listed first, it can go in.
+- **A copy of a cleared track only keeps a second ball out of it if the copy has its history.** Without that, a late sighting beside it may be `gone`.
+- **A late sighting can be `gone` on ground where nobody looked,** if it's near a cleared track and older than that track's misses.
+- **Vague sightings of a far ball can keep a picked-up one on the map,** since they're near its track and cancel its misses.
+- **A copy with no history can bring back a cleared ball once it has been through a second node,** which gives it a made-up name and new numbers.
+- **An estimate with an incomplete history can be news again after a friend ages it,** since new numbers get a new made-up name, and so it can make its track surer.
+- **A sighting that's just one frame late may add nothing,** though it's `fused`, since the node allows for drift.
+- **A full map refuses the view that would empty it,** if that report also has a new ball.
+- **With `--decimals`, the frames that see a ball can clear it,** if a robot sends no histories and its numbers and times are exactly those of a rounded reply.
+- **An older rounded copy of a very thin ellipse may not keep a second ball out of its track.**
+- **Forgetting counts toward a report's 64 MiB,** so a report may get no reply after very many sightings have expired together.
 - **A very vague estimate is near everything,** so it can change its neighbors' matches. The vaguer it is, the more readily they take a poor match and don't start a track.
 - **A repeat never splits a track.** Ada's ball at x = 2 and Bo's at x = 3, each with variance 0.04, are within the default gate, so they're fused at 2.5 if they arrive apart. A friend who then lists them as two gets two repeats, and the map keeps one ball. A smaller `--gate` makes that rarer.
 - **A rounded ellipse may be a little shorter than the node's own,** if it's slanted, since `xy` shrinks. Its variance in that direction is too small by less than a unit of the covariance's last place.
