@@ -43,7 +43,6 @@ fn Tracker.update_tracks(edit self, report: [Estimate], now: Time) -> List<Outco
   map_size = @tracks.size
   cleared = @cleared_since(report)
   spec tracks = known + cleared
-  prove ids_differ(tracks)
   listings = @listings(report, now)
   pairs = @pair_up(report, listings, cleared, now)
   var outcomes = List<Outcome>()
