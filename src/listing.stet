@@ -155,5 +155,5 @@ fn Mark.is_same(self, other: Mark) -> Bool {
     }
   }
 
-  not @names.is_empty() and self == other
+  @x == other.x and @y == other.y and not @names.is_empty() and @names == other.names
 }

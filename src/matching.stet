@@ -65,8 +65,9 @@ pub fn pair_up(
   for round in Round.all {
     if not rounds.any(row => row.has(round)) { continue }  // Most reports need just one.
     taken = Set.of(pairs)
+    is_free = List.filled_by(tracks.size, column => not taken.has(column))
     is_open = List.filled_by(estimates.size, row => List.filled_by(tracks.size, column => {
-      rounds[row][column] == round and pairs[row] is none and not taken.has(column)
+      rounds[row][column] == round and pairs[row] is none and is_free[column]
     }))
 
     for group in linked_groups(is_open, tracks.size) {
